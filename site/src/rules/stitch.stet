@@ -1,0 +1,64 @@
+// Needle points and stitches. Everything is measured in whole tenths of a millimeter, as embroidery
+// machines do, so nothing is rounded between the checks here and the file that's sewn.
+
+pub const half_width = 700
+pub const half_height = 500
+
+pub type Across = Int where -half_width <= it <= half_width
+pub type Down = Int where -half_height <= it <= half_height
+
+// The longest stitch that a designer allows. A machine can move 12.1 mm at most for one stitch.
+pub type MaxLength = Int where 10 <= it <= 120
+
+// A place in the hoop, measured from its center.
+pub data Point { x: Across, y: Down }
+
+// The thread that lies on the fabric between two needle points.
+pub data Stitch { from: Point, to: Point }
+
+pub fn Stitch.dx(self) -> Int { @to.x - @from.x }
+pub fn Stitch.dy(self) -> Int { @to.y - @from.y }
+
+pub fn Stitch.length(self) -> F64 { F64(@dx()).hypot(F64(@dy())) }
+
+pub fn Stitch.fits(self, max_length: MaxLength) -> Bool {
+  @dx() * @dx() + @dy() * @dy() <= max_length * max_length
+}
+
+pub fn Stitch.flipped(self) -> Stitch { Stitch { from: @to, to: @from } }
+
+// Sews from each point of a run to the next, and jumps from the end of one run to the next run.
+pub fn sew_runs(runs: [List<Point>], max_length: MaxLength) -> List<Stitch> {
+  claim every stitch in result { stitch.fits(max_length) }
+
+  var stitches = List<Stitch>()
+  for run in runs {
+    for i in 1..run.size {
+      if run[i - 1] == run[i] { continue }
+      stitches.append(shortened(Stitch { from: run[i - 1], to: run[i] }, max_length))
+    }
+  }
+
+  stitches
+}
+
+// Halves a stitch until its pieces fit. They join up, and reach from its start to its end.
+fn shortened(stitch: Stitch, max_length: MaxLength) -> List<Stitch> {
+  claim every piece in result { piece.fits(max_length) }
+  claim result.size > 0
+    and result[0].from == stitch.from
+    and result[result.size - 1].to == stitch.to
+  claim every i in 1..result.size { result[i - 1].to == result[i].from }
+
+  if stitch.fits(max_length) { return [stitch] }
+  Stitch { from, to } = stitch
+  middle = Point { x: (from.x + to.x) / 2, y: (from.y + to.y) / 2 }
+  shortened(Stitch { from, to: middle }, max_length)
+    + shortened(Stitch { from: middle, to }, max_length)
+}
+
+// Writes tenths of a millimeter as millimeters, such as "-0.5".
+pub fn in_mm(tenths: Int) -> Text {
+  sign = if tenths < 0 { "-" } else { "" }
+  "{sign}{tenths.abs() / 10}.{tenths.abs() % 10}"
+}

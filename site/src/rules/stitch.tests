@@ -1,0 +1,26 @@
+pub fn point(x: Across, y: Down) -> Point { Point { x, y } }
+
+pub fn line(x1: Across, y1: Down, x2: Across, y2: Down) -> Stitch {
+  Stitch { from: point(x1, y1), to: point(x2, y2) }
+}
+
+test "a stitch of exactly the maximum fits, and a longer one doesn't" {
+  expect line(0, 0, 30, -40).fits(50)
+  expect not line(0, 0, 31, -40).fits(50)
+}
+
+test "a long stretch is sewn in pieces" {
+  expect sew_runs([[point(0, 0), point(100, 0)]], 30)
+    == [line(0, 0, 25, 0), line(25, 0, 50, 0), line(50, 0, 75, 0), line(75, 0, 100, 0)]
+}
+
+test "runs aren't joined, and a repeated point isn't a stitch" {
+  runs: List<List<Point>> = [
+    [point(0, 0), point(0, 0), point(9, 0)],
+    [],
+    [point(50, 0), point(50, 9)],
+  ]
+  expect sew_runs(runs, 30) == [line(0, 0, 9, 0), line(50, 0, 50, 9)]
+}
+
+expect [in_mm(0), in_mm(-5), in_mm(125), in_mm(-700)] == ["0.0", "-0.5", "12.5", "-70.0"]
