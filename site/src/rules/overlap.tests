@@ -1,4 +1,4 @@
-import ./stitch { line, point, sew_runs }
+import ./stitch { line, point, sew_through }
 
 test touch {
   line(0, 0, 40, 40), line(0, 40, 40, 0)  => true
@@ -11,7 +11,7 @@ test touch {
 
 fn square(radius: Int) -> List<Stitch> {
   corners = [(-1, -1), (1, -1), (1, 1), (-1, 1), (-1, -1)]
-  sew_runs([corners.map(((x, y)) => point(x * radius, y * radius))], 20)
+  sew_through(corners.map(((x, y)) => point(x * radius, y * radius)), 20)
 }
 
 test "an outline inside another doesn't overlap it until their threads meet" {

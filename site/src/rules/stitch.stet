@@ -27,16 +27,14 @@ pub fn Stitch.fits(self, max_length: MaxLength) -> Bool {
 
 pub fn Stitch.flipped(self) -> Stitch { Stitch { from: @to, to: @from } }
 
-// Sews from each point of a run to the next, and jumps from the end of one run to the next run.
-pub fn sew_runs(runs: [List<Point>], max_length: MaxLength) -> List<Stitch> {
+// Sews from each point to the next, adding needle points wherever a stitch would be too long.
+pub fn sew_through(points: [Point], max_length: MaxLength) -> List<Stitch> {
   claim every stitch in result { stitch.fits(max_length) }
 
   var stitches = List<Stitch>()
-  for run in runs {
-    for i in 1..run.size {
-      if run[i - 1] == run[i] { continue }
-      stitches.append(shortened(Stitch { from: run[i - 1], to: run[i] }, max_length))
-    }
+  for i in 1..points.size {
+    if points[i - 1] == points[i] { continue }
+    stitches.append(shortened(Stitch { from: points[i - 1], to: points[i] }, max_length))
   }
 
   stitches

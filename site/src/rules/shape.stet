@@ -1,0 +1,53 @@
+// A drawing, together with the stitches that sew it.
+import ./drawing { Drawing, SatinWidth }
+import ./fill { fill_route }
+import ./stitch { MaxLength, Stitch, sew_through }
+import ./vector { Vector, spaced_evenly }
+
+// A longer running stitch would make curves look angular.
+const running_step = 22.0
+
+// A satin line advances this far with each crossing, so each side has a thread every 0.4 mm.
+const satin_step = 2.0
+
+// Rounding a stitch's two ends to needle points can make it this much longer.
+const rounding_room = 1.5
+
+pub type Shape {
+  pub readonly id: Int,
+  pub readonly drawing: Drawing,
+  pub readonly max_length: MaxLength,
+  pub readonly stitches: List<Stitch>,
+}
+  claim @stitches.size > 0
+  claim every stitch in @stitches { stitch.fits(@max_length) }
+
+// It's none if the drawing is too small or too thin to hold a stitch.
+pub fn Shape.of(id: Int, drawing: Drawing, max_length: MaxLength) -> Shape? {
+  claim if result is some(shape) { shape.id == id and shape.max_length == max_length }
+
+  route = needle_route(drawing, F64(max_length) - rounding_room)
+  stitches = sew_through(route.map(at => at.point()), max_length)
+  if stitches.is_empty() { return none }
+  Shape { id, drawing, max_length, stitches }
+}
+
+fn needle_route(drawing: Drawing, step: F64) -> List<Vector> {
+  match drawing.style {
+    :running =>
+      drawing.stretches().flat_map(stretch => spaced_evenly(stretch, min(step, running_step)))
+    :satin(width) => satin_route(drawing.line(), width)
+    :fill(angle) => if drawing.is_loop() { fill_route(drawing.line(), angle, step) } else { [] }
+  }
+}
+
+// Zigzags across the line. Its direction is taken over a distance, so that it fans round corners.
+fn satin_route(line: [Vector], width: SatinWidth) -> List<Vector> {
+  middle = spaced_evenly(line, satin_step)
+  reach = width / 4
+  List.filled_by(middle.size, i => {
+    heading = middle[min(i + reach, middle.size - 1)] - middle[max(i - reach, 0)]
+    side = if i % 2 == 0 { 90.0 } else { -90.0 }
+    middle[i] + heading.unit().turned(side) * (F64(width) / 2.0)
+  })
+}

@@ -1,0 +1,62 @@
+import ./drawing { Angle, Style, corners }
+import ./stitch { Across, Down, point }
+
+fn stitches_of(places: [(Across, Down)], style: Style, max_length: MaxLength = 40) -> List<Stitch> {
+  drawing = Drawing { nodes: corners(places), is_closed: false, style }
+  Shape.of(1, drawing, max_length)?.stitches else []
+}
+
+fn distance_to(stitches: [Stitch], x: Int, y: Int) -> F64 {
+  spot = Vector { x: F64(x), y: F64(y) }
+  distances = stitches.map(it => spot.distance_to_line(Vector.of(it.from), Vector.of(it.to)))
+  distances.min() else panic("there are no stitches")
+}
+
+test "a running stitch is even, and puts the needle in each corner" {
+  stitches = stitches_of([(0, 0), (60, 0), (60, 30)], :running)
+  expect stitches.map(it => it.to)
+    == [point(20, 0), point(40, 0), point(60, 0), point(60, 15), point(60, 30)]
+}
+
+test "satin crosses its line from side to side" {
+  stitches = stitches_of([(0, 0), (6, 0)], :satin(20))
+  expect stitches.map(it => it.from) == [point(0, 10), point(2, -10), point(4, 10)]
+}
+
+test "satin that's wider than the longest stitch is pinned down in the middle" {
+  expect stitches_of([(0, 0), (6, 0)], :satin(60), 40)[0].to == point(1, 0)
+}
+
+test "a narrow fill goes to and fro in rows 0.4 mm apart" {
+  stitches = stitches_of([(0, 0), (30, 0), (30, 12), (0, 12)], :fill(0))
+  expect stitches.map(it => it.to)
+    == [point(30, 2), point(30, 6), point(0, 6), point(0, 10), point(30, 10)]
+}
+
+test "a U is covered at any angle, and no thread crosses its gap" (angle: Angle) {
+  u: List<(Across, Down)> = [
+    (0, 0), (40, 0), (40, 80), (100, 80), (100, 0), (140, 0), (140, 120), (0, 120),
+  ]
+  stitches = stitches_of(u, :fill(angle))
+  for x in 5..140 by 10 {
+    for y in 5..120 by 10 {
+      is_in_gap = 40 < x < 100 and y < 80
+      expect (distance_to(stitches, x, y) <= 3.0) == not is_in_gap
+    }
+  }
+}
+
+test "a drawing with nothing to sew isn't a shape" {
+  expect stitches_of([], :running).is_empty()
+  expect stitches_of([(5, 5), (5, 5)], :satin(20)).is_empty()
+  expect stitches_of([(0, 0), (50, 50)], :fill(0)).is_empty()
+}
+
+test "any shape is one unbroken thread of stitches that fit" (
+  drawing: Drawing,
+  max_length: MaxLength,
+) {
+  shape = Shape.of(1, drawing, max_length) else return
+  expect shape.stitches.all(stitch => 0.0 < stitch.length() <= F64(max_length))
+  for i in 1..shape.stitches.size { expect shape.stitches[i - 1].to == shape.stitches[i].from }
+}
