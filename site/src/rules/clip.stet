@@ -1,0 +1,91 @@
+// A clip is a stretch of one shape's stitches, sewn in one thread. Like a clip of film, it only
+// refers to its source, so a shape can be stitched afresh without losing its cuts.
+import ./shape { Shape }
+import ./stitch { Point, Stitch }
+import ./thread { Thread }
+
+pub data Clip {
+  key id: Int,
+  name: Text,
+  thread: Thread,
+  shape: Frozen<Shape>,
+  start: Int,
+  end: Int,
+  is_reversed: Bool = false,
+} where 0 <= start < end <= shape.stitches.size
+
+pub fn Clip.whole(name: Str, thread: Thread, take shape: Shape) -> Clip {
+  (id, end) = (shape.id, shape.stitches.size)
+  Clip { id, name, thread, shape: Frozen.of(shape), start: 0, end }
+}
+
+pub fn Clip.size(self) -> Int { @end - @start }
+
+// The stitch that's sewn when `at` others of the clip have been.
+pub fn Clip.stitch(self, at: Int) -> Stitch {
+  require 0 <= at < @size()
+
+  if @is_reversed { @shape.stitches[@end - 1 - at].flipped() } else { @shape.stitches[@start + at] }
+}
+
+pub fn Clip.first_point(self) -> Point { @stitch(0).from }
+pub fn Clip.last_point(self) -> Point { @stitch(@size() - 1).to }
+
+// The stitches in the order that they're sewn.
+pub fn Clip.stitches(self) -> List<Stitch> {
+  claim result.size == @size() and every at in 0..@size() { result[at] == @stitch(at) }
+  claim every stitch in result { stitch.fits(@shape.max_length) }
+
+  List.filled_by(@size(), at => @stitch(at))
+}
+
+// Whether the needle goes through the fabric at this point.
+pub spec fn Clip.pierces(self, point: Point) -> Bool {
+  any at in 0..@size() { @stitch(at).from == point or @stitch(at).to == point }
+}
+
+// The same stitches, last to first.
+pub fn Clip.reversed(self) -> Clip {
+  claim result.size() == @size()
+  claim every at in 0..@size() { result.stitch(at) == @stitch(@size() - 1 - at).flipped() }
+  claim every point: Point { result.pierces(point) == @pierces(point) }
+
+  Clip { ..self, is_reversed: not @is_reversed }
+}
+
+// The first `count` stitches, and the rest.
+pub fn Clip.split(self, count: Int) -> (Clip, Clip) {
+  require 0 < count < @size()
+  claim result.0.size() == count and result.0.stitches() + result.1.stitches() == @stitches()
+  claim every point: Point {
+    @pierces(point) == (result.0.pierces(point) or result.1.pierces(point))
+  }
+
+  if @is_reversed {
+    (Clip { ..self, start: @end - count }, Clip { ..self, end: @end - count })
+  } else {
+    (Clip { ..self, end: @start + count }, Clip { ..self, start: @start + count })
+  }
+}
+
+// The same share of a shape that has been stitched afresh, and always at least one stitch of it.
+pub fn Clip.recut(self, shape: Frozen<Shape>) -> Clip {
+  claim result.id == @id and result.shape.max_length == shape.max_length
+
+  (before, after) = (@shape.stitches.size, shape.stitches.size)
+  start = min((@start * after + before / 2) / before, after - 1)
+  end = ((@end * after + before / 2) / before).clamp(start + 1, after)
+  Clip { ..self, shape, start, end }
+}
+
+// How often the machine stops for another thread. Threading it at the start doesn't count.
+pub fn thread_changes(clips: [Clip]) -> Int {
+  claim result == range_list(1, clips.size).count(i => clips[i - 1].thread != clips[i].thread)
+
+  var changes = 0
+  for i in 1..clips.size {
+    if clips[i - 1].thread != clips[i].thread { changes += 1 }
+  }
+
+  changes
+}
