@@ -1,7 +1,7 @@
 // A drawing, together with the stitches that sew it.
 import ./drawing { Drawing, SatinWidth }
 import ./fill { fill_route }
-import ./stitch { MaxLength, Stitch, sew_through }
+import ./stitch { MaxLength, Stitch, sew_through, shortened }
 import ./vector { Vector, spaced_evenly }
 
 // A longer running stitch would make curves look angular.
@@ -30,6 +30,14 @@ pub fn Shape.of(id: Int, drawing: Drawing, max_length: MaxLength) -> Shape? {
   stitches = sew_through(route.map(at => at.point()), max_length)
   if stitches.is_empty() { return none }
   Shape { id, drawing, max_length, stitches }
+}
+
+// A speck that would vanish at the new length keeps the needle points that it has.
+pub fn Shape.restitched(self, max_length: MaxLength) -> Shape {
+  claim result.id == @id and result.max_length == max_length
+
+  if Shape.of(@id, @drawing, max_length) is some(shape) { return shape }
+  Shape { ..self, max_length, stitches: @stitches.flat_map(it => shortened(it, max_length)) }
 }
 
 fn needle_route(drawing: Drawing, step: F64) -> List<Vector> {

@@ -41,7 +41,7 @@ pub fn sew_through(points: [Point], max_length: MaxLength) -> List<Stitch> {
 }
 
 // Halves a stitch until its pieces fit. They join up, and reach from its start to its end.
-fn shortened(stitch: Stitch, max_length: MaxLength) -> List<Stitch> {
+pub fn shortened(stitch: Stitch, max_length: MaxLength) -> List<Stitch> {
   claim every piece in result { piece.fits(max_length) }
   claim result.size > 0
     and result[0].from == stitch.from

@@ -1,0 +1,115 @@
+// A design is its clips, in the order that they're sewn. Every edit goes through a method here.
+import ./clip { Clip }
+import ./drawing { Drawing }
+import ./shape { Shape }
+import ./stitch { MaxLength, Point, Stitch }
+import ./thread { Thread }
+
+pub type Design { pub readonly max_length: MaxLength, pub readonly clips: List<Clip> }
+  claim every clip in @clips { clip.shape.max_length == @max_length }
+
+pub fn Design.new(max_length: MaxLength = 40) -> Design { Design { max_length, clips: [] } }
+
+// Every stitch, in the order that it's sewn. None is longer than the chosen maximum.
+pub fn Design.stitches(self) -> List<Stitch> {
+  claim every stitch in result { stitch.fits(@max_length) }
+
+  @clips.flat_map(clip => clip.stitches())
+}
+
+pub spec fn Design.pierces(self, point: Point) -> Bool {
+  any clip in @clips { clip.pierces(point) }
+}
+
+pub fn Design.position_of(self, id: Int) -> Int? { @clips.find_where(clip => clip.id == id) }
+
+// A shape keeps its id after the clip that it began with has gone.
+fn Design.unused_id(self) -> Int {
+  (@clips.map(clip => max(clip.id, clip.shape.id)).max() else 0) + 1
+}
+
+// Gives "Leaf 2" if there's a "Leaf" already, and "Leaf 3" for a second "Leaf 2".
+fn Design.unused_name(self, wanted: Str) -> Text {
+  (before, after) = wanted.cut_last(' ')
+  stem = if after?.parse_digits(10) is not none { before } else { wanted }
+  var name = Text(wanted), number = 1
+  while @clips.any(clip => clip.name == name) {
+    number += 1
+    name = "{stem} {number}"
+  }
+
+  name
+}
+
+// Sews a new shape last, and returns its clip's id. It's none if there's nothing to sew.
+pub fn Design.add(edit self, name: Str, thread: Thread, drawing: Drawing) -> Int? {
+  id = @unused_id()
+  shape = try Shape.of(id, drawing, @max_length)
+  @clips.push(Clip.whole(@unused_name(name), thread, shape))
+  id
+}
+
+pub fn Design.remove(edit self, at: Int) { @clips.remove(at) }
+
+pub fn Design.rename(edit self, at: Int, name: Str) { @clips[at].name = name }
+
+pub fn Design.set_thread(edit self, at: Int, thread: Thread) { @clips[at].thread = thread }
+
+// The clip ends up at position `to`.
+pub fn Design.move(edit self, from: Int, to: Int) {
+  claim is_permutation(@clips, old @clips)
+
+  clip = @clips.remove(from)
+  @clips.insert(to, clip)
+}
+
+pub fn Design.reverse(edit self, at: Int) {
+  require 0 <= at < @clips.size
+  claim every point: Point { @pierces(point) == (old self).pierces(point) }
+  claim @clips.size == (old @clips).size and identical(@clips[at], (old @clips)[at].reversed())
+
+  @clips[at] = @clips[at].reversed()
+}
+
+// Cuts a clip in two after `count` of its stitches. The design is sewn exactly as it was.
+pub fn Design.split(edit self, at: Int, count: Int) {
+  require 0 <= at < @clips.size and 0 < count < @clips[at].size()
+  claim @stitches() == (old self).stitches()
+  claim @clips.size == (old @clips).size + 1 and @clips[at].size() == count
+
+  (head, tail) = @clips[at].split(count)
+  spec tail_stitches = tail.stitches()
+  rest = Clip { ..tail, id: @unused_id(), name: @unused_name(tail.name) }
+  prove rest.stitches() == tail_stitches
+  proof halves_sew_the_same(@clips, at, head, rest)
+  @clips = @clips[..at] + [head, rest] + @clips[at + 1..]
+}
+
+proof fn halves_sew_the_same(clips: [Clip], at: Int, head: Clip, tail: Clip) {
+  require 0 <= at < clips.size and head.stitches() + tail.stitches() == clips[at].stitches()
+  claim (clips[..at] + [head, tail] + clips[at + 1..]).flat_map(clip => clip.stitches())
+    == clips.flat_map(clip => clip.stitches())
+
+  prove identical(clips, clips[..at] + [clips[at]] + clips[at + 1..])
+
+  flat_map_join(clips[..at] + [clips[at]], clips[at + 1..], clip => clip.stitches())
+  flat_map_join(clips[..at], [clips[at]], clip => clip.stitches())
+  flat_map_join(clips[..at] + [head, tail], clips[at + 1..], clip => clip.stitches())
+  flat_map_join(clips[..at], [head, tail], clip => clip.stitches())
+}
+
+// Changes the shape of a clip, and of any others that were cut from it. Returns false, and changes
+// nothing, if there would be nothing left to sew.
+pub fn Design.redraw(edit self, at: Int, drawing: Drawing) -> Bool {
+  id = @clips[at].shape.id
+  shape = Frozen.of(Shape.of(id, drawing, @max_length) else return false)
+  @clips = @clips.map(clip => if clip.shape.id == id { clip.recut(shape) } else { clip })
+  true
+}
+
+pub fn Design.set_max_length(edit self, max_length: MaxLength) {
+  claim @max_length == max_length and @clips.size == (old @clips).size
+
+  clips = @clips.map(clip => clip.recut(Frozen.of(clip.shape.restitched(max_length))))
+  self = Design { max_length, clips }
+}

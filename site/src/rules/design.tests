@@ -1,0 +1,65 @@
+import ./drawing { corners, oval }
+import ./stitch { Across, Down, point }
+import ./vector { Vector }
+
+pub fn straight(from: (Across, Down), to: (Across, Down)) -> Drawing {
+  Drawing { nodes: corners([from, to]), is_closed: false, style: :running }
+}
+
+// A design of running stitches, which are named "Line", "Line 2" and so on.
+pub fn lines(wanted: [(Thread, Drawing)]) -> Design {
+  var design = Design()
+  for (thread, drawing) in wanted { _ = design.add("Line", thread, drawing) }
+  design
+}
+
+fn two_lines() -> Design {
+  lines([(:gold, straight((0, 0), (80, 0))), (:navy, straight((0, 50), (40, 50)))])
+}
+
+test "each clip has its own id and name, however it came about" {
+  var design = two_lines()
+  design.split(1, 1)
+  design.split(0, 1)
+  design.remove(0)
+  _ = design.add("Line 2", :gold, straight((0, 0), (9, 9)))
+  expect design.clips.map(clip => clip.name) == ["Line 4", "Line 2", "Line 3", "Line 5"]
+  expect design.clips.map(clip => (clip.id, clip.shape.id)) == [(4, 1), (2, 2), (3, 2), (5, 5)]
+}
+
+test "redrawing a shape moves both of its halves, wherever they're sewn" {
+  var design = two_lines()
+  design.split(0, 1)
+  design.move(1, 2)
+  expect design.redraw(0, straight((0, 10), (80, 10)))
+  expect design.clips.map(clip => clip.first_point()) == [point(0, 10), point(0, 50), point(20, 10)]
+}
+
+test "a drawing with nothing to sew is refused" {
+  var design = two_lines()
+  expect design.add("Dot", :gold, straight((5, 5), (5, 5))) is none
+  expect not design.redraw(0, straight((5, 5), (5, 5)))
+  expect design == two_lines()
+}
+
+test "a shorter maximum adds stitches, and a longer one takes them out again" {
+  var design = two_lines()
+  design.set_max_length(12)
+  expect design.stitches().size == 8 + 4
+  design.set_max_length(40)
+  expect design == two_lines()
+}
+
+test "a speck outlasts a longer maximum" {
+  var design = Design(10)
+  speck = Drawing {
+    nodes: oval(Vector { x: 0.0, y: 0.0 }, 3.0, 3.0),
+    is_closed: true,
+    style: :running,
+  }
+
+  expect design.add("Speck", :gold, speck) == 1
+  before = design.stitches()
+  design.set_max_length(120)
+  expect design.stitches() == before
+}
