@@ -113,3 +113,11 @@ pub fn Design.set_max_length(edit self, max_length: MaxLength) {
   clips = @clips.map(clip => clip.recut(Frozen.of(clip.shape.restitched(max_length))))
   self = Design { max_length, clips }
 }
+
+// The design that sews the clips at these positions, in this order.
+pub fn Design.in_order(self, order: [Int]) -> Design {
+  require every at in order { 0 <= at < @clips.size }
+  claim result.max_length == @max_length and identical(result.clips, order.map(at => @clips[at]))
+
+  Design { max_length: @max_length, clips: order.map(at => @clips[at]) }
+}

@@ -88,7 +88,7 @@ spec fn along(start: Int, end: Int, part: Int, whole: Int) -> Int {
 
 // Whether the point that's `i` out of `whole` of the way along `a`, and the one that's `j` out of
 // `whole` along `b`, are within a thread's width of each other.
-spec fn are_close(a: Stitch, b: Stitch, i: Int, j: Int, whole: Int) -> Bool {
+pub spec fn are_close(a: Stitch, b: Stitch, i: Int, j: Int, whole: Int) -> Bool {
   across = along(b.from.x, b.to.x, j, whole) - along(a.from.x, a.to.x, i, whole)
   down = along(b.from.y, b.to.y, j, whole) - along(a.from.y, a.to.y, i, whole)
   whole > 0

@@ -1,0 +1,95 @@
+import ./design { lines, straight }
+import ./drawing { Drawing, corners }
+import ./thread { Thread }
+
+fn order_for(design: Design) -> List<Int>? { regroup(design)?.order }
+
+test "shapes that are apart are gathered by thread" {
+  design = lines([
+    (:gold, straight((0, 0), (90, 0))),
+    (:navy, straight((0, 20), (90, 20))),
+    (:gold, straight((0, 40), (90, 40))),
+    (:navy, straight((0, 60), (90, 60))),
+  ])
+  expect order_for(design) == [0, 2, 1, 3]
+}
+
+test "a shape that's sandwiched stays where it is" {
+  design = lines([
+    (:gold, straight((0, 0), (90, 0))),
+    (:navy, straight((40, -20), (40, 60))),
+    (:gold, straight((0, 40), (90, 40))),
+  ])
+  expect order_for(design) is none
+  expect order_for(Design()) is none
+}
+
+test "the first thread waits if that saves a change" {
+  design = lines([
+    (:gold, straight((0, 0), (20, 0))),
+    (:navy, straight((40, 20), (40, 60))),
+    (:gold, straight((0, 40), (90, 40))),
+  ])
+  expect order_for(design) == [1, 0, 2]
+}
+
+test "a speck in the middle of a fill overlaps it, though it's far from the edge" {
+  patch = Drawing {
+    nodes: corners([(0, 0), (200, 0), (200, 200), (0, 200)]),
+    is_closed: true,
+    style: :fill(30),
+  }
+
+  speck = straight((100, 100), (101, 100))
+  expect order_for(lines([(:gold, speck), (:navy, patch), (:gold, speck)])) is none
+}
+
+test "half of a split shape doesn't pass a shape that overlaps its other half" {
+  var design = lines([
+    (:gold, straight((0, 0), (200, 0))),
+    (:navy, straight((10, -20), (10, 20))),
+    (:poppy, straight((0, 15), (20, 15))),
+  ])
+  design.split(0, 5)
+  design.set_thread(1, :poppy)
+  expect order_for(design) is none
+}
+
+type Peg = Int where 0 <= it <= 4
+type Spool = Int where 0 <= it <= 2
+
+// A short line on a coarse grid, so that some of a handful cross and some don't.
+data Stroke { spool: Spool, x: Peg, y: Peg, is_upright: Bool }
+
+fn Stroke.pegs(self) -> List<(Int, Int)> {
+  List.filled_by(3, i => if @is_upright { (@x, @y + i) } else { (@x + i, @y) })
+}
+
+fn Stroke.meets(self, other: Stroke) -> Bool { @pegs().any(peg => other.pegs().has(peg)) }
+
+// Tries every order that keeps the strokes that meet in theirs.
+fn least_changes(left: [Stroke], spool: Spool?) -> Int {
+  var costs = List<Int>()
+  for at, stroke in left {
+    if left[..at].any(other => other.meets(stroke)) { continue }
+    change = if spool is none or spool == stroke.spool { 0 } else { 1 }
+    costs.push(change + least_changes(left[..at] + left[at + 1..], stroke.spool))
+  }
+
+  costs.min() else 0
+}
+
+test "a small design gets the best order that there is" (strokes: [Stroke; 7]) {
+  design = lines(strokes.map(stroke => {
+    (start, end) = (stroke.pegs()[0], stroke.pegs()[2])
+    (Thread.all[stroke.spool], straight((start.0 * 30, start.1 * 30), (end.0 * 30, end.1 * 30)))
+  }))
+
+  clips = regroup(design)?.design.clips else design.clips
+  expect thread_changes(clips) == least_changes(strokes, none)
+  for later, over in clips {
+    for under in clips[..later] {
+      expect under.id < over.id or not strokes[under.id - 1].meets(strokes[over.id - 1])
+    }
+  }
+}
