@@ -1,0 +1,75 @@
+// Between two clips of one thread, the needle jumps and leaves a loose thread behind. It has to be
+// snipped by hand, unless later stitches cover it.
+import ./overlap { touch }
+import ./stitch { Stitch }
+import ./vector { Vector }
+
+// A jump is judged in pieces of about this length.
+const piece_length = 2.5
+
+// A stitch covers what's this close to its middle. That's a little more than half a thread, since
+// rounding leaves some rows of a fill a little more than a thread apart.
+const cover_reach = 3.0
+
+pub type Jump {
+  // The position of the clip that it leads to, and how many stitches are sewn before that.
+  pub readonly clip: Int,
+  pub readonly after: Int,
+  pub readonly line: Stitch,
+  // For each piece, how many stitches have been sewn when it's covered, if it ever is.
+  covered_after: List<Int?>,
+}
+
+pub fn Jump.new(clip: Int, after: Int, line: Stitch, stitches: [Stitch]) -> Jump {
+  count = (line.length() / piece_length).ceil().to_int_clamped(1)
+  middles = List.filled_by(count, i => along(line, (F64(i) + 0.5) / F64(count)))
+  var covered_after: List<Int?> = List.filled(count, none)
+  for at in after..stitches.size {
+    if not touch(line, stitches[at]) { continue }
+    (from, to) = (Vector.of(stitches[at].from), Vector.of(stitches[at].to))
+    for i, middle in middles {
+      if covered_after[i] is none and middle.distance_to_line(from, to) <= cover_reach {
+        covered_after[i] = at + 1
+      }
+    }
+  }
+
+  Jump { clip, after, line, covered_after }
+}
+
+fn along(line: Stitch, share: F64) -> Vector {
+  Vector.of(line.from).toward(Vector.of(line.to), share)
+}
+
+// Whether the finished embroidery covers all of it.
+pub fn Jump.is_hidden(self) -> Bool { @covered_after.all(count => count is not none) }
+
+// How much of it shows in the finished embroidery.
+pub fn Jump.length_showing(self) -> F64 {
+  @line.length() * F64(@covered_after.count(count => count is none)) / F64(@covered_after.size)
+}
+
+pub type Cover = stays_loose | covered_later | covered
+
+// A part of a jump that's all covered, or all uncovered, in the same way.
+pub data Part { from: Vector, to: Vector, cover: Cover }
+
+// The jump from end to end, once this many stitches have been sewn.
+pub fn Jump.parts(self, sewn: Int) -> List<Part> {
+  var parts = List<Part>()
+  for i, covered_after in @covered_after {
+    cover: Cover = match covered_after {
+      none => :stays_loose
+      some(count) => if count <= sewn { :covered } else { :covered_later }
+    }
+
+    to = along(@line, F64(i + 1) / F64(@covered_after.size))
+    if edit parts.last() is some(last) and last.cover == cover {
+      last.to = to
+    } else {
+      parts.push(Part { from: along(@line, F64(i) / F64(@covered_after.size)), to, cover })
+    }
+  }
+
+  parts
+}

@@ -1,0 +1,39 @@
+// A design laid out in time, as the playhead sees it. Time is counted in stitches sewn.
+import ./clip { Clip }
+import ./design { Design }
+import ./jump { Jump }
+import ./stitch { Point, Stitch }
+
+// A clip's place on the timeline, which is from `start` stitches sewn to `end`.
+pub data Slot { key id: Int, clip: Clip, start: Int, end: Int }
+
+pub data Sewing { stitches: List<Stitch>, slots: List<Slot>, jumps: List<Jump> }
+
+pub fn Sewing.of(design: Design) -> Sewing {
+  stitches = design.stitches()
+  var slots = List<Slot>(), jumps = List<Jump>(), start = 0
+  for at, clip in design.clips {
+    // The thread is cut at a change, so nothing is left lying there.
+    if at > 0 and design.clips[at - 1].thread == clip.thread {
+      line = Stitch { from: design.clips[at - 1].last_point(), to: clip.first_point() }
+      if line.from != line.to { jumps.push(Jump(at, start, line, stitches)) }
+    }
+
+    slots.push(Slot { id: clip.id, clip, start, end: start + clip.size() })
+    start += clip.size()
+  }
+
+  Sewing { stitches, slots, jumps }
+}
+
+// The clip that the latest stitch belongs to, or the first clip if none has been sewn.
+pub fn Sewing.slot_at(self, sewn: Int) -> Slot? { @slots.first_where(slot => sewn <= slot.end) }
+
+// Where the needle is once this many stitches have been sewn.
+pub fn Sewing.needle(self, sewn: Int) -> Point? {
+  if sewn == 0 { @stitches.first()?.from } else { @stitches.get(sewn - 1)?.to }
+}
+
+pub fn Sewing.jump_to(self, clip: Int) -> Jump? { @jumps.first_where(jump => jump.clip == clip) }
+
+pub fn Sewing.loose_jumps(self) -> Int { @jumps.count(jump => not jump.is_hidden()) }

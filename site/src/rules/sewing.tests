@@ -1,0 +1,58 @@
+import ./design { lines, straight }
+import ./drawing { Drawing, corners }
+import ./jump { Cover }
+import ./stitch { Across, line, point }
+import ./thread { Thread }
+
+// Two gold lines, with a jump from (0, 0) to (100, 0) between them.
+fn gold_lines() -> List<(Thread, Drawing)> {
+  [(:gold, straight((-40, 0), (0, 0))), (:gold, straight((100, 0), (140, 0)))]
+}
+
+fn patch(left: Across, right: Across) -> (Thread, Drawing) {
+  nodes = corners([(left, -30), (right, -30), (right, 30), (left, 30)])
+  (:navy, Drawing { nodes, is_closed: true, style: :fill(60) })
+}
+
+fn covers(jump: Jump, sewn: Int) -> List<Cover> { jump.parts(sewn).map(part => part.cover) }
+
+test "clips of one thread have a jump between them" {
+  sewing = Sewing.of(lines(gold_lines()))
+  expect sewing.jumps.map(jump => (jump.clip, jump.after, jump.line))
+    == [(1, 2, line(0, 0, 100, 0))]
+  expect sewing.loose_jumps() == 1
+  expect sewing.jumps[0].length_showing() == 97.5
+}
+
+test "a thread change leaves no jump, and nor does a split" {
+  var design = lines(gold_lines())
+  design.set_thread(1, :navy)
+  design.split(0, 1)
+  expect Sewing.of(design).jumps.is_empty()
+}
+
+test "a later fill hides a jump, once it has been sewn" {
+  sewing = Sewing.of(lines(gold_lines() + [patch(-10, 110)]))
+  expect sewing.jumps[0].is_hidden() and sewing.loose_jumps() == 0
+  expect covers(sewing.jumps[0], 3) == [:covered_later, :covered]
+  expect covers(sewing.jumps[0], sewing.stitches.size) == [:covered]
+}
+
+test "an earlier fill hides nothing" {
+  sewing = Sewing.of(lines([patch(-10, 110)] + gold_lines()))
+  expect sewing.jumps[0].length_showing() == 97.5
+}
+
+test "a fill over the middle leaves both ends showing" {
+  sewing = Sewing.of(lines(gold_lines() + [patch(30, 70)]))
+  jump = sewing.jumps[0]
+  expect not jump.is_hidden() and jump.length_showing().is_near(55.0, 2.5)
+  expect covers(jump, sewing.stitches.size) == [:stays_loose, :covered, :stays_loose, :covered]
+}
+
+test "the needle is at the end of the latest stitch" {
+  sewing = Sewing.of(lines(gold_lines()))
+  expect [0, 2, 3].map(sewn => sewing.needle(sewn)) == [point(-40, 0), point(0, 0), point(120, 0)]
+  expect [0, 2, 3].map(sewn => sewing.slot_at(sewn)?.id) == [1, 1, 2]
+  expect Sewing.of(Design()).needle(0) is none
+}
