@@ -1,0 +1,21 @@
+// The hoop, with the embroidery in it.
+import extra/zoomable { Zoom, Zoomable }
+import ./cloth { Cloth }
+import ./studio
+
+pub view Hoop() {
+  var zoom = Zoom.new()
+
+  <Zoomable label="Hoop" class="stage" zoom={edit @zoom} fills wheel_zooms most={6.0}>
+    <div class="hoop">
+      <Cloth
+        class="cloth"
+        sewing={studio.sewing}
+        zoom={@zoom.scale}
+        sewn={studio.sewing.stitches.size}
+        role="img"
+        aria-label="The embroidery"
+      />
+    </div>
+  </Zoomable>
+}
