@@ -6,6 +6,8 @@
   --spacing: 3.5px;
   --font-size: 14px;
   --font-heading: "Iowan Old Style", "Palatino Linotype", Palatino, Georgia, serif;
+  --loose: #f0158b;
+  --hidden: #089a9c;
   --linen:
     repeating-linear-gradient(0deg, rgb(120 90 50 / 0.05) 0 1px, transparent 1px 3px),
     repeating-linear-gradient(90deg, rgb(120 90 50 / 0.05) 0 1px, transparent 1px 3px),
@@ -41,4 +43,31 @@
   position: relative;
   min-height: 0;
   background: var(--accent);
+}
+
+.deck {
+  grid-area: timeline;
+  padding: 0.5rem 1rem 0.3rem;
+  border-top: 1px solid var(--border);
+}
+
+.deck-bar {
+  display: flex;
+  flex-wrap: wrap;
+  align-items: center;
+  gap: 0.4rem 1rem;
+
+  > :first-child {
+    flex: 1 1 36rem;
+  }
+}
+
+.spool {
+  flex: none;
+  display: inline-block;
+  width: 0.95em;
+  height: 0.95em;
+  border-radius: 0.25em;
+  background-image: repeating-linear-gradient(170deg, rgb(255 255 255 / 0.25) 0 1px, transparent 1px 3px);
+  box-shadow: inset 0 0 0 1px color-mix(in srgb, var(--foreground) 30%, transparent);
 }

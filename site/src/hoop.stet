@@ -1,6 +1,8 @@
 // The hoop, with the embroidery in it.
 import extra/zoomable { Zoom, Zoomable }
-import ./cloth { Cloth }
+import ./cloth { Cloth, picture_height, picture_width }
+import ./marks { JumpMarks, Needle }
+import ./playback
 import ./studio
 
 pub view Hoop() {
@@ -12,10 +14,17 @@ pub view Hoop() {
         class="cloth"
         sewing={studio.sewing}
         zoom={@zoom.scale}
-        sewn={studio.sewing.stitches.size}
+        sewn={playback.sewn}
         role="img"
         aria-label="The embroidery"
       />
+      <svg
+        viewBox="{-picture_width / 2} {-picture_height / 2} {picture_width} {picture_height}"
+        aria-hidden="true"
+      >
+        <JumpMarks/>
+        <Needle/>
+      </svg>
     </div>
   </Zoomable>
 }

@@ -127,7 +127,11 @@ fn add_petals(
   width: Int,
 ) {
   for i in 0..count {
-    add(edit design, "{plant} petal", thread, petal(center, 360 * i / count - 80, length, width))
+    heading = 360 * i / count - 80
+    add(edit design, "{plant} petal", thread, petal(center, heading, length, width))
+
+    // Each petal is sewn toward the next, which keeps the jumps short.
+    if rows(heading) != heading { design.reverse(design.clips.size - 1) }
   }
 }
 

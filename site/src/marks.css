@@ -1,0 +1,74 @@
+.jump line {
+  stroke-linecap: round;
+}
+
+.stays_loose {
+  stroke: var(--loose);
+  stroke-width: 5;
+  stroke-dasharray: 10 10;
+}
+
+.covered_later {
+  stroke: var(--hidden);
+  stroke-width: 5;
+  stroke-dasharray: 10 10;
+}
+
+.covered {
+  stroke: var(--hidden);
+  stroke-width: 4;
+  stroke-dasharray: 0 10;
+}
+
+/* A white edge keeps a mark readable over thread of any color. */
+g.jump {
+  filter: drop-shadow(0 0 1.5px white) drop-shadow(0 0 1px white);
+}
+
+.key {
+  display: flex;
+  flex-wrap: wrap;
+  align-items: center;
+  gap: 0.25rem 0.9rem;
+  font-size: 0.85rem;
+  color: var(--muted-foreground);
+
+  span {
+    display: flex;
+    align-items: center;
+    gap: 0.3rem;
+  }
+
+  svg {
+    width: 2.2rem;
+  }
+
+  line {
+    stroke-width: 6;
+  }
+}
+
+.needle {
+  filter: drop-shadow(5px 4px 3px rgb(0 0 0 / 0.35));
+
+  circle {
+    fill: none;
+    stroke: white;
+    stroke-width: 3;
+  }
+
+  .strand {
+    fill: none;
+    stroke-width: 3;
+  }
+
+  .steel {
+    fill: #dfe3e8;
+    stroke: #4d545e;
+    stroke-width: 1.5;
+  }
+
+  ellipse {
+    fill: #4d545e;
+  }
+}

@@ -1,0 +1,61 @@
+// What's drawn over the cloth to explain the sewing: the jumps and the needle.
+import ./playback
+import ./rules/jump { Jump }
+import ./studio
+
+pub var shows_jumps = true
+
+pub view JumpMarks() {
+  if @shows_jumps {
+    for jump in studio.sewing.jumps key jump.clip {
+      if jump.after < playback.sewn { <JumpMark jump={jump}/> }
+    }
+  }
+}
+
+view JumpMark(jump: Jump) {
+  <g class="jump">
+    for i, part in jump.parts(playback.sewn) key i {
+      <line
+        class={part.cover.name}
+        x1={part.from.x}
+        y1={part.from.y}
+        x2={part.to.x}
+        y2={part.to.y}
+      />
+    }
+  </g>
+}
+
+// The key to the jumps' marks, and the switch that shows them.
+pub view JumpKey() {
+  <div class="key">
+    <label><input type="checkbox" role="switch" checked={edit @shows_jumps}/>"Mark jumps"</label>
+    <span><Sample cover="stays_loose"/>"Stays loose"</span>
+    <span><Sample cover="covered_later"/>"Covered later"</span>
+    <span><Sample cover="covered"/>"Covered"</span>
+  </div>
+}
+
+view Sample(cover: Literal) {
+  <svg class="jump" viewBox="0 -15 80 30" aria-hidden="true">
+    <line class={cover} x1="4" x2="76"/>
+  </svg>
+}
+
+pub view Needle() {
+  if playback.sewn < playback.total and studio.sewing.needle(playback.sewn) is some(at) {
+    <g class="needle" transform="translate({at.x} {at.y})">
+      <circle r="20"/>
+      <g transform="rotate(24)">
+        <path
+          class="strand"
+          d="M0-26C40-60 30-120 12-190"
+          stroke={playback.slot?.clip.thread.color else "none"}
+        />
+        <path class="steel" d="M0 0L-5-24V-120H-9V-170H9V-120H5V-24Z"/>
+        <ellipse cy="-26" rx="1.8" ry="7"/>
+      </g>
+    </g>
+  }
+}

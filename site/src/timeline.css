@@ -1,0 +1,159 @@
+.timeline {
+  --lane: clamp(13px, 1.9dvh, 18px);
+  --ruler: 1.7rem;
+  display: grid;
+  grid-template-columns: auto minmax(0, 1fr);
+  gap: 0.9rem;
+  padding-inline-end: 0.5rem;
+  font-size: 11.5px;
+  user-select: none;
+}
+
+.names {
+  margin: var(--ruler) 0 0;
+  padding: 0;
+  min-width: 7.2rem;
+  list-style: none;
+
+  li {
+    display: flex;
+    align-items: center;
+    gap: 0.4rem;
+    height: var(--lane);
+    margin: 0;
+    white-space: nowrap;
+  }
+
+  .jumps-name {
+    height: 1.5rem;
+    margin-top: auto;
+    color: var(--muted-foreground);
+  }
+}
+
+.names,
+.tracks {
+  position: relative;
+  display: flex;
+  flex-direction: column;
+}
+
+.ruler {
+  position: relative;
+  height: var(--ruler);
+  border-bottom: 1px solid var(--border);
+  color: var(--muted-foreground);
+
+  span {
+    position: absolute;
+    bottom: 0;
+    padding-left: 4px;
+    border-left: 1px solid var(--input);
+  }
+
+  /* The slider can't be seen, and the playhead stands in for its thumb. */
+  input {
+    position: absolute;
+    inset: 0 -8px;
+    width: calc(100% + 16px);
+    height: 100%;
+    min-height: 0;
+    margin: 0;
+    opacity: 0;
+    cursor: ew-resize;
+  }
+}
+
+.playhead {
+  position: absolute;
+  inset-block: 0.3rem 0;
+  width: 2px;
+  margin-left: -1px;
+  background: var(--foreground);
+  pointer-events: none;
+
+  &::before {
+    content: "";
+    position: absolute;
+    left: -6px;
+    width: 14px;
+    height: 14px;
+    border-radius: 4px 4px 7px 7px;
+    background: inherit;
+  }
+}
+
+.tracks:has(input:focus-visible) .playhead::before {
+  outline: 2px solid var(--ring);
+  outline-offset: 1px;
+}
+
+.lanes {
+  position: relative;
+  flex: 1;
+  background: repeating-linear-gradient(var(--secondary) 0 var(--lane), transparent 0 calc(2 * var(--lane)));
+
+  p {
+    margin: 0;
+    padding: 1.5rem;
+    font-size: 1rem;
+    text-align: center;
+  }
+}
+
+.clip {
+  position: absolute;
+  height: var(--lane);
+  min-width: 3px;
+  border-radius: 3px;
+  background-image: repeating-linear-gradient(115deg, rgb(255 255 255 / 0.2) 0 1px, transparent 1px 4px);
+  box-shadow: inset 0 0 0 1px color-mix(in srgb, var(--foreground) 35%, transparent);
+}
+
+@media (prefers-reduced-motion: no-preference) {
+  .clip {
+    transition: left 0.5s, top 0.5s, width 0.5s;
+  }
+}
+
+.jumps {
+  position: relative;
+  height: 1.5rem;
+  border-top: 1px solid var(--border);
+}
+
+/* A loose jump is a solid diamond and a hidden one is a ring, so color isn't all that tells them apart. */
+.pin {
+  position: absolute;
+  top: 0.45rem;
+  width: 9px;
+  height: 9px;
+  min-height: 0;
+  margin-left: -4.5px;
+  padding: 0;
+  border-radius: 1px;
+  background: var(--loose);
+  rotate: 45deg;
+}
+
+.pin.hidden-jump {
+  border: 2px solid var(--hidden);
+  border-radius: 50%;
+  background: var(--background);
+}
+
+@media (max-width: 40rem) {
+  .names {
+    min-width: 0;
+    width: 0.9rem;
+    overflow: hidden;
+  }
+
+  .jumps-name {
+    visibility: hidden;
+  }
+
+  .ruler span:nth-child(even) {
+    display: none;
+  }
+}
