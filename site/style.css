@@ -23,21 +23,6 @@
   height: 100dvh;
 }
 
-.bar {
-  grid-area: bar;
-  display: flex;
-  align-items: center;
-  gap: 0.5rem;
-  padding: 0.5rem 1rem;
-  border-bottom: 1px solid var(--border);
-
-  h1 {
-    margin: 0;
-    font-size: 1.35rem;
-    color: var(--primary-text);
-  }
-}
-
 .table {
   grid-area: table;
   position: relative;

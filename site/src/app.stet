@@ -1,4 +1,6 @@
+import widgets/toasts { ToastList }
 import widgets/tooltips { Tooltips }
+import ./bar { Bar }
 import ./hoop { Hoop }
 import ./marks { JumpKey }
 import ./timeline { Timeline }
@@ -6,12 +8,13 @@ import ./transport { Transport }
 
 view Page() {
   <div class="app">
-    <header class="bar"><h1>"Topstitch"</h1></header>
+    <Bar/>
     <main class="table"><Hoop/></main>
     <section class="deck" aria-label="Timeline">
       <div class="deck-bar"><Transport/><JumpKey/></div>
       <Timeline/>
     </section>
     <Tooltips/>
+    <ToastList/>
   </div>
 }

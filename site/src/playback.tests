@@ -1,4 +1,5 @@
 import test_tabs { BrowserTab, css, open_tab, wait }
+import ./fixtures { on_screen, open_with, patched_jump, position, three_lines }
 
 with test_tabs
 
@@ -34,4 +35,48 @@ test "a step while it's sewing pauses it" {
   tab.click("Back a stitch")
   wait(1s)
   expect playhead(tab) == before - 1
+}
+
+test "the steps go a stitch or a clip at a time, and the needle follows" {
+  tab = open_with(three_lines())
+  tab.click("Back a clip")
+  expect position(tab) == "Stitch 7 of 10, Middle"
+  expect tab.attribute(css(".needle"), "transform") == "translate(60 100)"
+  tab.click("Back a clip")
+  tab.click("Back a stitch")
+  expect position(tab) == "Stitch 3 of 10, Top"
+  tab.click("Forward a clip")
+  tab.click("Forward a stitch")
+  expect position(tab) == "Stitch 5 of 10, Middle"
+  expect tab.attribute(css(".needle"), "transform") == "translate(20 100)"
+}
+
+test "a jump is marked once it's made, and again once it's covered" {
+  tab = open_with(patched_jump())
+  expect tab.count(css(".hoop .covered")) == 1 and tab.count(css(".hoop .jump line")) == 1
+  tab.click("Jump to Right: all 20.0 mm hidden")
+  expect playhead(tab) == 11 and tab.attribute(css(".hoop .covered_later"), "x1") == "-100"
+  tab.click("Back a stitch")
+  expect tab.count(css(".hoop .jump")) == 0
+  tab.click("Forward a clip")
+  expect tab.count(css(".hoop .jump")) == 1
+  tab.click("Mark jumps")
+  expect tab.count(css(".hoop .jump")) == 0
+}
+
+test "the cloth has the jump's thread until the patch is sewn over it" {
+  tab = open_with(patched_jump())
+  tab.click("Mark jumps")
+  expect hue_at(tab, 0, 0) == "blue" and hue_at(tab, 0, 40) == "blue"
+  tab.click("Back a clip")
+  expect hue_at(tab, 0, 0) == "yellow" and hue_at(tab, 0, 40) == "bare"
+  tab.type("Playhead", "10")
+  expect hue_at(tab, -200, 0) == "yellow" and hue_at(tab, 0, 0) == "bare"
+}
+
+fn hue_at(tab: BrowserTab, x: Int, y: Int) -> Str {
+  wait(50ms)
+  (across, down) = on_screen(tab, x, y)
+  color = tab.color_at(css(".cloth"), across, down)
+  if color.b > color.r { "blue" } else if color.r - color.b > 50 { "yellow" } else { "bare" }
 }

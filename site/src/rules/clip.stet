@@ -73,10 +73,16 @@ pub fn Clip.split(self, count: Int) -> (Clip, Clip) {
 pub fn Clip.recut(self, shape: Frozen<Shape>) -> Clip {
   claim result.id == @id and result.shape.max_length == shape.max_length
 
-  (before, after) = (@shape.stitches.size, shape.stitches.size)
-  start = min((@start * after + before / 2) / before, after - 1)
-  end = ((@end * after + before / 2) / before).clamp(start + 1, after)
+  (start, end) = rescaled(@start, @end, @shape.stitches.size, shape.stitches.size)
   Clip { ..self, shape, start, end }
+}
+
+// Where stitches `start` to `end` out of `before` fall, when there are `after` of them.
+pub fn rescaled(start: Int, end: Int, before: Int, after: Int) -> (Int, Int) {
+  require 0 <= start < end <= before and after > 0
+
+  first = min((start * after + before / 2) / before, after - 1)
+  (first, ((end * after + before / 2) / before).clamp(first + 1, after))
 }
 
 // How often the machine stops for another thread. Threading it at the start doesn't count.

@@ -5,10 +5,24 @@ import ./shape { Shape }
 import ./stitch { MaxLength, Point, Stitch }
 import ./thread { Thread }
 
-pub type Design { pub readonly max_length: MaxLength, pub readonly clips: List<Clip> }
+pub type Design {
+  pub title: Text = "",
+  pub readonly max_length: MaxLength,
+  pub readonly clips: List<Clip>,
+}
   claim every clip in @clips { clip.shape.max_length == @max_length }
 
 pub fn Design.new(max_length: MaxLength = 40) -> Design { Design { max_length, clips: [] } }
+
+// It's none if a clip was stitched to some other maximum.
+pub fn Design.of(title: Str, max_length: MaxLength, take clips: List<Clip>) -> Design? {
+  if clips.any(clip => clip.shape.max_length != max_length) { return none }
+  Design { title, max_length, clips }
+}
+
+pub fn Design.shown_title(self) -> Str {
+  if @title.is_empty() { "Untitled" } else { @title }
+}
 
 // Every stitch, in the order that it's sewn. None is longer than the chosen maximum.
 pub fn Design.stitches(self) -> List<Stitch> {
@@ -111,7 +125,7 @@ pub fn Design.set_max_length(edit self, max_length: MaxLength) {
   claim @max_length == max_length and @clips.size == (old @clips).size
 
   clips = @clips.map(clip => clip.recut(Frozen.of(clip.shape.restitched(max_length))))
-  self = Design { max_length, clips }
+  self = Design { title: @title, max_length, clips }
 }
 
 // The design that sews the clips at these positions, in this order.
@@ -119,5 +133,5 @@ pub fn Design.in_order(self, order: [Int]) -> Design {
   require every at in order { 0 <= at < @clips.size }
   claim result.max_length == @max_length and identical(result.clips, order.map(at => @clips[at]))
 
-  Design { max_length: @max_length, clips: order.map(at => @clips[at]) }
+  Design { ..self, clips: order.map(at => @clips[at]) }
 }

@@ -7,6 +7,7 @@ import ./vector { Vector }
 
 pub fn meadow() -> Design {
   var design = Design()
+  design.title = "Meadow"
   add_poppy(edit design)
   add_daisy(edit design)
   add_cornflower(edit design)

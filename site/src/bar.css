@@ -1,0 +1,31 @@
+.bar {
+  grid-area: bar;
+  display: flex;
+  flex-wrap: wrap;
+  align-items: center;
+  gap: 0.25rem;
+  padding: 0.45rem 1rem;
+  border-bottom: 1px solid var(--border);
+}
+
+h1 {
+  display: flex;
+  align-items: center;
+  gap: 0.4rem;
+  margin: 0 0.75rem 0 0;
+  font-size: 1.4rem;
+  color: var(--primary-text);
+}
+
+.title {
+  flex: 1 1 8rem;
+  width: 0;
+  max-width: 14rem;
+  font-weight: 600;
+}
+
+.title:not(:hover, :focus) {
+  border-color: transparent;
+  background: none;
+  box-shadow: none;
+}

@@ -1,0 +1,79 @@
+// The bar along the top, for what concerns the whole design.
+import icons { Icon }
+import json
+import uploads
+import widgets/menus { Menu, MenuItem }
+import widgets/toasts
+import ./controls { IconButton }
+import ./playback
+import ./rules/design { Design }
+import ./rules/samples
+import ./rules/saved { Saved, read_saved }
+import ./studio
+
+pub view Bar() {
+  <header class="bar">
+    <h1><Icon name={icons.spool}/>"Topstitch"</h1>
+    <input
+      class="title"
+      aria-label="Design title"
+      placeholder="Untitled"
+      maxlength="60"
+      value={studio.design.title}
+      on.change={studio.change(it => it.title = value.trim())}
+    />
+    <Menu class="ghost">
+      view label() { "New" <Icon name={icons.chevron_down}/> }
+      <MenuItem on.click={open(Design())}>"Empty hoop"</MenuItem>
+      <MenuItem on.click={open(samples.meadow())}>"Meadow sample"</MenuItem>
+    </Menu>
+    <uploads.FileButton
+      class="ghost"
+      accept=".json"
+      multiple={false}
+      on.files={for file in value { open_file(file) }}
+    >
+      "Open"
+    </uploads.FileButton>
+    <button class="ghost" on.click={save_file()}>"Save"</button>
+    <IconButton
+      icon={icons.undo_2}
+      label="Undo"
+      disabled={not studio.can_undo}
+      on.click={studio.step_back()}
+    />
+    <IconButton
+      icon={icons.redo_2}
+      label="Redo"
+      disabled={not studio.can_redo}
+      on.click={studio.step_forward()}
+    />
+  </header>
+}
+
+fn open(design: Design) {
+  had_work = not studio.design.clips.is_empty() and studio.design != design
+  studio.change(it => it = design)
+  playback.seek(playback.total)
+  if had_work { toasts.show("Undo brings back the design that was open.") }
+}
+
+action open_file(file: File) {
+  queue if running
+
+  text = await Files.read_text(file) else ""
+  if read_saved(text)?.design() is some(design) {
+    open(design)
+  } else {
+    toasts.show("{Files.name(file)} isn't a Topstitch design.", kind: :error)
+  }
+}
+
+fn save_file() {
+  download(".topstitch.json", "application/json", json.encode(Saved.of(studio.design)))
+}
+
+// Downloads a file that's named for the design.
+pub fn download(ending: Str, content_type: Str, bytes: [u8]) {
+  Files.download(Files.from_bytes("{studio.design.shown_title()}{ending}", content_type, bytes))
+}

@@ -1,0 +1,52 @@
+import test_tabs { open_tab, role, wait }
+import ./fixtures { open_with, position, three_lines }
+
+with test_tabs
+
+test "a new design can be undone, and the latest outlasts a reload" {
+  tab = open_with(three_lines())
+  expect tab.is_disabled("Undo") and position(tab) == "Stitch 10 of 10, Bottom"
+  tab.click("New")
+  tab.click("Empty hoop")
+  expect position(tab) == "Stitch 0 of 0" and tab.is_disabled("Sew")
+  tab.click("Undo")
+  expect tab.value("Design title") == "Lines"
+  tab.click("Redo")
+  tab.reload()
+  expect position(tab) == "Stitch 0 of 0"
+}
+
+test "a saved file opens again, and any other file is refused" {
+  tab = open_with(three_lines())
+  tab.click("Save")
+  file = tab.downloads()[0]
+  expect file.name == "Lines.topstitch.json"
+
+  other = open_tab("/", browser: "other")
+  other.add_file("notes.json", "application/json", "[]".bytes)
+  other.type("Open", "notes.json")
+  expect other.is_visible("notes.json isn't a Topstitch design.") and other.is_disabled("Undo")
+  other.add_file(file.name, "application/json", file.body)
+  other.type("Open", file.name)
+  expect position(other) == "Stitch 10 of 10, Bottom"
+}
+
+test "a second tab follows the first, and can't undo its work" {
+  first = open_with(three_lines())
+  second = open_tab("/")
+  second.type("Design title", "Mine")
+  second.press("enter")
+  first.type("Design title", "Theirs")
+  first.press("enter")
+  expect second.value("Design title") == "Theirs" and second.is_disabled("Undo")
+}
+
+test "a stored design that can't be read is set aside" {
+  tab = open_with(three_lines())
+  tab.store(:local, "design", "nonsense")
+  tab.reload()
+  expect tab.value("Design title") == "Meadow"
+  tab.click("New")
+  tab.click("Empty hoop")
+  expect tab.stored(:local, "design.unread") == "nonsense"
+}
