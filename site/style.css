@@ -56,3 +56,59 @@
   background-image: repeating-linear-gradient(170deg, rgb(255 255 255 / 0.25) 0 1px, transparent 1px 3px);
   box-shadow: inset 0 0 0 1px color-mix(in srgb, var(--foreground) 30%, transparent);
 }
+
+.tools {
+  grid-area: tools;
+  display: flex;
+  flex-direction: column;
+  gap: 0.9rem;
+  padding: 0.8rem 1rem;
+  overflow-y: auto;
+  border-right: 1px solid var(--border);
+
+  .stack {
+    --gap: 0.7rem;
+  }
+
+  > footer {
+    margin-top: auto;
+    padding-top: 0.7rem;
+    border-top: 1px solid var(--border);
+  }
+}
+
+.order {
+  grid-area: order;
+  display: flex;
+  flex-direction: column;
+  min-height: 0;
+  border-left: 1px solid var(--border);
+}
+
+.note {
+  margin: 0;
+  font-size: 0.88rem;
+  line-height: 1.4;
+}
+
+.rack {
+  display: grid;
+  grid-template-columns: repeat(8, 1fr);
+  gap: 3px;
+
+  button {
+    display: flex;
+    padding: 2px;
+    border-radius: 7px;
+  }
+
+  [aria-pressed="true"] {
+    box-shadow: 0 0 0 2px var(--foreground);
+  }
+
+  .spool {
+    width: 100%;
+    height: 1.5rem;
+    border-radius: 5px;
+  }
+}

@@ -9,6 +9,7 @@ import ./playback
 import ./rules/design { Design }
 import ./rules/samples
 import ./rules/saved { Saved, read_saved }
+import ./selection
 import ./studio
 
 pub view Bar() {
@@ -54,6 +55,7 @@ pub view Bar() {
 fn open(design: Design) {
   had_work = not studio.design.clips.is_empty() and studio.design != design
   studio.change(it => it = design)
+  selection.clear()
   playback.seek(playback.total)
   if had_work { toasts.show("Undo brings back the design that was open.") }
 }

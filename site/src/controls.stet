@@ -12,5 +12,21 @@ pub view Spool(thread: Thread) {
   <span class="spool" style.background-color={thread.color}></span>
 }
 
+pub view ThreadRack(thread: Thread, on.pick: Thread) {
+  <div class="rack" role="group" aria-label="Thread">
+    for choice in Thread.all {
+      <button
+        class="plain"
+        aria-label={choice.label}
+        data-tip={choice.label}
+        aria-pressed={choice == thread}
+        on.click={on.pick(choice)}
+      >
+        <Spool thread={choice}/>
+      </button>
+    }
+  </div>
+}
+
 // Writes a length in tenths of a millimeter, such as "12.5 mm".
 pub fn length_text(tenths: F64) -> Text { "{(tenths / 10.0).to_fixed(1)} mm" }

@@ -38,3 +38,5 @@ pub fn on_screen(tab: BrowserTab, x: Int, y: Int) -> (F64, F64) {
   box = tab.bounding_box(css(".hoop"))
   (F64(x + 760) * box.width / 1520.0, F64(y + 560) * box.height / 1120.0)
 }
+
+pub fn order(tab: BrowserTab) -> List<Text> { tab.texts(css(".clip-row .name")) }

@@ -2,6 +2,7 @@
 import icons { Icon }
 import ./controls { IconButton }
 import ./playback { Speed }
+import ./selection
 
 pub view Transport() {
   live is_at_start = playback.sewn == 0
@@ -41,6 +42,14 @@ pub view Transport() {
         on.click={playback.to_next_clip()}
       />
     </div>
+    <button
+      disabled={not selection.can_split}
+      data-tip="Split the clip under the playhead"
+      aria-label="Split"
+      on.click={selection.split()}
+    >
+      <Icon name={icons.square_split_horizontal}/>"Split"
+    </button>
     <select aria-label="Speed" value={playback.speed} on.change={playback.set_speed(value)}>
       for speed in Speed.all {
         <option value={speed.name}>"{speed.per_second} a second"</option>

@@ -77,6 +77,12 @@ pub fn Design.move(edit self, from: Int, to: Int) {
   @clips.insert(to, clip)
 }
 
+// The clips that a moved clip would pass, and that it overlaps.
+pub fn Design.crossed_by_move(self, from: Int, to: Int) -> List<Clip> {
+  passed = if from < to { @clips[from + 1..to + 1] } else { @clips[to..from] }
+  passed.filter(clip => clip.overlaps(@clips[from]))
+}
+
 pub fn Design.reverse(edit self, at: Int) {
   require 0 <= at < @clips.size
   claim every point: Point { @pierces(point) == (old self).pierces(point) }

@@ -1,0 +1,26 @@
+.inspector > input {
+  font-weight: 600;
+}
+
+.buttons {
+  display: flex;
+  gap: 0.3rem;
+}
+
+.buttons > button,
+.segmented > button {
+  flex: 1;
+}
+
+.segmented {
+  width: 100%;
+}
+
+.slider {
+  gap: 0.1rem;
+
+  span {
+    display: flex;
+    justify-content: space-between;
+  }
+}

@@ -1,0 +1,115 @@
+// The settings of the selected clip, and of the shape that it's cut from.
+import icons { Icon }
+import ./controls { ThreadRack }
+import ./rules/clip { Clip }
+import ./rules/drawing { Drawing, Style }
+import ./rules/stitch { in_mm }
+import ./selection
+import ./studio
+
+pub view Inspector(clip: Clip) {
+  <div class="stack inspector">
+    <input
+      aria-label="Clip name"
+      maxlength="40"
+      value={clip.name}
+      on.change={rename(clip.id, value)}
+    />
+    <div class="buttons">
+      <button class="small" on.click={selection.reverse()}>
+        <Icon name={icons.arrow_left_right}/>"Reverse"
+      </button>
+      <button class="small" on.click={selection.remove()}>
+        <Icon name={icons.trash_2}/>"Delete"
+      </button>
+    </div>
+    <ThreadRack
+      thread={clip.thread}
+      on.pick={selection.change((design, at) => design.set_thread(at, value))}
+    />
+    <StyleFields drawing={clip.shape.drawing}/>
+    <p class="muted note">"It overlaps {selection.names_of(selection.overlapping)}."</p>
+  </div>
+}
+
+fn rename(id: Int, name: Str) {
+  at = studio.design.position_of(id) else return
+  if not name.is_blank() { studio.change(design => design.rename(at, name.trim())) }
+}
+
+view StyleFields(drawing: Drawing) {
+  fn restyle(style: Style) { selection.redraw(Drawing { ..drawing, style }) }
+
+  <div class="segmented" role="group" aria-label="Stitch style">
+    <button aria-pressed={drawing.style is :running} on.click={restyle(:running)}>"Running"</button>
+    <button
+      aria-pressed={drawing.style is :satin(_)}
+      on.click={if drawing.style is not :satin(_) { restyle(:satin(20)) }}
+    >
+      "Satin"
+    </button>
+    <button
+      aria-pressed={drawing.style is :fill(_)}
+      on.click={if drawing.style is not :fill(_) { restyle(:fill(45)) }}
+    >
+      "Filled"
+    </button>
+  </div>
+  match drawing.style {
+    :running => {}
+    :satin(width) => <Slider
+      label="Width"
+      amount={width}
+      low={10}
+      high={60}
+      unit={:mm}
+      on.set={restyle(:satin(value))}
+    />
+    :fill(angle) => <Slider
+      label="Row angle"
+      amount={angle}
+      low={0}
+      high={179}
+      unit={:degrees}
+      on.set={restyle(:fill(value))}
+    />
+  }
+}
+
+pub view MaxLengthField() {
+  <Slider
+    label="Longest stitch"
+    amount={studio.design.max_length}
+    low={10}
+    high={120}
+    unit={:mm}
+    on.set={studio.change(design => design.set_max_length(value))}
+  />
+}
+
+type Unit = mm | degrees
+
+// Its figure follows the thumb, but the design is only stitched afresh when that's let go.
+view Slider(label: Str, amount: Int, low: Int, high: Int, unit: Unit, on.set: Int) {
+  var held: Int? = none
+  live shown = @held else amount
+  live figure = if unit is :mm { "{in_mm(@shown)} mm" } else { "{@shown}°" }
+
+  <label class="slider">
+    <span>{label} <output class="number muted">{@figure}</output></span>
+    <input
+      type="range"
+      aria-label={label}
+      aria-valuetext={@figure}
+      min={low}
+      max={high}
+      value={@shown}
+      on.input={@held = value}
+      on.change={
+        on.set(value)
+        @held = none
+      }
+      on.blur={@held = none}
+    />
+  </label>
+}

@@ -1,0 +1,79 @@
+// The clip that's selected, and the edits that are made to one clip.
+import widgets/toasts
+import ./playback
+import ./rules/clip { Clip }
+import ./rules/design { Design }
+import ./rules/drawing { Drawing }
+import ./studio
+
+var chosen_id: Int? = none
+
+pub live clip = studio.design.clips.first_where(clip => clip.id == @chosen_id)
+
+// The other clips that regrouping will never swap it with.
+pub live overlapping: List<Clip> = match @clip {
+  some(chosen) =>
+    studio.design.clips.filter(other => other.id != chosen.id and other.overlaps(chosen))
+  none => []
+}
+
+pub live can_split = playback.slot is some(slot) and slot.start < playback.sewn < slot.end
+
+pub fn has(id: Int) -> Bool { @clip?.id == id }
+pub fn overlaps(id: Int) -> Bool { @overlapping.any(other => other.id == id) }
+
+pub fn select(id: Int) { @chosen_id = id }
+pub fn clear() { @chosen_id = none }
+
+// Edits the selected clip, which `make_change` is given the position of.
+pub fn change(make_change: fn(edit Design, Int)) {
+  at = studio.design.position_of(@chosen_id else return) else return
+  studio.change(design => make_change(edit design, at))
+}
+
+pub fn reverse() { change((design, at) => design.reverse(at)) }
+
+pub fn remove() {
+  change((design, at) => design.remove(at))
+  clear()
+}
+
+pub fn redraw(drawing: Drawing) {
+  change((design, at) => {
+    if not design.redraw(at, drawing) {
+      toasts.show("That would leave nothing to sew.", kind: :warning)
+    }
+  })
+}
+
+// Splits the clip under the playhead, and selects its second half.
+pub fn split() {
+  if not @can_split { return }
+  slot = playback.slot else return
+  at = studio.design.position_of(slot.id) else return
+  count = playback.sewn - slot.start
+  playback.seek(playback.sewn)
+  studio.change(design => design.split(at, count))
+  select(studio.design.clips[at + 1].id)
+}
+
+// The designer may change what lies on top, but she's told when she has.
+pub fn move(id: Int, to: Int) {
+  from = studio.design.position_of(id) else return
+  name = studio.design.clips[from].name
+  crossed = studio.design.crossed_by_move(from, to)
+  studio.change(design => design.move(from, to))
+  select(id)
+  if crossed.is_empty() { return }
+  side = if to > from { "over" } else { "under" }
+  toasts.show("{name} is now sewn {side} {names_of(crossed)}.", kind: :warning)
+}
+
+pub fn names_of(clips: [Clip]) -> Text {
+  match clips {
+    [] => "nothing"
+    [only] => only.name
+    [first, second] => "{first.name} and {second.name}"
+    [first, second, ..] => "{first.name}, {second.name} and {clips.size - 2} more"
+  }
+}

@@ -1,0 +1,71 @@
+import test_tabs { css }
+import ./fixtures { open_with, order, patched_jump, position, three_lines }
+
+with test_tabs
+
+test "a clip is split at the playhead, and only between its ends" {
+  tab = open_with(three_lines())
+  expect tab.is_disabled("Split")
+  tab.type("Playhead", "4")
+  expect tab.is_disabled("Split")
+  tab.type("Playhead", "5")
+  tab.click("Split")
+  expect order(tab) == ["Top", "Middle", "Middle 2", "Bottom"]
+  expect tab.texts(css(".clip-row small")) == ["4", "1", "2", "3"]
+  expect tab.value("Clip name") == "Middle 2" and tab.is_disabled("Split")
+  expect tab.count(css(".pin")) == 0
+}
+
+test "a reversed clip starts from its other end" {
+  tab = open_with(three_lines())
+  tab.click("Top")
+  tab.click("Reverse")
+  tab.type("Playhead", "1")
+  expect tab.attribute(css(".needle"), "transform") == "translate(60 0)"
+  tab.click("Undo")
+  expect tab.attribute(css(".needle"), "transform") == "translate(20 0)"
+}
+
+test "a clip is given another thread, renamed and deleted" {
+  tab = open_with(three_lines())
+  tab.click("Middle")
+  tab.click("Gold")
+  expect tab.texts(css(".names li")) == ["Gold", "Jumps"] and tab.count(css(".pin")) == 2
+  tab.type("Clip name", "Rung")
+  tab.click("Top")
+  tab.type("Clip name", " ")
+  tab.press("enter")
+  expect order(tab) == ["Top", "Rung", "Bottom"] and tab.value("Clip name") == "Top"
+  tab.click("Delete")
+  expect order(tab) == ["Rung", "Bottom"] and not tab.is_visible("Clip name")
+}
+
+test "moving a clip across one that it overlaps is allowed, and pointed out" {
+  tab = open_with(patched_jump())
+  tab.click("Patch")
+  expect tab.is_visible("It overlaps Left and Right.")
+  tab.press_in(css("li:has(#clip-3) > button:not(.clip-row)"), "space")
+  tab.press("up")
+  tab.press("space")
+  expect order(tab) == ["Left", "Patch", "Right"]
+  expect tab.is_visible("Patch is now sewn under Right.")
+}
+
+test "a shorter longest stitch sews the design afresh" {
+  tab = open_with(three_lines())
+  tab.type("Longest stitch", "12")
+  expect position(tab) == "Stitch 20 of 20, Bottom" and tab.is_visible("1.2 mm")
+  tab.click("Undo")
+  expect position(tab) == "Stitch 10 of 10, Bottom" and tab.is_visible("4.0 mm")
+}
+
+test "a line becomes satin, but can't be filled" {
+  tab = open_with(three_lines())
+  tab.click("Top")
+  tab.click("Filled")
+  expect tab.is_visible("That would leave nothing to sew.") and tab.is_disabled("Undo")
+  tab.click("Satin")
+  expect tab.texts(css(".clip-row small")) == ["40", "3", "3"]
+  tab.type("Width", "60")
+  expect tab.texts(css(".clip-row small")) == ["80", "3", "3"]
+}
