@@ -5,6 +5,7 @@ import ./clip_list { ClipList }
 import ./hoop { Hoop }
 import ./inspector { Inspector, MaxLengthField }
 import ./marks { JumpKey }
+import ./proposal { ProposalCard }
 import ./selection
 import ./timeline { Timeline }
 import ./transport { Transport }
@@ -18,6 +19,7 @@ view Page() {
     </section>
     <main class="table"><Hoop/></main>
     <section class="order" aria-label="Order">
+      <ProposalCard/>
       <ClipList/>
     </section>
     <section class="deck" aria-label="Timeline">

@@ -1,7 +1,8 @@
 // The design that's open, which is kept in the browser as it changes.
-import storage
 import extra/undo
+import storage
 import ./rules/design { Design }
+import ./rules/regroup { regroup }
 import ./rules/samples
 import ./rules/saved { Saved, read_saved }
 import ./rules/sewing { Sewing }
@@ -13,38 +14,60 @@ live kept = storage.slot(
   on.outside_change: take_kept(),
 )
 
-pub var design = kept_design()
+// The design in the designer's own order.
+pub var own = kept_design()
+pub var is_previewing = false
 var history = undo.History<Design>.new(200)
 
+pub live proposal = regroup(@own)
+
+// What the page shows, which is the proposal while that's being previewed.
+pub live design = if @is_previewing and @proposal is some(proposal) { proposal.design } else { @own }
 pub live sewing = Sewing.of(@design)
-pub live can_undo = @history.can_undo()
+
+pub live can_undo = @is_previewing or @history.can_undo()
 pub live can_redo = @history.can_redo()
 
-// Makes an edit, as one step that can be undone.
+// Edits the design that's shown, as one step that can be undone. So editing a proposal accepts it.
 pub fn change(make_change: fn(edit Design)) {
   var changed = @design
   make_change(edit changed)
-  if changed == @design { return }
-  @history.record(replace(edit @design, changed))
-  keep()
+  if changed != @design { adopt(changed) }
+}
+
+pub fn preview_proposal() { @is_previewing = @proposal is not none }
+pub fn dismiss_proposal() { @is_previewing = false }
+
+pub fn accept_proposal() {
+  if @is_previewing { adopt(@design) }
 }
 
 pub fn step_back() {
-  if @history.undo(edit @design) { keep() }
+  if @is_previewing { return dismiss_proposal() }
+  if @history.undo(edit @own) { keep() }
 }
 
 pub fn step_forward() {
-  if @history.redo(edit @design) { keep() }
+  if @history.redo(edit @own) { keep() }
+}
+
+fn adopt(take next: Design) {
+  @history.record(replace(edit @own, next))
+  keep()
+}
+
+fn keep() {
+  @is_previewing = false
+  @kept.set(Saved.of(@own))
 }
 
 fn kept_design() -> Design {
   @kept.value.design() else panic("read_saved only lets sound designs in")
 }
 
-fn keep() { @kept.set(Saved.of(@design)) }
-
 // Another tab has saved. Undoing from here would erase its work, so the history goes.
 fn take_kept() {
-  @design = kept_design()
+  @own = kept_design()
+  @is_previewing = false
   @history.clear()
 }

@@ -1,0 +1,57 @@
+// What the order costs a customer, and the offer of a better one.
+import icons { Icon }
+import ./rules/clip { thread_changes }
+import ./rules/sewing { Sewing }
+import ./studio
+
+pub view ProposalCard() {
+  live changes = thread_changes(studio.design.clips)
+  live threads = Set.of(studio.design.clips.map(clip => clip.thread)).size
+
+  <div class="proposal" class.previewing={studio.is_previewing}>
+    <dl>
+      <Figure
+        label="Thread changes"
+        now={@changes}
+        before={if studio.is_previewing { thread_changes(studio.own.clips) } else { none }}
+      />
+      <Figure
+        label="Jumps to snip"
+        now={studio.sewing.loose_jumps()}
+        before={if studio.is_previewing { Sewing.of(studio.own).loose_jumps() } else { none }}
+      />
+    </dl>
+    if studio.is_previewing {
+      <p class="note">
+        "The same shapes lie on top. Sew it to check, or edit it to make it yours."
+      </p>
+      <div class="row">
+        <button class="primary" autofocus on.click={studio.accept_proposal()}>
+          "Use this order"
+        </button>
+        <button on.click={studio.dismiss_proposal()}>"Keep mine"</button>
+      </div>
+    } else if studio.proposal is some(proposal) {
+      <button class="primary" on.click={studio.preview_proposal()}>
+        <Icon name={icons.wand_sparkles}/>
+        "Regroup to {thread_changes(proposal.design.clips).with_noun("change")}"
+      </button>
+    } else if @changes >= max(@threads, 1) {
+      <p class="note muted">
+        "No order with fewer changes was found that keeps the same shapes on top."
+      </p>
+    } else if @threads > 0 {
+      <p class="note muted">"Each thread goes on the machine just once."</p>
+    }
+  </div>
+}
+
+view Figure(label: Str, now: Int, before: Int?) {
+  <div>
+    <dt>{label}</dt>
+    <dd class="number">
+      if before is some(count) { <span class="muted">"{count} → "</span> }
+      "{now}"
+    </dd>
+  </div>
+}
