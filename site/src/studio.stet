@@ -1,6 +1,6 @@
 // The design that's open, which is kept in the browser as it changes.
-import extra/undo
 import storage
+import extra/undo
 import ./rules/design { Design }
 import ./rules/regroup { regroup }
 import ./rules/samples
@@ -22,7 +22,12 @@ var history = undo.History<Design>.new(200)
 pub live proposal = regroup(@own)
 
 // What the page shows, which is the proposal while that's being previewed.
-pub live design = if @is_previewing and @proposal is some(proposal) { proposal.design } else { @own }
+pub live design = if @is_previewing and @proposal is some(proposal) {
+  proposal.design
+} else {
+  @own
+}
+
 pub live sewing = Sewing.of(@design)
 
 pub live can_undo = @is_previewing or @history.can_undo()

@@ -3,6 +3,7 @@ import ./clip { Clip, thread_changes }
 import ./design { Design }
 import ./overlap { any_touch, are_close, close_stitches_touch, touch }
 import ./search { Job, fewest_changes }
+import ./tour { with_short_jumps }
 
 // `order` gives the position that each of the design's clips used to have.
 pub data Proposal { design: Design, order: List<Int> }
@@ -33,7 +34,7 @@ pub fn regroup(design: Design) -> Proposal? {
   }
 
   jobs = jobs_for(design.clips)
-  order = fewest_changes(jobs)
+  order = with_short_jumps(fewest_changes(jobs), jobs)
   if not is_allowed(order, jobs) { panic("the search found an order that isn't allowed") }
   regrouped = design.in_order(order)
   if thread_changes(regrouped.clips) >= thread_changes(design.clips) { return none }
@@ -49,11 +50,16 @@ fn jobs_for(clips: [Clip]) -> List<Job> {
     }
   }
 
-  List.filled_by(clips.size, at => Job { thread: clips[at].thread, beneath: beneath(clips, at) })
+  List.filled_by(clips.size, at => Job {
+    thread: clips[at].thread,
+    first: clips[at].first_point(),
+    last: clips[at].last_point(),
+    beneath: beneath(clips, at),
+  })
 }
 
 // The positions of the earlier clips that this one lies over.
-pub fn beneath(clips: [Clip], upper: Int) -> List<Int> {
+fn beneath(clips: [Clip], upper: Int) -> List<Int> {
   require 0 <= upper < clips.size
   claim every lower in 0..upper {
     result.has(lower) == any_touch(clips[lower].shape.stitches, clips[upper].shape.stitches)

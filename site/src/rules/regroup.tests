@@ -55,6 +55,16 @@ test "half of a split shape doesn't pass a shape that overlaps its other half" {
   expect order_for(design) is none
 }
 
+test "a thread's clips are sewn in the order that keeps its jumps short" {
+  design = lines([
+    (:gold, straight((0, 0), (20, 0))),
+    (:gold, straight((200, 0), (220, 0))),
+    (:navy, straight((0, 60), (90, 60))),
+    (:gold, straight((100, 0), (120, 0))),
+  ])
+  expect order_for(design) == [0, 3, 1, 2]
+}
+
 type Peg = Int where 0 <= it <= 4
 type Spool = Int where 0 <= it <= 2
 

@@ -3,13 +3,14 @@
 //
 // Once a thread is on the machine, it never hurts to sew every clip that's ready for it. So the
 // only choice is which thread goes on next, and this tries the choices a thread at a time.
+import ./stitch { Point }
 import ./thread { Thread }
 
 // Only this many plans are carried on from each round, so a tangled design may miss its best order.
 const plans_kept = 64
 
-// A clip's thread, and the positions of the earlier clips that have to be sewn before it.
-pub data Job { thread: Thread, beneath: List<Int> }
+// A clip's thread and ends, and the positions of the earlier clips that have to be sewn before it.
+pub data Job { thread: Thread, first: Point, last: Point, beneath: List<Int> }
 
 data Plan { order: List<Int>, is_sewn: List<Bool> }
 
