@@ -12,7 +12,7 @@ pub const picture_height = 2 * (half_height + margin)
 // Thread shines most where it lies across the light, which comes from the top left.
 const light = Vector { x: 0.6, y: 0.8 }
 
-pub view Cloth(sewing: Sewing, sewn: Int, zoom: F64 = 1.0, ...canvas) {
+pub view Cloth(sewing: Sewing, sewn: Int, shows_jumps: Bool, zoom: F64 = 1.0, ...canvas) {
   var pen: CanvasRenderingContext2D? = none
   var pixel_ratio = window.device_pixel_ratio
 
@@ -21,7 +21,7 @@ pub view Cloth(sewing: Sewing, sewn: Int, zoom: F64 = 1.0, ...canvas) {
 
   // While it plays, only the new stitches are painted.
   task keep_painted {
-    restart on @pen, @resolution, sewing
+    restart on @pen, @resolution, sewing, shows_jumps
 
     context = @pen else return
     await next_draw()
@@ -33,7 +33,7 @@ pub view Cloth(sewing: Sewing, sewn: Int, zoom: F64 = 1.0, ...canvas) {
         painted = 0
       }
 
-      paint(context, sewing, painted, sewn)
+      paint(context, sewing, painted, sewn, shows_jumps)
       painted = sewn
       await until sewn != painted
     }
@@ -54,10 +54,10 @@ fn wipe(pen: CanvasRenderingContext2D, resolution: Int) {
   pen.line_cap = :round
 }
 
-fn paint(pen: CanvasRenderingContext2D, sewing: Sewing, from: Int, to: Int) {
+fn paint(pen: CanvasRenderingContext2D, sewing: Sewing, from: Int, to: Int, shows_jumps: Bool) {
   for position, slot in sewing.slots {
     color = slot.clip.thread.color
-    if from <= slot.start < to and sewing.jump_to(position) is some(jump) {
+    if shows_jumps and from <= slot.start < to and sewing.jump_to(position) is some(jump) {
       paint_line(pen, Vector.of(jump.line.from), Vector.of(jump.line.to), color, 1.8)
     }
 

@@ -14,7 +14,7 @@ pub view Hoop() {
         class="cloth"
         sewing={studio.sewing}
         zoom={@zoom.scale}
-        sewn={playback.sewn}
+        sewn={playback.sewn} shows_jumps={marks.shows_jumps}
         role="img"
         aria-label="The embroidery"
       />

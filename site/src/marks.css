@@ -4,14 +4,14 @@
 
 .stays_loose {
   stroke: var(--loose);
-  stroke-width: 5;
-  stroke-dasharray: 10 10;
+  stroke-width: 3;
+  stroke-dasharray: 11 9;
 }
 
 .covered_later {
   stroke: var(--hidden);
-  stroke-width: 5;
-  stroke-dasharray: 10 10;
+  stroke-width: 3;
+  stroke-dasharray: 11 9;
 }
 
 .covered {
@@ -22,7 +22,7 @@
 
 /* A white edge keeps a mark readable over thread of any color. */
 g.jump {
-  filter: drop-shadow(0 0 1.5px white) drop-shadow(0 0 1px white);
+  filter: drop-shadow(0 0 1.2px white);
 }
 
 .key {

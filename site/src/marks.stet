@@ -27,10 +27,10 @@ view JumpMark(jump: Jump) {
   </g>
 }
 
-// The key to the jumps' marks, and the switch that shows them.
+// The key to the jumps' marks, and the switch that shows the design with its jumps snipped.
 pub view JumpKey() {
   <div class="key">
-    <label><input type="checkbox" role="switch" checked={edit @shows_jumps}/>"Mark jumps"</label>
+    <label><input type="checkbox" role="switch" checked={edit @shows_jumps}/>"Show jumps"</label>
     <span><Sample cover="stays_loose"/>"Stays loose"</span>
     <span><Sample cover="covered_later"/>"Covered later"</span>
     <span><Sample cover="covered"/>"Covered"</span>

@@ -60,16 +60,18 @@ test "a jump is marked once it's made, and again once it's covered" {
   expect tab.count(css(".hoop .jump")) == 0
   tab.click("Forward a clip")
   expect tab.count(css(".hoop .jump")) == 1
-  tab.click("Mark jumps")
+  tab.click("Show jumps")
   expect tab.count(css(".hoop .jump")) == 0
 }
 
 test "the cloth has the jump's thread until the patch is sewn over it" {
   tab = open_with(patched_jump())
-  tab.click("Mark jumps")
   expect hue_at(tab, 0, 0) == "blue" and hue_at(tab, 0, 40) == "blue"
   tab.click("Back a clip")
   expect hue_at(tab, 0, 0) == "yellow" and hue_at(tab, 0, 40) == "bare"
+  tab.click("Show jumps")
+  expect hue_at(tab, 0, 0) == "bare"
+  tab.click("Show jumps")
   tab.type("Playhead", "10")
   expect hue_at(tab, -200, 0) == "yellow" and hue_at(tab, 0, 0) == "bare"
 }
