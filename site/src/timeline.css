@@ -105,13 +105,38 @@
   position: absolute;
   height: var(--lane);
   min-width: 3px;
+  min-height: 0;
+  padding: 0;
   border-radius: 3px;
   background-image: repeating-linear-gradient(115deg, rgb(255 255 255 / 0.2) 0 1px, transparent 1px 4px);
   box-shadow: inset 0 0 0 1px color-mix(in srgb, var(--foreground) 35%, transparent);
 }
 
+.clip:hover {
+  cursor: grab;
+}
+
+.lanes:has(.selected) .clip:not(.selected, .overlapping) {
+  opacity: 0.45;
+}
+
+.selected,
+.held {
+  z-index: 1;
+  outline: 2px solid var(--foreground);
+  outline-offset: 1px;
+}
+
+.gap {
+  position: absolute;
+  inset-block: 0;
+  width: 3px;
+  margin-left: -1.5px;
+  background: var(--primary);
+}
+
 @media (prefers-reduced-motion: no-preference) {
-  .clip {
+  .clip:not(.held) {
     transition: left 0.5s, top 0.5s, width 0.5s;
   }
 }

@@ -1,10 +1,13 @@
 // The design from its first stitch to its last, with a lane for each thread. Every hop from one
 // lane to another is a thread change.
+import page
+import extra/sortable/dragging
 import ./controls { Spool, length_text }
 import ./playback
 import ./rules/jump { Jump }
 import ./rules/sewing { Slot }
 import ./rules/thread { Thread }
+import ./selection
 import ./studio
 
 live lanes = threads_in(studio.sewing.slots)
@@ -59,25 +62,79 @@ view Ruler() {
   </div>
 }
 
+// A clip that's being dragged, and the number of stitches along the timeline that it has reached.
+data Held { id: Int, at: Int }
+
 view Lanes() {
+  var held: Held? = none
+  live drag = dragging.drag<Int>(
+    on.lift: aim(value),
+    on.follow: follow(),
+    on.drop: put_down(),
+    on.cancel: @held = none,
+  )
+
   // The clips keep one order in the page, so that they slide when the sewing order changes.
   live slots = studio.sewing.slots.sorted_by(slot => slot.id)
 
-  <div class="lanes">
+  task give_up_on_escape {
+    run while @held is not none
+
+    await Window.wait_for_key("Escape")
+    @drag.stop()
+    @held = none
+  }
+
+  fn aim(id: Int) {
+    box = page.rect("#lanes") else return
+    along = (@drag.pointer.x - box.x) / box.width * F64(playback.total)
+    @held = Held { id, at: along.round().to_int_clamped(0, playback.total) }
+  }
+
+  fn follow() { aim(@held?.id else return) }
+
+  fn put_down() {
+    Held { id, at } = @held.take() else return
+    selection.move(id, studio.sewing.passed_by(id, at).size)
+  }
+
+  <div id="lanes" class="lanes" on.touchmove={if @drag.is_lifted { event.prevent_default() }}>
     for slot in @slots {
-      <div
-        class="clip"
-        data-tip={slot.clip.name}
-        style.left="{percent(slot.start)}%"
-        style.width="{percent(slot.end - slot.start)}%"
-        style.top="{lane_percent(slot.clip.thread)}%"
-        style.background-color={slot.clip.thread.color}
-      ></div>
+      <ClipBar
+        slot={slot}
+        held_at={if @held?.id == slot.id { @held?.at } else { none }}
+        on.pointerdown={@drag.begin(slot.id, event.handle)}
+        on.click={selection.select(slot.id)}
+      />
+    }
+    if @held is some(held) {
+      gap = studio.sewing.passed_by(held.id, held.at).last()?.end else 0
+      <div class="gap" style.left="{percent(gap)}%"></div>
     }
     if @slots.is_empty() {
       <p class="muted">"Each shape that you draw becomes a clip here."</p>
     }
   </div>
+}
+
+view ClipBar(slot: Slot, held_at: Int?, ...button) {
+  live size = slot.end - slot.start
+
+  // The list of clips does all that these do, so the keyboard needn't stop at each.
+  <button
+    class="plain clip"
+    tabindex="-1"
+    aria-label="{slot.clip.name}, on the timeline"
+    class.held={held_at is not none}
+    class.selected={selection.has(slot.id)}
+    class.overlapping={selection.overlaps(slot.id)}
+    data-tip={slot.clip.name}
+    style.left="{percent(held_at.map(at => at - @size / 2) else slot.start)}%"
+    style.width="{percent(@size)}%"
+    style.top="{lane_percent(slot.clip.thread)}%"
+    style.background-color={slot.clip.thread.color}
+    ...
+  ></button>
 }
 
 view JumpPin(jump: Jump) {

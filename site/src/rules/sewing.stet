@@ -34,6 +34,11 @@ pub fn Sewing.needle(self, sewn: Int) -> Point? {
   if sewn == 0 { @stitches.first()?.from } else { @stitches.get(sewn - 1)?.to }
 }
 
+// The other clips that come before one that's dropped at this point of the timeline.
+pub fn Sewing.passed_by(self, id: Int, at: Int) -> List<Slot> {
+  @slots.filter(slot => slot.id != id and slot.start + slot.end < 2 * at)
+}
+
 pub fn Sewing.jump_to(self, clip: Int) -> Jump? { @jumps.first_where(jump => jump.clip == clip) }
 
 pub fn Sewing.loose_jumps(self) -> Int { @jumps.count(jump => not jump.is_hidden()) }
