@@ -3,20 +3,16 @@ import widgets/tooltips { Tooltips }
 import ./bar { Bar }
 import ./clip_list { ClipList }
 import ./hoop { Hoop }
-import ./inspector { Inspector, MaxLengthField }
 import ./marks { JumpKey }
 import ./proposal { ProposalCard }
-import ./selection
 import ./timeline { Timeline }
+import ./toolbox { Toolbox }
 import ./transport { Transport }
 
 view Page() {
   <div class="app">
     <Bar/>
-    <section class="tools" aria-label="Tools">
-      if selection.clip is some(clip) { <Inspector key={clip.id} clip={clip}/> }
-      <footer><MaxLengthField/></footer>
-    </section>
+    <Toolbox/>
     <main class="table"><Hoop/></main>
     <section class="order" aria-label="Order">
       <ProposalCard/>

@@ -5,6 +5,7 @@ import uploads
 import widgets/menus { Menu, MenuItem }
 import widgets/toasts
 import ./controls { IconButton }
+import ./pen
 import ./playback
 import ./rules/design { Design }
 import ./rules/samples
@@ -55,6 +56,7 @@ pub view Bar() {
 fn open(design: Design) {
   had_work = not studio.design.clips.is_empty() and studio.design != design
   studio.change(it => it = design)
+  pen.cancel()
   selection.clear()
   playback.seek(playback.total)
   if had_work { toasts.show("Undo brings back the design that was open.") }

@@ -40,3 +40,20 @@ pub fn on_screen(tab: BrowserTab, x: Int, y: Int) -> (F64, F64) {
 }
 
 pub fn order(tab: BrowserTab) -> List<Text> { tab.texts(css(".clip-row .name")) }
+
+pub const surface = css(".surface")
+
+pub fn click_at(tab: BrowserTab, places: [(Int, Int)]) {
+  for place in places {
+    drag_through(tab, [place])
+    tab.pointer_up()
+  }
+}
+
+// Presses at the first place, and is still holding the pointer down at the last.
+pub fn drag_through(tab: BrowserTab, places: [(Int, Int)]) {
+  for i, (x, y) in places {
+    tab.point_at(surface, F64(x), F64(y))
+    if i == 0 { tab.pointer_down() }
+  }
+}

@@ -1,9 +1,10 @@
 // The hoop, with the embroidery in it.
 import extra/zoomable { Zoom, Zoomable }
-import ./cloth { Cloth, picture_height, picture_width }
-import ./marks { JumpMarks, Needle }
+import ./cloth { Cloth }
+import ./marks
 import ./playback
 import ./studio
+import ./surface { Surface }
 
 pub view Hoop() {
   var zoom = Zoom.new()
@@ -18,13 +19,7 @@ pub view Hoop() {
         role="img"
         aria-label="The embroidery"
       />
-      <svg
-        viewBox="{-picture_width / 2} {-picture_height / 2} {picture_width} {picture_height}"
-        aria-hidden="true"
-      >
-        <JumpMarks/>
-        <Needle/>
-      </svg>
+      <Surface zoom={@zoom.scale}/>
     </div>
   </Zoomable>
 }

@@ -1,5 +1,6 @@
 // The clip that's selected, and the edits that are made to one clip.
 import widgets/toasts
+import ./pen
 import ./playback
 import ./rules/clip { Clip }
 import ./rules/design { Design }
@@ -22,7 +23,11 @@ pub live can_split = playback.slot is some(slot) and slot.start < playback.sewn 
 pub fn has(id: Int) -> Bool { @clip?.id == id }
 pub fn overlaps(id: Int) -> Bool { @overlapping.any(other => other.id == id) }
 
-pub fn select(id: Int) { @chosen_id = id }
+pub fn select(id: Int) {
+  pen.take_up(:select)
+  @chosen_id = id
+}
+
 pub fn clear() { @chosen_id = none }
 
 // Edits the selected clip, which `make_change` is given the position of.
