@@ -29,3 +29,9 @@ h1 {
   background: none;
   box-shadow: none;
 }
+
+.outputs {
+  display: flex;
+  gap: 0.4rem;
+  margin-inline-start: auto;
+}

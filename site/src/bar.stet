@@ -5,6 +5,7 @@ import uploads
 import widgets/menus { Menu, MenuItem }
 import widgets/toasts
 import ./controls { IconButton }
+import ./exports { Exports, download }
 import ./pen
 import ./playback
 import ./rules/design { Design }
@@ -50,14 +51,15 @@ pub view Bar() {
       disabled={not studio.can_redo}
       on.click={studio.step_forward()}
     />
+    <div class="outputs"><Exports/></div>
   </header>
 }
 
 fn open(design: Design) {
   had_work = not studio.design.clips.is_empty() and studio.design != design
-  studio.change(it => it = design)
   pen.cancel()
   selection.clear()
+  studio.change(it => it = design)
   playback.seek(playback.total)
   if had_work { toasts.show("Undo brings back the design that was open.") }
 }
@@ -75,9 +77,4 @@ action open_file(file: File) {
 
 fn save_file() {
   download(".topstitch.json", "application/json", json.encode(Saved.of(studio.design)))
-}
-
-// Downloads a file that's named for the design.
-pub fn download(ending: Str, content_type: Str, bytes: [u8]) {
-  Files.download(Files.from_bytes("{studio.design.shown_title()}{ending}", content_type, bytes))
 }

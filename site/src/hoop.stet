@@ -15,7 +15,8 @@ pub view Hoop() {
         class="cloth"
         sewing={studio.sewing}
         zoom={@zoom.scale}
-        sewn={playback.sewn} shows_jumps={marks.shows_jumps}
+        sewn={playback.sewn}
+        shows_jumps={marks.shows_jumps}
         role="img"
         aria-label="The embroidery"
       />

@@ -12,8 +12,9 @@ pub view Inspector(clip: Clip) {
     <input
       aria-label="Clip name"
       maxlength="40"
-      value={clip.name}
-      on.change={rename(clip.id, value)}
+      value={selection.typed_name else clip.name}
+      on.input={selection.type_name(value)}
+      on.change={selection.finish_name()}
     />
     <div class="buttons">
       <button class="small" on.click={selection.reverse()}>
@@ -28,13 +29,11 @@ pub view Inspector(clip: Clip) {
       on.pick={selection.change((design, at) => design.set_thread(at, value))}
     />
     <StyleFields drawing={clip.shape.drawing}/>
-    <p class="muted note">"It overlaps {selection.names_of(selection.overlapping)}."</p>
+    <p class="note">"It overlaps {selection.names_of(selection.overlapping)}."</p>
+    <p class="muted note">
+      "Drag the shape or its points. Click a point to make it sharp or round."
+    </p>
   </div>
-}
-
-fn rename(id: Int, name: Str) {
-  at = studio.design.position_of(id) else return
-  if not name.is_blank() { studio.change(design => design.rename(at, name.trim())) }
 }
 
 view StyleFields(drawing: Drawing) {
@@ -43,6 +42,7 @@ view StyleFields(drawing: Drawing) {
   <div class="segmented" role="group" aria-label="Stitch style">
     <button aria-pressed={drawing.style is :running} on.click={restyle(:running)}>"Running"</button>
     <button
+      aria-label="Satin stitch"
       aria-pressed={drawing.style is :satin(_)}
       on.click={if drawing.style is not :satin(_) { restyle(:satin(20)) }}
     >

@@ -142,5 +142,5 @@ fn node_at(at: Vector, is_shifted: Bool) -> Node {
 }
 
 fn is_near(at: Vector, node: read Node?, reach: F64) -> Bool {
-  node is some(it) and (Vector.of(it.at) - at).length() <= reach
+  node is some(it) and it.distance_to(at) <= reach
 }

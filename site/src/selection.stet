@@ -9,6 +9,9 @@ import ./studio
 
 var chosen_id: Int? = none
 
+// It's kept here since a tap in the hoop removes the name's field before that can report a change.
+pub var typed_name: Text? = none
+
 pub live clip = studio.design.clips.first_where(clip => clip.id == @chosen_id)
 
 // The other clips that regrouping will never swap it with.
@@ -24,11 +27,22 @@ pub fn has(id: Int) -> Bool { @clip?.id == id }
 pub fn overlaps(id: Int) -> Bool { @overlapping.any(other => other.id == id) }
 
 pub fn select(id: Int) {
+  finish_name()
   pen.take_up(:select)
   @chosen_id = id
 }
 
-pub fn clear() { @chosen_id = none }
+pub fn clear() {
+  finish_name()
+  @chosen_id = none
+}
+
+pub fn type_name(name: Str) { @typed_name = name }
+
+pub fn finish_name() {
+  name = @typed_name.take() else return
+  if not name.is_blank() { change((design, at) => design.rename(at, name.trim())) }
+}
 
 // Edits the selected clip, which `make_change` is given the position of.
 pub fn change(make_change: fn(edit Design, Int)) {

@@ -64,7 +64,7 @@ test "a line becomes satin, but can't be filled" {
   tab.click("Top")
   tab.click("Filled")
   expect tab.is_visible("That would leave nothing to sew.") and tab.is_disabled("Undo")
-  tab.click("Satin")
+  tab.click("Satin stitch")
   expect tab.texts(css(".clip-row small")) == ["40", "3", "3"]
   tab.type("Width", "60")
   expect tab.texts(css(".clip-row small")) == ["80", "3", "3"]

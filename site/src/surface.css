@@ -23,3 +23,14 @@
   fill: white;
   stroke: #2c292d;
 }
+
+.halo,
+.selected {
+  fill: none;
+  stroke: white;
+  stroke-linejoin: round;
+}
+
+.selected {
+  stroke: #2c292d;
+}

@@ -1,5 +1,6 @@
-// The layer over the cloth that takes the pointer, and shows what's being drawn.
+// The layer over the cloth that takes the pointer, and shows what's being drawn or is selected.
 import ./cloth { picture_height, picture_width }
+import ./grip
 import ./marks { JumpMarks, Needle }
 import ./pen
 import ./rules/drawing { Drawing, Node }
@@ -24,23 +25,37 @@ pub view Surface(zoom: F64) {
   var pressed_id: Int? = none
 
   fn press(event: PointerEvent) {
-    if event.button != 0 or @pressed_id is not none or pen.tool is :select { return }
-    pen.press_at(place_of(event), reach_of(event), event.shift)
-    @pressed_id = event.id
+    if event.button != 0 or @pressed_id is not none { return }
+    (at, reach) = (place_of(event), reach_of(event))
+    if pen.tool is not :select {
+      pen.press_at(at, reach, event.shift)
+    } else if not grip.press_at(at, reach, holds_any: zoom == 1.0 and not event.touch) {
+      return
+    }
 
     // The frame round the hoop would otherwise pan it.
     event.stop_propagation()
+    @pressed_id = event.id
   }
 
   fn move(event: PointerEvent) {
-    if pen.tool is :select or (@pressed_id else event.id) != event.id { return }
-    pen.move_to(place_of(event), reach_of(event))
+    if (@pressed_id else event.id) != event.id { return }
+    (at, reach) = (place_of(event), reach_of(event))
+    if pen.tool is :select { grip.move_to(at, reach) } else { pen.move_to(at, reach) }
   }
 
-  fn release(event: PointerEvent, is_canceled: Bool) {
+  fn release(event: PointerEvent) {
     if @pressed_id != event.id { return }
     @pressed_id = none
-    if is_canceled { pen.interrupt() } else { pen.release_at(place_of(event), reach_of(event)) }
+    pen.release_at(place_of(event), reach_of(event))
+    grip.release()
+  }
+
+  fn interrupt(event: PointerEvent) {
+    if @pressed_id != event.id { return }
+    @pressed_id = none
+    pen.interrupt()
+    grip.cancel()
   }
 
   <svg
@@ -50,18 +65,25 @@ pub view Surface(zoom: F64) {
     role="presentation"
     on.pointerdown={press(event)}
     on.pointermove={move(event)}
-    on.pointerup={release(event, is_canceled: false)}
-    on.pointercancel={release(event, is_canceled: true)}
+    on.pointerup={release(event)}
+    on.pointercancel={interrupt(event)}
     on.pointerleave={pen.leave()}
   >
     <JumpMarks/>
     if pen.tool is not :select { <Draft zoom={zoom}/> }
+    if grip.shown is some(drawing) { <Selected drawing={drawing} zoom={zoom}/> }
     <Needle/>
   </svg>
 }
 
 view Draft(zoom: F64) {
-  <rect class="field" x={-half_width} y={-half_height} width={2 * half_width} height={2 * half_height}/>
+  <rect
+    class="field"
+    x={-half_width}
+    y={-half_height}
+    width={2 * half_width}
+    height={2 * half_height}
+  />
   <polyline
     class="draft"
     points={points_of(pen.draft)}
@@ -70,6 +92,14 @@ view Draft(zoom: F64) {
     fill={if pen.draft.style is :fill(_) { pen.thread.color } else { "none" }}
   />
   if pen.tool is not :oval { <Handles nodes={pen.nodes} zoom={zoom}/> }
+}
+
+view Selected(drawing: Drawing, zoom: F64) {
+  live points = points_of(drawing)
+
+  <polyline class="halo" points={@points} stroke-width={7.0 / zoom}/>
+  <polyline class="selected" points={@points} stroke-width={2.5 / zoom}/>
+  <Handles nodes={drawing.nodes} zoom={zoom}/>
 }
 
 // A corner's handle is square, and a curve's is round.

@@ -6,11 +6,11 @@ import ./pen { Tool }
 import ./selection
 
 table icon_of(tool: Tool) -> icons.Drawing {
-  :select => icons.mouse_pointer_2
+  :select  => icons.mouse_pointer_2
   :outline => icons.spline
-  :satin => icons.brush
-  :fill => icons.pentagon
-  :oval => icons.circle
+  :satin   => icons.brush
+  :fill    => icons.pentagon
+  :oval    => icons.circle
 }
 
 pub view Toolbox() {
@@ -39,7 +39,15 @@ view PenSettings() {
     if pen.tool is :oval {
       <p class="note muted">"Drag across the hoop to fill an oval."</p>
     } else {
-      <label><input type="checkbox" role="switch" checked={pen.is_curved} on.change={pen.set_curved(checked)}/>"Curve through the points"</label>
+      <label>
+        <input
+          type="checkbox"
+          role="switch"
+          checked={pen.is_curved}
+          on.change={pen.set_curved(checked)}
+        />
+        "Curve through the points"
+      </label>
       <p class="note muted">
         "Drag to draw freehand, or click point by point. Click the first point to close the shape, or the last to end it. Hold Shift for "
         if pen.is_curved { "a corner." } else { "a curve." }
@@ -56,8 +64,17 @@ view PenSettings() {
 
 view Welcome() {
   <ol class="welcome note">
-    <li><strong>"Draw"</strong>" outlines and fills. Each becomes a clip, which you can select, reverse and move."</li>
-    <li><strong>"Sew"</strong>" it on the timeline, to see the jumps, and split a clip at the playhead."</li>
-    <li><strong>"Regroup"</strong>" the colors. The same shapes stay on top, with fewer thread changes."</li>
+    <li>
+      <strong>"Draw"</strong>
+      " outlines and fills. Each becomes a clip, which you can select, reverse and move."
+    </li>
+    <li>
+      <strong>"Sew"</strong>
+      " it on the timeline, to see the jumps, and split a clip at the playhead."
+    </li>
+    <li>
+      <strong>"Regroup"</strong>
+      " the colors. The same shapes stay on top, with fewer thread changes."
+    </li>
   </ol>
 }

@@ -11,6 +11,12 @@ const handle_share = 0.37
 // The line turns sharply at a corner, and curves smoothly through any other node.
 pub data Node { at: Point, is_corner: Bool = false }
 
+fn Node.moved(self, offset: Vector) -> Node {
+  Node { ..self, at: (Vector.of(@at) + offset).point() }
+}
+
+pub fn Node.distance_to(self, spot: Vector) -> F64 { (Vector.of(@at) - spot).length() }
+
 pub type SatinWidth = Int where 10 <= it <= 60
 
 // The direction of a fill's rows, in degrees clockwise from level.
@@ -22,6 +28,27 @@ pub data Drawing { nodes: List<Node>, is_closed: Bool, style: Style }
 
 // A fill always has an edge all the way round.
 pub fn Drawing.is_loop(self) -> Bool { (@is_closed or @style is :fill(_)) and @nodes.size > 2 }
+
+// Moves it as far as it can go with all its nodes in the hoop.
+pub fn Drawing.moved(self, offset: Vector) -> Drawing {
+  var step = Vector { x: offset.x.round(), y: offset.y.round() }
+  for node in @nodes {
+    step = Vector.of((Vector.of(node.at) + step).point()) - Vector.of(node.at)
+  }
+
+  Drawing { ..self, nodes: @nodes.map(node => node.moved(step)) }
+}
+
+pub fn Drawing.with_node_moved(self, at: Int, offset: Vector) -> Drawing {
+  var drawing = self
+  drawing.nodes[at] = @nodes[at].moved(offset)
+  drawing
+}
+
+pub fn Drawing.node_near(self, spot: Vector, reach: F64) -> Int? {
+  nearest = try @nodes.find_min_by(node => node.distance_to(spot))
+  if @nodes[nearest].distance_to(spot) <= reach { nearest } else { none }
+}
 
 // The line in stretches, each of which runs from a corner or an end to the next.
 pub fn Drawing.stretches(self) -> List<List<Vector>> {

@@ -9,7 +9,7 @@ const piece_length = 2.5
 
 // A stitch covers what's this close to its middle. That's a little more than half a thread, since
 // rounding leaves some rows of a fill a little more than a thread apart.
-const cover_reach = 3.0
+pub const cover_reach = 3.0
 
 pub type Jump {
   // The position of the clip that it leads to, and how many stitches are sewn before that.

@@ -1,8 +1,9 @@
 // A design laid out in time, as the playhead sees it. Time is counted in stitches sewn.
 import ./clip { Clip }
 import ./design { Design }
-import ./jump { Jump }
+import ./jump { Jump, cover_reach }
 import ./stitch { Point, Stitch }
+import ./vector { Vector }
 
 // A clip's place on the timeline, which is from `start` stitches sewn to `end`.
 pub data Slot { key id: Int, clip: Clip, start: Int, end: Int }
@@ -32,6 +33,15 @@ pub fn Sewing.slot_at(self, sewn: Int) -> Slot? { @slots.first_where(slot => sew
 // Where the needle is once this many stitches have been sewn.
 pub fn Sewing.needle(self, sewn: Int) -> Point? {
   if sewn == 0 { @stitches.first()?.from } else { @stitches.get(sewn - 1)?.to }
+}
+
+// The clip that lies on top at a spot, or if the cloth is bare there, one that's within reach.
+pub fn Sewing.clip_under(self, spot: Vector, reach: F64, sewn: Int) -> Clip? {
+  distances =
+    @stitches[..sewn].map(it => spot.distance_to_line(Vector.of(it.from), Vector.of(it.to)))
+  at = distances.find_last_where(it => it <= cover_reach)
+    else try distances.find_last_where(it => it <= reach)
+  @slot_at(at + 1)?.clip
 }
 
 // The other clips that come before one that's dropped at this point of the timeline.

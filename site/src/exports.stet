@@ -1,0 +1,23 @@
+// What leaves the page, for a machine or for a customer.
+import icons { Icon }
+import widgets/menus { Menu, MenuItem }
+import ./rules/dst { dst_file }
+import ./rules/program { coordinates_csv }
+import ./studio
+
+pub view Exports() {
+  <Menu disabled={studio.design.clips.is_empty()}>
+    view label() { <Icon name={icons.download}/>"Stitches" }
+    <MenuItem on.click={download(".csv", "text/csv", coordinates_csv(studio.design))}>
+      "Coordinates (CSV)"
+    </MenuItem>
+    <MenuItem on.click={download(".dst", "application/octet-stream", dst_file(studio.design))}>
+      "Machine file (DST)"
+    </MenuItem>
+  </Menu>
+}
+
+// Downloads a file that's named for the design.
+pub fn download(ending: Str, content_type: Str, bytes: [u8]) {
+  Files.download(Files.from_bytes("{studio.design.shown_title()}{ending}", content_type, bytes))
+}

@@ -1,0 +1,20 @@
+import test_tabs
+import ./fixtures { open_with, three_lines }
+
+with test_tabs
+
+test "the stitches are downloaded in the order that's shown" {
+  tab = open_with(three_lines())
+  tab.click("Regroup to 1 change")
+  tab.click("Stitches")
+  tab.click("Coordinates (CSV)")
+  tab.click("Stitches")
+  tab.click("Machine file (DST)")
+  files = tab.downloads()
+  expect files.map(file => file.name) == ["Lines.csv", "Lines.dst"]
+  expect files[0].text().lines().filter(line => not line.contains("stitch")) == [
+    "x_mm,y_mm,move,thread", "0.0,0.0,new_thread,Gold", "8.0,-20.0,jump,Gold",
+    "0.0,-10.0,new_thread,Navy",
+  ]
+  expect files[1].body.contains("CO:  1")
+}

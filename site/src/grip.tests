@@ -1,0 +1,70 @@
+import test_tabs { BrowserTab, css, wait }
+import ./fixtures { click_at, drag_through, open_with, order, patched_jump, surface, three_lines }
+
+with test_tabs
+
+// Whether the needle is about here, after this many stitches.
+fn needle_is_near(tab: BrowserTab, sewn: Int, x: Int, y: Int) -> Bool {
+  tab.type("Playhead", "{sewn}")
+  place = tab.attribute(css(".needle"), "transform") else ""
+  [across, down] =
+    place[10..place.size - 1].words().list().filter_map(it => it.to_int()) else return false
+  (across - x).abs() <= 3 and (down - y).abs() <= 3
+}
+
+test "a click selects the shape on top, of those that have been sewn" {
+  tab = open_with(patched_jump())
+  click_at(tab, [(110, 0)])
+  expect tab.value("Clip name") == "Patch" and tab.is_disabled("Undo")
+  click_at(tab, [(0, 400)])
+  expect not tab.is_visible("Clip name")
+  tab.click("Back a clip")
+  click_at(tab, [(110, 0)])
+  expect tab.value("Clip name") == "Right"
+}
+
+test "a shape is dragged as far as the hoop's edge, and keeps its length" {
+  tab = open_with(three_lines())
+  drag_through(tab, [(40, 0), (750, -200)])
+  tab.pointer_up()
+  expect needle_is_near(tab, 0, 620, -200) and needle_is_near(tab, 4, 700, -200)
+}
+
+test "a node is dragged by itself" {
+  tab = open_with(three_lines())
+  tab.click("Top")
+  drag_through(tab, [(0, 0), (-100, -100)])
+  tab.pointer_up()
+  expect needle_is_near(tab, 0, -100, -100) and needle_is_near(tab, 10, 80, 0)
+}
+
+test "a corner that's clicked becomes a curve" {
+  tab = open_with(patched_jump())
+  tab.click("Patch")
+  expect tab.count(css(".handle[rx='0']")) == 4
+  click_at(tab, [(120, 60)])
+  expect tab.count(css(".handle[rx='0']")) == 3
+}
+
+test "a name that's being typed isn't lost by a click or a tap in the hoop" {
+  tab = open_with(three_lines())
+  tab.click("Top")
+  tab.type("Clip name", "Roof")
+  if each(true, false) {
+    click_at(tab, [(30, 100)])
+  } else {
+    tab.finger_down(surface, 30.0, 100.0)
+    wait(100ms)
+    tab.finger_up()
+  }
+
+  expect order(tab) == ["Roof", "Middle", "Bottom"] and tab.value("Clip name") == "Middle"
+}
+
+test "shapes are found where they're shown when the hoop is zoomed" {
+  tab = open_with(three_lines())
+  tab.click("Zoom in")
+  wait(1s)
+  click_at(tab, [(50, 200)])
+  expect tab.value("Clip name") == "Bottom"
+}
