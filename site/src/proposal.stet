@@ -6,7 +6,7 @@ import ./studio
 
 pub view ProposalCard() {
   live changes = thread_changes(studio.design.clips)
-  live threads = Set.of(studio.design.clips.map(clip => clip.thread)).size
+  live threads = studio.design.threads().size
 
   <div class="proposal" class.previewing={studio.is_previewing}>
     <dl>

@@ -10,13 +10,7 @@ import ./rules/thread { Thread }
 import ./selection
 import ./studio
 
-live lanes = threads_in(studio.sewing.slots)
-
-fn threads_in(slots: [Slot]) -> List<Thread> {
-  var threads = List<Thread>()
-  for slot in slots { threads.push_unique(slot.clip.thread) }
-  threads
-}
+live lanes = studio.design.threads()
 
 // Where a number of stitches comes along the timeline.
 fn percent(count: Int) -> F64 { 100.0 * F64(count) / F64(max(playback.total, 1)) }

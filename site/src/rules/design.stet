@@ -35,6 +35,13 @@ pub spec fn Design.pierces(self, point: Point) -> Bool {
   any clip in @clips { clip.pierces(point) }
 }
 
+// Each thread once, in the order that they're first used.
+pub fn Design.threads(self) -> List<Thread> {
+  var threads = List<Thread>()
+  for clip in @clips { threads.push_unique(clip.thread) }
+  threads
+}
+
 pub fn Design.position_of(self, id: Int) -> Int? { @clips.find_where(clip => clip.id == id) }
 
 // A shape keeps its id after the clip that it began with has gone.
@@ -44,15 +51,18 @@ fn Design.unused_id(self) -> Int {
 
 // Gives "Leaf 2" if there's a "Leaf" already, and "Leaf 3" for a second "Leaf 2".
 fn Design.unused_name(self, wanted: Str) -> Text {
-  (before, after) = wanted.cut_last(' ')
-  stem = if after?.parse_digits(10) is not none { before } else { wanted }
   var name = Text(wanted), number = 1
   while @clips.any(clip => clip.name == name) {
     number += 1
-    name = "{stem} {number}"
+    name = "{unnumbered(wanted)} {number}"
   }
 
   name
+}
+
+pub fn unnumbered(name: Str) -> Str {
+  (before, after) = name.cut_last(' ')
+  if after?.parse_digits(10) is not none { before } else { name }
 }
 
 // Sews a new shape last, and returns its clip's id. It's none if there's nothing to sew.

@@ -1,0 +1,61 @@
+// The color sheet, which tells a customer which thread to put on at each stop.
+import csv
+import ./design { unnumbered }
+import ./sewing { Sewing, Slot }
+import ./thread { Thread }
+
+// What's sewn between two thread changes. `length` is that of the stitches as they lie on top of
+// the cloth, in tenths of a millimeter.
+pub data Block {
+  number: Int,
+  thread: Thread,
+  parts: Text,
+  stitches: Int,
+  length: F64,
+  loose_jumps: Int,
+}
+
+pub fn blocks_of(sewing: Sewing) -> List<Block> {
+  var blocks = List<Block>()
+  for slots in sewing.slots.chunks_by(slot => slot.clip.thread) {
+    (start, end) = (slots[0].start, slots[slots.size - 1].end)
+    blocks.push(Block {
+      number: blocks.size + 1,
+      thread: slots[0].clip.thread,
+      parts: parts_of(slots),
+      stitches: end - start,
+      length: sewing.stitches[start..end].sum(stitch => stitch.length()),
+      loose_jumps: sewing.jumps.count(jump => start <= jump.after < end and not jump.is_hidden()),
+    })
+  }
+
+  blocks
+}
+
+// Counts numbered clips together, as in "Stem, Petal ×5".
+fn parts_of(slots: [Slot]) -> Text {
+  var counts = Map<Text, Int>()
+  for slot in slots { counts.get_or_insert(unnumbered(slot.clip.name), 0) += 1 }
+  counts.map((name, count) => if count == 1 { name } else { "{name} ×{count}" }).join(", ")
+}
+
+pub fn Block.meters(self) -> Text { (@length / 10_000.0).to_fixed(2) }
+
+pub fn sheet_csv(blocks: [Block]) -> Text {
+  var out = csv.Writer.for_people(',')
+  out.write_row(["Step", "Thread", "Color", "Sews", "Stitches", "Meters sewn", "Jumps to snip"])
+  for block in blocks {
+    thread = block.thread
+    out.write_row([
+      "{block.number}",
+      thread.label,
+      thread.color,
+      block.parts,
+      "{block.stitches}",
+      block.meters(),
+      "{block.loose_jumps}",
+    ])
+  }
+
+  out.take_text()
+}
