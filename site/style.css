@@ -112,3 +112,14 @@
     border-radius: 5px;
   }
 }
+
+dialog.keys {
+  width: min(42rem, 100vw - 1rem);
+  max-width: none;
+
+  dl {
+    display: block;
+    columns: 2 16rem;
+    column-gap: 2.5rem;
+  }
+}

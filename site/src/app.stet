@@ -3,6 +3,7 @@ import widgets/tooltips { Tooltips }
 import ./bar { Bar }
 import ./clip_list { ClipList }
 import ./hoop { Hoop }
+import ./keys
 import ./marks { JumpKey }
 import ./proposal { ProposalCard }
 import ./timeline { Timeline }
@@ -10,7 +11,7 @@ import ./toolbox { Toolbox }
 import ./transport { Transport }
 
 view Page() {
-  <div class="app">
+  <div class="app" on.keydown={keys.press(event)}>
     <Bar/>
     <Toolbox/>
     <main class="table"><Hoop/></main>

@@ -6,6 +6,7 @@ import widgets/menus { Menu, MenuItem }
 import widgets/toasts
 import ./controls { IconButton }
 import ./exports { Exports, download }
+import ./keys { KeysButton }
 import ./pen
 import ./playback
 import ./rules/design { Design }
@@ -42,8 +43,8 @@ pub view Bar() {
     <IconButton
       icon={icons.undo_2}
       label="Undo"
-      disabled={not studio.can_undo}
-      on.click={studio.step_back()}
+      disabled={not studio.can_undo and pen.nodes.is_empty()}
+      on.click={keys.undo()}
     />
     <IconButton
       icon={icons.redo_2}
@@ -51,7 +52,7 @@ pub view Bar() {
       disabled={not studio.can_redo}
       on.click={studio.step_forward()}
     />
-    <div class="outputs"><Exports/></div>
+    <div class="outputs"><KeysButton/><Exports/></div>
   </header>
 }
 

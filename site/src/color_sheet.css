@@ -1,10 +1,10 @@
-.sheet {
+.color-sheet {
   width: min(54rem, 100vw - 1rem);
   max-width: none;
   print-color-adjust: exact;
 }
 
-.sheet :global(.parts) {
+.color-sheet :global(.parts) {
   white-space: normal;
 }
 
@@ -36,6 +36,7 @@ h2 {
 .facts {
   display: grid;
   grid-template-columns: auto auto;
+  align-items: baseline;
   gap: 0.3rem 1.5rem;
   margin: 0;
 

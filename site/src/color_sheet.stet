@@ -41,7 +41,7 @@ pub view ColorSheet(on.close) {
     page_size: max(@rows.size, 1),
   })
 
-  <Dialog class="sheet" aria-label="Color sheet" on.close={on.close()}>
+  <Dialog class="color-sheet" aria-label="Color sheet" on.close={on.close()}>
     <div class="buttons">
       <button class="primary" on.click={Window.print()}><Icon name={icons.printer}/>"Print"</button>
       <button on.click={download(" colors.csv", "text/csv", sheet_csv(@blocks))}>

@@ -39,6 +39,8 @@ pub fn clear() {
 
 pub fn type_name(name: Str) { @typed_name = name }
 
+pub fn drop_name() { @typed_name = none }
+
 pub fn finish_name() {
   name = @typed_name.take() else return
   if not name.is_blank() { change((design, at) => design.rename(at, name.trim())) }
