@@ -123,3 +123,50 @@ dialog.keys {
     column-gap: 2.5rem;
   }
 }
+
+/* Notices go over the hoop's corner, where they hide nothing that's needed next. */
+@media (min-width: 1001px) {
+  .toasts {
+    --toasts-inset: 4rem 22rem auto auto;
+  }
+}
+
+/* A narrow window scrolls, with the timeline straight under the hoop. */
+@media (max-width: 1000px) {
+  .app {
+    grid-template:
+      "bar bar" auto
+      "table table" min(76vw, 62dvh)
+      "timeline timeline" auto
+      "tools order" 34rem / minmax(0, 1fr) minmax(0, 1fr);
+    height: auto;
+  }
+
+  .deck {
+    border-bottom: 1px solid var(--border);
+  }
+
+  .tools {
+    border-right: 0;
+  }
+}
+
+@media (max-width: 40rem) {
+  .app {
+    grid-template:
+      "bar" auto
+      "table" 76vw
+      "timeline" auto
+      "proposal" auto
+      "tools" auto
+      "clips" 26rem / minmax(0, 1fr);
+  }
+
+  .order {
+    display: contents;
+  }
+
+  .tools {
+    border-top: 1px solid var(--border);
+  }
+}

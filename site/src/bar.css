@@ -35,3 +35,28 @@ h1 {
   gap: 0.4rem;
   margin-inline-start: auto;
 }
+
+.files {
+  display: flex;
+  flex: 1 1 auto;
+  flex-wrap: wrap;
+}
+
+@media (max-width: 40rem) {
+  .bar {
+    padding-inline: 0.6rem;
+  }
+
+  .title {
+    flex-basis: 4rem;
+    max-width: none;
+  }
+
+  .files {
+    flex-basis: 100%;
+  }
+
+  .files :global(button) {
+    padding-inline: 0.45rem;
+  }
+}

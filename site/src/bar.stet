@@ -26,6 +26,24 @@ pub view Bar() {
       value={studio.design.title}
       on.change={studio.change(it => it.title = value.trim())}
     />
+    <IconButton
+      icon={icons.undo_2}
+      label="Undo"
+      disabled={not studio.can_undo and pen.nodes.is_empty()}
+      on.click={keys.undo()}
+    />
+    <IconButton
+      icon={icons.redo_2}
+      label="Redo"
+      disabled={not studio.can_redo}
+      on.click={studio.step_forward()}
+    />
+    <FileButtons/>
+  </header>
+}
+
+view FileButtons() {
+  <div class="files">
     <Menu class="ghost">
       view label() { "New" <Icon name={icons.chevron_down}/> }
       <MenuItem on.click={open(Design())}>"Empty hoop"</MenuItem>
@@ -40,20 +58,8 @@ pub view Bar() {
       "Open"
     </uploads.FileButton>
     <button class="ghost" on.click={save_file()}>"Save"</button>
-    <IconButton
-      icon={icons.undo_2}
-      label="Undo"
-      disabled={not studio.can_undo and pen.nodes.is_empty()}
-      on.click={keys.undo()}
-    />
-    <IconButton
-      icon={icons.redo_2}
-      label="Redo"
-      disabled={not studio.can_redo}
-      on.click={studio.step_forward()}
-    />
     <div class="outputs"><KeysButton/><Exports/></div>
-  </header>
+  </div>
 }
 
 fn open(design: Design) {
@@ -62,6 +68,7 @@ fn open(design: Design) {
   selection.clear()
   studio.change(it => it = design)
   playback.seek(playback.total)
+  pen.take_up(if design.clips.is_empty() { :fill } else { :select })
   if had_work { toasts.show("Undo brings back the design that was open.") }
 }
 

@@ -30,7 +30,7 @@ test "Undo takes back a point while a shape is being drawn, and Enter finishes i
   tab.click("Undo")
   expect tab.count(css(".handle")) == 2
   tab.press("enter")
-  expect order(tab) == ["Top", "Middle", "Bottom", "Outline"]
+  expect order(tab) == ["Top", "Middle", "Bottom", "Outline 1"]
 }
 
 test "a drag that a key interrupts moves nothing" {

@@ -116,7 +116,7 @@ pub fn finish(is_closed: Bool = false) {
     )
   }
 
-  (drawing, name, color) = (drawing_of(@nodes, is_closed), @tool.label, @thread)
+  (drawing, name, color) = (drawing_of(@nodes, is_closed), "{@tool.label} 1", @thread)
   cancel()
   studio.change(design => {
     if design.add(name, color, drawing) is none {

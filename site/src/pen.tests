@@ -29,7 +29,7 @@ test "a fill is drawn point by point, and closed on its first" {
   tab.click("Teal")
   tab.click("Curve through the points")
   click_at(tab, [(-200, -100), (200, -100), (0, 200), (-195, -100)])
-  expect order(tab) == ["Fill"] and tab.texts(css(".names li")) == ["Teal", "Jumps"]
+  expect order(tab) == ["Fill 1"] and tab.texts(css(".names li:not(.spare)")) == ["Teal", "Jumps"]
   drawing = last_drawing(tab)
   expect has_nodes_near(drawing, [(-200, -100), (200, -100), (0, 200)])
   expect drawing.style is :fill(_) and drawing.nodes.all(node => node.is_corner)
@@ -74,7 +74,7 @@ test "putting the tool down keeps a line that can be sewn" {
   tab = open_with_tool("Outline")
   click_at(tab, [(0, 0), (200, 0)])
   tab.click("Select")
-  expect order(tab) == ["Outline"]
+  expect order(tab) == ["Outline 1"]
 }
 
 test "a stroke that the browser interrupts leaves nothing behind" {
@@ -86,5 +86,5 @@ test "a stroke that the browser interrupts leaves nothing behind" {
   tab.finger_down(surface, 0.0, 0.0)
   tab.finger_move(surface, 200.0, 0.0)
   tab.finger_up()
-  expect order(tab) == ["Outline"]
+  expect order(tab) == ["Outline 1"]
 }

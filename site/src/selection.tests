@@ -30,7 +30,8 @@ test "a clip is given another thread, renamed and deleted" {
   tab = open_with(three_lines())
   tab.click("Middle")
   tab.click("Gold")
-  expect tab.texts(css(".names li")) == ["Gold", "Jumps"] and tab.count(css(".pin")) == 2
+  expect tab.texts(css(".names li:not(.spare)")) == ["Gold", "Jumps"]
+    and tab.count(css(".pin")) == 2
   tab.type("Clip name", "Rung")
   tab.click("Top")
   tab.type("Clip name", " ")

@@ -94,8 +94,12 @@
   background: repeating-linear-gradient(var(--secondary) 0 var(--lane), transparent 0 calc(2 * var(--lane)));
 
   p {
+    position: absolute;
+    inset: 0;
+    display: grid;
+    place-items: center;
     margin: 0;
-    padding: 1.5rem;
+    background: var(--background);
     font-size: 1rem;
     text-align: center;
   }

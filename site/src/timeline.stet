@@ -10,6 +10,9 @@ import ./rules/thread { Thread }
 import ./selection
 import ./studio
 
+// There's always room for this many, so that the hoop doesn't move each time a thread is added.
+const least_lanes = 8
+
 live lanes = studio.design.threads()
 
 // Where a number of stitches comes along the timeline.
@@ -17,13 +20,14 @@ fn percent(count: Int) -> F64 { 100.0 * F64(count) / F64(max(playback.total, 1))
 
 // Where a thread's lane begins, down the timeline.
 fn lane_percent(thread: Thread) -> F64 {
-  100.0 * F64(@lanes.find(thread) else 0) / F64(max(@lanes.size, 1))
+  100.0 * F64(@lanes.find(thread) else 0) / F64(max(@lanes.size, least_lanes))
 }
 
 pub view Timeline() {
   <div class="timeline">
     <ul class="names">
       for thread in @lanes { <li><Spool thread={thread}/>{thread.label}</li> }
+      for _ in @lanes.size..least_lanes { <li aria-hidden="true" class="spare"></li> }
       <li class="jumps-name">"Jumps"</li>
     </ul>
     <div class="tracks">

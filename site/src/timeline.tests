@@ -14,14 +14,14 @@ fn drag_to(tab: BrowserTab, name: Str, share: F64) {
 
 test "each clip is in its thread's lane, and as long as its share of the stitches" {
   tab = open_with(three_lines())
-  expect tab.texts(css(".names li")) == ["Gold", "Navy", "Jumps"]
+  expect tab.texts(css(".names li:not(.spare)")) == ["Gold", "Navy", "Jumps"]
   all = tab.bounding_box(css(".lanes"))
   places = tab.bounding_boxes(css(".clip")).map(
-    box => [(box.x - all.x) / all.width, box.width / all.width, (box.y - all.y) / all.height]
+    box => [(box.x - all.x) / all.width, box.width / all.width, (box.y - all.y) / box.height]
       .map(it => it.to_fixed(1))
       .join(" ")
   )
-  expect places == ["0.0 0.4 0.0", "0.4 0.3 0.5", "0.7 0.3 0.0"]
+  expect places == ["0.0 0.4 0.0", "0.4 0.3 1.0", "0.7 0.3 0.0"]
 }
 
 test "a clip is dragged past the middle of another to change places with it" {
