@@ -72,3 +72,24 @@ g.jump {
     fill: #4d545e;
   }
 }
+
+.flag {
+  user-select: none;
+
+  line {
+    stroke: #2c292d;
+    stroke-width: 3;
+  }
+
+  rect {
+    fill: #2c292d;
+    fill-opacity: 0.85;
+  }
+
+  text {
+    fill: white;
+    font-size: 22px;
+    text-anchor: middle;
+    dominant-baseline: central;
+  }
+}

@@ -1,6 +1,9 @@
-// What's drawn over the cloth to explain the sewing: the jumps and the needle.
+// What's drawn over the cloth to explain the sewing: the jumps, the needle and a clip's ends.
+import ./grip
 import ./playback
 import ./rules/jump { Jump }
+import ./rules/stitch { Point }
+import ./selection
 import ./studio
 
 pub var shows_jumps = true
@@ -58,4 +61,20 @@ pub view Needle() {
       </g>
     </g>
   }
+}
+
+// Flags where the selected clip starts and ends, which is all that a reversal or a split changes.
+pub view ClipEnds(zoom: F64) {
+  if selection.clip is some(clip) and not grip.is_holding {
+    <Flag label="End" at={clip.last_point()} drop={44} zoom={zoom}/>
+    <Flag label="Start" at={clip.first_point()} drop={-44} zoom={zoom}/>
+  }
+}
+
+view Flag(label: Str, at: Point, drop: Int, zoom: F64) {
+  <g class="flag" transform="translate({at.x} {at.y}) scale({1.0 / zoom})">
+    <line y2={drop}/>
+    <rect x="-38" y={drop - 16} width="76" height="32" rx="16"/>
+    <text y={drop}>{label}</text>
+  </g>
 }

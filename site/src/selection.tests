@@ -19,7 +19,10 @@ test "a clip is split at the playhead, and only between its ends" {
 test "a reversed clip starts from its other end" {
   tab = open_with(three_lines())
   tab.click("Top")
+  expect tab.attribute(css(".flag", text: "Start"), "transform") == "translate(0 0) scale(1)"
   tab.click("Reverse")
+  expect tab.attribute(css(".flag", text: "Start"), "transform") == "translate(80 0) scale(1)"
+  expect tab.attribute(css(".flag", text: "End"), "transform") == "translate(0 0) scale(1)"
   tab.type("Playhead", "1")
   expect tab.attribute(css(".needle"), "transform") == "translate(60 0)"
   tab.click("Undo")

@@ -1,7 +1,7 @@
 // The layer over the cloth that takes the pointer, and shows what's being drawn or is selected.
 import ./cloth { picture_height, picture_width }
 import ./grip
-import ./marks { JumpMarks, Needle }
+import ./marks { ClipEnds, JumpMarks, Needle }
 import ./pen
 import ./rules/drawing { Drawing, Node }
 import ./rules/stitch { half_height, half_width }
@@ -71,6 +71,7 @@ pub view Surface(zoom: F64) {
   >
     <JumpMarks/>
     if pen.tool is not :select { <Draft zoom={zoom}/> }
+    <ClipEnds zoom={zoom}/>
     if grip.shown is some(drawing) { <Selected drawing={drawing} zoom={zoom}/> }
     <Needle/>
   </svg>
