@@ -124,10 +124,10 @@ dialog.keys {
   }
 }
 
-/* Notices go over the hoop's corner, where they hide nothing that's needed next. */
+/* Notices go in the bar's empty middle, to keep off the hoop and the timeline. */
 @media (min-width: 1001px) {
   .toasts {
-    --toasts-inset: 4rem 22rem auto auto;
+    --toasts-inset: 0.25rem 21rem auto auto;
   }
 }
 

@@ -66,14 +66,16 @@ pub view Needle() {
 // Flags where the selected clip starts and ends, which is all that a reversal or a split changes.
 pub view ClipEnds(zoom: F64) {
   if selection.clip is some(clip) and not grip.is_holding {
-    <Flag label="End" at={clip.last_point()} drop={44} zoom={zoom}/>
-    <Flag label="Start" at={clip.first_point()} drop={-44} zoom={zoom}/>
+    // The higher end's flag goes above it and the other's below, to keep them off the shape.
+    drop = if clip.first_point().y <= clip.last_point().y { 48 } else { -48 }
+    <Flag label="Start" at={clip.first_point()} drop={-drop} zoom={zoom}/>
+    <Flag label="End" at={clip.last_point()} drop={drop} zoom={zoom}/>
   }
 }
 
 view Flag(label: Str, at: Point, drop: Int, zoom: F64) {
   <g class="flag" transform="translate({at.x} {at.y}) scale({1.0 / zoom})">
-    <line y2={drop}/>
+    <line y1={drop / 4} y2={drop}/>
     <rect x="-38" y={drop - 16} width="76" height="32" rx="16"/>
     <text y={drop}>{label}</text>
   </g>

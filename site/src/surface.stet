@@ -71,8 +71,8 @@ pub view Surface(zoom: F64) {
   >
     <JumpMarks/>
     if pen.tool is not :select { <Draft zoom={zoom}/> }
-    <ClipEnds zoom={zoom}/>
     if grip.shown is some(drawing) { <Selected drawing={drawing} zoom={zoom}/> }
+    <ClipEnds zoom={zoom}/>
     <Needle/>
   </svg>
 }
