@@ -101,5 +101,5 @@ pub fn thread_changes(clips: [Clip]) -> Int {
 pub fn Clip.overlaps(self, other: Clip) -> Bool {
   claim result == any_touch(@shape.stitches, other.shape.stitches)
 
-  overlap(@shape.stitches, other.shape.stitches)
+  @shape.bounds.is_near(other.shape.bounds) and overlap(@shape.stitches, other.shape.stitches)
 }

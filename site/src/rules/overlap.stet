@@ -11,7 +11,7 @@ const few = 8
 
 pub data Bounds { left: Int, top: Int, right: Int, bottom: Int }
 
-fn Bounds.has(self, point: Point) -> Bool {
+pub fn Bounds.has(self, point: Point) -> Bool {
   @left <= point.x <= @right and @top <= point.y <= @bottom
 }
 

@@ -6,8 +6,9 @@
 import ./stitch { Point }
 import ./thread { Thread }
 
-// Only this many plans are carried on from each round, so a tangled design may miss its best order.
-const plans_kept = 64
+// Only so many plans are carried on from each round, so a tangled design may miss its best order.
+// A large design gets fewer, since the search runs after every edit.
+fn plans_kept(clips: Int) -> Int { (4000 / clips).clamp(8, 64) }
 
 // A clip's thread and ends, and the positions of the earlier clips that have to be sewn before it.
 pub data Job { thread: Thread, first: Point, last: Point, beneath: List<Int> }
@@ -19,7 +20,7 @@ pub fn fewest_changes(jobs: [Job]) -> List<Int> {
   while plans[0].order.size < jobs.size {
     plans = next_round(plans, jobs)
     plans.sort_by(plan => (plan.threads_left(jobs).size, -plan.order.size))
-    plans.truncate(plans_kept)
+    plans.truncate(plans_kept(jobs.size))
   }
 
   plans[0].order

@@ -1,6 +1,7 @@
 // A drawing, together with the stitches that sew it.
 import ./drawing { Drawing, SatinWidth }
 import ./fill { fill_route }
+import ./overlap { Bounds, bounds_of }
 import ./stitch { MaxLength, Stitch, sew_through, shortened }
 import ./vector { Vector, spaced_evenly }
 
@@ -18,9 +19,11 @@ pub type Shape {
   pub readonly drawing: Drawing,
   pub readonly max_length: MaxLength,
   pub readonly stitches: List<Stitch>,
+  pub readonly bounds: Bounds,
 }
   claim @stitches.size > 0
   claim every stitch in @stitches { stitch.fits(@max_length) }
+  claim every stitch in @stitches { @bounds.has(stitch.from) and @bounds.has(stitch.to) }
 
 // It's none if the drawing is too small or too thin to hold a stitch.
 pub fn Shape.of(id: Int, drawing: Drawing, max_length: MaxLength) -> Shape? {
@@ -29,7 +32,7 @@ pub fn Shape.of(id: Int, drawing: Drawing, max_length: MaxLength) -> Shape? {
   route = needle_route(drawing, F64(max_length) - rounding_room)
   stitches = sew_through(route.map(at => at.point()), max_length)
   if stitches.is_empty() { return none }
-  Shape { id, drawing, max_length, stitches }
+  Shape { id, drawing, max_length, bounds: bounds_of(stitches), stitches }
 }
 
 // A speck that would vanish at the new length keeps the needle points that it has.
@@ -37,7 +40,8 @@ pub fn Shape.restitched(self, max_length: MaxLength) -> Shape {
   claim result.id == @id and result.max_length == max_length
 
   if Shape.of(@id, @drawing, max_length) is some(shape) { return shape }
-  Shape { ..self, max_length, stitches: @stitches.flat_map(it => shortened(it, max_length)) }
+  stitches = @stitches.flat_map(it => shortened(it, max_length))
+  Shape { ..self, max_length, bounds: bounds_of(stitches), stitches }
 }
 
 fn needle_route(drawing: Drawing, step: F64) -> List<Vector> {
