@@ -1,5 +1,5 @@
-import test_tabs { open_tab, role, wait }
-import ./fixtures { open_with, position, three_lines }
+import test_tabs { open_tab }
+import ./fixtures { open_with, order, position, three_lines }
 
 with test_tabs
 
@@ -49,4 +49,12 @@ test "a stored design that can't be read is set aside" {
   tab.click("New")
   tab.click("Empty hoop")
   expect tab.stored(:local, "design.unread") == "nonsense"
+}
+
+test "a clip that another tab deletes doesn't pass its selection to the next" {
+  first = open_with(three_lines())
+  second = open_tab("/")
+  for tab in [first, second] { tab.click("Top") }
+  first.click("Delete")
+  expect not second.is_visible("Clip name") and order(second) == ["Middle", "Bottom"]
 }

@@ -62,14 +62,13 @@ pub fn move_to(at: Vector, reach: F64) {
   @pointer = at
   held = @press else return
   if @tool is :oval {
-    (from, to) = (Vector.of(held.from.point()), Vector.of(at.point()))
-    radius = (to - from) / 2.0
+    radius = (at - held.from) / 2.0
     @nodes = if radius.length() < reach / 2.0 {
       []
     } else {
-      oval(from + radius, radius.x.abs(), radius.y.abs())
+      oval(held.from + radius, radius.x.abs(), radius.y.abs())
     }
-  } else if not is_near(Vector.of(at.point()), @nodes.last(), reach * freehand_step) {
+  } else if not is_near(at, @nodes.last(), reach * freehand_step) {
     @nodes.push(Node { at: at.point() })
   }
 }

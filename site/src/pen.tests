@@ -88,3 +88,9 @@ test "a stroke that the browser interrupts leaves nothing behind" {
   tab.finger_up()
   expect order(tab) == ["Outline 1"]
 }
+
+test "a line can be ended outside the sewing area, and stops at its edge" {
+  tab = open_with_tool("Outline")
+  click_at(tab, [(0, 0), (735, 0), (735, 0)])
+  expect has_nodes_near(last_drawing(tab), [(0, 0), (700, 0)])
+}

@@ -6,6 +6,7 @@ import ./rules/regroup { regroup }
 import ./rules/samples
 import ./rules/saved { Saved, read_saved }
 import ./rules/sewing { Sewing }
+import ./selection
 
 live kept = storage.slot(
   "design",
@@ -70,8 +71,11 @@ fn kept_design() -> Design {
   @kept.value.design() else panic("read_saved only lets sound designs in")
 }
 
-// Another tab has saved. Undoing from here would erase its work, so the history goes.
+// Another tab has saved. Undoing from here would erase its work, so the history goes. The clips
+// get new ids, so the selection goes too.
 fn take_kept() {
+  selection.drop_name()
+  selection.clear()
   @own = kept_design()
   @is_previewing = false
   @history.clear()

@@ -28,7 +28,7 @@ pub view Surface(zoom: F64) {
     if event.button != 0 or @pressed_id is not none { return }
     (at, reach) = (place_of(event), reach_of(event))
     if pen.tool is not :select {
-      pen.press_at(at, reach, event.shift)
+      pen.press_at(at.in_hoop(), reach, event.shift)
     } else if not grip.press_at(at, reach, holds_any: zoom == 1.0 and not event.touch) {
       return
     }
@@ -41,13 +41,13 @@ pub view Surface(zoom: F64) {
   fn move(event: PointerEvent) {
     if (@pressed_id else event.id) != event.id { return }
     (at, reach) = (place_of(event), reach_of(event))
-    if pen.tool is :select { grip.move_to(at, reach) } else { pen.move_to(at, reach) }
+    if pen.tool is :select { grip.move_to(at, reach) } else { pen.move_to(at.in_hoop(), reach) }
   }
 
   fn release(event: PointerEvent) {
     if @pressed_id != event.id { return }
     @pressed_id = none
-    pen.release_at(place_of(event), reach_of(event))
+    pen.release_at(place_of(event).in_hoop(), reach_of(event))
     grip.release()
   }
 

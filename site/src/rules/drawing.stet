@@ -33,7 +33,7 @@ pub fn Drawing.is_loop(self) -> Bool { (@is_closed or @style is :fill(_)) and @n
 pub fn Drawing.moved(self, offset: Vector) -> Drawing {
   var step = Vector { x: offset.x.round(), y: offset.y.round() }
   for node in @nodes {
-    step = Vector.of((Vector.of(node.at) + step).point()) - Vector.of(node.at)
+    step = (Vector.of(node.at) + step).in_hoop() - Vector.of(node.at)
   }
 
   Drawing { ..self, nodes: @nodes.map(node => node.moved(step)) }

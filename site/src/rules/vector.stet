@@ -14,6 +14,8 @@ pub fn Vector.point(self) -> Point {
   }
 }
 
+pub fn Vector.in_hoop(self) -> Vector { Vector.of(@point()) }
+
 pub fn Vector.length(self) -> F64 { (@x * @x + @y * @y).sqrt() }
 
 pub fn Vector.unit(self) -> Vector {
