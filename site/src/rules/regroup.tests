@@ -1,6 +1,9 @@
 import ./design { lines, straight }
 import ./drawing { Drawing, corners }
+import ./samples
+import ./stitch { Point }
 import ./thread { Thread }
+import ./vector { Vector, spaced_evenly }
 
 fn order_for(design: Design) -> List<Int>? { regroup(design)?.order }
 
@@ -102,4 +105,26 @@ test "a small design gets the best order that there is" (strokes: [Stroke; 7]) {
       expect under.id < over.id or not strokes[under.id - 1].meets(strokes[over.id - 1])
     }
   }
+}
+
+// The clip that's on top at each tenth of a millimeter that a thread passes through.
+fn picture_of(design: Design) -> Map<Point, Int> {
+  var picture = Map<Point, Int>()
+  for clip in design.clips {
+    for stitch in clip.stitches() {
+      for spot in spaced_evenly([Vector.of(stitch.from), Vector.of(stitch.to)], 1.0) {
+        picture[spot.point()] = clip.id
+      }
+    }
+  }
+
+  picture
+}
+
+test "the meadow goes from 26 changes to 9, and looks the same" {
+  meadow = samples.meadow()
+  regrouped = regroup(meadow)?.design else panic("it can be regrouped")
+  expect (thread_changes(meadow.clips), thread_changes(regrouped.clips)) == (26, 9)
+  expect picture_of(regrouped) == picture_of(meadow)
+  expect regroup(regrouped) is none
 }
