@@ -94,3 +94,14 @@ test "a line can be ended outside the sewing area, and stops at its edge" {
   click_at(tab, [(0, 0), (735, 0), (735, 0)])
   expect has_nodes_near(last_drawing(tab), [(0, 0), (700, 0)])
 }
+
+test "Shift puts a corner in a curved line" {
+  tab = open_with_tool("Outline")
+  click_at(tab, [(-200, 0)])
+  tab.key_down("shift")
+  click_at(tab, [(0, 100)])
+  tab.key_up("shift")
+  click_at(tab, [(200, 0)])
+  tab.click("Finish")
+  expect last_drawing(tab).nodes.map(node => node.is_corner) == [false, true, false]
+}

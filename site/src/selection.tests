@@ -73,3 +73,11 @@ test "a line becomes satin, but can't be filled" {
   tab.type("Width", "60")
   expect tab.texts(css(".clip-row small")) == ["80", "3", "3"]
 }
+
+test "a fill's rows are turned to the angle that's chosen" {
+  tab = open_with(patched_jump())
+  tab.click("Patch")
+  expect tab.attribute(css(".flag", text: "Start"), "transform") == "translate(118 -60) scale(1)"
+  tab.type("Row angle", "0")
+  expect tab.attribute(css(".flag", text: "Start"), "transform") == "translate(-120 -58) scale(1)"
+}

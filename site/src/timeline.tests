@@ -49,3 +49,28 @@ test "selecting a clip picks out those that it overlaps" {
   expect tab.value("Clip name") == "Left"
   expect tab.attribute(css(".clip.overlapping"), "data-tip") == "Patch"
 }
+
+fn share_along(tab: BrowserTab, target: Str) -> Text {
+  (all, box) = (tab.bounding_box(css(".lanes")), tab.bounding_box(css(target)))
+  ((box.x + box.width / 2.0 - all.x) / all.width).to_fixed(2)
+}
+
+test "a loose jump is pinned where it's made, and a click takes the playhead there" {
+  tab = open_with(three_lines())
+  tab.click("Regroup to 1 change")
+  expect share_along(tab, ".pin") == "0.40" and tab.count(css(".pin.hidden-jump")) == 0
+  tab.click("Jump to Bottom: 19.8 mm of 20.0 mm shows")
+  expect share_along(tab, ".playhead") == "0.50"
+}
+
+test "a jump that's hidden needs no snipping, until its cover is deleted" {
+  tab = open_with(patched_jump())
+  expect tab.count(css(".pin.hidden-jump")) == 1 and tab.count(css(".clip-row .loose")) == 0
+  tab.click("Color sheet")
+  expect tab.texts(css("dialog td:last-child")) == ["0", "0"]
+  tab.click("Close")
+  tab.click("Patch")
+  tab.click("Delete")
+  expect tab.count(css(".pin.hidden-jump")) == 0
+  expect tab.texts(css(".clip-row:has(.loose) .name")) == ["Right"]
+}

@@ -27,6 +27,7 @@ pub fn Design.shown_title(self) -> Str {
 // Every stitch, in the order that it's sewn. None is longer than the chosen maximum.
 pub fn Design.stitches(self) -> List<Stitch> {
   claim every stitch in result { stitch.fits(@max_length) }
+  claim result.size == @clips.sum(clip => clip.size())
 
   @clips.flat_map(clip => clip.stitches())
 }
@@ -81,7 +82,7 @@ pub fn Design.set_thread(edit self, at: Int, thread: Thread) { @clips[at].thread
 
 // The clip ends up at position `to`.
 pub fn Design.move(edit self, from: Int, to: Int) {
-  claim is_permutation(@clips, old @clips)
+  claim is_permutation(@clips, old @clips) and identical(@clips[to], (old @clips)[from])
 
   clip = @clips.remove(from)
   @clips.insert(to, clip)
