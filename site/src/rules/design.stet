@@ -120,13 +120,6 @@ proof fn halves_sew_the_same(clips: [Clip], at: Int, head: Clip, tail: Clip) {
   require 0 <= at < clips.size and head.stitches() + tail.stitches() == clips[at].stitches()
   claim (clips[..at] + [head, tail] + clips[at + 1..]).flat_map(clip => clip.stitches())
     == clips.flat_map(clip => clip.stitches())
-
-  prove identical(clips, clips[..at] + [clips[at]] + clips[at + 1..])
-
-  flat_map_join(clips[..at] + [clips[at]], clips[at + 1..], clip => clip.stitches())
-  flat_map_join(clips[..at], [clips[at]], clip => clip.stitches())
-  flat_map_join(clips[..at] + [head, tail], clips[at + 1..], clip => clip.stitches())
-  flat_map_join(clips[..at], [head, tail], clip => clip.stitches())
 }
 
 // Changes the shape of a clip, and of any others that were cut from it. Returns false, and changes

@@ -105,6 +105,8 @@ pub proof fn close_stitches_touch(a: Stitch, b: Stitch, i: Int, j: Int, whole: I
 
   close_ranges_are_near(a.from.x, a.to.x, b.from.x, b.to.x, i, j, whole)
   close_ranges_are_near(a.from.y, a.to.y, b.from.y, b.to.y, i, j, whole)
+
+  // Neither lies wholly to one side of the other's line.
   close_stitch_is_not_beside(a, b, i, j, whole)
   close_stitch_is_not_beside(b, a, j, i, whole)
 }
