@@ -27,6 +27,7 @@ pub var is_curved = true
 pub var nodes = List<Node>()
 var pointer: Vector? = none
 var press: Press? = none
+var last_ending: (Vector, Moment)? = none
 
 // The shape as it would be with one more node, where the pointer is.
 pub live draft = drawing_of(
@@ -52,8 +53,17 @@ pub fn take_up(next: Tool) {
 
 // `reach` is how near the pointer has to be to a node to be on it.
 pub fn press_at(at: Vector, reach: F64, is_shifted: Bool) {
-  if @nodes.size > 2 and is_near(at, @nodes.first(), reach) { return finish(is_closed: true) }
-  if is_near(at, @nodes.last(), reach) { return finish() }
+  // The second half of a double click shouldn't begin another shape, or be told off again.
+  if @last_ending.take() is some((place, time)) and Clock.now() - time < 500ms {
+    if (at - place).length() <= reach { return }
+  }
+
+  closes = @nodes.size > 2 and is_near(at, @nodes.first(), reach)
+  if closes or is_near(at, @nodes.last(), reach) {
+    @last_ending = (at, Clock.now())
+    return finish(is_closed: closes)
+  }
+
   @press = Press { from: at, began_draft: @nodes.is_empty() }
   if @tool is not :oval { @nodes.push(node_at(at, is_shifted)) }
 }

@@ -105,3 +105,9 @@ test "Shift puts a corner in a curved line" {
   tab.click("Finish")
   expect last_drawing(tab).nodes.map(node => node.is_corner) == [false, true, false]
 }
+
+test "closing a shape with a double click doesn't begin another" {
+  tab = open_with_tool("Fill")
+  click_at(tab, [(0, 0), (-300, 100), (200, 200), (0, 0), (0, 0)])
+  expect order(tab) == ["Fill 1"] and tab.count(css(".handle")) == 0
+}
