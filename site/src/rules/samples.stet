@@ -1,5 +1,5 @@
-// Motifs to start from. Each is sewn one thing at a time, as a designer would draw it, and so
-// changes thread far more often than it needs to.
+// A motif to start from. It's sewn one plant or insect at a time, as a designer would draw it, and
+// so changes thread far more often than it needs to.
 import ./design { Design }
 import ./drawing { Angle, Drawing, Node, Style, oval }
 import ./thread { Thread }
@@ -37,45 +37,29 @@ fn add_daisy(edit design: Design) {
 
 fn add_cornflower(edit design: Design) {
   center = at(370, 40)
-  add(
-    edit design,
-    "Cornflower stem",
-    :pine,
-    curve([at(130, 440), at(280, 270), center], :satin(20)),
-  )
+  stem = curve([at(130, 440), at(280, 270), center], :satin(20))
+  add(edit design, "Cornflower stem", :pine, stem)
   add_leaf(edit design, "Cornflower", at(225, 340), heading: -2, length: 290)
   add_petals(edit design, "Cornflower", :cornflower, center, count: 7, length: 145, width: 86)
   add(edit design, "Cornflower heart", :gold, disc(center, 38, 38))
 }
 
 fn add_bee(edit design: Design) {
-  add(
-    edit design,
-    "Bee trail",
-    :charcoal,
-    curve(
-      [
-        at(-640, -170), at(-570, -250), at(-600, -310), at(-630, -280), at(-560, -270),
-        at(-480, -320),
-      ],
-      :running,
-    ),
+  trail = curve(
+    [
+      at(-640, -170), at(-570, -250), at(-600, -310), at(-630, -280), at(-560, -270),
+      at(-480, -320),
+    ],
+    :running,
   )
+  add(edit design, "Bee trail", :charcoal, trail)
   add(edit design, "Bee wing", :cornflower, petal(at(-420, -345), -115, 105, 62))
   add(edit design, "Bee wing", :cornflower, petal(at(-412, -345), -68, 92, 54))
   add(edit design, "Bee body", :gold, disc(at(-415, -330), 68, 42))
-  add(
-    edit design,
-    "Bee stripe",
-    :charcoal,
-    curve([at(-440, -368), at(-446, -330), at(-440, -292)], :satin(20)),
-  )
-  add(
-    edit design,
-    "Bee stripe",
-    :charcoal,
-    curve([at(-400, -290), at(-406, -330), at(-400, -370)], :satin(20)),
-  )
+  back_stripe = curve([at(-440, -368), at(-446, -330), at(-440, -292)], :satin(20))
+  add(edit design, "Bee stripe", :charcoal, back_stripe)
+  front_stripe = curve([at(-400, -290), at(-406, -330), at(-400, -370)], :satin(20))
+  add(edit design, "Bee stripe", :charcoal, front_stripe)
   add(edit design, "Bee head", :charcoal, disc(at(-348, -332), 27, 29))
 }
 
@@ -110,12 +94,8 @@ fn add_leaf(edit design: Design, plant: Str, base: Vector, heading: Int, length:
     style: :fill(rows(heading + 50)),
   })
 
-  add(
-    edit design,
-    "{plant} vein",
-    :pine,
-    curve([base, side + across * 0.12, base + along * 0.85], :satin(10)),
-  )
+  vein = curve([base, side + across * 0.12, base + along * 0.85], :satin(10))
+  add(edit design, "{plant} vein", :pine, vein)
 }
 
 fn add_petals(
