@@ -1,5 +1,6 @@
 import test_tabs { open_tab }
 import ./fixtures { open_with, order, position, three_lines }
+import ./rules/design { Design, speck }
 
 with test_tabs
 
@@ -57,4 +58,13 @@ test "a clip that another tab deletes doesn't pass its selection to the next" {
   for tab in [first, second] { tab.click("Top") }
   first.click("Delete")
   expect not second.is_visible("Clip name") and order(second) == ["Middle", "Bottom"]
+}
+
+test "a design with a speck outlasts a longer maximum and a reload" {
+  var design = Design(10)
+  _ = design.add("Speck", :gold, speck())
+  tab = open_with(design)
+  tab.type("Longest stitch", "120")
+  tab.reload()
+  expect position(tab) == "Stitch 3 of 3, Speck" and tab.is_visible("12.0 mm")
 }

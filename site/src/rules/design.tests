@@ -52,15 +52,14 @@ test "a shorter maximum adds stitches, and a longer one takes them out again" {
   expect design == two_lines()
 }
 
+// It's so small that its outline only has stitches at a short maximum.
+pub fn speck() -> Drawing {
+  Drawing { nodes: oval(Vector { x: 0.0, y: 0.0 }, 3.0, 3.0), is_closed: true, style: :running }
+}
+
 test "a speck outlasts a longer maximum" {
   var design = Design(10)
-  speck = Drawing {
-    nodes: oval(Vector { x: 0.0, y: 0.0 }, 3.0, 3.0),
-    is_closed: true,
-    style: :running,
-  }
-
-  expect design.add("Speck", :gold, speck) == 1
+  expect design.add("Speck", :gold, speck()) == 1
   before = design.stitches()
   design.set_max_length(120)
   expect design.stitches() == before

@@ -1,11 +1,11 @@
-// A design as it's kept in the browser or in a file. Only drawings and cuts are saved, and the
-// stitches are worked out again, so not even a damaged file can bring in a stitch that's too long.
+// A design as it's kept in the browser or in a file. Stitches aren't saved, but worked out again,
+// so not even a damaged file can bring in one that's too long.
 import json { Json }
 import ./clip { Clip, rescaled }
 import ./design { Design }
 import ./drawing { Drawing }
 import ./shape { Shape }
-import ./stitch { MaxLength }
+import ./stitch { MaxLength, Point }
 import ./thread { Thread }
 
 // It has stitches `start` to `end` of the `count` that the drawing at position `shape` had.
@@ -23,6 +23,8 @@ pub data Saved {
   title: Text,
   max_length: MaxLength,
   drawings: List<Drawing>,
+  // For each drawing, the needle points that its shape has kept from an earlier maximum, if any.
+  kept_points: List<List<Point>?> = [],
   clips: List<SavedClip>,
 }
 
@@ -30,11 +32,13 @@ pub Saved is Json { is_saved = true }
 
 pub fn Saved.of(design: Design) -> Saved {
   var ids = List<Int>(), drawings = List<Drawing>(), clips = List<SavedClip>()
+  var kept_points = List<List<Point>?>()
   for clip in design.clips {
     shape = ids.find(clip.shape.id) else ids.size
     if shape == ids.size {
       ids.push(clip.shape.id)
       drawings.push(clip.shape.drawing)
+      kept_points.push(clip.shape.kept_points)
     }
 
     (start, end, count) = (u32(clip.start), u32(clip.end), u32(clip.shape.stitches.size))
@@ -49,15 +53,13 @@ pub fn Saved.of(design: Design) -> Saved {
     })
   }
 
-  Saved { title: design.title, max_length: design.max_length, drawings, clips }
+  Saved { title: design.title, max_length: design.max_length, drawings, kept_points, clips }
 }
 
 // It's none if a clip has no shape to sew.
 pub fn Saved.design(self) -> Design? {
   var shapes = List<Frozen<Shape>>(), clips = List<Clip>()
-  for at, drawing in @drawings {
-    shapes.push(Frozen.of(try Shape.of(at + 1, drawing, @max_length)))
-  }
+  for at in 0..@drawings.size { shapes.push(Frozen.of(try @shape(at))) }
 
   for at, saved in @clips {
     shape = try shapes.get(saved.shape)
@@ -74,6 +76,14 @@ pub fn Saved.design(self) -> Design? {
   }
 
   Design.of(@title, @max_length, clips)
+}
+
+fn Saved.shape(self, at: Int) -> Shape? {
+  kept_points = if at < @kept_points.size { @kept_points[at] } else { none }
+  if Shape.of(at + 1, @drawings[at], @max_length, kept_points) is some(shape) { return shape }
+
+  // An older file has no needle points for a speck that only shows at a shorter maximum.
+  Shape.of(at + 1, @drawings[at], 10)?.restitched(@max_length)
 }
 
 // It's none unless the text is a design that can be sewn.

@@ -2,7 +2,7 @@
 import ./drawing { Drawing, SatinWidth }
 import ./fill { fill_route }
 import ./overlap { Bounds, bounds_of }
-import ./stitch { MaxLength, Stitch, sew_through, shortened }
+import ./stitch { MaxLength, Point, Stitch, sew_through }
 import ./vector { Vector, spaced_evenly }
 
 // A longer running stitch would make curves look angular.
@@ -18,6 +18,8 @@ pub type Shape {
   pub readonly id: Int,
   pub readonly drawing: Drawing,
   pub readonly max_length: MaxLength,
+  // Needle points from an earlier maximum, if it's sewn through those in place of its drawing's.
+  pub readonly kept_points: List<Point>?,
   pub readonly stitches: List<Stitch>,
   pub readonly bounds: Bounds,
 }
@@ -26,13 +28,17 @@ pub type Shape {
   claim every stitch in @stitches { @bounds.has(stitch.from) and @bounds.has(stitch.to) }
 
 // It's none if the drawing is too small or too thin to hold a stitch.
-pub fn Shape.of(id: Int, drawing: Drawing, max_length: MaxLength) -> Shape? {
+pub fn Shape.of(
+  id: Int,
+  drawing: Drawing,
+  max_length: MaxLength,
+  kept_points: List<Point>? = none,
+) -> Shape? {
   claim if result is some(shape) { shape.id == id and shape.max_length == max_length }
 
-  route = needle_route(drawing, F64(max_length) - rounding_room)
-  stitches = sew_through(route.map(at => at.point()), max_length)
+  stitches = sew_through(kept_points else points_for(drawing, max_length), max_length)
   if stitches.is_empty() { return none }
-  Shape { id, drawing, max_length, bounds: bounds_of(stitches), stitches }
+  Shape { id, drawing, max_length, kept_points, bounds: bounds_of(stitches), stitches }
 }
 
 // A speck that would vanish at the new length keeps the needle points that it has.
@@ -40,8 +46,12 @@ pub fn Shape.restitched(self, max_length: MaxLength) -> Shape {
   claim result.id == @id and result.max_length == max_length
 
   if Shape.of(@id, @drawing, max_length) is some(shape) { return shape }
-  stitches = @stitches.flat_map(it => shortened(it, max_length))
-  Shape { ..self, max_length, bounds: bounds_of(stitches), stitches }
+  kept_points = [@stitches[0].from] + @stitches.map(stitch => stitch.to)
+  Shape.of(@id, @drawing, max_length, kept_points) else panic("a shape has a stitch")
+}
+
+fn points_for(drawing: Drawing, max_length: MaxLength) -> List<Point> {
+  needle_route(drawing, F64(max_length) - rounding_room).map(at => at.point())
 }
 
 fn needle_route(drawing: Drawing, step: F64) -> List<Vector> {
