@@ -61,9 +61,10 @@ pub fn remove() {
 
 pub fn redraw(drawing: Drawing) {
   change((design, at) => {
-    if not design.redraw(at, drawing) {
-      toasts.show("That would leave nothing to sew.", kind: :warning)
-    }
+    if design.redraw(at, drawing) { return }
+    is_cut = design.clips[at].size() < design.clips[at].shape.stitches.size
+    left = if is_cut { "too few stitches for its cuts" } else { "nothing to sew" }
+    toasts.show("That would leave {left}.", kind: :warning)
   })
 }
 

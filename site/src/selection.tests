@@ -81,3 +81,17 @@ test "a fill's rows are turned to the angle that's chosen" {
   tab.type("Row angle", "0")
   expect tab.attribute(css(".flag", text: "Start"), "transform") == "translate(-120 -58) scale(1)"
 }
+
+test "a shape isn't given fewer stitches than it has clips" {
+  tab = open_with(three_lines())
+  tab.click("Top")
+  tab.click("Satin stitch")
+  for sewn in 1..=4 {
+    tab.type("Playhead", "{sewn}")
+    tab.click("Split")
+  }
+
+  tab.click("Running")
+  expect tab.is_visible("That would leave too few stitches for its cuts.")
+  expect tab.texts(css(".clip-row small")) == ["1", "1", "1", "1", "36", "3", "3"]
+}

@@ -1,5 +1,6 @@
 // A clip is a stretch of one shape's stitches, sewn in one thread. Like a clip of film, it only
 // refers to its source, so a shape can be stitched afresh without losing its cuts.
+import ./cuts { moved_cuts }
 import ./overlap { any_touch, overlap }
 import ./shape { Shape }
 import ./stitch { Point, Stitch }
@@ -69,20 +70,25 @@ pub fn Clip.split(self, count: Int) -> (Clip, Clip) {
   }
 }
 
-// The same share of a shape that has been stitched afresh, and always at least one stitch of it.
-pub fn Clip.recut(self, shape: Frozen<Shape>) -> Clip {
-  claim result.id == @id and result.shape.max_length == shape.max_length
+// The cuts that some of these clips make in a shape.
+pub fn cuts_in(shape: Shape, clips: [Clip]) -> List<Int> {
+  var cuts: List<Int> = [0, shape.stitches.size]
+  for clip in clips {
+    if clip.shape.id == shape.id { cuts.extend([clip.start, clip.end]) }
+  }
 
-  (start, end) = rescaled(@start, @end, @shape.stitches.size, shape.stitches.size)
-  Clip { ..self, shape, start, end }
+  cuts.sort()
+  cuts.dedup()
+  cuts
 }
 
-// Where stitches `start` to `end` out of `before` fall, when there are `after` of them.
-pub fn rescaled(start: Int, end: Int, before: Int, after: Int) -> (Int, Int) {
-  require 0 <= start < end <= before and after > 0
+// The same piece of a shape that has been stitched afresh. `cuts` are all those in its old shape.
+pub fn Clip.recut(self, cuts: [Int], shape: Frozen<Shape>) -> Clip {
+  claim result.id == @id and result.shape.max_length == shape.max_length
 
-  first = min((start * after + before / 2) / before, after - 1)
-  (first, ((end * after + before / 2) / before).clamp(first + 1, after))
+  moved = moved_cuts(cuts, shape.stitches.size)
+  (some(first), some(last)) = (cuts.find(@start), cuts.find(@end)) else panic("its ends are cuts")
+  Clip { ..self, shape, start: moved[first], end: moved[last] }
 }
 
 // How often the machine stops for another thread. Threading it at the start doesn't count.

@@ -1,5 +1,5 @@
 // A design is its clips, in the order that they're sewn. Every edit goes through a method here.
-import ./clip { Clip }
+import ./clip { Clip, cuts_in }
 import ./drawing { Drawing }
 import ./shape { Shape }
 import ./stitch { MaxLength, Point, Stitch }
@@ -123,18 +123,24 @@ proof fn halves_sew_the_same(clips: [Clip], at: Int, head: Clip, tail: Clip) {
 }
 
 // Changes the shape of a clip, and of any others that were cut from it. Returns false, and changes
-// nothing, if there would be nothing left to sew.
+// nothing, if there wouldn't be a stitch for each piece of it.
 pub fn Design.redraw(edit self, at: Int, drawing: Drawing) -> Bool {
   id = @clips[at].shape.id
+  cuts = cuts_in(@clips[at].shape, @clips)
   shape = Frozen.of(Shape.of(id, drawing, @max_length) else return false)
-  @clips = @clips.map(clip => if clip.shape.id == id { clip.recut(shape) } else { clip })
+  if shape.stitches.size < cuts.size - 1 { return false }
+  @clips = @clips.map(clip => if clip.shape.id == id { clip.recut(cuts, shape) } else { clip })
   true
 }
 
 pub fn Design.set_max_length(edit self, max_length: MaxLength) {
   claim @max_length == max_length and @clips.size == (old @clips).size
 
-  clips = @clips.map(clip => clip.recut(Frozen.of(clip.shape.restitched(max_length))))
+  clips = @clips.map(clip => {
+    cuts = cuts_in(clip.shape, @clips)
+    clip.recut(cuts, Frozen.of(clip.shape.restitched(max_length, least: cuts.size - 1)))
+  })
+
   self = Design { title: @title, max_length, clips }
 }
 

@@ -1,7 +1,7 @@
 import ./drawing { corners, oval }
 import ./regroup { regroup }
 import ./saved { read_saved, saved_text }
-import ./stitch { Across, Down, point }
+import ./stitch { Across, Down, line, point }
 import ./vector { Vector }
 
 pub fn straight(from: (Across, Down), to: (Across, Down)) -> Drawing {
@@ -63,6 +63,43 @@ test "a speck outlasts a longer maximum" {
   before = design.stitches()
   design.set_max_length(120)
   expect design.stitches() == before
+}
+
+// A line of eight stitches, whose first few are each a clip.
+pub fn finely_cut(cuts: Int) -> Design {
+  var design = Design(12)
+  _ = design.add("Line", :gold, straight((0, 0), (80, 0)))
+  for at in 0..cuts { design.split(at, 1) }
+  design
+}
+
+test "cuts that are close together make room for each other, so nothing is sewn twice" {
+  var design = finely_cut(3)
+  design.set_max_length(40)
+  expect design.clips.map(clip => clip.stitches())
+    == [[line(0, 0, 20, 0)], [line(20, 0, 40, 0)], [line(40, 0, 60, 0)], [line(60, 0, 80, 0)]]
+}
+
+test "a shape keeps its stitches if a longer maximum would leave too few for its clips" {
+  var design = finely_cut(4)
+  design.set_max_length(40)
+  expect design.max_length == 40
+  expect design.clips.map(it => it.stitches()) == finely_cut(4).clips.map(it => it.stitches())
+  expect read_saved(saved_text(design))?.design()?.stitches() == design.stitches()
+}
+
+test "a shape can shrink until each of its clips is one stitch, and no further" {
+  var design = finely_cut(2)
+  expect not design.redraw(0, straight((0, 0), (20, 0))) and design == finely_cut(2)
+  expect design.redraw(0, straight((0, 0), (30, 0)))
+  expect design.stitches() == [line(0, 0, 10, 0), line(10, 0, 20, 0), line(20, 0, 30, 0)]
+}
+
+test "a stitch that was deleted doesn't come back when its shape has fewer" {
+  var design = finely_cut(2)
+  design.remove(1)
+  design.set_max_length(40)
+  expect design.stitches() == [line(0, 0, 20, 0), line(40, 0, 60, 0), line(60, 0, 80, 0)]
 }
 
 type Pick = Int where 0 <= it < 50

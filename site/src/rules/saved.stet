@@ -1,7 +1,8 @@
 // A design as it's kept in the browser or in a file. Stitches aren't saved, but worked out again,
 // so not even a damaged file can bring in one that's too long.
 import json { Json }
-import ./clip { Clip, rescaled }
+import ./clip { Clip }
+import ./cuts { same_share }
 import ./design { Design }
 import ./drawing { Drawing }
 import ./shape { Shape }
@@ -63,7 +64,7 @@ pub fn Saved.design(self) -> Design? {
 
   for at, saved in @clips {
     shape = try shapes.get(saved.shape)
-    (start, end) = rescaled(saved.start, saved.end, saved.count, shape.stitches.size)
+    (start, end) = saved.rescaled(shape.stitches.size)
     clips.push(Clip {
       id: at + 1,
       name: saved.name,
@@ -84,6 +85,12 @@ fn Saved.shape(self, at: Int) -> Shape? {
 
   // An older file has no needle points for a speck that only shows at a shorter maximum.
   Shape.of(at + 1, @drawings[at], 10)?.restitched(@max_length)
+}
+
+// Its start and end in a shape of this size. Another version may stitch a drawing differently.
+fn SavedClip.rescaled(self, size: Int) -> (Int, Int) {
+  start = min(same_share(@start, @count, size), size - 1)
+  (start, max(same_share(@end, @count, size), start + 1))
 }
 
 // It's none unless the text is a design that can be sewn.

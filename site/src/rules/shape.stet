@@ -41,11 +41,15 @@ pub fn Shape.of(
   Shape { id, drawing, max_length, kept_points, bounds: bounds_of(stitches), stitches }
 }
 
-// A speck that would vanish at the new length keeps the needle points that it has.
-pub fn Shape.restitched(self, max_length: MaxLength) -> Shape {
+// It keeps the needle points that it has if it would be left with fewer than `least` stitches, as a
+// speck or a finely cut shape may be.
+pub fn Shape.restitched(self, max_length: MaxLength, least: Int = 1) -> Shape {
   claim result.id == @id and result.max_length == max_length
 
-  if Shape.of(@id, @drawing, max_length) is some(shape) { return shape }
+  if Shape.of(@id, @drawing, max_length) is some(shape) and shape.stitches.size >= least {
+    return shape
+  }
+
   kept_points = [@stitches[0].from] + @stitches.map(stitch => stitch.to)
   Shape.of(@id, @drawing, max_length, kept_points) else panic("a shape has a stitch")
 }
