@@ -1,5 +1,4 @@
 import ./drawing { corners, oval }
-import ./regroup { regroup }
 import ./saved { read_saved, saved_text }
 import ./stitch { Across, Down, line, point }
 import ./vector { Vector }
@@ -100,66 +99,4 @@ test "a stitch that was deleted doesn't come back when its shape has fewer" {
   design.remove(1)
   design.set_max_length(40)
   expect design.stitches() == [line(0, 0, 20, 0), line(40, 0, 60, 0), line(60, 0, 80, 0)]
-}
-
-type Pick = Int where 0 <= it < 50
-
-type Edit =
-  | split(Pick, Pick)
-  | reverse(Pick)
-  | move(Pick, Pick)
-  | recolor(Pick, Thread)
-  | shorten(MaxLength)
-  | regroup
-  | save_and_open
-
-// Each stitch, whichever way it's sewn, and how often it is.
-fn tally(design: Design) -> Map<Stitch, Int> {
-  var counts = Map<Stitch, Int>()
-  for stitch in design.stitches() {
-    for way in [stitch, stitch.flipped()] { counts.get_or_insert(way, 0) += 1 }
-  }
-
-  counts
-}
-
-fn apply(edit design: Design, change: Edit) {
-  count = design.clips.size
-  match change {
-    :split(pick, at) => if at + 1 < design.clips[pick % count].size() {
-      design.split(pick % count, at + 1)
-    }
-    :reverse(pick) => design.reverse(pick % count)
-    :move(from, to) => design.move(from % count, to % count)
-    :recolor(pick, thread) => design.set_thread(pick % count, thread)
-    :shorten(max_length) => design.set_max_length(max_length)
-    :regroup => if regroup(design) is some(proposal) { design = proposal.design }
-    :save_and_open => design = read_saved(saved_text(design))?.design() else panic("it reads back")
-  }
-}
-
-test "no run of edits loses a stitch, or an id of its own" (changes: List<Edit>) {
-  disc = Drawing {
-    nodes: oval(Vector { x: 0.0, y: 0.0 }, 40.0, 30.0),
-    is_closed: true,
-    style: :fill(20),
-  }
-
-  start = lines([
-    (:gold, straight((-300, 0), (300, 0))),
-    (:navy, disc),
-    (:gold, straight((0, 90), (400, 90))),
-  ])
-  var design = copy start
-  for change in changes {
-    before = tally(design)
-    apply(edit design, change)
-    expect change is :shorten(_) or tally(design) == before
-    expect Set.of(design.clips.map(clip => clip.id)).size == design.clips.size
-  }
-
-  // However the shapes were cut, their clips still sew all of them.
-  var uncut = start
-  uncut.set_max_length(design.max_length)
-  expect Set.of(tally(design).keys()) == Set.of(tally(uncut).keys())
 }

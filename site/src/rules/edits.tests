@@ -1,0 +1,185 @@
+// Runs of every kind of edit. Most shapes here have only a few stitches, and most cuts are near a
+// clip's ends, so that cuts crowd each other and shapes run short of stitches.
+import ./clip { Clip }
+import ./design { Design, lines, speck, straight }
+import ./drawing { Drawing, Node, Style, oval }
+import ./regroup { regroup }
+import ./saved { read_saved, saved_text }
+import ./shape { Shape }
+import ./stitch { MaxLength, Stitch, point }
+import ./thread { Thread }
+import ./vector { Vector }
+
+pub type Pick = Int where 0 <= it < 50
+pub type Peg = Int where -3 <= it <= 3
+pub type Spool = Int where 0 <= it <= 2
+
+pub table Scale | tenths: Int {
+  speck         | 1
+  small         | 6
+  medium        | 20
+}
+
+// A drawing through three pegs of a grid, which may lie at the very edge of the hoop.
+pub data Sketch {
+  pegs: [(Peg, Peg); 3],
+  scale: Scale,
+  center: (Peg, Peg),
+  has_corners: Bool,
+  is_closed: Bool,
+  style: Style,
+}
+
+fn Sketch.drawing(self) -> Drawing {
+  nodes = @pegs.map(((x, y)) => Node {
+    at: point(@center.0 * 213 + x * @scale.tenths, @center.1 * 146 + y * @scale.tenths),
+    is_corner: @has_corners,
+  })
+
+  Drawing { nodes, is_closed: @is_closed, style: @style }
+}
+
+pub type Edit =
+  | add(Spool, Sketch)
+  | remove(Pick)
+  | split(Pick, Pick)
+  | chop(Pick, count: Pick)
+  | reverse(Pick)
+  | move(Pick, Pick)
+  | recolor(Pick, Spool)
+  | rename(Pick, Text)
+  | retitle(Text)
+  | redraw(Pick, Sketch)
+  | set_max_length(MaxLength)
+  | regroup
+  | save_and_open
+
+fn first_design() -> Design {
+  disc = Drawing {
+    nodes: oval(Vector { x: 0.0, y: 0.0 }, 40.0, 30.0),
+    is_closed: true,
+    style: :fill(20),
+  }
+
+  var design = lines([
+    (:gold, straight((-300, 0), (300, 0))),
+    (:navy, disc),
+    (:gold, straight((0, 90), (60, 90))),
+  ])
+  design.set_max_length(10)
+  _ = design.add("Speck", :navy, speck())
+  design
+}
+
+// Any design that edits can reach, for other tests to try.
+pub fn design_after(changes: [Edit]) -> Design {
+  var design = first_design()
+  for change in changes { apply(edit design, change) }
+  design
+}
+
+fn apply(edit design: Design, change: Edit) {
+  threads: List<Thread> = [:gold, :navy, :poppy]
+  count = design.clips.size
+  match change {
+    :add(spool, sketch) => _ = design.add("Sketch", threads[spool], sketch.drawing())
+    :retitle(title) => design.title = title
+    :set_max_length(max_length) => design.set_max_length(max_length)
+    :regroup => if regroup(design) is some(proposal) { design = proposal.design }
+    :save_and_open => design = read_back(design)
+    _ if count == 0 => {}
+    :remove(pick) => design.remove(pick % count)
+    :split(pick, at) => if at + 1 < design.clips[pick % count].size() {
+      design.split(pick % count, at + 1)
+    }
+    :chop(pick, cuts) => for at in pick % count..pick % count + cuts % 6 {
+      if design.clips[at].size() == 1 { break }
+      design.split(at, 1)
+    }
+    :reverse(pick) => design.reverse(pick % count)
+    :move(from, to) => design.move(from % count, to % count)
+    :recolor(pick, spool) => design.set_thread(pick % count, threads[spool])
+    :rename(pick, name) => design.rename(pick % count, name)
+    :redraw(pick, sketch) => _ = design.redraw(pick % count, sketch.drawing())
+  }
+}
+
+fn read_back(design: Design) -> Design {
+  read_saved(saved_text(design))?.design() else panic("a saved design can't be read back")
+}
+
+// Each stitch in its thread, whichever way it's sewn, and how often it is.
+fn tally(design: Design) -> Map<(Stitch, Thread), Int> {
+  var counts = Map<(Stitch, Thread), Int>()
+  for clip in design.clips {
+    for stitch in clip.stitches() {
+      for way in [stitch, stitch.flipped()] { counts.get_or_insert((way, clip.thread), 0) += 1 }
+    }
+  }
+
+  counts
+}
+
+// How often the design sews each stitch of a shape.
+fn times_sewn(design: Design, shape: Shape) -> List<Int> {
+  var times = List.filled(shape.stitches.size, 0)
+  for clip in design.clips.filter(clip => clip.shape.id == shape.id) {
+    expect clip.shape.stitches == shape.stitches
+    for at in clip.start..clip.end { times[at] += 1 }
+  }
+
+  times
+}
+
+// For each clip, its shape from end to end: 1 for a stretch that's sewn, and 0 for a deleted one.
+fn stretches(design: Design) -> List<List<Int>> {
+  design.clips.map(clip => times_sewn(design, clip.shape).chunks_by(it => it).map(run => run[0]))
+}
+
+test "no run of edits loses a stitch, sews one twice or shares an id" (changes: List<Edit>) {
+  var design = first_design()
+  for change in changes {
+    before = copy design
+    apply(edit design, change)
+    match change {
+      :add(..) | :remove(_) | :recolor(..) => {}
+      :redraw(..) | :set_max_length(_) => expect stretches(design) == stretches(before)
+      else => expect tally(design) == tally(before)
+    }
+
+    expect stretches(design).all(times => times.max() == 1)
+    expect design.stitches().all(stitch => 0.0 < stitch.length() <= F64(design.max_length))
+    expect Set.of(design.clips.map(clip => clip.id)).size == design.clips.size
+  }
+}
+
+test "a shape has its drawing's stitches, unless they're too few for its pieces" (
+  changes: List<Edit>,
+  max_length: MaxLength,
+) {
+  var design = design_after(changes)
+  design.set_max_length(max_length)
+  for at, clip in design.clips {
+    pieces = design.clips.count(other => other.shape.id == clip.shape.id)
+      + stretches(design)[at].count(times => times == 0)
+    fresh = Shape.of(1, clip.shape.drawing, max_length)?.stitches else []
+    expect (clip.shape.stitches == fresh) == (fresh.size >= pieces)
+  }
+}
+
+// All but the ids, which aren't saved.
+fn facts_of(design: Design, clip: Clip) -> (Text, Thread, Drawing, List<Stitch>, Int?) {
+  first_of_its_shape = design.clips.find_where(other => other.shape.id == clip.shape.id)
+  (clip.name, clip.thread, clip.shape.drawing, clip.stitches(), first_of_its_shape)
+}
+
+test "whatever edits reach is read back the same" (changes: List<Edit>) {
+  var design = first_design()
+  for change in changes {
+    apply(edit design, change)
+    back = read_back(design)
+    expect (back.title, back.max_length) == (design.title, design.max_length)
+    expect back.clips.map(it => facts_of(back, it)) == design.clips.map(it => facts_of(design, it))
+    expect saved_text(back) == saved_text(design)
+  }
+}
