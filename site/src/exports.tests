@@ -1,5 +1,7 @@
 import test_tabs
 import ./fixtures { open_with, three_lines }
+import ./rules/dst { dst_file }
+import ./rules/program { coordinates_csv }
 
 with test_tabs
 
@@ -17,4 +19,7 @@ test "the stitches are downloaded in the order that's shown" {
     "0.0,-10.0,new_thread,Navy",
   ]
   expect files[1].body.contains("CO:  1")
+
+  regrouped = three_lines().in_order([0, 2, 1])
+  expect files[0].text() == coordinates_csv(regrouped) and files[1].body == dst_file(regrouped)
 }

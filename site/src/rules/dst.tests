@@ -1,4 +1,5 @@
 import ./design { lines, straight }
+import ./edits { Edit, design_after }
 import ./samples
 import ./stitch { Stitch }
 
@@ -15,16 +16,64 @@ fn weighed(bytes: [u8], weights: [Int]) -> Int {
   sum
 }
 
-// Follows a file as a machine would, and returns what it sews.
-fn sewn_by(file: [u8]) -> List<Stitch> {
-  var sewn = List<Stitch>(), needle = Point { x: 0, y: 0 }
+// What a machine does. It pierces the cloth without sewing where a stretch of thread begins.
+type Action = pierce(Point) | sew(Stitch) | stop | end
+
+// Follows a file as a machine would.
+fn actions_in(file: [u8]) -> List<Action> {
+  var actions = List<Action>(), needle = Point { x: 0, y: 0 }
   for bytes in file[512..].chunks(3) {
     to = Point { x: needle.x + weighed(bytes, x_weights), y: needle.y - weighed(bytes, y_weights) }
-    if bytes[2] < 0x80 and to != needle { sewn.push(Stitch { from: needle, to }) }
+    match bytes[2] & 0xc3 {
+      0x03 =>
+        actions.push(if to == needle { :pierce(to) } else { :sew(Stitch { from: needle, to }) })
+      0x83 => {}
+      0xc3 => actions.push(if bytes[2] == 0xf3 { :end } else { :stop })
+      else => panic("a machine doesn't know this command")
+    }
+
     needle = to
   }
 
-  sewn
+  actions
+}
+
+// The design's stitches in order, with a stop between threads, and a lock at each end of a stretch.
+fn actions_for(design: Design) -> List<Action> {
+  var actions = List<Action>()
+  for number, clips in design.clips.chunks_by(clip => clip.thread) {
+    if number > 0 { actions.push(:stop) }
+    stitches = clips.flat_map(clip => clip.stitches())
+    for i, stitch in stitches {
+      is_first = i == 0 or stitches[i - 1].to != stitch.from
+      is_last = i == stitches.size - 1 or stitches[i + 1].from != stitch.to
+      if is_first { actions.push(:pierce(stitch.from)) }
+      actions.push(:sew(stitch))
+      if is_first or is_last { actions.extend([:sew(stitch.flipped()), :sew(stitch)]) }
+    }
+  }
+
+  actions + [:end]
+}
+
+fn header_number(file: [u8], name: Str) -> Int? {
+  field = try file[..512].split('\r').list().first_where(it => it.starts_with("{name}:"))
+  field[3..].replace(" ", "").utf8()?.to_int()
+}
+
+fn check_file(design: Design) {
+  file = dst_file(design)
+  actions = actions_in(file)
+  expect actions == actions_for(design)
+  expect header_number(file, "ST") == (file.size - 512) / 3
+  expect header_number(file, "CO") == actions.count(action => action is :stop)
+
+  // A machine goes by these to tell whether the design fits its hoop.
+  points = design.stitches().flat_map(it => [it.from, it.to]) + [Point { x: 0, y: 0 }]
+  expect header_number(file, "+X") == points.map(at => Int(at.x)).max()
+  expect header_number(file, "-X") == points.map(at => -at.x).max()
+  expect header_number(file, "+Y") == points.map(at => -at.y).max()
+  expect header_number(file, "-Y") == points.map(at => Int(at.y)).max()
 }
 
 test "every move reads back" {
@@ -48,12 +97,22 @@ test "a small design has its header, its locks, a stop and a jump in hops" {
   expect file.size == 512 + 17 * 3 and file.ends_with([0, 0, 0xf3])
 }
 
-test "a machine sews the design's stitches and no others, at any maximum" {
+test "a machine sews the meadow's stitches in order, and stops between threads, at any maximum" {
   var design = samples.meadow()
   design.set_max_length(each(10, 120))
-  either_way = Set.of(design.stitches().flat_map(it => [it, it.flipped()]))
-  sewn = sewn_by(dst_file(design))
-  expect sewn.all(stitch => either_way.has(stitch))
-  all_sewn = Set.of(sewn)
-  expect design.stitches().all(stitch => all_sewn.has(stitch))
+  check_file(design)
+}
+
+test "a machine sews whatever edits reach" (changes: List<Edit>) {
+  check_file(design_after(changes))
+}
+
+test "a machine can jump across the whole hoop, under any title" {
+  var design = lines([
+    (:gold, straight((-700, -500), (-699, -500))),
+    (:gold, straight((700, 500), (700, 499))),
+  ])
+  design.title = "Été\rCO:9 " + "long".repeat(200)
+  check_file(design)
+  expect dst_file(design).starts_with("LA:tCO:9 longlonglo\rST:")
 }

@@ -1,5 +1,6 @@
 import ./clip { thread_changes }
 import ./design { lines, straight }
+import ./edits { Edit, design_after }
 import ./samples
 
 test "the coordinates say where each stitch, jump and new thread lands" {
@@ -36,4 +37,31 @@ test "a split doesn't change the coordinates" {
   var design = samples.meadow()
   design.split(3, 50)
   expect coordinates_csv(design) == coordinates_csv(samples.meadow())
+}
+
+fn tenths(millimeters: Str) -> Int {
+  ((millimeters.to_float() else panic("it's a number")) * 10.0).round().to_int_clamped()
+}
+
+test "the coordinates of whatever edits reach are its stitches, in order and in their threads" (
+  changes: List<Edit>,
+) {
+  design = design_after(changes)
+  var sewn = List<(Stitch, Text)>(), needle = Point { x: 0, y: 0 }, threaded = List<Text>()
+  for row in coordinates_csv(design).lines()[1..] {
+    [x, y, move, thread] = row.split(',').list() else panic("a row has four cells")
+    at = Point { x: tenths(x), y: -tenths(y) }
+    match move {
+      "new_thread" => threaded.push(thread)
+      "stitch" => sewn.push((Stitch { from: needle, to: at }, thread))
+      else => expect move == "jump" and at != needle
+    }
+
+    expect threaded.last() == thread
+    needle = at
+  }
+
+  expect sewn
+    == design.clips.flat_map(clip => clip.stitches().map(it => (it, Text(clip.thread.label))))
+  expect threaded == design.clips.chunks_by(it => it.thread).map(run => Text(run[0].thread.label))
 }

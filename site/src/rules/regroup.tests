@@ -1,5 +1,6 @@
 import ./design { lines, straight }
 import ./drawing { Drawing, corners }
+import ./edits { Edit, design_after }
 import ./samples
 import ./stitch { Point }
 import ./thread { Thread }
@@ -127,4 +128,10 @@ test "the meadow goes from 26 changes to 9, and looks the same" {
   expect (thread_changes(meadow.clips), thread_changes(regrouped.clips)) == (26, 9)
   expect picture_of(regrouped) == picture_of(meadow)
   expect regroup(regrouped) is none
+}
+
+test "whatever edits reach looks the same once it's regrouped" (changes: List<Edit>) {
+  design = design_after(changes)
+  regrouped = regroup(design)?.design else return
+  expect picture_of(regrouped) == picture_of(design) and regrouped.title == design.title
 }

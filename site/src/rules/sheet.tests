@@ -1,0 +1,19 @@
+import ./edits { Edit, design_after }
+import ./program { steps_of }
+
+test "the sheet has a row for each thread that the downloads put on, with its stitches" (
+  changes: List<Edit>,
+) {
+  design = design_after(changes)
+  var wanted = List<(Int, Thread, Int)>()
+  for step in steps_of(design) {
+    if step.move is :new_thread { wanted.push((wanted.size + 1, step.thread, 0)) }
+    if step.move is :stitch { wanted[wanted.size - 1].2 += 1 }
+  }
+
+  sewing = Sewing.of(design)
+  blocks = blocks_of(sewing)
+  expect blocks.map(block => (block.number, block.thread, block.stitches)) == wanted
+  expect blocks.sum(block => block.loose_jumps) == sewing.loose_jumps()
+  expect sewing.jumps.size == steps_of(design).count(step => step.move is :jump)
+}
