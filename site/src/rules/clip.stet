@@ -41,13 +41,17 @@ pub fn Clip.stitches(self) -> List<Stitch> {
   List.filled_by(@size(), at => @stitch(at))
 }
 
+// Each stitch in order, with the thread that it's sewn in.
+pub spec fn Clip.sewn(self) -> [(Stitch, Thread)] { @stitches().map(stitch => (stitch, @thread)) }
+
 // Whether the needle goes through the fabric at this point.
 pub spec fn Clip.pierces(self, point: Point) -> Bool {
   any at in 0..@size() { @stitch(at).from == point or @stitch(at).to == point }
 }
 
-// The same stitches, last to first.
+// The same stitches in the same thread, last to first.
 pub fn Clip.reversed(self) -> Clip {
+  claim identical(result, Clip { ..self, is_reversed: result.is_reversed })
   claim result.size() == @size()
   claim every at in 0..@size() { result.stitch(at) == @stitch(@size() - 1 - at).flipped() }
   claim every point: Point { result.pierces(point) == @pierces(point) }
@@ -59,6 +63,7 @@ pub fn Clip.reversed(self) -> Clip {
 pub fn Clip.split(self, count: Int) -> (Clip, Clip) {
   require 0 < count < @size()
   claim result.0.size() == count and result.0.stitches() + result.1.stitches() == @stitches()
+  claim result.0.thread == @thread and result.1.thread == @thread
   claim every point: Point {
     @pierces(point) == (result.0.pierces(point) or result.1.pierces(point))
   }

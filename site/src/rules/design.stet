@@ -1,6 +1,7 @@
 // A design is its clips, in the order that they're sewn. Every edit goes through a method here.
 import ./clip { Clip, cuts_in }
 import ./drawing { Drawing }
+import ./overlap { any_touch }
 import ./shape { Shape }
 import ./stitch { MaxLength, Point, Stitch }
 import ./thread { Thread }
@@ -30,6 +31,14 @@ pub fn Design.stitches(self) -> List<Stitch> {
   claim result.size == @clips.sum(clip => clip.size())
 
   @clips.flat_map(clip => clip.stitches())
+}
+
+// Every stitch in order, with the thread that it's sewn in.
+pub spec fn Design.sewn(self) -> [(Stitch, Thread)] { @clips.flat_map(clip => clip.sewn()) }
+
+// Whether the two differ in nothing but their clips.
+pub spec fn Design.has_settings_of(self, other: Design) -> Bool {
+  @title == other.title and @max_length == other.max_length
 }
 
 pub spec fn Design.pierces(self, point: Point) -> Bool {
@@ -74,15 +83,34 @@ pub fn Design.add(edit self, name: Str, thread: Thread, drawing: Drawing) -> Int
   id
 }
 
-pub fn Design.remove(edit self, at: Int) { @clips.remove(at) }
+pub fn Design.remove(edit self, at: Int) {
+  require 0 <= at < @clips.size
+  claim identical(@clips, (old @clips).without(at)) and @has_settings_of(old self)
 
-pub fn Design.rename(edit self, at: Int, name: Str) { @clips[at].name = name }
+  @clips.remove(at)
+}
 
-pub fn Design.set_thread(edit self, at: Int, thread: Thread) { @clips[at].thread = thread }
+pub fn Design.rename(edit self, at: Int, name: Str) {
+  require 0 <= at < @clips.size
+  claim identical(@clips, (old @clips).with_item_at(at, Clip { ..(old @clips)[at], name }))
+  claim @has_settings_of(old self)
 
-// The clip ends up at position `to`.
+  @clips[at].name = name
+}
+
+pub fn Design.set_thread(edit self, at: Int, thread: Thread) {
+  require 0 <= at < @clips.size
+  claim identical(@clips, (old @clips).with_item_at(at, Clip { ..(old @clips)[at], thread }))
+  claim @has_settings_of(old self)
+
+  @clips[at].thread = thread
+}
+
+// The clip ends up at position `to`, and the others stay in their order.
 pub fn Design.move(edit self, from: Int, to: Int) {
+  require 0 <= from < @clips.size and 0 <= to < @clips.size
   claim is_permutation(@clips, old @clips) and identical(@clips[to], (old @clips)[from])
+  claim identical(@clips.without(to), (old @clips).without(from)) and @has_settings_of(old self)
 
   clip = @clips.remove(from)
   @clips.insert(to, clip)
@@ -90,6 +118,15 @@ pub fn Design.move(edit self, from: Int, to: Int) {
 
 // The clips that a moved clip would pass, and that it overlaps.
 pub fn Design.crossed_by_move(self, from: Int, to: Int) -> List<Clip> {
+  require 0 <= from < @clips.size and 0 <= to < @clips.size
+  claim every clip: Clip {
+    result.has(clip) == any at in 0..@clips.size {
+      (from < at <= to or to <= at < from)
+        and @clips[at] == clip
+        and any_touch(clip.shape.stitches, @clips[from].shape.stitches)
+    }
+  }
+
   passed = if from < to { @clips[from + 1..to + 1] } else { @clips[to..from] }
   passed.filter(clip => clip.overlaps(@clips[from]))
 }
@@ -97,7 +134,8 @@ pub fn Design.crossed_by_move(self, from: Int, to: Int) -> List<Clip> {
 pub fn Design.reverse(edit self, at: Int) {
   require 0 <= at < @clips.size
   claim every point: Point { @pierces(point) == (old self).pierces(point) }
-  claim @clips.size == (old @clips).size and identical(@clips[at], (old @clips)[at].reversed())
+  claim identical(@clips, (old @clips).with_item_at(at, (old @clips)[at].reversed()))
+  claim @has_settings_of(old self)
 
   @clips[at] = @clips[at].reversed()
 }
@@ -105,8 +143,11 @@ pub fn Design.reverse(edit self, at: Int) {
 // Cuts a clip in two after `count` of its stitches. The design is sewn exactly as it was.
 pub fn Design.split(edit self, at: Int, count: Int) {
   require 0 <= at < @clips.size and 0 < count < @clips[at].size()
-  claim @stitches() == (old self).stitches()
+  claim @stitches() == (old self).stitches() and @sewn() == (old self).sewn()
   claim @clips.size == (old @clips).size + 1 and @clips[at].size() == count
+  claim identical(@clips[..at], (old @clips)[..at])
+    and identical(@clips[at + 2..], (old @clips)[at + 1..])
+  claim @has_settings_of(old self)
 
   (head, tail) = @clips[at].split(count)
   spec tail_stitches = tail.stitches()
@@ -118,6 +159,9 @@ pub fn Design.split(edit self, at: Int, count: Int) {
 
 proof fn halves_sew_the_same(clips: [Clip], at: Int, head: Clip, tail: Clip) {
   require 0 <= at < clips.size and head.stitches() + tail.stitches() == clips[at].stitches()
+  require head.thread == clips[at].thread and tail.thread == clips[at].thread
+  claim (clips[..at] + [head, tail] + clips[at + 1..]).flat_map(clip => clip.sewn())
+    == clips.flat_map(clip => clip.sewn())
   claim (clips[..at] + [head, tail] + clips[at + 1..]).flat_map(clip => clip.stitches())
     == clips.flat_map(clip => clip.stitches())
 }
@@ -147,7 +191,7 @@ pub fn Design.set_max_length(edit self, max_length: MaxLength) {
 // The design that sews the clips at these positions, in this order.
 pub fn Design.in_order(self, order: [Int]) -> Design {
   require every at in order { 0 <= at < @clips.size }
-  claim result.max_length == @max_length and identical(result.clips, order.map(at => @clips[at]))
+  claim result.has_settings_of(self) and identical(result.clips, order.map(at => @clips[at]))
 
   Design { ..self, clips: order.map(at => @clips[at]) }
 }

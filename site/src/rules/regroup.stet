@@ -25,7 +25,7 @@ pub fn regroup(design: Design) -> Proposal? {
   claim if result is some(proposal) {
     is_permutation(proposal.order, range_list(0, design.clips.size))
       and identical(proposal.design.clips, proposal.order.map(at => design.clips[at]))
-      and proposal.design.max_length == design.max_length
+      and proposal.design.has_settings_of(design)
   }
 
   claim if result is some(proposal) { keeps_layers(design.clips, proposal.order) }
