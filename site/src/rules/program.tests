@@ -1,4 +1,3 @@
-import ./clip { thread_changes }
 import ./design { lines, straight }
 import ./edits { Edit, design_after }
 import ./samples
