@@ -2,7 +2,7 @@
 import ./drawing { Drawing, SatinWidth }
 import ./fill { fill_route }
 import ./overlap { Bounds, bounds_of }
-import ./stitch { MaxLength, Point, Stitch, sew_through }
+import ./stitch { MaxLength, Point, Stitch, is_one_thread, sew_through }
 import ./vector { Vector, spaced_evenly }
 
 // A longer running stitch would make curves look angular.
@@ -23,7 +23,9 @@ pub type Shape {
   pub readonly stitches: List<Stitch>,
   pub readonly bounds: Bounds,
 }
-  claim @stitches.size > 0
+  claim @stitches.size > 0 and is_one_thread(@stitches)
+  // So its stitches can be worked out again from what's saved.
+  claim @stitches == stitches_for(@drawing, @max_length, @kept_points)
   claim every stitch in @stitches { stitch.fits(@max_length) }
   claim every stitch in @stitches { @bounds.has(stitch.from) and @bounds.has(stitch.to) }
 
@@ -34,9 +36,15 @@ pub fn Shape.of(
   max_length: MaxLength,
   kept_points: List<Point>? = none,
 ) -> Shape? {
-  claim if result is some(shape) { shape.id == id and shape.max_length == max_length }
+  claim (result is none) == stitches_for(drawing, max_length, kept_points).is_empty()
+  claim if result is some(shape) {
+    shape.id == id
+      and shape.drawing == drawing
+      and shape.max_length == max_length
+      and shape.kept_points == kept_points
+  }
 
-  stitches = sew_through(kept_points else points_for(drawing, max_length), max_length)
+  stitches = stitches_for(drawing, max_length, kept_points)
   if stitches.is_empty() { return none }
   Shape { id, drawing, max_length, kept_points, bounds: bounds_of(stitches), stitches }
 }
@@ -44,7 +52,8 @@ pub fn Shape.of(
 // It keeps the needle points that it has if it would be left with fewer than `least` stitches, as a
 // speck or a finely cut shape may be.
 pub fn Shape.restitched(self, max_length: MaxLength, least: Int = 1) -> Shape {
-  claim result.id == @id and result.max_length == max_length
+  claim result.id == @id and result.drawing == @drawing and result.max_length == max_length
+  claim result.stitches.size >= min(least, @stitches.size)
 
   if Shape.of(@id, @drawing, max_length) is some(shape) and shape.stitches.size >= least {
     return shape
@@ -52,6 +61,14 @@ pub fn Shape.restitched(self, max_length: MaxLength, least: Int = 1) -> Shape {
 
   kept_points = [@stitches[0].from] + @stitches.map(stitch => stitch.to)
   Shape.of(@id, @drawing, max_length, kept_points) else panic("a shape has a stitch")
+}
+
+fn stitches_for(
+  drawing: Drawing,
+  max_length: MaxLength,
+  kept_points: List<Point>?,
+) -> List<Stitch> {
+  sew_through(kept_points else points_for(drawing, max_length), max_length)
 }
 
 fn points_for(drawing: Drawing, max_length: MaxLength) -> List<Point> {

@@ -22,17 +22,31 @@ pub fn Stitch.dy(self) -> Int { @to.y - @from.y }
 pub fn Stitch.length(self) -> F64 { F64(@dx()).hypot(F64(@dy())) }
 
 pub fn Stitch.fits(self, max_length: MaxLength) -> Bool {
+  // Every claim about length rests on this, so it's stated again without the helpers.
+  claim result == ((@to.x - @from.x).power(2) + (@to.y - @from.y).power(2) <= max_length.power(2))
+
   @dx() * @dx() + @dy() * @dy() <= max_length * max_length
 }
 
 pub fn Stitch.flipped(self) -> Stitch { Stitch { from: @to, to: @from } }
 
+// Each stitch goes somewhere, and starts where the one before it ended.
+pub spec fn is_one_thread(stitches: [Stitch]) -> Bool {
+  (every stitch in stitches { stitch.from != stitch.to })
+    and every i in 1..stitches.size { stitches[i - 1].to == stitches[i].from }
+}
+
 // Sews from each point to the next, adding needle points wherever a stitch would be too long.
 pub fn sew_through(points: [Point], max_length: MaxLength) -> List<Stitch> {
   claim every stitch in result { stitch.fits(max_length) }
+  claim is_one_thread(result)
+  claim result.size >= range_list(1, points.size).count(i => points[i - 1] != points[i])
 
   var stitches = List<Stitch>()
   for i in 1..points.size {
+    invariant is_one_thread(stitches)
+      and if stitches.last() is some(last) { last.to == points[i - 1] }
+
     if points[i - 1] == points[i] { continue }
     stitches.append(shortened(Stitch { from: points[i - 1], to: points[i] }, max_length))
   }
@@ -47,6 +61,9 @@ pub fn shortened(stitch: Stitch, max_length: MaxLength) -> List<Stitch> {
     and result[0].from == stitch.from
     and result[result.size - 1].to == stitch.to
   claim every i in 1..result.size { result[i - 1].to == result[i].from }
+  claim if stitch.from != stitch.to {
+    every piece in result { piece.from != piece.to }
+  }
 
   if stitch.fits(max_length) { return [stitch] }
   Stitch { from, to } = stitch
