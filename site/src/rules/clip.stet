@@ -1,6 +1,6 @@
 // A clip is a stretch of one shape's stitches, sewn in one thread. Like a clip of film, it only
 // refers to its source, so a shape can be stitched afresh without losing its cuts.
-import ./cuts { moved_cuts }
+import ./cuts { are_cuts, each_piece_has_a_stitch, moved_cuts }
 import ./overlap { any_touch, overlap }
 import ./shape { Shape }
 import ./stitch { Point, Stitch }
@@ -75,21 +75,55 @@ pub fn Clip.split(self, count: Int) -> (Clip, Clip) {
   }
 }
 
+// Whether the two can be in one design. Clips of one shape have none of its stitches in common.
+pub fn Clip.is_distinct_from(self, other: Clip) -> Bool {
+  if @shape.id == other.shape.id
+      and (@shape != other.shape or (@start < other.end and other.start < @end)) {
+    return false
+  }
+
+  @id != other.id
+}
+
 // The cuts that some of these clips make in a shape.
 pub fn cuts_in(shape: Shape, clips: [Clip]) -> List<Int> {
+  proved require every clip in clips {
+    if clip.shape.id == shape.id { clip.end <= shape.stitches.size }
+  }
+
+  claim are_cuts(result, shape.stitches.size) and result.size - 1 <= shape.stitches.size
+  claim every clip in clips {
+    if clip.shape.id == shape.id { result.has(clip.start) and result.has(clip.end) }
+  }
+
   var cuts: List<Int> = [0, shape.stitches.size]
-  for clip in clips {
+  for at, clip in clips {
+    invariant cuts.has(0) and cuts.has(shape.stitches.size)
+    invariant every cut in cuts { 0 <= cut <= shape.stitches.size }
+    invariant every done in clips[..at] {
+      if done.shape.id == shape.id { cuts.has(done.start) and cuts.has(done.end) }
+    }
+
     if clip.shape.id == shape.id { cuts.extend([clip.start, clip.end]) }
   }
 
   cuts.sort()
   cuts.dedup()
+  prove cuts.has(0) and cuts.has(shape.stitches.size)
+  prove every cut in cuts { 0 <= cut <= shape.stitches.size }
+  proof each_piece_has_a_stitch(cuts, shape.stitches.size, cuts.size - 1)
   cuts
 }
 
 // The same piece of a shape that has been stitched afresh. `cuts` are all those in its old shape.
 pub fn Clip.recut(self, cuts: [Int], shape: Frozen<Shape>) -> Clip {
-  claim result.id == @id and result.shape.max_length == shape.max_length
+  proved require are_cuts(cuts, @shape.stitches.size) and cuts.has(@start) and cuts.has(@end)
+  proved require cuts.size - 1 <= shape.stitches.size
+  claim identical(result, Clip { ..self, shape, start: result.start, end: result.end })
+  claim every i, cut in cuts {
+    (cut == @start) == (moved_cuts(cuts, shape.stitches.size)[i] == result.start)
+      and (cut == @end) == (moved_cuts(cuts, shape.stitches.size)[i] == result.end)
+  }
 
   moved = moved_cuts(cuts, shape.stitches.size)
   (some(first), some(last)) = (cuts.find(@start), cuts.find(@end)) else panic("its ends are cuts")

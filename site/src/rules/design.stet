@@ -12,12 +12,37 @@ pub type Design {
   pub readonly clips: List<Clip>,
 }
   claim every clip in @clips { clip.shape.max_length == @max_length }
+  claim are_distinct(@clips)
+
+// Each clip has an id of its own, and no stitch of a shape is sewn twice.
+spec fn are_distinct(clips: [Clip]) -> Bool {
+  every i, a in clips {
+    every j, b in clips {
+      if i != j {
+        a.id != b.id
+          and if a.shape.id == b.shape.id {
+            a.shape == b.shape and (a.end <= b.start or b.end <= a.start)
+          }
+      }
+    }
+  }
+}
 
 pub fn Design.new(max_length: MaxLength = 40) -> Design { Design { max_length, clips: [] } }
 
-// It's none if a clip was stitched to some other maximum.
+// It's none if a clip was stitched to some other maximum, or if two share an id or a stitch.
 pub fn Design.of(title: Str, max_length: MaxLength, take clips: List<Clip>) -> Design? {
-  if clips.any(clip => clip.shape.max_length != max_length) { return none }
+  claim (result is not none)
+    == (are_distinct(clips) and every clip in clips { clip.shape.max_length == max_length })
+  claim if result is some(design) {
+    design.title == title and design.max_length == max_length and identical(design.clips, clips)
+  }
+
+  for at, clip in clips {
+    if clip.shape.max_length != max_length { return none }
+    if not clips[..at].all(earlier => earlier.is_distinct_from(clip)) { return none }
+  }
+
   Design { title, max_length, clips }
 }
 
@@ -56,6 +81,8 @@ pub fn Design.position_of(self, id: Int) -> Int? { @clips.find_where(clip => cli
 
 // A shape keeps its id after the clip that it began with has gone.
 fn Design.unused_id(self) -> Int {
+  claim every clip in @clips { clip.id < result and clip.shape.id < result }
+
   (@clips.map(clip => max(clip.id, clip.shape.id)).max() else 0) + 1
 }
 
@@ -191,6 +218,10 @@ pub fn Design.set_max_length(edit self, max_length: MaxLength) {
 // The design that sews the clips at these positions, in this order.
 pub fn Design.in_order(self, order: [Int]) -> Design {
   require every at in order { 0 <= at < @clips.size }
+  proved require every later in 0..order.size {
+    every earlier in 0..later { order[earlier] != order[later] }
+  }
+
   claim result.has_settings_of(self) and identical(result.clips, order.map(at => @clips[at]))
 
   Design { ..self, clips: order.map(at => @clips[at]) }

@@ -76,7 +76,24 @@ pub fn Saved.design(self) -> Design? {
     })
   }
 
-  Design.of(@title, @max_length, clips)
+  Design.of(@title, @max_length, without_repeats(clips))
+}
+
+// In an older file, clips whose cuts were close together may share stitches. Those go to the clip
+// that's first along the shape, and a clip that's left with none is dropped.
+fn without_repeats(clips: [Clip]) -> List<Clip> {
+  var kept = List<Clip>()
+  for at, clip in clips {
+    var start = clip.start
+    for other_at, other in clips {
+      is_before = (other.start, other.end, other_at) < (clip.start, clip.end, at)
+      if other.shape.id == clip.shape.id and is_before { start = max(start, other.end) }
+    }
+
+    if start < clip.end { kept.push(Clip { ..clip, start }) }
+  }
+
+  kept
 }
 
 fn Saved.shape(self, at: Int) -> Shape? {

@@ -61,3 +61,39 @@ test "needle points that are far apart in a file still give stitches that fit" {
   design = read_saved(json.encode(saved))?.design() else panic("it's read")
   expect design.clips[1].stitches().map(stitch => stitch.length()) == [100.0, 100.0, 100.0, 100.0]
 }
+
+type Cut = u32 where it <= 8
+
+// A file with these clips of one line of four stitches, which it says had `count` of them.
+fn opened_with(pieces: [(u32, u32)], count: u32) -> Design {
+  var saved = Saved.of(lines([(:gold, straight((0, 0), (80, 0)))]))
+  whole = saved.clips.remove(0)
+  saved.clips = pieces.map(((start, end)) => SavedClip { ..whole, start, end, count })
+  read_saved(json.encode(saved))?.design() else panic("it's read")
+}
+
+fn pieces_of(design: Design) -> List<(Int, Int)> { design.clips.map(it => (it.start, it.end)) }
+
+test "stitches that an older file sews twice are sewn once" {
+  expect pieces_of(opened_with([(0, 1), (0, 1), (1, 2), (1, 4)], 4)) == [(0, 1), (1, 2), (2, 4)]
+}
+
+test "cuts stay at the same share of a shape that had another number of stitches" {
+  expect pieces_of(opened_with([(6, 8), (0, 6)], 8)) == [(3, 4), (0, 3)]
+  expect pieces_of(opened_with([(99, 100)], 100)) == [(3, 4)]
+}
+
+test "a file opens however its clips overlap, and sews each of their stitches once" (
+  cuts: List<(Cut, Cut)>,
+) {
+  pieces = cuts.filter(it => it.0 < it.1 <= 4).map(it => (u32(it.0), u32(it.1)))
+  design = opened_with(pieces, 4)
+  for at in 0..4 {
+    is_wanted = pieces.any(it => it.0 <= at < it.1)
+    expect design.clips.count(it => it.start <= at < it.end) == if is_wanted { 1 } else { 0 }
+  }
+
+  expect opened_with(cuts.filter(it => it.0 < it.1).map(it => (u32(it.0), u32(it.1))), 8)
+      .stitches().size
+    <= 4
+}
