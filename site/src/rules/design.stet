@@ -1,10 +1,13 @@
 // A design is its clips, in the order that they're sewn. Every edit goes through a method here.
 import ./clip { Clip, cuts_in }
+import ./cuts { are_cuts, moved_cuts }
 import ./drawing { Drawing }
 import ./overlap { any_touch }
 import ./shape { Shape }
 import ./stitch { MaxLength, Point, Stitch }
 import ./thread { Thread }
+
+part proofs/design
 
 pub type Design {
   pub title: Text = "",
@@ -104,6 +107,16 @@ pub fn unnumbered(name: Str) -> Str {
 
 // Sews a new shape last, and returns its clip's id. It's none if there's nothing to sew.
 pub fn Design.add(edit self, name: Str, thread: Thread, drawing: Drawing) -> Int? {
+  claim if result is none {
+    identical(self, old self)
+  } else {
+    @clips.last() is some(clip)
+      and identical(@clips[..@clips.size - 1], old @clips)
+      and (result == clip.id and clip.thread == thread and clip.shape.drawing == drawing)
+      and clip.stitches() == clip.shape.stitches
+      and @has_settings_of(old self)
+  }
+
   id = @unused_id()
   shape = try Shape.of(id, drawing, @max_length)
   @clips.push(Clip.whole(@unused_name(name), thread, shape))
@@ -184,33 +197,73 @@ pub fn Design.split(edit self, at: Int, count: Int) {
   @clips = @clips[..at] + [head, rest] + @clips[at + 1..]
 }
 
-proof fn halves_sew_the_same(clips: [Clip], at: Int, head: Clip, tail: Clip) {
-  require 0 <= at < clips.size and head.stitches() + tail.stitches() == clips[at].stitches()
-  require head.thread == clips[at].thread and tail.thread == clips[at].thread
-  claim (clips[..at] + [head, tail] + clips[at + 1..]).flat_map(clip => clip.sewn())
-    == clips.flat_map(clip => clip.sewn())
-  claim (clips[..at] + [head, tail] + clips[at + 1..]).flat_map(clip => clip.stitches())
-    == clips.flat_map(clip => clip.stitches())
+// No stitch of the shape is left out.
+spec fn sew_all_of(clips: [Clip], shape: Shape) -> Bool {
+  every at in 0..shape.stitches.size {
+    any clip in clips { clip.shape.id == shape.id and clip.start <= at < clip.end }
+  }
+}
+
+// They're the same clips but for their stitches. A shape that was sewn in full still is, and its
+// pieces lie along it in the same order, and meet wherever they did.
+spec fn are_recut(clips: [Clip], before: [Clip]) -> Bool {
+  clips.size == before.size and every i, clip in clips {
+    identical(clip, Clip { ..before[i], shape: clip.shape, start: clip.start, end: clip.end })
+      and clip.shape.id == before[i].shape.id
+      and (if sew_all_of(before, before[i].shape) { sew_all_of(clips, clip.shape) })
+      and every j, other in clips {
+        if other.shape.id == clip.shape.id {
+          (clip.end < other.start) == (before[i].end < before[j].start)
+            and (clip.end == other.start) == (before[i].end == before[j].start)
+        }
+      }
+  }
 }
 
 // Changes the shape of a clip, and of any others that were cut from it. Returns false, and changes
 // nothing, if there wouldn't be a stitch for each piece of it.
 pub fn Design.redraw(edit self, at: Int, drawing: Drawing) -> Bool {
+  require 0 <= at < @clips.size
+  claim are_recut(@clips, old @clips) and @has_settings_of(old self)
+  claim every i, clip in old @clips {
+    if result and clip.shape.id == (old @clips)[at].shape.id {
+      @clips[i].shape.drawing == drawing and @clips[i].shape.kept_points is none
+    } else {
+      identical(@clips[i], clip)
+    }
+  }
+
   id = @clips[at].shape.id
   cuts = cuts_in(@clips[at].shape, @clips)
   shape = Frozen.of(Shape.of(id, drawing, @max_length) else return false)
   if shape.stitches.size < cuts.size - 1 { return false }
   @clips = @clips.map(clip => if clip.shape.id == id { clip.recut(cuts, shape) } else { clip })
+  prove every i, clip in old @clips {
+    if sew_all_of(old @clips, clip.shape) { sew_all_of(@clips, @clips[i].shape) }
+  } by {
+    if clip.shape.id == id {
+      recutting_leaves_no_gap(old @clips, @clips, cuts, clip.shape, shape)
+    }
+  }
+
   true
 }
 
 pub fn Design.set_max_length(edit self, max_length: MaxLength) {
   claim @max_length == max_length and @clips.size == (old @clips).size
+  claim are_recut(@clips, old @clips) and @title == old @title
+  claim every i, clip in @clips { clip.shape.drawing == (old @clips)[i].shape.drawing }
 
   clips = @clips.map(clip => {
     cuts = cuts_in(clip.shape, @clips)
     clip.recut(cuts, Frozen.of(clip.shape.restitched(max_length, least: cuts.size - 1)))
   })
+
+  prove every i, clip in @clips {
+    if sew_all_of(@clips, clip.shape) { sew_all_of(clips, clips[i].shape) }
+  } by {
+    recutting_leaves_no_gap(@clips, clips, cuts_in(clip.shape, @clips), clip.shape, clips[i].shape)
+  }
 
   self = Design { title: @title, max_length, clips }
 }
