@@ -18,7 +18,7 @@ pub type Design {
   claim are_distinct(@clips)
 
 // Each clip has an id of its own, and no stitch of a shape is sewn twice.
-spec fn are_distinct(clips: [Clip]) -> Bool {
+pub spec fn are_distinct(clips: [Clip]) -> Bool {
   every i, a in clips {
     every j, b in clips {
       if i != j {

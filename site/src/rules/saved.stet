@@ -3,11 +3,13 @@
 import json { Json }
 import ./clip { Clip }
 import ./cuts { same_share }
-import ./design { Design }
+import ./design { Design, are_distinct }
 import ./drawing { Drawing }
-import ./shape { Shape }
+import ./shape { Shape, stitches_for }
 import ./stitch { MaxLength, Point }
 import ./thread { Thread }
+
+part proofs/saved
 
 // It has stitches `start` to `end` of the `count` that the drawing at position `shape` had.
 pub data SavedClip {
@@ -31,10 +33,55 @@ pub data Saved {
 
 pub Saved is Json { is_saved = true }
 
+// They differ in nothing but their ids, which aren't saved.
+spec fn are_alike(a: Design, b: Design) -> Bool {
+  a.has_settings_of(b) and a.clips.size == b.clips.size and every i, clip in a.clips {
+    identical(b.clips[i], Clip { ..clip, id: b.clips[i].id, shape: b.clips[i].shape })
+      and b.clips[i].shape.drawing == clip.shape.drawing
+      and b.clips[i].shape.stitches == clip.shape.stitches
+      and every j, other in a.clips {
+        (other.shape.id == clip.shape.id) == (b.clips[j].shape.id == b.clips[i].shape.id)
+      }
+  }
+}
+
+// Every design that's saved can be read back, with the same clips of the same stitches.
+pub proof fn reads_back(design: Design) {
+  claim if Saved.of(design) returns saved {
+    if saved.design() returns opened { opened is some(back) and are_alike(design, back) }
+  }
+}
+
+// Nothing is lost on the way through its text.
+pub proof fn text_reads_back(design: Design) {
+  claim if Saved.of(design) returns saved {
+    if json.encode(saved) returns text {
+      if read_saved(text) returns found { found == saved }
+    }
+  }
+}
+
 pub fn Saved.of(design: Design) -> Saved {
+  claim result.describes(design) and result.is_exact()
+
   var ids = List<Int>(), drawings = List<Drawing>(), clips = List<SavedClip>()
   var kept_points = List<List<Point>?>()
-  for clip in design.clips {
+  for at, clip in design.clips {
+    invariant drawings.size == ids.size and kept_points.size == ids.size and clips.size == at
+    invariant every k, id in ids {
+      not stitches_for(drawings[k], design.max_length, kept_points[k]).is_empty()
+        and (every l in 0..k { ids[l] != id })
+        and every other in design.clips {
+          if other.shape.id == id {
+            other.shape.drawing == drawings[k] and other.shape.kept_points == kept_points[k]
+          }
+        }
+    }
+
+    invariant every i, saved in clips {
+      saved.describes(design.clips[i]) and ids.get(saved.shape) == design.clips[i].shape.id
+    }
+
     shape = ids.find(clip.shape.id) else ids.size
     if shape == ids.size {
       ids.push(clip.shape.id)
@@ -59,10 +106,26 @@ pub fn Saved.of(design: Design) -> Saved {
 
 // It's none if a clip has no shape to sew.
 pub fn Saved.design(self) -> Design? {
+  claim if @is_exact() { result is some(design) and @describes(design) }
+
   var shapes = List<Frozen<Shape>>(), clips = List<Clip>()
-  for at in 0..@drawings.size { shapes.push(Frozen.of(try @shape(at))) }
+  for at in 0..@drawings.size {
+    invariant shapes.size == at
+    invariant if @is_exact() {
+      every k, shape in shapes { @has_shape(k, shape) and shape.id == k + 1 }
+    }
+
+    shapes.push(Frozen.of(try @shape(at)))
+  }
 
   for at, saved in @clips {
+    invariant clips.size == at
+    invariant if @is_exact() {
+      every i, clip in clips {
+        @clips[i].describes(clip) and clip.id == i + 1 and shapes.get(@clips[i].shape) == clip.shape
+      }
+    }
+
     shape = try shapes.get(saved.shape)
     (start, end) = saved.rescaled(shape.stitches.size)
     clips.push(Clip {
@@ -82,10 +145,16 @@ pub fn Saved.design(self) -> Design? {
 // In an older file, clips whose cuts were close together may share stitches. Those go to the clip
 // that's first along the shape, and a clip that's left with none is dropped.
 fn without_repeats(clips: [Clip]) -> List<Clip> {
+  claim if are_distinct(clips) { identical(result, clips.list()) }
+
   var kept = List<Clip>()
   for at, clip in clips {
+    invariant if are_distinct(clips) { identical(kept, clips[..at].list()) }
+
     var start = clip.start
     for other_at, other in clips {
+      invariant if are_distinct(clips) { start == clip.start }
+
       is_before = (other.start, other.end, other_at) < (clip.start, clip.end, at)
       if other.shape.id == clip.shape.id and is_before { start = max(start, other.end) }
     }
@@ -106,6 +175,8 @@ fn Saved.shape(self, at: Int) -> Shape? {
 
 // Its start and end in a shape of this size. Another version may stitch a drawing differently.
 fn SavedClip.rescaled(self, size: Int) -> (Int, Int) {
+  claim if size == @count { result.0 == @start and result.1 == @end }
+
   start = min(same_share(@start, @count, size), size - 1)
   (start, max(same_share(@end, @count, size), start + 1))
 }

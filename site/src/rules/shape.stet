@@ -63,7 +63,7 @@ pub fn Shape.restitched(self, max_length: MaxLength, least: Int = 1) -> Shape {
   Shape.of(@id, @drawing, max_length, kept_points) else panic("a shape has a stitch")
 }
 
-fn stitches_for(
+pub fn stitches_for(
   drawing: Drawing,
   max_length: MaxLength,
   kept_points: List<Point>?,
