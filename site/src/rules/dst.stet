@@ -2,8 +2,8 @@
 // and then three bytes for each move of the hoop.
 import ./design { Design }
 import ./overlap { bounds_of }
-import ./program { Step, steps_of }
-import ./stitch { Point }
+import ./program { Step, is_sewable, steps_of }
+import ./stitch { MaxLength, Point }
 
 const header_size = 512
 const longest_move = 121
@@ -24,6 +24,21 @@ const digit_places = [(0, 0), (1, 0), (0, 2), (1, 2), (2, 2)]
 pub data Record { command: Command, dx: Int = 0, dy: Int = 0 }
   where dx.abs() <= longest_move and dy.abs() <= longest_move
 
+// No move that sews is longer than the maximum, and that includes the locks.
+spec fn sew_within(records: [Record], max_length: MaxLength) -> Bool {
+  every record in records {
+    if record.command is :stitch {
+      record.dx * record.dx + record.dy * record.dy <= max_length * max_length
+    }
+  }
+}
+
+pub proof fn a_machine_sews_nothing_too_long(design: Design) {
+  claim if steps_of(design) returns steps {
+    if records_for(steps) returns records { sew_within(records, design.max_length) }
+  }
+}
+
 pub fn dst_file(design: Design) -> List<u8> {
   records = records_for(steps_of(design))
   var file = header(design, records).into_bytes()
@@ -33,8 +48,17 @@ pub fn dst_file(design: Design) -> List<u8> {
 }
 
 fn records_for(steps: [Step]) -> List<Record> {
+  claim every max_length: MaxLength {
+    if is_sewable(steps, max_length) { sew_within(result, max_length) }
+  }
+
   var records = List<Record>(), needle = Point { x: 0, y: 0 }
   for i, step in steps {
+    invariant if i > 0 { needle == steps[i - 1].at }
+    invariant every max_length: MaxLength {
+      if is_sewable(steps, max_length) { sew_within(records, max_length) }
+    }
+
     if step.move is :stitch {
       sew(edit records, needle, step.at)
 
@@ -62,6 +86,13 @@ fn sew(edit records: List<Record>, from: Point, to: Point) {
 }
 
 fn jump(edit records: List<Record>, from: Point, to: Point) {
+  claim (old records).is_prefix_of(records)
+    and every hop in records[(old records).size..] { hop.command is :jump }
+
+  // The hops add up exactly, so nothing that's sewn after a jump is out of place.
+  claim records.sum(it => it.dx) == (old records).sum(it => it.dx) + to.x - from.x
+    and records.sum(it => it.dy) == (old records).sum(it => it.dy) + from.y - to.y
+
   var dx: Int = to.x - from.x, dy: Int = from.y - to.y
   for hops_left in reverse 1..=max(dx.abs(), dy.abs()).ceil_div(longest_move) {
     hop = Record { command: :jump, dx: dx / hops_left, dy: dy / hops_left }

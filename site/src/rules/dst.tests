@@ -77,10 +77,12 @@ fn check_file(design: Design) {
 }
 
 test "every move reads back" {
-  for distance in -121..=121 {
-    bytes = Record { command: :jump, dx: distance, dy: -distance }.bytes()
-    expect (weighed(bytes, x_weights), weighed(bytes, y_weights)) == (distance, -distance)
-    expect bytes[2] & 0xc3 == 0x83
+  for dx in -121..=121 {
+    for dy in -121..=121 {
+      bytes = Record { command: :jump, dx, dy }.bytes()
+      expect (weighed(bytes, x_weights), weighed(bytes, y_weights)) == (dx, dy)
+      expect bytes[2] & 0xc3 == 0x83
+    }
   }
 }
 

@@ -11,7 +11,7 @@ pub type Move = stitch | jump | new_thread
 pub data Step { move: Move, at: Point, thread: Thread }
 
 // Each stitch comes after some other step, and is within the maximum length of it.
-spec fn is_sewable(steps: [Step], max_length: MaxLength) -> Bool {
+pub spec fn is_sewable(steps: [Step], max_length: MaxLength) -> Bool {
   every i, step in steps {
     if step.move is :stitch {
       i > 0 and Stitch { from: steps[i - 1].at, to: step.at }.fits(max_length)
