@@ -68,3 +68,32 @@ test "a design with a speck outlasts a longer maximum and a reload" {
   tab.reload()
   expect position(tab) == "Stitch 3 of 3, Speck" and tab.is_visible("12.0 mm")
 }
+
+test "what Undo and Redo bring back outlasts a reload" {
+  tab = open_with(three_lines())
+  tab.click("Top")
+  tab.click("Delete")
+  tab.click("Undo")
+  is_redone = each(false, true)
+  if is_redone { tab.click("Redo") }
+  tab.reload()
+  expect order(tab).join(", ") == if is_redone { "Middle, Bottom" } else { "Top, Middle, Bottom" }
+}
+
+test "a file is saved in the order that's shown" {
+  tab = open_with(three_lines())
+  tab.click("Regroup to 1 change")
+  tab.click("Save")
+  saved = read_saved(tab.downloads()[0].text()) else panic("it reads back")
+  expect saved.clips.map(clip => clip.name) == ["Top", "Bottom", "Middle"]
+}
+
+test "another tab's edit ends a preview, so an order that wasn't asked for isn't shown" {
+  first = open_with(three_lines())
+  second = open_tab("/")
+  second.click("Regroup to 1 change")
+  first.type("Playhead", "1")
+  first.click("Split")
+  expect order(second) == ["Top", "Top 2", "Middle", "Bottom"]
+  expect not second.is_visible("Use this order")
+}

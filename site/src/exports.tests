@@ -1,5 +1,6 @@
 import test_tabs
 import ./fixtures { open_with, three_lines }
+import ./rules/design { lines, straight }
 import ./rules/dst { dst_file }
 import ./rules/program { coordinates_csv }
 
@@ -22,4 +23,20 @@ test "the stitches are downloaded in the order that's shown" {
 
   regrouped = three_lines().in_order([0, 2, 1])
   expect files[0].text() == coordinates_csv(regrouped) and files[1].body == dst_file(regrouped)
+}
+
+test "a split, a reversal and a new maximum all reach the coordinates" {
+  tab = open_with(lines([(:gold, straight((0, 0), (40, 0)))]))
+  tab.type("Playhead", "1")
+  tab.click("Split")
+  tab.click("Reverse")
+  tab.click("Navy")
+  tab.type("Longest stitch", "12")
+  if each(false, true) { tab.reload() }
+  tab.click("Stitches")
+  tab.click("Coordinates (CSV)")
+  expect tab.downloads()[0].text().lines()[1..] == [
+    "0.0,0.0,new_thread,Gold", "1.0,0.0,stitch,Gold", "2.0,0.0,stitch,Gold",
+    "4.0,0.0,new_thread,Navy", "3.0,0.0,stitch,Navy", "2.0,0.0,stitch,Navy",
+  ]
 }

@@ -53,6 +53,10 @@ test "moving a clip across one that it overlaps is allowed, and pointed out" {
   tab.press("space")
   expect order(tab) == ["Left", "Patch", "Right"]
   expect tab.is_visible("Patch is now sewn under Right.")
+  tab.press_in(css("li:has(#clip-1) > button:not(.clip-row)"), "space")
+  tab.press("down")
+  tab.press("space")
+  expect tab.is_visible("Left is now sewn over Patch.")
 }
 
 test "a shorter longest stitch sews the design afresh" {
