@@ -3,7 +3,7 @@
 import ./cuts { are_cuts, each_piece_has_a_stitch, moved_cuts }
 import ./overlap { any_touch, overlap }
 import ./shape { Shape }
-import ./stitch { Point, Stitch }
+import ./stitch { Point, Stitch, is_one_thread }
 import ./thread { Thread }
 
 pub data Clip {
@@ -37,6 +37,9 @@ pub fn Clip.last_point(self) -> Point { @stitch(@size() - 1).to }
 pub fn Clip.stitches(self) -> List<Stitch> {
   claim result.size == @size() and every at in 0..@size() { result[at] == @stitch(at) }
   claim every stitch in result { stitch.fits(@shape.max_length) }
+
+  // So a clip has no jump in it that the page doesn't show, whichever way it's sewn.
+  claim is_one_thread(result)
 
   List.filled_by(@size(), at => @stitch(at))
 }

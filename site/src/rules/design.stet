@@ -58,6 +58,9 @@ pub fn Design.stitches(self) -> List<Stitch> {
   claim every stitch in result { stitch.fits(@max_length) }
   claim result.size == @clips.sum(clip => clip.size())
 
+  // So the preview, which is drawn from these, has the stitches that are downloaded.
+  claim result == @sewn().map(it => it.0)
+
   @clips.flat_map(clip => clip.stitches())
 }
 
