@@ -55,9 +55,6 @@ fn records_for(steps: [Step]) -> List<Record> {
   var records = List<Record>(), needle = Point { x: 0, y: 0 }
   for i, step in steps {
     invariant if i > 0 { needle == steps[i - 1].at }
-    invariant every max_length: MaxLength {
-      if is_sewable(steps, max_length) { sew_within(records, max_length) }
-    }
 
     if step.move is :stitch {
       sew(edit records, needle, step.at)

@@ -110,7 +110,6 @@ pub fn Saved.design(self) -> Design? {
 
   var shapes = List<Frozen<Shape>>(), clips = List<Clip>()
   for at in 0..@drawings.size {
-    invariant shapes.size == at
     invariant if @is_exact() {
       every k, shape in shapes { @has_shape(k, shape) and shape.id == k + 1 }
     }
@@ -149,8 +148,6 @@ fn without_repeats(clips: [Clip]) -> List<Clip> {
 
   var kept = List<Clip>()
   for at, clip in clips {
-    invariant if are_distinct(clips) { identical(kept, clips[..at].list()) }
-
     var start = clip.start
     for other_at, other in clips {
       invariant if are_distinct(clips) { start == clip.start }

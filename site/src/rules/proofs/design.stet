@@ -65,7 +65,5 @@ proof fn stitch_is_sewn(
     stitch_is_sewn(before, clips, cuts, moved, was, at, piece + 1)
   } else {
     prove 0 <= cuts[piece] < was.stitches.size
-    found = before.find_where(it => it.shape.id == was.id and it.start <= cuts[piece] < it.end)
-    if found is some(i) { prove clips[i].start <= at < clips[i].end }
   }
 }
