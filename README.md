@@ -35,16 +35,34 @@ stitches come within 0.4 mm of each other at any point. That the search finds a 
 tested, against trying every order of seven lines. On a large, tangled design it may miss the best.
 
 **Splitting or reversing a clip keeps exactly the same needle points.** This is proved. After a split
-the design has the very same stitches in the same order, and a reversed clip has the same stitches
-from last to first.
+the design has the very same stitches, in the same order and threads. A reversed clip has the same
+stitches in the same thread, from last to first. Neither touches another clip, and moving a clip
+leaves the others in their order.
 
 **No sewn stitch exceeds the chosen maximum length.** This is proved of every design, however it was
-edited or loaded, and of the list of needle points that both downloads are written from. Writing that
-list out as CSV and DST is only tested.
+edited or loaded, of the list of needle points that both downloads are written from, and of the DST
+file's moves, locks included.
 
-The rest is only tested: that stitches follow and cover the drawing, which jumps are hidden, the color
-sheet's figures, saving, and all that the page shows and that its controls do. The DST file is read
-back by a decoder in the tests, but hasn't been sewn on a machine.
+**The downloads sew the design.** It's proved that the list of needle points sews just the design's
+stitches, in order and in their threads, and stops for a thread just where the thread differs, as
+often as the page says. Writing that list out is only tested, apart from the length of the DST's moves
+and that a jump's hops add up. The tests read both files back stitch by stitch, for generated designs.
+No machine has sewn the DST file.
+
+**The clips of a shape sew each of its stitches just once,** apart from what's been deleted. It's
+proved that no design sews one twice. It's also proved that a new maximum or a redraw keeps every clip,
+with its name, thread, direction and place, and that a shape that was sewn in full still is. Where the
+cuts fall, that a deleted stretch stays out, and that a shape is stitched afresh whenever it can be, are
+only tested.
+
+**A saved design is read back the same.** It's proved that any design's saved text is accepted, and
+gives the same title, maximum and clips, with the same drawings and stitches. Only ids may differ. That's
+for the version that saved it. Older and damaged files, and keeping the text in the browser, are only
+tested.
+
+These proofs are about calls that return, so they don't rule out a panic. The rest is only tested: that
+stitches follow and cover the drawing, which jumps are hidden, the color sheet's figures, and all that
+the page shows and that its controls do.
 
 ## Where the brief was silent
 
@@ -54,7 +72,10 @@ back by a decoder in the tests, but hasn't been sewn on a machine.
 - A jump is hidden if later stitches pass within 0.3 mm of it all the way along. A jump isn't a sewn
   stitch, so it may be longer than the maximum.
 - A new maximum, or a change to a shape, works its stitches out afresh. Cuts stay at the same share of
-  the way through it.
+  the way through it, but close ones make room so that each clip, and each deleted stretch, has a stitch.
+- If there wouldn't be enough stitches for that, a change to the shape is refused. A new maximum leaves
+  such a shape its needle points, as it does a speck that would vanish, and they're saved with it.
+- If clips in an older file share a stitch, it's sewn once, and a clip with none of its own is dropped.
 - The DST file locks each end of a thread by sewing that stitch back and forth, on the same needle
   points. So it has a few more stitches than the page counts.
 - Fills have no underlay, and nothing makes up for the cloth's pull.
@@ -62,8 +83,9 @@ back by a decoder in the tests, but hasn't been sewn on a machine.
 ## The code
 
 site/src/rules/ has the rules and their claims, with no vars or views. Start at design.stet and
-regroup.stet. In site/src/, studio, playback, selection, pen and grip hold the state, and most other
-files are one view each, with its styles and tests beside it.
+regroup.stet. Their lemmas are in proofs/ there, and edits.tests generates designs by runs of edits, so
+add any new kind of edit to it. In site/src/, studio, playback, selection, pen and grip hold the state,
+and most other files are one view each, with its styles and tests beside it.
 
 The page uses Stet's look, sortable, zoomable, data_table, undo, uploads, icons, dialog, menus, toasts,
 tooltips and shortcuts. Two parts that might have fitted were left:
