@@ -100,3 +100,14 @@ test "a stitch that was deleted doesn't come back when its shape has fewer" {
   design.set_max_length(40)
   expect design.stitches() == [line(0, 0, 20, 0), line(40, 0, 60, 0), line(60, 0, 80, 0)]
 }
+
+test "the line between a fill's two colors stays where it is at a new maximum" {
+  nodes = corners([(0, -200), (100, 200), (-100, 200)])
+  var design = lines([(:gold, Drawing { nodes, is_closed: true, style: :fill(0) })])
+  design.set_max_length(120)
+  design.split(0, design.stitches().count(stitch => stitch.to.y <= 2))
+  design.set_thread(1, :navy)
+  expect design.clips[1].first_point().y == 2
+  design.set_max_length(each(10, 40))
+  expect design.clips[1].first_point().y == 2
+}
