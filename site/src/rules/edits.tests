@@ -183,3 +183,33 @@ test "whatever edits reach is read back the same" (changes: List<Edit>) {
     expect saved_text(back) == saved_text(design)
   }
 }
+
+fn thread_in(stitches: [Stitch]) -> F64 { stitches.sum(stitch => stitch.length()) }
+
+fn share_before(clip: Clip) -> F64 {
+  thread_in(clip.shape.stitches[..clip.start]) / thread_in(clip.shape.stitches)
+}
+
+test "a lone cut goes to the needle point that's nearest its place along the thread" (
+  sketch: Sketch,
+  percent: Pick,
+  max_lengths: (MaxLength, MaxLength),
+  redrawn: Sketch?,
+) {
+  var design = Design(max_lengths.0)
+  _ = design.add("Sketch", :gold, sketch.drawing()) else return
+  count = design.clips[0].size() * percent / 50
+  if count == 0 { return }
+  design.split(0, count)
+  wanted = share_before(design.clips[1])
+  match redrawn {
+    some(other) => _ = design.redraw(0, other.drawing())
+    none => design.set_max_length(max_lengths.1)
+  }
+
+  rest = design.clips[1]
+  miss = (share_before(rest) - wanted).abs()
+  for start in max(rest.start - 1, 1)..min(rest.start + 2, rest.end) {
+    expect miss <= (share_before(Clip { ..rest, start }) - wanted).abs() + 1e-9
+  }
+}
