@@ -1,6 +1,6 @@
 // A clip is a stretch of one shape's stitches, sewn in one thread. Like a clip of film, it only
 // refers to its source, so a shape can be stitched afresh without losing its cuts.
-import ./cuts { are_cuts, each_piece_has_a_stitch, moved_cuts }
+import ./cuts { are_cuts, each_piece_has_a_stitch }
 import ./overlap { any_touch, overlap }
 import ./shape { Shape }
 import ./stitch { Point, Stitch, is_one_thread }
@@ -118,17 +118,16 @@ pub fn cuts_in(shape: Shape, clips: [Clip]) -> List<Int> {
   cuts
 }
 
-// The same piece of a shape that has been stitched afresh. `cuts` are all those in its old shape.
-pub fn Clip.recut(self, cuts: [Int], shape: Frozen<Shape>) -> Clip {
+// The same piece of a shape that has been stitched afresh. `cuts` are all those in its old shape,
+// and `moved` is where they fall in the new one.
+pub fn Clip.recut(self, cuts: [Int], moved: [Int], shape: Frozen<Shape>) -> Clip {
   proved require are_cuts(cuts, @shape.stitches.size) and cuts.has(@start) and cuts.has(@end)
-  proved require cuts.size - 1 <= shape.stitches.size
+  proved require are_cuts(moved, shape.stitches.size) and moved.size == cuts.size
   claim identical(result, Clip { ..self, shape, start: result.start, end: result.end })
   claim every i, cut in cuts {
-    (cut == @start) == (moved_cuts(cuts, shape.stitches.size)[i] == result.start)
-      and (cut == @end) == (moved_cuts(cuts, shape.stitches.size)[i] == result.end)
+    (cut == @start) == (moved[i] == result.start) and (cut == @end) == (moved[i] == result.end)
   }
 
-  moved = moved_cuts(cuts, shape.stitches.size)
   (some(first), some(last)) = (cuts.find(@start), cuts.find(@end)) else panic("its ends are cuts")
   Clip { ..self, shape, start: moved[first], end: moved[last] }
 }

@@ -1,3 +1,4 @@
+import ./cuts { moved_cuts }
 import ./drawing { Drawing, Style, corners }
 import ./stitch { Across, Down, MaxLength, line, point }
 
@@ -27,16 +28,18 @@ test "the halves of a shape that's stitched afresh still meet at the cut" {
   (head, tail) = stroke(1, :gold, (0, 0), (60, 0)).split(2)
   finer = Frozen.of(shape_through(1, [(0, 0), (60, 0)], :running, max_length: 12))
   cuts = cuts_in(head.shape, [tail, head])
-  expect head.recut(cuts, finer).size() == 4 and tail.recut(cuts, finer).size() == 2
-  expect tail.recut(cuts, finer).first_point() == point(40, 0)
+  moved = moved_cuts(cuts, head.shape.stitches, finer.stitches)
+  expect head.recut(cuts, moved, finer).size() == 4 and tail.recut(cuts, moved, finer).size() == 2
+  expect tail.recut(cuts, moved, finer).first_point() == point(40, 0)
 }
 
 test "a short clip isn't lost when its shape has fewer stitches" {
   (head, tail) = stroke(1, :gold, (0, 0), (200, 0)).split(1)
   shorter = Frozen.of(shape_through(1, [(0, 0), (40, 0)], :running))
   cuts = cuts_in(head.shape, [head, tail])
-  expect head.recut(cuts, shorter).stitches() == [line(0, 0, 20, 0)]
-  expect tail.recut(cuts, shorter).stitches() == [line(20, 0, 40, 0)]
+  moved = moved_cuts(cuts, head.shape.stitches, shorter.stitches)
+  expect head.recut(cuts, moved, shorter).stitches() == [line(0, 0, 20, 0)]
+  expect tail.recut(cuts, moved, shorter).stitches() == [line(20, 0, 40, 0)]
 }
 
 test "going back to a thread is a change too" {

@@ -1,5 +1,6 @@
 // A shape's cuts are the places where its clips start and end, counted in stitches. They're listed
 // in order, with the shape's own two ends. A piece between two cuts is a clip, or a deleted one.
+import ./stitch { Stitch }
 
 pub spec fn are_cuts(cuts: [Int], size: Int) -> Bool {
   cuts.size >= 2 and cuts[0] == 0 and cuts[cuts.size - 1] == size and every later in 0..cuts.size {
@@ -14,24 +15,36 @@ pub proof fn each_piece_has_a_stitch(cuts: [Int], size: Int, at: Int) {
   if at > 0 { each_piece_has_a_stitch(cuts, size, at - 1) }
 }
 
-// Where stitch `at` out of `before` falls, when there are `after` of them.
-pub fn same_share(at: Int, before: Int, after: Int) -> Int {
-  require 0 <= at <= before and before > 0 and after > 0
+// Where the cuts fall once their shape has the stitches `now`. Each stays at the same share of the
+// way along its thread, unless it has to make room so that every piece has a stitch.
+pub fn moved_cuts(cuts: [Int], was: [Stitch], now: [Stitch]) -> List<Int> {
+  proved require 2 <= cuts.size <= now.size + 1
+  claim result.size == cuts.size and are_cuts(result, now.size)
 
-  (at * after + before / 2) / before
-}
-
-// Where the cuts fall once their shape has `size` stitches. Each stays at the same share of the way
-// through it, unless it has to make room so that every piece has a stitch.
-pub fn moved_cuts(cuts: [Int], size: Int) -> List<Int> {
-  proved require 2 <= cuts.size <= size + 1
-  claim result.size == cuts.size and are_cuts(result, size)
-
+  (before, after) = (shares_along(was), shares_along(now))
   pieces = cuts.size - 1
   var moved: List<Int> = [0]
-  for i in 1..=pieces {
-    moved.push(same_share(cuts[i], cuts[pieces], size).clamp(moved[i - 1] + 1, size - (pieces - i)))
+  for i in 1..pieces {
+    moved.push(nearest(after, before[cuts[i]]).clamp(moved[i - 1] + 1, now.size - (pieces - i)))
   }
 
+  moved.push(now.size)
   moved
+}
+
+// How far along the thread each needle point is, from 0 to 1. Counting stitches wouldn't do, since
+// a new maximum changes their number more in some parts of a shape than in others.
+fn shares_along(stitches: [Stitch]) -> List<F64> {
+  var lengths: List<F64> = [0.0], total = 0.0
+  for stitch in stitches {
+    total += stitch.length()
+    lengths.push(total)
+  }
+
+  lengths.map(length => length / total)
+}
+
+fn nearest(shares: [F64], wanted: F64) -> Int {
+  next = shares.partition_point(share => share < wanted)
+  if next > 0 and wanted - shares[next - 1] < shares[next] - wanted { next - 1 } else { next }
 }

@@ -240,7 +240,8 @@ pub fn Design.redraw(edit self, at: Int, drawing: Drawing) -> Bool {
   cuts = cuts_in(@clips[at].shape, @clips)
   shape = Frozen.of(Shape.of(id, drawing, @max_length) else return false)
   if shape.stitches.size < cuts.size - 1 { return false }
-  @clips = @clips.map(clip => if clip.shape.id == id { clip.recut(cuts, shape) } else { clip })
+  moved = moved_cuts(cuts, @clips[at].shape.stitches, shape.stitches)
+  @clips = @clips.map(it => if it.shape.id == id { it.recut(cuts, moved, shape) } else { it })
   prove every i, clip in old @clips {
     if sew_all_of(old @clips, clip.shape) { sew_all_of(@clips, @clips[i].shape) }
   } by {
@@ -259,7 +260,8 @@ pub fn Design.set_max_length(edit self, max_length: MaxLength) {
 
   clips = @clips.map(clip => {
     cuts = cuts_in(clip.shape, @clips)
-    clip.recut(cuts, Frozen.of(clip.shape.restitched(max_length, least: cuts.size - 1)))
+    shape = Frozen.of(clip.shape.restitched(max_length, least: cuts.size - 1))
+    clip.recut(cuts, moved_cuts(cuts, clip.shape.stitches, shape.stitches), shape)
   })
 
   prove every i, clip in @clips {

@@ -2,7 +2,6 @@
 // so not even a damaged file can bring in one that's too long.
 import json { Json }
 import ./clip { Clip }
-import ./cuts { same_share }
 import ./design { Design, are_distinct }
 import ./drawing { Drawing }
 import ./shape { Shape, stitches_for }
@@ -176,6 +175,13 @@ fn SavedClip.rescaled(self, size: Int) -> (Int, Int) {
 
   start = min(same_share(@start, @count, size), size - 1)
   (start, max(same_share(@end, @count, size), start + 1))
+}
+
+// Where stitch `at` out of `before` falls, when there are `after` of them.
+fn same_share(at: Int, before: Int, after: Int) -> Int {
+  require 0 <= at <= before and before > 0 and after > 0
+
+  (at * after + before / 2) / before
 }
 
 // It's none unless the text is a design that can be sewn.

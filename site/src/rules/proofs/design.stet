@@ -32,11 +32,11 @@ proof fn recutting_leaves_no_gap(
   now: Shape,
 ) {
   require are_cuts(cuts, was.stitches.size) and cuts.size - 1 <= now.stitches.size
-  require follow(before, clips, was.id, cuts, moved_cuts(cuts, now.stitches.size))
+  require follow(before, clips, was.id, cuts, moved_cuts(cuts, was.stitches, now.stitches))
   require sew_all_of(before, was) and now.id == was.id
   claim sew_all_of(clips, now)
 
-  moved = moved_cuts(cuts, now.stitches.size)
+  moved = moved_cuts(cuts, was.stitches, now.stitches)
   prove every at in 0..now.stitches.size {
     any clip in clips { clip.shape.id == now.id and clip.start <= at < clip.end }
   } by {
