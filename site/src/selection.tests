@@ -1,5 +1,6 @@
 import test_tabs { css }
 import ./fixtures { open_with, order, patched_jump, position, three_lines }
+import ./rules/design { lines, straight }
 
 with test_tabs
 
@@ -98,4 +99,14 @@ test "a shape isn't given fewer stitches than it has clips" {
   tab.click("Running")
   expect tab.is_visible("That would leave too few stitches for its cuts.")
   expect tab.texts(css(".clip-row small")) == ["1", "1", "1", "1", "36", "3", "3"]
+}
+
+test "a cut stays put while the longest stitch is stepped down a notch at a time" {
+  var design = lines([(:gold, straight((0, 0), (400, 0)))])
+  design.split(0, 4)
+  tab = open_with(design)
+  tab.click("Line")
+  expect tab.attribute(css(".flag", text: "End"), "transform") == "translate(84 0) scale(1)"
+  for max_length in reverse 10..40 { tab.type("Longest stitch", "{max_length}") }
+  expect tab.attribute(css(".flag", text: "End"), "transform") == "translate(83 0) scale(1)"
 }
