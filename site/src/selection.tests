@@ -1,6 +1,9 @@
 import test_tabs { css }
 import ./fixtures { open_with, order, patched_jump, position, three_lines }
 import ./rules/design { lines, straight }
+import ./rules/edits { Edit, design_after }
+import ./rules/saved { saved_text }
+import ./rules/stitch { MaxLength }
 
 with test_tabs
 
@@ -109,4 +112,17 @@ test "a cut stays put while the longest stitch is stepped down a notch at a time
   expect tab.attribute(css(".flag", text: "End"), "transform") == "translate(84 0) scale(1)"
   for max_length in reverse 10..40 { tab.type("Longest stitch", "{max_length}") }
   expect tab.attribute(css(".flag", text: "End"), "transform") == "translate(83 0) scale(1)"
+}
+
+test "the maximums that were tried on the way to one leave no trace" (
+  changes: List<Edit>,
+  tried: [MaxLength; 3],
+  chosen: MaxLength,
+) {
+  var design = design_after(changes)
+  tab = open_with(design)
+  for max_length in tried { tab.type("Longest stitch", "{max_length}") }
+  tab.type("Longest stitch", "{chosen}")
+  if chosen != design.max_length { design.set_max_length(chosen) }
+  expect tab.stored(:local, "design") == saved_text(design)
 }
