@@ -73,7 +73,7 @@ the page shows and that its controls do.
   stitch, so it may be longer than the maximum.
 - A new maximum, or a change to a shape, works its stitches out afresh. A cut goes to the needle point
   that's nearest the same share of the way along the thread, but close ones make room so that each clip,
-  and each deleted stretch, has a stitch.
+  and each deleted stretch, has a stitch. Maximums that are tried one after another leave no trace.
 - If there wouldn't be enough stitches for that, a change to the shape is refused. A new maximum leaves
   such a shape its needle points, as it does a speck that would vanish, and they're saved with it.
 - If clips in an older file share a stitch, it's sewn once, and a clip with none of its own is dropped.

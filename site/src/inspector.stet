@@ -83,7 +83,7 @@ pub view MaxLengthField() {
     low={10}
     high={120}
     unit={:mm}
-    on.set={studio.change(design => design.set_max_length(value))}
+    on.set={studio.set_max_length(value)}
   />
 }
 

@@ -126,3 +126,15 @@ test "the maximums that were tried on the way to one leave no trace" (
   if chosen != design.max_length { design.set_max_length(chosen) }
   expect tab.stored(:local, "design") == saved_text(design)
 }
+
+test "an edit between two maximums is kept" {
+  tab = open_with(three_lines())
+  tab.type("Longest stitch", "12")
+  tab.click("Regroup to 1 change")
+  tab.type("Longest stitch", "20")
+  expect order(tab) == ["Top", "Bottom", "Middle"]
+  tab.click("Top")
+  tab.click("Delete")
+  tab.type("Longest stitch", "40")
+  expect order(tab) == ["Bottom", "Middle"]
+}

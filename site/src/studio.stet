@@ -6,6 +6,7 @@ import ./rules/regroup { regroup }
 import ./rules/samples
 import ./rules/saved { Saved, read_saved }
 import ./rules/sewing { Sewing }
+import ./rules/stitch { MaxLength }
 import ./selection
 
 live kept = storage.slot(
@@ -19,6 +20,9 @@ live kept = storage.slot(
 pub var own = kept_design()
 pub var is_previewing = false
 var history = undo.History<Design>.new(200)
+
+// The design before the latest run of new maximums, and after it.
+var restitching: (Design, Design)? = none
 
 pub live proposal = regroup(@own)
 
@@ -39,6 +43,16 @@ pub fn change(make_change: fn(edit Design)) {
   var changed = @design
   make_change(edit changed)
   if changed != @design { adopt(changed) }
+}
+
+// Each of a run of maximums starts from the same design, since rounding its cuts to new needle
+// points over and over would walk them along the shape.
+pub fn set_max_length(max_length: MaxLength) {
+  first = if @restitching is some((before, after)) and after == @design { before } else { @design }
+  var changed = first
+  if max_length != first.max_length { changed.set_max_length(max_length) }
+  change(it => it = copy changed)
+  @restitching = (first, changed)
 }
 
 pub fn preview_proposal() { @is_previewing = @proposal is not none }
