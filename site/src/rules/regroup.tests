@@ -135,3 +135,11 @@ test "whatever edits reach looks the same once it's regrouped" (changes: List<Ed
   regrouped = regroup(design)?.design else return
   expect picture_of(regrouped) == picture_of(design) and regrouped.title == design.title
 }
+
+test "a hoop-sized fill in 300 clips is regrouped without freezing the page" {
+  nodes = corners([(-700, -500), (700, -500), (700, 500), (-700, 500)])
+  var design = lines([(:gold, Drawing { nodes, is_closed: true, style: :fill(0) })])
+  for at in 0..299 { design.split(at, 20) }
+  design.set_max_length(10)
+  expect regroup(design) is none
+}
