@@ -2,7 +2,7 @@
 // clip's ends, so that cuts crowd each other and shapes run short of stitches.
 import ./clip { Clip }
 import ./design { Design, lines, speck, straight }
-import ./drawing { Drawing, Node, Style, oval }
+import ./drawing { Drawing, Node, Style, corners, oval }
 import ./regroup { regroup }
 import ./saved { read_saved, saved_text }
 import ./shape { Shape }
@@ -212,4 +212,35 @@ test "a lone cut goes to the needle point that's nearest its place along the thr
   for start in max(rest.start - 1, 1)..min(rest.start + 2, rest.end) {
     expect miss <= (share_before(Clip { ..rest, start }) - wanted).abs() + 1e-9
   }
+}
+
+// Each drawing's first stitches, as this many short clips. The shapes take turns.
+fn finely_cut(drawings: [Drawing], pieces: Int) -> Design {
+  var design = Design(10)
+  for drawing in drawings { _ = design.add("Large", :gold, drawing) }
+  clips = List.filled_by(drawings.size * pieces, at => {
+    (whole, piece) = (design.clips[at % drawings.size], at / drawings.size)
+    Clip { ..whole, id: at + 1, start: piece * 2, end: piece * 2 + 2 }
+  })
+
+  Design.of("", 10, clips) else panic("its clips are distinct")
+}
+
+// In these two, going through a shape's stitches for each of its clips would run out of time.
+test "an edit stitches each shape once, however many clips it has" {
+  nodes = List.filled_by(100, i => Node { at: point(i % 2 * 1300 - 650, i), is_corner: true })
+  var design = finely_cut([Drawing { nodes, is_closed: false, style: :satin(60) }], 1000)
+  apply(edit design, each<Edit>(:set_max_length(11), :split(0, 0), :reverse(0), :save_and_open))
+  expect design.clips.size >= 1000
+}
+
+test "regrouping compares each two shapes, and not each two clips" {
+  // They're close all along the hoop's diagonal, but don't touch.
+  halves: List<Drawing> = [
+    corners([(-700, -500), (680, -500), (-700, 480)]),
+    corners([(700, 500), (-680, 500), (700, -480)]),
+  ].map(nodes => Drawing { nodes, is_closed: true, style: :fill(0) })
+  var design = finely_cut(halves, 150)
+  for at in 0..300 by 2 { design.set_thread(at, :navy) }
+  expect regroup(design)?.design.clips.chunks_by(clip => clip.thread).size == 2
 }
