@@ -15,9 +15,8 @@ pub var typed_name: Text? = none
 pub live clip = studio.design.clips.first_where(clip => clip.id == @chosen_id)
 
 // The other clips that regrouping will never swap it with.
-pub live overlapping: List<Clip> = match @clip {
-  some(chosen) =>
-    studio.design.clips.filter(other => other.id != chosen.id and other.overlaps(chosen))
+pub live overlapping: List<Clip> = match studio.design.clips.find_where(it => it.id == @chosen_id) {
+  some(at) => studio.design.overlapping(at).map(other => studio.design.clips[other])
   none => []
 }
 

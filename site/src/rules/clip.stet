@@ -1,7 +1,6 @@
 // A clip is a stretch of one shape's stitches, sewn in one thread. Like a clip of film, it only
 // refers to its source, so a shape can be stitched afresh without losing its cuts.
 import ./cuts { are_cuts, each_piece_has_a_stitch }
-import ./overlap { any_touch, overlap }
 import ./shape { Shape }
 import ./stitch { Point, Stitch, is_one_thread }
 import ./thread { Thread }
@@ -142,11 +141,4 @@ pub fn thread_changes(clips: [Clip]) -> Int {
   }
 
   changes
-}
-
-// This goes by whole shapes, so each half of a split shape overlaps whatever the other half does.
-pub fn Clip.overlaps(self, other: Clip) -> Bool {
-  claim result == any_touch(@shape.stitches, other.shape.stitches)
-
-  @shape.bounds.is_near(other.shape.bounds) and overlap(@shape.stitches, other.shape.stitches)
 }

@@ -83,6 +83,45 @@ pub fn Design.threads(self) -> List<Thread> {
   threads
 }
 
+// Each shape once, and for each clip, the position of its shape among those. A shape may have
+// thousands of stitches and hundreds of clips, so work on its stitches is done from this list.
+pub fn Design.shapes(self) -> (List<Frozen<Shape>>, List<Int>) {
+  claim result.1.size == @clips.size and every i, clip in @clips {
+    0 <= result.1[i] < result.0.size and result.0[result.1[i]] == clip.shape
+  }
+
+  claim every shape in result.0 {
+    any clip in @clips { clip.shape == shape }
+  }
+
+  var shapes = List<Frozen<Shape>>(), places = List<Int>()
+  for clip in @clips {
+    place = shapes.find_where(shape => shape.id == clip.shape.id) else shapes.size
+    if place == shapes.size { shapes.push(clip.shape) }
+    places.push(place)
+  }
+
+  (shapes, places)
+}
+
+// The other clips that the one at `at` overlaps. This goes by whole shapes, so each half of a split
+// shape overlaps whatever the other half does.
+pub fn Design.overlapping(self, at: Int) -> List<Int> {
+  require 0 <= at < @clips.size
+  claim every other: Int {
+    result.has(other)
+      == (0 <= other < @clips.size
+        and other != at
+        and any_touch(@clips[other].shape.stitches, @clips[at].shape.stitches))
+  }
+
+  (shapes, places) = @shapes()
+  does_overlap = shapes.map(shape => shape.overlaps(@clips[at].shape))
+  List
+    .filled_by(@clips.size, other => other)
+    .filter(other => other != at and does_overlap[places[other]])
+}
+
 pub fn Design.position_of(self, id: Int) -> Int? { @clips.find_where(clip => clip.id == id) }
 
 // A shape keeps its id after the clip that it began with has gone.
@@ -170,8 +209,7 @@ pub fn Design.crossed_by_move(self, from: Int, to: Int) -> List<Clip> {
     }
   }
 
-  passed = if from < to { @clips[from + 1..to + 1] } else { @clips[to..from] }
-  passed.filter(clip => clip.overlaps(@clips[from]))
+  @overlapping(from).filter(at => min(from, to) <= at <= max(from, to)).map(at => @clips[at])
 }
 
 pub fn Design.reverse(edit self, at: Int) {
@@ -258,10 +296,16 @@ pub fn Design.set_max_length(edit self, max_length: MaxLength) {
   claim are_recut(@clips, old @clips) and @title == old @title
   claim every i, clip in @clips { clip.shape.drawing == (old @clips)[i].shape.drawing }
 
-  clips = @clips.map(clip => {
-    cuts = cuts_in(clip.shape, @clips)
-    shape = Frozen.of(clip.shape.restitched(max_length, least: cuts.size - 1))
-    clip.recut(cuts, moved_cuts(cuts, clip.shape.stitches, shape.stitches), shape)
+  (shapes, places) = @shapes()
+  changes = shapes.map(was => {
+    cuts = cuts_in(was, @clips)
+    now = Frozen.of(was.restitched(max_length, least: cuts.size - 1))
+    (cuts, moved_cuts(cuts, was.stitches, now.stitches), now)
+  })
+
+  clips = List.filled_by(@clips.size, at => {
+    (cuts, moved, shape) = changes[places[at]]
+    @clips[at].recut(cuts, moved, shape)
   })
 
   prove every i, clip in @clips {

@@ -3,6 +3,7 @@ import ./clip { Clip, thread_changes }
 import ./design { Design }
 import ./overlap { any_touch, are_close, close_stitches_touch, touch }
 import ./search { Job, fewest_changes }
+import ./shape { Shape }
 import ./tour { with_short_jumps }
 
 // `order` gives the position that each of the design's clips used to have.
@@ -33,7 +34,7 @@ pub fn regroup(design: Design) -> Proposal? {
     thread_changes(proposal.design.clips) < thread_changes(design.clips)
   }
 
-  jobs = jobs_for(design.clips)
+  jobs = jobs_for(design)
   order = with_short_jumps(fewest_changes(jobs), jobs)
   if not is_allowed(order, jobs) { panic("the search found an order that isn't allowed") }
   regrouped = design.in_order(order)
@@ -41,7 +42,8 @@ pub fn regroup(design: Design) -> Proposal? {
   Proposal { design: regrouped, order }
 }
 
-fn jobs_for(clips: [Clip]) -> List<Job> {
+fn jobs_for(design: Design) -> List<Job> {
+  spec clips = design.clips
   claim result.size == clips.size
   claim every upper in 0..clips.size {
     every lower in 0..upper {
@@ -50,23 +52,34 @@ fn jobs_for(clips: [Clip]) -> List<Job> {
     }
   }
 
-  List.filled_by(clips.size, at => Job {
-    thread: clips[at].thread,
-    first: clips[at].first_point(),
-    last: clips[at].last_point(),
-    beneath: beneath(clips, at),
+  (shapes, places) = design.shapes()
+  overlaps = Overlaps.among(shapes)
+  List.filled_by(places.size, at => Job {
+    thread: design.clips[at].thread,
+    first: design.clips[at].first_point(),
+    last: design.clips[at].last_point(),
+    beneath: List.filled_by(at, it => it).filter(it => overlaps.has(places[it], places[at])),
   })
 }
 
-// The positions of the earlier clips that this one lies over.
-fn beneath(clips: [Clip], upper: Int) -> List<Int> {
-  require 0 <= upper < clips.size
-  claim every lower in 0..upper {
-    result.has(lower) == any_touch(clips[lower].shape.stitches, clips[upper].shape.stitches)
+// For each shape, whether it overlaps each of those before it.
+data Overlaps { rows: List<List<Bool>> }
+
+fn Overlaps.among(shapes: [Frozen<Shape>]) -> Overlaps {
+  claim result.rows.size == shapes.size
+  claim every a in 0..shapes.size {
+    every b in 0..shapes.size {
+      result.has(a, b) == any_touch(shapes[a].stitches, shapes[b].stitches)
+    }
   }
 
-  List.filled_by(upper, at => at).filter(lower => clips[lower].overlaps(clips[upper]))
+  prove every shape in shapes { touch(shape.stitches[0], shape.stitches[0]) }
+  Overlaps {
+    rows: List.filled_by(shapes.size, at => shapes[..at].map(it => it.overlaps(shapes[at]))),
+  }
 }
+
+fn Overlaps.has(self, a: Int, b: Int) -> Bool { a == b or @rows[max(a, b)][min(a, b)] }
 
 // Whether the order has each job once, and none before a job that's beneath it.
 fn is_allowed(order: [Int], jobs: [Job]) -> Bool {

@@ -1,7 +1,7 @@
 // A drawing, together with the stitches that sew it.
 import ./drawing { Drawing, SatinWidth }
 import ./fill { fill_route }
-import ./overlap { Bounds, bounds_of }
+import ./overlap { Bounds, any_touch, bounds_of, overlap }
 import ./stitch { MaxLength, Point, Stitch, is_one_thread, sew_through }
 import ./vector { Vector, spaced_evenly }
 
@@ -61,6 +61,12 @@ pub fn Shape.restitched(self, max_length: MaxLength, least: Int = 1) -> Shape {
 
   kept_points = [@stitches[0].from] + @stitches.map(stitch => stitch.to)
   Shape.of(@id, @drawing, max_length, kept_points) else panic("a shape has a stitch")
+}
+
+pub fn Shape.overlaps(self, other: Shape) -> Bool {
+  claim result == any_touch(@stitches, other.stitches)
+
+  @bounds.is_near(other.bounds) and overlap(@stitches, other.stitches)
 }
 
 pub fn stitches_for(
