@@ -97,3 +97,10 @@ test "another tab's edit ends a preview, so an order that wasn't asked for isn't
   expect order(second) == ["Top", "Top 2", "Middle", "Bottom"]
   expect not second.is_visible("Use this order")
 }
+
+test "a title that's still being typed outlasts a reload" {
+  tab = open_with(three_lines())
+  tab.type("Design title", "Roses")
+  tab.reload()
+  expect tab.value("Design title") == "Roses"
+}

@@ -111,3 +111,12 @@ test "closing a shape with a double click doesn't begin another" {
   click_at(tab, [(0, 0), (-300, 100), (200, 200), (0, 0), (0, 0)])
   expect order(tab) == ["Fill 1"] and tab.count(css(".handle")) == 0
 }
+
+test "a line that isn't finished comes back with its design, when New is undone" {
+  tab = open_with_tool("Outline")
+  click_at(tab, [(-400, 0), (-200, 0), (-200, 200)])
+  tab.click("New")
+  tab.click("Meadow sample")
+  tab.click("Undo")
+  expect order(tab) == ["Outline 1"]
+}
