@@ -77,6 +77,8 @@ the page shows and that its controls do.
 - If there wouldn't be enough stitches for that, a change to the shape is refused. A new maximum leaves
   such a shape its needle points, as it does a speck that would vanish, and they're saved with it.
 - If clips in an older file share a stitch, it's sewn once, and a clip with none of its own is dropped.
+- A title, a name or a line that's under way is finished by New, Open or leaving the page. Only Escape
+  and Cancel throw it away, and Undo doesn't bring that back.
 - The DST file locks each end of a thread by sewing that stitch back and forth, on the same needle
   points. So it has a few more stitches than the page counts.
 - Fills have no underlay, and nothing makes up for the cloth's pull.

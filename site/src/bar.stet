@@ -15,17 +15,31 @@ import ./rules/saved { Saved, read_saved }
 import ./selection
 import ./studio
 
+var typed_title: Text? = none
+
+// Puts whatever is being typed or drawn into the design.
+fn finish_work() {
+  finish_title()
+  selection.finish_name()
+  pen.take_up(:select)
+}
+
+task finish_before_leaving {
+  loop {
+    await Window.wait_for(["pagehide"])
+    finish_work()
+  }
+}
+
+fn finish_title() {
+  title = @typed_title.take() else return
+  studio.change(it => it.title = title.trim())
+}
+
 pub view Bar() {
   <header class="bar">
     <h1><Icon name={icons.spool}/>"Topstitch"</h1>
-    <input
-      class="title"
-      aria-label="Design title"
-      placeholder="Untitled"
-      maxlength="60"
-      value={studio.design.title}
-      on.change={studio.change(it => it.title = value.trim())}
-    />
+    <TitleField/>
     <IconButton
       icon={icons.undo_2}
       label="Undo"
@@ -40,6 +54,23 @@ pub view Bar() {
     />
     <FileButtons/>
   </header>
+}
+
+view TitleField() {
+  <input
+    class="title"
+    aria-label="Design title"
+    placeholder="Untitled"
+    maxlength="60"
+    value={@typed_title else studio.design.title}
+    on.input={@typed_title = value}
+    on.change={finish_title()}
+    on.blur={finish_title()}
+    on.keydown.escape={
+      event.stop_propagation()
+      @typed_title = none
+    }
+  />
 }
 
 view FileButtons() {
@@ -63,8 +94,8 @@ view FileButtons() {
 }
 
 fn open(design: Design) {
+  finish_work()
   had_work = not studio.design.clips.is_empty() and studio.design != design
-  pen.cancel()
   selection.clear()
   studio.change(it => it = design)
   playback.seek(playback.total)

@@ -40,10 +40,11 @@ pub live can_finish = @nodes.size >= (if @tool is :fill { 3 } else { 2 })
 pub fn set_thread(thread: Thread) { @thread = thread }
 pub fn set_curved(is_curved: Bool) { @is_curved = is_curved }
 
-// A draft carries over from one line tool to another, and is otherwise finished if it can be.
+// A draft carries over from one line tool to another, and is otherwise finished if it can be. A
+// single stroke that's still being dragged is given up.
 pub fn take_up(next: Tool) {
   if next is :select | :oval or @tool is :oval {
-    if @can_finish and @press is none { finish() }
+    if @can_finish and @press?.began_draft != true { finish() }
     cancel()
   }
 
