@@ -1,4 +1,4 @@
-import test_tabs { css }
+import test_tabs { BrowserTab, css }
 import ./fixtures { open_with, order, patched_jump, position, three_lines }
 import ./rules/design { lines, straight }
 import ./rules/edits { Edit, design_after }
@@ -137,4 +137,23 @@ test "an edit between two maximums is kept" {
   tab.click("Delete")
   tab.type("Longest stitch", "40")
   expect order(tab) == ["Bottom", "Middle"]
+}
+
+test "the longest stitch that's shown is the design's, after its thumb is dragged away and back" {
+  tab = open_with(three_lines())
+  tab.type("Longest stitch", "65")
+  wiggle(tab, "Longest stitch")
+  tab.press("ctrl+z")
+  expect tab.value("Longest stitch") == "40" and tab.is_visible("4.0 mm")
+}
+
+// Drags a slider's thumb away from the middle and back, which the browser doesn't call a change.
+fn wiggle(tab: BrowserTab, slider: Str) {
+  box = tab.bounding_box(slider)
+  for i, share in [0.5, 0.25, 0.5] {
+    tab.point_at(slider, box.width * share, box.height / 2.0)
+    if i == 0 { tab.pointer_down() }
+  }
+
+  tab.pointer_up()
 }
