@@ -157,3 +157,25 @@ fn wiggle(tab: BrowserTab, slider: Str) {
 
   tab.pointer_up()
 }
+
+test "a field that's changed and put back still follows Undo" {
+  tab = open_with(three_lines())
+  tab.click("Top")
+  tab.click("Satin stitch")
+  field = each("Clip name", "Design title", "Width", "Longest stitch")
+  before = tab.value(field)
+  if field is "Width" | "Longest stitch" {
+    tab.type(field, if field == "Width" { "35" } else { "65" })
+    wiggle(tab, field)
+    tab.press("ctrl+z")
+  } else {
+    _ = tab.bounding_box(field)  // Only a real browser leaves out the change event.
+    tab.type(field, "Roof")
+    for key in ["enter", "x", "backspace"] { tab.press(key) }
+    tab.click("Undo")
+  }
+
+  expect tab.value(field) == before
+  tab.click("Middle")
+  expect tab.is_enabled("Redo")
+}
