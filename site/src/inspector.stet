@@ -15,6 +15,7 @@ pub view Inspector(clip: Clip) {
       value={selection.typed_name else clip.name}
       on.input={selection.type_name(value)}
       on.change={selection.finish_name()}
+      on.blur={selection.finish_name()}
     />
     <div class="buttons">
       <button class="small" on.click={selection.reverse()}>
@@ -89,7 +90,8 @@ pub view MaxLengthField() {
 
 type Unit = mm | degrees
 
-// Its figure follows the thumb, but the design is only stitched afresh when that's let go.
+// Its figure follows the thumb, but the design is only stitched afresh when that's let go. A
+// thumb that's put back where it was sends no change, so nothing is held there.
 view Slider(label: Str, amount: Int, low: Int, high: Int, unit: Unit, on.set: Int) {
   var held: Int? = none
   live shown = @held else amount
@@ -104,7 +106,7 @@ view Slider(label: Str, amount: Int, low: Int, high: Int, unit: Unit, on.set: In
       min={low}
       max={high}
       value={@shown}
-      on.input={@held = value}
+      on.input={@held = if value == amount { none } else { value }}
       on.change={
         on.set(value)
         @held = none
