@@ -104,3 +104,23 @@ test "a title that's still being typed outlasts a reload" {
   tab.reload()
   expect tab.value("Design title") == "Roses"
 }
+
+test "the open design outlasts the browser's storage being cleared" {
+  tab = open_with(three_lines())
+  tab.click("Top")
+  tab.click("Delete")
+  tab.store(:local, "design", none)
+  expect order(tab) == ["Middle", "Bottom"]
+  tab.click("Undo")
+  tab.reload()
+  expect order(tab) == ["Top", "Middle", "Bottom"]
+}
+
+test "the page says when the kept design can't be read, and hands it over" {
+  tab = open_with(three_lines())
+  tab.store(:local, "design", "nonsense")
+  tab.reload()
+  expect tab.is_visible("The design that was kept here couldn't be read.")
+  tab.click("Download it")
+  expect tab.downloads().map(file => file.text()) == ["nonsense"]
+}
