@@ -1,6 +1,7 @@
-import test_tabs { open_tab }
+import test_tabs { css, open_tab }
 import ./fixtures { open_with, order, position, three_lines }
 import ./rules/design { Design, speck }
+import ./rules/saved { SavedClip }
 
 with test_tabs
 
@@ -123,4 +124,30 @@ test "the page says when the kept design can't be read, and hands it over" {
   expect tab.is_visible("The design that was kept here couldn't be read.")
   tab.click("Download it")
   expect tab.downloads().map(file => file.text()) == ["nonsense"]
+}
+
+type Cut = u32 where it <= 4
+
+test "however a design comes in, it has all of its clips or the page says so" (
+  cuts: [(Cut, Cut); 3],
+  is_from_a_file: Bool,
+  is_cut_short: Bool,
+) {
+  var saved = Saved.of(three_lines())
+  top = saved.clips.remove(0)
+  for (start, end) in cuts {
+    if start < end { saved.clips.push(SavedClip { ..top, start, end }) }
+  }
+
+  text = json.encode(saved).first_bytes(if is_cut_short { 99 } else { 9999 })
+  tab = open_with(Design())
+  if is_from_a_file {
+    tab.add_file("old.json", "application/json", text.bytes)
+    tab.type("Open", "old.json")
+  } else {
+    tab.store(:local, "design", text)
+    tab.reload()
+  }
+
+  expect tab.count(css(".toast")) == if order(tab).size == saved.clips.size { 0 } else { 1 }
 }
