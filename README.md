@@ -76,7 +76,8 @@ the page shows and that its controls do.
   and each deleted stretch, has a stitch. Maximums that are tried one after another leave no trace.
 - If there wouldn't be enough stitches for that, a change to the shape is refused. A new maximum leaves
   such a shape its needle points, as it does a speck that would vanish, and they're saved with it.
-- If clips in an older file share a stitch, it's sewn once, and a clip with none of its own is dropped.
+- If clips in an older file share a stitch, it's sewn once, and a clip with none of its own is dropped,
+  with a message. If the design in the browser can't be read, the page says so and offers its text.
 - A title, a name or a line that's under way is finished by New, Open or leaving the page. Only Escape
   and Cancel throw it away, and Undo doesn't bring that back.
 - The DST file locks each end of a thread by sewing that stitch back and forth, on the same needle

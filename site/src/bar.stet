@@ -107,8 +107,9 @@ action open_file(file: File) {
   queue if running
 
   text = await Files.read_text(file) else ""
-  if read_saved(text)?.design() is some(design) {
+  if read_saved(text) is some(saved) and saved.design() is some(design) {
     open(design)
+    studio.report_dropped_clips(saved, design)
   } else {
     toasts.show("{Files.name(file)} isn't a Topstitch design.", kind: :error)
   }

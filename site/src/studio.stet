@@ -1,5 +1,6 @@
 // The design that's open, which is kept in the browser as it changes.
 import storage
+import widgets/toasts
 import extra/undo
 import ./rules/design { Design }
 import ./rules/regroup { regroup }
@@ -9,8 +10,10 @@ import ./rules/sewing { Sewing }
 import ./rules/stitch { MaxLength }
 import ./selection
 
+const storage_key = "design"
+
 live kept = storage.slot(
-  "design",
+  storage_key,
   Saved.of(samples.meadow()),
   from_text: read_saved,
   on.outside_change: take_kept(),
@@ -85,9 +88,27 @@ fn kept_design() -> Design {
   @kept.value.design() else panic("read_saved only lets sound designs in")
 }
 
+task report_what_was_lost {
+  if not @kept.is_unreadable { return report_dropped_clips(@kept.value, @own) }
+  text = Storage.get(:local, storage_key) else return
+  message = "The design that was kept here couldn't be read."
+  if await toasts.show_with_button(message, "Download it", kind: :error, duration: 0s) {
+    Files.download(Files.from_bytes("Unread.topstitch.json", "application/json", text.bytes))
+  }
+}
+
+pub fn report_dropped_clips(saved: Saved, opened: Design) {
+  count = saved.clips.size - opened.clips.size
+  if count == 0 { return }
+  message = "Left out {count.with_noun("clip")} whose stitches another clip already sews."
+  toasts.show(message, kind: :warning, duration: 0s)
+}
+
 // Another tab has saved. Undoing from here would erase its work, so the history goes. The clips
 // get new ids, so the selection goes too.
 fn take_kept() {
+  // If the storage was cleared, the design that's open is the only copy.
+  if @kept.found is none { return }
   selection.drop_name()
   selection.clear()
   @own = kept_design()
