@@ -1,3 +1,4 @@
+import ./design { lines, straight }
 import ./edits { Edit, design_after }
 import ./program { steps_of }
 
@@ -16,4 +17,10 @@ test "the sheet has a row for each thread that the downloads put on, with its st
   expect blocks.map(block => (block.number, block.thread, block.stitches)) == wanted
   expect blocks.sum(block => block.loose_jumps) == sewing.loose_jumps()
   expect sewing.jumps.size == steps_of(design).count(step => step.move is :jump)
+}
+
+test "a name that ends in a number is printed whole" {
+  var design = lines([(:gold, straight((0, 0), (80, 0)))])
+  design.rename(0, "Class of 2027")
+  expect blocks_of(Sewing.of(design))[0].parts == "Class of 2027"
 }
