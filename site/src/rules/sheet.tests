@@ -24,3 +24,21 @@ test "a name that ends in a number is printed whole" {
   design.rename(0, "Class of 2027")
   expect blocks_of(Sewing.of(design))[0].parts == "Class of 2027"
 }
+
+type Word = petal | digit
+
+test "each clip is on the sheet by its whole name, or counted with others of that name" (
+  names: List<(Word, u8?)>,
+) {
+  var design = lines(names.map(_ => (Thread.gold, straight((0, 0), (9, 0)))))
+  for at, (word, number) in names {
+    design.rename(at, if number is some(it) { "{word.name} {it}" } else { word.name })
+  }
+
+  parts = blocks_of(Sewing.of(design))
+    .flat_map(block => block.parts.split_text(", ").list().map(it => Text(it)))
+  for at, (word, _) in names {
+    count = names.count(it => it.0 == word)
+    expect parts.has(if count == 1 { design.clips[at].name } else { "{word.name} ×{count}" })
+  }
+}
