@@ -15,8 +15,8 @@ test "the sheet has a row for each thread that goes on, and the design's figures
   expect tab.texts(css(".facts dd")) == ["120.0 × 40.0 mm", "112", "2", "2", "up to 4.0 mm"]
   expect tab.texts(css("dialog td")).chunks(6).map(row => row.join(" | ")) == [
     "1 | Gold | Line ×2 | 83 | 0.18 | 1",
-    "2 | Navy | Line | 19 | 0.04 | 0",
-    "3 | Gold | Line | 10 | 0.02 | 0",
+    "2 | Navy | Line 3 | 19 | 0.04 | 0",
+    "3 | Gold | Line 4 | 10 | 0.02 | 0",
   ]
   tab.click("Close")
   expect tab.count(css("dialog")) == 0

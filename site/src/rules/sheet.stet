@@ -34,9 +34,12 @@ pub fn blocks_of(sewing: Sewing) -> List<Block> {
 
 // Counts numbered clips together, as in "Stem, Petal ×5".
 fn parts_of(slots: [Slot]) -> Text {
-  var counts = Map<Text, Int>()
-  for slot in slots { counts.get_or_insert(unnumbered(slot.clip.name), 0) += 1 }
-  counts.map((name, count) => if count == 1 { name } else { "{name} ×{count}" }).join(", ")
+  var groups = Map<Text, List<Text>>()
+  for slot in slots {
+    groups.get_or_insert(unnumbered(slot.clip.name), []).push(slot.clip.name)
+  }
+
+  groups.map((name, all) => if all is [only] { only } else { "{name} ×{all.size}" }).join(", ")
 }
 
 pub fn Block.meters(self) -> Text { (@length / 10_000.0).to_fixed(2) }
