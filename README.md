@@ -51,9 +51,9 @@ No machine has sewn the DST file.
 
 **The clips of a shape sew each of its stitches just once,** apart from what's been deleted. It's
 proved that no design sews one twice. It's also proved that a new maximum or a redraw keeps every clip,
-with its name, thread, direction and place, and that a shape that was sewn in full still is. Where the
-cuts fall, that a deleted stretch stays out, and that a shape is stitched afresh whenever it can be, are
-only tested.
+with its name, thread, direction and place, that a shape that was sewn in full still is, and that a
+deleted stretch still leaves a gap. A shape is refused, or keeps its old needle points, just when its
+drawing has too few stitches for its pieces. Where the cuts fall is only tested.
 
 **A saved design is read back the same.** It's proved that any design's saved text is accepted, and
 gives the same title, maximum and clips, with the same drawings and stitches. Only ids may differ. That's

@@ -1,7 +1,7 @@
 // The design that's open, which is kept in the browser as it changes.
 import storage
-import widgets/toasts
 import extra/undo
+import widgets/toasts
 import ./rules/design { Design }
 import ./rules/regroup { regroup }
 import ./rules/samples

@@ -87,6 +87,12 @@ pub fn Clip.is_distinct_from(self, other: Clip) -> Bool {
   @id != other.id
 }
 
+spec fn is_cut_by(clips: [Clip], shape: Shape, at: Int) -> Bool {
+  at == 0 or at == shape.stitches.size or any clip in clips {
+    clip.shape.id == shape.id and (clip.start == at or clip.end == at)
+  }
+}
+
 // The cuts that some of these clips make in a shape.
 pub fn cuts_in(shape: Shape, clips: [Clip]) -> List<Int> {
   proved require every clip in clips {
@@ -98,10 +104,15 @@ pub fn cuts_in(shape: Shape, clips: [Clip]) -> List<Int> {
     if clip.shape.id == shape.id { result.has(clip.start) and result.has(clip.end) }
   }
 
+  claim every cut in result { is_cut_by(clips, shape, cut) }
+
   var cuts: List<Int> = [0, shape.stitches.size]
   for at, clip in clips {
     invariant cuts.has(0) and cuts.has(shape.stitches.size)
-    invariant every cut in cuts { 0 <= cut <= shape.stitches.size }
+    invariant every cut in cuts {
+      0 <= cut <= shape.stitches.size and is_cut_by(clips, shape, cut)
+    }
+
     invariant every done in clips[..at] {
       if done.shape.id == shape.id { cuts.has(done.start) and cuts.has(done.end) }
     }
@@ -112,7 +123,10 @@ pub fn cuts_in(shape: Shape, clips: [Clip]) -> List<Int> {
   cuts.sort()
   cuts.dedup()
   prove cuts.has(0) and cuts.has(shape.stitches.size)
-  prove every cut in cuts { 0 <= cut <= shape.stitches.size }
+  prove every cut in cuts {
+    0 <= cut <= shape.stitches.size and is_cut_by(clips, shape, cut)
+  }
+
   proof each_piece_has_a_stitch(cuts, shape.stitches.size, cuts.size - 1)
   cuts
 }

@@ -3,7 +3,7 @@ import ./clip { Clip, cuts_in }
 import ./cuts { are_cuts, moved_cuts }
 import ./drawing { Drawing }
 import ./overlap { any_touch }
-import ./shape { Shape }
+import ./shape { Shape, stitches_for }
 import ./stitch { MaxLength, Point, Stitch }
 import ./thread { Thread }
 
@@ -149,6 +149,7 @@ pub fn unnumbered(name: Str) -> Str {
 
 // Sews a new shape last, and returns its clip's id. It's none if there's nothing to sew.
 pub fn Design.add(edit self, name: Str, thread: Thread, drawing: Drawing) -> Int? {
+  claim (result is none) == stitches_for(drawing, @max_length, none).is_empty()
   claim if result is none {
     identical(self, old self)
   } else {
@@ -246,11 +247,13 @@ spec fn sew_all_of(clips: [Clip], shape: Shape) -> Bool {
 }
 
 // They're the same clips but for their stitches. A shape that was sewn in full still is, and its
-// pieces lie along it in the same order, and meet wherever they did.
+// pieces lie along it in the same order, and meet each other and its ends just where they did.
 spec fn are_recut(clips: [Clip], before: [Clip]) -> Bool {
   clips.size == before.size and every i, clip in clips {
     identical(clip, Clip { ..before[i], shape: clip.shape, start: clip.start, end: clip.end })
       and clip.shape.id == before[i].shape.id
+      and (clip.start == 0) == (before[i].start == 0)
+      and (clip.end == clip.shape.stitches.size) == (before[i].end == before[i].shape.stitches.size)
       and (if sew_all_of(before, before[i].shape) { sew_all_of(clips, clip.shape) })
       and every j, other in clips {
         if other.shape.id == clip.shape.id {
@@ -261,10 +264,16 @@ spec fn are_recut(clips: [Clip], before: [Clip]) -> Bool {
   }
 }
 
+// Whether the drawing has a stitch for each piece that the shape of the clip at `at` is cut into.
+spec fn has_room_for(clips: [Clip], at: Int, drawing: Drawing, max_length: MaxLength) -> Bool {
+  stitches_for(drawing, max_length, none).size >= cuts_in(clips[at].shape, clips).size - 1
+}
+
 // Changes the shape of a clip, and of any others that were cut from it. Returns false, and changes
 // nothing, if there wouldn't be a stitch for each piece of it.
 pub fn Design.redraw(edit self, at: Int, drawing: Drawing) -> Bool {
   require 0 <= at < @clips.size
+  claim result == has_room_for(old @clips, at, drawing, @max_length)
   claim are_recut(@clips, old @clips) and @has_settings_of(old self)
   claim every i, clip in old @clips {
     if result and clip.shape.id == (old @clips)[at].shape.id {
@@ -295,6 +304,9 @@ pub fn Design.set_max_length(edit self, max_length: MaxLength) {
   claim @max_length == max_length and @clips.size == (old @clips).size
   claim are_recut(@clips, old @clips) and @title == old @title
   claim every i, clip in @clips { clip.shape.drawing == (old @clips)[i].shape.drawing }
+  claim every i, clip in @clips {
+    (clip.shape.kept_points is none) == has_room_for(old @clips, i, clip.shape.drawing, max_length)
+  }
 
   (shapes, places) = @shapes()
   changes = shapes.map(was => {

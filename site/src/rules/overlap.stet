@@ -87,15 +87,16 @@ spec fn along(start: Int, end: Int, part: Int, whole: Int) -> Int {
 }
 
 // Whether the point that's `i` out of `whole` of the way along `a`, and the one that's `j` out of
-// `whole` along `b`, are within a thread's width of each other.
+// `whole` along `b`, are within 0.4 mm of each other. That's spelled out, and isn't `thread_width`,
+// so that a slip in the constant can't change the claims with it.
 pub spec fn are_close(a: Stitch, b: Stitch, i: Int, j: Int, whole: Int) -> Bool {
   across = along(b.from.x, b.to.x, j, whole) - along(a.from.x, a.to.x, i, whole)
   down = along(b.from.y, b.to.y, j, whole) - along(a.from.y, a.to.y, i, whole)
   whole > 0
     and 0 <= i <= whole
     and 0 <= j <= whole
-    and across.abs() <= thread_width * whole
-    and down.abs() <= thread_width * whole
+    and across.abs() <= 4 * whole
+    and down.abs() <= 4 * whole
 }
 
 // `touch` misses nothing: if any point of one stitch is close to any point of another, they touch.
