@@ -1,5 +1,5 @@
-import test_tabs { BrowserTab, css }
-import ./fixtures { open_with, order, three_lines }
+import test_tabs { BrowserTab, css, wait }
+import ./fixtures { open_with, order, patched_jump, three_lines }
 import ./rules/design { Design }
 import ./rules/saved { read_saved }
 
@@ -29,4 +29,46 @@ test "an outline is drawn point by point with the keys alone" {
   tab = open_with(Design())
   use_keys(tab, "2 space shift+right shift+space down down space enter")
   expect order(tab) == ["Outline 1"] and nodes_of(tab, 0) == "0,0 100,0* 100,20"
+}
+
+test "all that the pointer does in the hoop can be done with the keys" {
+  (keys, drawing, nodes) = each(
+    ("2 hold shift+left shift+up drop", 3, "0,0 -100,0 -100,-100"),
+    (
+      "4 space shift+left space shift+up space shift+right shift+down space",
+      3,
+      "0,0 -100,0 -100,-100",
+    ),
+    (
+      "5 hold shift+left shift+left shift+up shift+up drop",
+      3,
+      "0,-100 -29,-29 -100,0 -171,-29 -200,-100 -171,-171 -100,-200 -29,-171",
+    ),
+    ("right right hold shift+up left drop", 0, "-10,-100* 70,-100*"),
+    ("space hold up drop", 0, "0,-10* 80,0*"),
+    ("space space", 0, "0,0 80,0*"),
+    ("hold up escape drop", 0, "0,0* 80,0*"),
+    ("hold up tab drop", 0, "0,0* 80,0*"),
+  )
+  tab = open_with(three_lines())
+  use_keys(tab, keys)
+  expect nodes_of(tab, drawing) == nodes
+}
+
+test "the crosshair stops at the edge, and stays in view when the hoop is zoomed" {
+  tab = open_with(Design())
+  use_keys(tab, "+ + 2 space")
+  for _ in 0..30 { tab.press("shift+right") }
+  wait(1s)
+  expect tab.bounding_box("Crosshair").overlaps(tab.bounding_box(css(".stage")))
+  use_keys(tab, "space enter")
+  expect nodes_of(tab, 0) == "0,0 700,0"
+}
+
+test "how much of a jump shows can be read without hovering" {
+  tab = open_with(patched_jump())
+  tab.press_in("Right", "space")
+  expect tab.is_visible("Jump to it: all 20.0 mm hidden.")
+  tab.press_in("Patch", "space")
+  expect not tab.has_text(css(".inspector"), "Jump to it")
 }
