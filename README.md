@@ -24,7 +24,8 @@ It opens on a meadow that has 26 thread changes, and can be sewn with 9.
 - **Stitches** downloads the coordinates as CSV, in millimeters right of and above the hoop's center,
   or as a DST machine file. **Color sheet** lists the threads in order, to print or download.
 
-The design is kept in the browser, and Save and Open use a file. Press `?` for the keys.
+The design is kept in the browser, and Save and Open use a file. Press `?` for the keys. Without a
+pointer, Tab into the hoop for a crosshair: the arrows move it, and Space is its button.
 
 ## The rules, and how they're kept
 

@@ -57,7 +57,10 @@ test "all that the pointer does in the hoop can be done with the keys" {
 
 test "the crosshair stops at the edge, and stays in view when the hoop is zoomed" {
   tab = open_with(Design())
-  use_keys(tab, "+ + 2 space")
+  for _ in 0..2 { tab.press_in("Zoom in", "space") }
+  wait(1s)
+  expect tab.bounding_box(css(".hoop")).width > 2.0 * tab.bounding_box(css(".stage")).width
+  use_keys(tab, "2 space")
   for _ in 0..30 { tab.press("shift+right") }
   wait(1s)
   expect tab.bounding_box("Crosshair").overlaps(tab.bounding_box(css(".stage")))
@@ -71,4 +74,17 @@ test "how much of a jump shows can be read without hovering" {
   expect tab.is_visible("Jump to it: all 20.0 mm hidden.")
   tab.press_in("Patch", "space")
   expect not tab.has_text(css(".inspector"), "Jump to it")
+}
+
+test "the whole hoop stays where it is, before the crosshair is followed and after" {
+  tab = open_with(Design())
+  whole = tab.bounding_box(css(".hoop"))
+  use_keys(tab, "shift+left shift+up")
+  expect tab.bounding_box(css(".hoop")) == whole
+  tab.press_in("Hoop", "+")
+  for _ in 0..20 { tab.press("right") }
+  use_keys(tab, "shift+left")
+  tab.press_in("Hoop", "0")
+  wait(1s)
+  expect tab.bounding_box(css(".hoop")) == whole
 }

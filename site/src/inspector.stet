@@ -6,6 +6,7 @@ import ./rules/drawing { Drawing, Style }
 import ./rules/stitch { in_mm }
 import ./selection
 import ./studio
+import ./timeline { verdict }
 
 pub view Inspector(clip: Clip) {
   <div class="stack inspector">
@@ -31,6 +32,9 @@ pub view Inspector(clip: Clip) {
     />
     <StyleFields drawing={clip.shape.drawing}/>
     <p class="note">"It overlaps {selection.names_of(selection.overlapping)}."</p>
+    if studio.design.position_of(clip.id) is some(at) and studio.sewing.jump_to(at) is some(jump) {
+      <p class="note">"Jump to it: {verdict(jump)}."</p>
+    }
     <p class="muted note">
       "Drag the shape or its points. Click a point to make it sharp or round."
     </p>

@@ -109,6 +109,9 @@ pub view KeysButton() {
     <Dialog class="keys" aria-label="Keyboard shortcuts" on.close={@shows_help = false}>
       <h2>"Keyboard shortcuts"</h2>
       <shortcuts.Sheet commands={commands}/>
+      <p class="note muted">
+        "Tab into the hoop for a crosshair. The arrows move it, and farther with Shift. Space clicks, and drags while it's held."
+      </p>
       <footer><button on.click={@shows_help = false}>"Close"</button></footer>
     </Dialog>
   }

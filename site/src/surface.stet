@@ -20,18 +20,35 @@ fn reach_of(event: PointerEvent) -> F64 {
   (if event.touch { 14.0 } else { 8.0 }) * F64(picture_width) / event.width
 }
 
+// These hand a press to the tool in hand. This one returns whether the tool took it.
+pub fn press_at(at: Vector, reach: F64, is_shifted: Bool, holds_any: Bool) -> Bool {
+  if pen.tool is :select { return grip.press_at(at, reach, holds_any) }
+  pen.press_at(at.in_hoop(), reach, is_shifted)
+  true
+}
+
+pub fn move_to(at: Vector, reach: F64) {
+  if pen.tool is :select { grip.move_to(at, reach) } else { pen.move_to(at.in_hoop(), reach) }
+}
+
+pub fn release_at(at: Vector, reach: F64) {
+  pen.release_at(at.in_hoop(), reach)
+  grip.release()
+}
+
+pub fn give_up_press() {
+  pen.interrupt()
+  grip.cancel()
+}
+
 pub view Surface(zoom: F64) {
   // A second finger is ignored until the first has lifted.
   var pressed_id: Int? = none
 
   fn press(event: PointerEvent) {
     if event.button != 0 or @pressed_id is not none { return }
-    (at, reach) = (place_of(event), reach_of(event))
-    if pen.tool is not :select {
-      pen.press_at(at.in_hoop(), reach, event.shift)
-    } else if not grip.press_at(at, reach, holds_any: zoom == 1.0 and not event.touch) {
-      return
-    }
+    holds_any = zoom == 1.0 and not event.touch
+    if not press_at(place_of(event), reach_of(event), event.shift, holds_any) { return }
 
     // The frame round the hoop would otherwise pan it.
     event.stop_propagation()
@@ -40,22 +57,19 @@ pub view Surface(zoom: F64) {
 
   fn move(event: PointerEvent) {
     if (@pressed_id else event.id) != event.id { return }
-    (at, reach) = (place_of(event), reach_of(event))
-    if pen.tool is :select { grip.move_to(at, reach) } else { pen.move_to(at.in_hoop(), reach) }
+    move_to(place_of(event), reach_of(event))
   }
 
   fn release(event: PointerEvent) {
     if @pressed_id != event.id { return }
     @pressed_id = none
-    pen.release_at(place_of(event).in_hoop(), reach_of(event))
-    grip.release()
+    release_at(place_of(event), reach_of(event))
   }
 
   fn interrupt(event: PointerEvent) {
     if @pressed_id != event.id { return }
     @pressed_id = none
-    pen.interrupt()
-    grip.cancel()
+    give_up_press()
   }
 
   <svg
