@@ -9,6 +9,17 @@ in Stet, whose pages are experimental, and has only been tried in Chromium.
     stet prove          # proves the claims
     stet release        # writes the site to site/dist
 
+## Questions for the owner
+
+- Should a shape that has kept its needle points be movable? A move stitches it afresh, so it's refused
+  until the maximum is shortened again. Its points could be moved with it instead.
+- Should the color sheet count "Digit 2" and "Digit 7" together, as "Digit ×2"? It can't tell a number
+  that was typed from one that the page added, and it counts the halves of a split shape too.
+- Should Escape and Cancel be undoable while a line is being drawn? They throw its points away for good.
+  And Enter finishes the line whichever button has the focus, so Cancel takes Space.
+- Is one design in the browser enough? After New or Open, only Undo has the last one, until a reload. A
+  browser that's killed may also lose the last minute's edits. The page could keep earlier designs.
+
 ## Using it
 
 It opens on a meadow that has 26 thread changes, and can be sewn with 9.
@@ -33,7 +44,8 @@ pointer, Tab into the hoop for a crosshair: the arrows move it, and Space is its
 order isn't proved. Its answer is checked on every call, and the check is proved: a proposal has the
 same clips once each, has strictly fewer changes, and keeps the order of any two shapes whose
 stitches come within 0.4 mm of each other at any point. That the search finds a good order is only
-tested, against trying every order of seven lines. On a large, tangled design it may miss the best.
+tested, against trying every order of seven lines. On a tangled design it may miss the best, as it
+did by one change for 3 of 30 random designs of 40 clips.
 
 **Splitting or reversing a clip keeps exactly the same needle points.** This is proved. After a split
 the design has the very same stitches, in the same order and threads. A reversed clip has the same
@@ -79,8 +91,7 @@ the page shows and that its controls do.
   such a shape its needle points, as it does a speck that would vanish, and they're saved with it.
 - If clips in an older file share a stitch, it's sewn once, and a clip with none of its own is dropped,
   with a message. If the design in the browser can't be read, the page says so and offers its text.
-- A title, a name or a line that's under way is finished by New, Open or leaving the page. Only Escape
-  and Cancel throw it away, and Undo doesn't bring that back.
+- A title, a name or a line that's under way is finished by New, Open or leaving the page.
 - The DST file locks each end of a thread by sewing that stitch back and forth, on the same needle
   points. So it has a few more stitches than the page counts.
 - Fills have no underlay, and nothing makes up for the cloth's pull.
