@@ -9,17 +9,6 @@ in Stet, whose pages are experimental, and has only been tried in Chromium.
     stet prove          # proves the claims
     stet release        # writes the site to site/dist
 
-## Questions for the owner
-
-- Should a shape that has kept its needle points be movable? A move stitches it afresh, so it's refused
-  until the maximum is shortened again. Its points could be moved with it instead.
-- Should the color sheet count "Digit 2" and "Digit 7" together, as "Digit ×2"? It can't tell a number
-  that was typed from one that the page added, and it counts the halves of a split shape too.
-- Should Escape and Cancel be undoable while a line is being drawn? They throw its points away for good.
-  And Enter finishes the line whichever button has the focus, so Cancel takes Space.
-- Is one design in the browser enough? After New or Open, only Undo has the last one, until a reload. A
-  browser that's killed may also lose the last minute's edits. The page could keep earlier designs.
-
 ## Using it
 
 It opens on a meadow that has 26 thread changes, and can be sewn with 9.
@@ -77,6 +66,26 @@ These proofs are about calls that return, so they don't rule out a panic. The re
 stitches follow and cover the drawing, which jumps are hidden, the color sheet's figures, and all that
 the page shows and that its controls do.
 
+## Travels, trims and shorter jumps
+
+Their settings are saved and undoable, and are off at first and in older files.
+
+**Travels.** With "Travel between clips" on, a jump becomes running stitches in its thread wherever a
+way is found that's out of sight all along, and is at most three times the jump's length plus 10 mm. A
+spot is out of sight if a later satin, fill or clip in the travel's thread passes within 0.3 mm, or if
+the last clip to have sewn within 0.3 mm of it so far is in that thread. Travels obey the maximum, are
+counted as stitches, and need no locks. They belong to no clip, hide nothing and overlap nothing. They're
+worked out afresh after every edit, and a split changes none.
+
+**Trims.** "Trim jumps longer than" is Off, or 1 to 24 mm. When it's set, the machine cuts each loose
+jump that's longer, and any jump over 24 mm. A trim leaves no thread, and both its ends are locked. The
+CSV calls it `trim`. In the DST it's three or more jump records, and a jump is then two at most.
+
+**Shorten jumps** previews an order that has fewer jumps to snip plus trims, or as many with less length
+of jumps and trims, hidden ones included. It reorders clips only within a run of one thread, keeps
+overlapping shapes in order, and reverses no clip that's ticked "Keep direction". A split's halves
+inherit that tick. Regroup reverses nothing.
+
 ## Where the brief was silent
 
 - Overlap goes by the stitches of whole shapes. So regrouping keeps both halves of a split shape in
@@ -89,9 +98,17 @@ the page shows and that its controls do.
   and each deleted stretch, has a stitch. Maximums that are tried one after another leave no trace.
 - If there wouldn't be enough stitches for that, a change to the shape is refused. A new maximum leaves
   such a shape its needle points, as it does a speck that would vanish, and they're saved with it.
+  A move stitches a shape afresh, so moving that one is refused until the maximum is shortened again.
 - If clips in an older file share a stitch, it's sewn once, and a clip with none of its own is dropped,
   with a message. If the design in the browser can't be read, the page says so and offers its text.
+- The browser keeps one design. After New or Open, only Undo has the last one, until a reload. A browser
+  that's killed may lose the last minute's edits.
 - A title, a name or a line that's under way is finished by New, Open or leaving the page.
+- Escape and Cancel throw away the points of a line that's being drawn, and that can't be undone. Enter
+  finishes the line whichever button has the focus, so Cancel takes Space.
+- The color sheet counts clips whose names differ only in a last number together, so "Digit 2" and
+  "Digit 7" are "Digit ×2". Each half of a split shape counts.
+- What passes the hoop's edge is flattened against it, and the page warns of that by the shape's name.
 - The DST file locks each end of a thread by sewing that stitch back and forth, on the same needle
   points. So it has a few more stitches than the page counts.
 - Fills have no underlay, and nothing makes up for the cloth's pull.
