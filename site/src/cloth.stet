@@ -55,9 +55,9 @@ fn wipe(pen: CanvasRenderingContext2D, resolution: Int) {
 }
 
 fn paint(pen: CanvasRenderingContext2D, sewing: Sewing, from: Int, to: Int, shows_jumps: Bool) {
-  for position, slot in sewing.slots {
+  for slot in sewing.slots {
     color = slot.clip.thread.color
-    if shows_jumps and from <= slot.start < to and sewing.jump_to(position) is some(jump) {
+    if shows_jumps and from <= slot.start < to and slot.join is some(:jump(jump)) {
       paint_line(pen, Vector.of(jump.line.from), Vector.of(jump.line.to), color, 1.8)
     }
 

@@ -32,7 +32,7 @@ pub view Inspector(clip: Clip) {
     />
     <StyleFields drawing={clip.shape.drawing}/>
     <p class="note">"It overlaps {selection.names_of(selection.overlapping)}."</p>
-    if studio.design.position_of(clip.id) is some(at) and studio.sewing.jump_to(at) is some(jump) {
+    if studio.design.position_of(clip.id) is some(at) and studio.sewing.slots[at].join is some(:jump(jump)) {
       <p class="note">"Jump to it: {verdict(jump)}."</p>
     }
     <p class="muted note">

@@ -10,7 +10,7 @@ pub var shows_jumps = true
 
 pub view JumpMarks() {
   if @shows_jumps {
-    for jump in studio.sewing.jumps key jump.clip {
+    for jump in studio.sewing.jumps() key jump.clip {
       if jump.after < playback.sewn { <JumpMark jump={jump}/> }
     }
   }

@@ -34,7 +34,7 @@ pub view Timeline() {
       <Ruler/>
       <Lanes/>
       <div class="jumps">
-        for jump in studio.sewing.jumps key jump.clip { <JumpPin jump={jump}/> }
+        for jump in studio.sewing.jumps() key jump.clip { <JumpPin jump={jump}/> }
       </div>
       <div class="playhead" style.left="{percent(playback.sewn)}%"></div>
     </div>

@@ -2,6 +2,7 @@
 import ./clip { Clip, cuts_in }
 import ./cuts { are_cuts, moved_cuts }
 import ./drawing { Drawing }
+import ./jump { TrimLength }
 import ./overlap { any_touch }
 import ./shape { Shape, stitches_for }
 import ./stitch { MaxLength, Point, Stitch }
@@ -11,6 +12,8 @@ part proofs/design
 
 pub type Design {
   pub title: Text = "",
+  // The machine cuts loose jumps that are longer than this, or none if it isn't set.
+  pub trim_over: TrimLength? = none,
   pub readonly max_length: MaxLength,
   pub readonly clips: List<Clip>,
 }
@@ -69,7 +72,7 @@ pub spec fn Design.sewn(self) -> [(Stitch, Thread)] { @clips.flat_map(clip => cl
 
 // Whether the two differ in nothing but their clips.
 pub spec fn Design.has_settings_of(self, other: Design) -> Bool {
-  @title == other.title and @max_length == other.max_length
+  @title == other.title and @max_length == other.max_length and @trim_over == other.trim_over
 }
 
 pub spec fn Design.pierces(self, point: Point) -> Bool {
@@ -302,7 +305,7 @@ pub fn Design.redraw(edit self, at: Int, drawing: Drawing) -> Bool {
 
 pub fn Design.set_max_length(edit self, max_length: MaxLength) {
   claim @max_length == max_length and @clips.size == (old @clips).size
-  claim are_recut(@clips, old @clips) and @title == old @title
+  claim are_recut(@clips, old @clips) and @title == old @title and @trim_over == old @trim_over
   claim every i, clip in @clips { clip.shape.drawing == (old @clips)[i].shape.drawing }
   claim every i, clip in @clips {
     (clip.shape.kept_points is none) == has_room_for(old @clips, i, clip.shape.drawing, max_length)
@@ -326,7 +329,7 @@ pub fn Design.set_max_length(edit self, max_length: MaxLength) {
     recutting_leaves_no_gap(@clips, clips, cuts_in(clip.shape, @clips), clip.shape, clips[i].shape)
   }
 
-  self = Design { title: @title, max_length, clips }
+  self = Design { ..self, max_length, clips }
 }
 
 // The design that sews the clips at these positions, in this order.

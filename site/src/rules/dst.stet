@@ -8,6 +8,9 @@ import ./stitch { MaxLength, Point }
 const header_size = 512
 const longest_move = 121
 
+// A machine cuts the thread when it meets this many jump records in a row.
+const hops_in_a_trim = 3
+
 pub table Command | flags: u8 {
   stitch          | 0x03
   jump            | 0x83
@@ -67,7 +70,12 @@ fn records_for(steps: [Step]) -> List<Record> {
       }
     } else {
       if step.move is :new_thread and i > 0 { records.push(Record { command: :stop }) }
-      jump(edit records, needle, step.at)
+      jump(
+        edit records,
+        needle,
+        step.at,
+        least: if step.move is :trim { hops_in_a_trim } else { 0 },
+      )
       sew(edit records, step.at, step.at)
     }
 
@@ -82,7 +90,7 @@ fn sew(edit records: List<Record>, from: Point, to: Point) {
   records.push(Record { command: :stitch, dx: to.x - from.x, dy: from.y - to.y })
 }
 
-fn jump(edit records: List<Record>, from: Point, to: Point) {
+fn jump(edit records: List<Record>, from: Point, to: Point, least: Int = 0) {
   claim (old records).is_prefix_of(records)
     and every hop in records[(old records).size..] { hop.command is :jump }
 
@@ -91,7 +99,7 @@ fn jump(edit records: List<Record>, from: Point, to: Point) {
     and records.sum(it => it.dy) == (old records).sum(it => it.dy) + from.y - to.y
 
   var dx: Int = to.x - from.x, dy: Int = from.y - to.y
-  for hops_left in reverse 1..=max(dx.abs(), dy.abs()).ceil_div(longest_move) {
+  for hops_left in reverse 1..=max(max(dx.abs(), dy.abs()).ceil_div(longest_move), least) {
     hop = Record { command: :jump, dx: dx / hops_left, dy: dy / hops_left }
     records.push(hop)
     (dx, dy) = (dx - hop.dx, dy - hop.dy)

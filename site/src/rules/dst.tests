@@ -1,6 +1,9 @@
+import crc
 import ./design { lines, straight }
 import ./edits { Edit, design_after }
+import ./program { coordinates_csv }
 import ./samples
+import ./sewing { Sewing, dashes }
 import ./stitch { Stitch }
 
 // What each bit of a record adds to x and to y, from the highest bit of its first byte on.
@@ -56,6 +59,20 @@ fn actions_for(design: Design) -> List<Action> {
   actions + [:end]
 }
 
+// The jump records between each two stretches of one thread, as how far each goes to the right.
+fn hops_in(file: [u8]) -> List<List<Int>> {
+  runs = file[512..].chunks(3)
+    .list()
+    .map(it => (it[2] & 0xc3, weighed(it, x_weights)))
+    .chunks_by(it => it.0)
+  var hops = List<List<Int>>()
+  for i in 1..runs.size {
+    if runs[i][0].0 == 0x83 and runs[i - 1][0].0 == 0x03 { hops.push(runs[i].map(it => it.1)) }
+  }
+
+  hops
+}
+
 fn header_number(file: [u8], name: Str) -> Int? {
   field = try file[..512].split('\r').list().first_where(it => it.starts_with("{name}:"))
   field[3..].replace(" ", "").utf8()?.to_int()
@@ -67,6 +84,10 @@ fn check_file(design: Design) {
   expect actions == actions_for(design)
   expect header_number(file, "ST") == (file.size - 512) / 3
   expect header_number(file, "CO") == actions.count(action => action is :stop)
+  if design.trim_over is not none {
+    joined = Sewing.of(design).slots.filter(slot => slot.join is not none)
+    expect hops_in(file).map(hops => hops.size >= 3) == joined.map(slot => slot.is_trimmed())
+  }
 
   // A machine goes by these to tell whether the design fits its hoop.
   points = design.stitches().flat_map(it => [it.from, it.to]) + [Point { x: 0, y: 0 }]
@@ -117,4 +138,26 @@ test "a machine can jump across the whole hoop, under any title" {
   design.title = "Été\rCO:9 " + "long".repeat(200)
   check_file(design)
   expect dst_file(design).starts_with("LA:tCO:9 longlonglo\rST:")
+}
+
+test "a trim is three jump records that add up to its length, and is locked at both ends" {
+  var design = dashes()
+  design.trim_over = 5
+  expect hops_in(dst_file(design)) == [[50], [20, 20, 20]]
+  check_file(design)
+}
+
+test "the longest jump that isn't trimmed is two records, and the shortest trim is three" {
+  (gap, trim_over, hops) = each((240, 24, 2), (241, 24, 3), (11, 1, 3), (600, 1, 5))
+  var design = lines([(:gold, straight((-9, 0), (0, 0))), (:gold, straight((gap, 0), (gap, 9)))])
+  design.trim_over = trim_over
+  expect hops_in(dst_file(design)).map(it => (it.size, it.sum())) == [(hops, gap)]
+}
+
+// The checksums are from the version before there were trims or travels.
+test "with the remedies off, both files are byte for byte as they were" {
+  sums = [dashes(), samples.meadow()].map(
+    it => (crc.crc32(0, coordinates_csv(it).bytes), crc.crc32(0, dst_file(it)))
+  )
+  expect sums == [(2598317053, 4204788138), (3409047068, 1995183215)]
 }

@@ -11,6 +11,11 @@ const piece_length = 2.5
 // rounding leaves some rows of a fill a little more than a thread apart.
 pub const cover_reach = 3.0
 
+// In whole millimeters. Two records of a DST file reach this far, and a third would ask for a trim.
+pub const longest_untrimmed = 24
+
+pub type TrimLength = Int where 1 <= it <= longest_untrimmed
+
 pub type Jump {
   // The position of the clip that it leads to, and how many stitches are sewn before that.
   pub readonly clip: Int,
@@ -43,6 +48,12 @@ fn along(line: Stitch, share: F64) -> Vector {
 
 // Whether the finished embroidery covers all of it.
 pub fn Jump.is_hidden(self) -> Bool { @covered_after.all(count => count is not none) }
+
+// Whether the machine cuts a jump along this line, when it's set to trim those over `trim_over`.
+pub fn is_trimmed(line: Stitch, is_hidden: Bool, trim_over: TrimLength?) -> Bool {
+  limit = trim_over else return false
+  line.is_longer_than(10 * if is_hidden { longest_untrimmed } else { limit })
+}
 
 // How much of it shows in the finished embroidery.
 pub fn Jump.length_showing(self) -> F64 {

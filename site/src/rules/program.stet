@@ -2,11 +2,12 @@
 import csv
 import ./clip { Clip, thread_changes }
 import ./design { Design }
+import ./sewing { Sewing }
 import ./stitch { MaxLength, Point, Stitch, in_mm }
 import ./thread { Thread }
 
 // How the needle gets to a point. Only a stitch sews thread from the point before.
-pub type Move = stitch | jump | new_thread
+pub type Move = stitch | jump | trim | new_thread
 
 pub data Step { move: Move, at: Point, thread: Thread }
 
@@ -56,6 +57,7 @@ pub fn steps_of(design: Design) -> List<Step> {
     threads_put_on(result) == 1 + thread_changes(design.clips)
   }
 
+  slots = Sewing.of(design).slots
   var steps = List<Step>()
   for at, clip in design.clips {
     invariant sewn_by(steps) == design.clips[..at].flat_map(it => it.sewn())
@@ -76,7 +78,7 @@ pub fn steps_of(design: Design) -> List<Step> {
         steps.is_empty()
       }
 
-      add_stitch(edit steps, stitch, clip.thread)
+      add_stitch(edit steps, stitch, clip.thread, slots[at].is_trimmed())
     }
   }
 
@@ -91,13 +93,13 @@ spec fn has_reached(steps: [Step], clips: [Clip], at: Int) -> Bool {
       == 1 + range_list(1, at + 1).count(i => clips[i - 1].thread != clips[i].thread)
 }
 
-fn add_stitch(edit steps: List<Step>, stitch: Stitch, thread: Thread) {
+fn add_stitch(edit steps: List<Step>, stitch: Stitch, thread: Thread, is_trimmed: Bool) {
   claim sewn_by(steps) == sewn_by(old steps) + [(stitch, thread)]
 
   if steps.last()?.thread != thread {
     steps.push(Step { move: :new_thread, at: stitch.from, thread })
   } else if steps.last()?.at != stitch.from {
-    steps.push(Step { move: :jump, at: stitch.from, thread })
+    steps.push(Step { move: if is_trimmed { :trim } else { :jump }, at: stitch.from, thread })
   }
 
   steps.push(Step { move: :stitch, at: stitch.to, thread })

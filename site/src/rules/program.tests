@@ -1,6 +1,7 @@
 import ./design { lines, straight }
 import ./edits { Edit, design_after }
 import ./samples
+import ./sewing { dashes }
 
 test "the coordinates say where each stitch, jump and new thread lands" {
   design = lines([
@@ -53,6 +54,7 @@ test "the coordinates of whatever edits reach are its stitches, in order and in 
     match move {
       "new_thread" => threaded.push(thread)
       "stitch" => sewn.push((Stitch { from: needle, to: at }, thread))
+      "trim" => expect design.trim_over is not none and at != needle
       else => expect move == "jump" and at != needle
     }
 
@@ -63,4 +65,11 @@ test "the coordinates of whatever edits reach are its stitches, in order and in 
   expect sewn
     == design.clips.flat_map(clip => clip.stitches().map(it => (it, Text(clip.thread.label))))
   expect threaded == design.clips.chunks_by(it => it.thread).map(run => Text(run[0].thread.label))
+}
+
+test "the coordinates call a trim's move trim" {
+  var design = dashes()
+  design.trim_over = 5
+  expect coordinates_csv(design).lines().filter(row => not row.contains("stitch"))[2..]
+    == ["15.0,0.0,jump,Gold", "31.0,0.0,trim,Gold"]
 }

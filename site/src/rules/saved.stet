@@ -4,6 +4,7 @@ import json { Json }
 import ./clip { Clip }
 import ./design { Design, are_distinct }
 import ./drawing { Drawing }
+import ./jump { TrimLength }
 import ./shape { Shape, stitches_for }
 import ./stitch { MaxLength, Point }
 import ./thread { Thread }
@@ -24,6 +25,7 @@ pub data SavedClip {
 pub data Saved {
   title: Text,
   max_length: MaxLength,
+  trim_over: TrimLength? = none,
   drawings: List<Drawing>,
   // For each drawing, the needle points that its shape has kept from an earlier maximum, if any.
   kept_points: List<List<Point>?> = [],
@@ -100,7 +102,14 @@ pub fn Saved.of(design: Design) -> Saved {
     })
   }
 
-  Saved { title: design.title, max_length: design.max_length, drawings, kept_points, clips }
+  Saved {
+    title: design.title,
+    max_length: design.max_length,
+    trim_over: design.trim_over,
+    drawings,
+    kept_points,
+    clips,
+  }
 }
 
 // It's none if a clip has no shape to sew.
@@ -137,7 +146,9 @@ pub fn Saved.design(self) -> Design? {
     })
   }
 
-  Design.of(@title, @max_length, without_repeats(clips))
+  var design = try Design.of(@title, @max_length, without_repeats(clips))
+  design.trim_over = @trim_over
+  design
 }
 
 // In an older file, clips whose cuts were close together may share stitches. Those go to the clip

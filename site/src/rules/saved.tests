@@ -21,6 +21,7 @@ test "a damaged file is refused" {
   expect read_saved(text) is not none
   (good, bad) = each(
     (`"max_length":40`, `"max_length":400`),
+    (`"max_length":40`, `"max_length":40,"trim_over":25`),
     (`"shape":0`, `"shape":1`),
     (`"end":4`, `"end":5`),
     (`"x":80`, `"x":0`),
@@ -53,6 +54,7 @@ test "a speck in a file from before needle points were saved is sewn at the shor
   design = read_saved(text)?.design() else panic("it's read")
   expect design.max_length == 40 and design.clips[0].size() == 3
   expect design.clips[0].shape.kept_points is not none
+  expect design.trim_over is none
 }
 
 test "needle points that are far apart in a file still give stitches that fit" {

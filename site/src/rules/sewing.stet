@@ -1,30 +1,42 @@
 // A design laid out in time, as the playhead sees it. Time is counted in stitches sewn.
 import ./clip { Clip }
 import ./design { Design }
-import ./jump { Jump, cover_reach }
+import ./jump { Jump, cover_reach, is_trimmed }
 import ./stitch { Point, Stitch }
 import ./vector { Vector }
 
-// A clip's place on the timeline, which is from `start` stitches sewn to `end`.
-pub data Slot { key id: Int, clip: Clip, start: Int, end: Int }
+// How the needle gets from one clip to the next, if they're in one thread and don't meet.
+pub type Join = jump(Jump) | trim(Stitch)
 
-pub data Sewing { stitches: List<Stitch>, slots: List<Slot>, jumps: List<Jump> }
+// A clip's place on the timeline, which is from `start` stitches sewn to `end`.
+pub data Slot { key id: Int, clip: Clip, start: Int, end: Int, join: Join? }
+
+pub data Sewing { stitches: List<Stitch>, slots: List<Slot> }
 
 pub fn Sewing.of(design: Design) -> Sewing {
   stitches = design.stitches()
-  var slots = List<Slot>(), jumps = List<Jump>(), start = 0
+  var slots = List<Slot>(), start = 0
   for at, clip in design.clips {
+    var join: Join? = none
+
     // The thread is cut at a change, so nothing is left lying there.
     if at > 0 and design.clips[at - 1].thread == clip.thread {
       line = Stitch { from: design.clips[at - 1].last_point(), to: clip.first_point() }
-      if line.from != line.to { jumps.push(Jump(at, start, line, stitches)) }
+      if line.from != line.to {
+        jump = Jump(at, start, line, stitches)
+        join = if is_trimmed(line, jump.is_hidden(), design.trim_over) {
+          :trim(line)
+        } else {
+          :jump(jump)
+        }
+      }
     }
 
-    slots.push(Slot { id: clip.id, clip, start, end: start + clip.size() })
+    slots.push(Slot { id: clip.id, clip, start, end: start + clip.size(), join })
     start += clip.size()
   }
 
-  Sewing { stitches, slots, jumps }
+  Sewing { stitches, slots }
 }
 
 // The clip that the latest stitch belongs to, or the first clip if none has been sewn.
@@ -49,6 +61,13 @@ pub fn Sewing.passed_by(self, id: Int, at: Int) -> List<Slot> {
   @slots.filter(slot => slot.id != id and slot.start + slot.end < 2 * at)
 }
 
-pub fn Sewing.jump_to(self, clip: Int) -> Jump? { @jumps.first_where(jump => jump.clip == clip) }
+// The jumps that leave a thread, which a trim doesn't.
+pub fn Sewing.jumps(self) -> List<Jump> {
+  @slots.filter_map(slot => if slot.join is some(:jump(jump)) { jump } else { none })
+}
 
-pub fn Sewing.loose_jumps(self) -> Int { @jumps.count(jump => not jump.is_hidden()) }
+pub fn Slot.is_loose(self) -> Bool { @join is some(:jump(jump)) and not jump.is_hidden() }
+pub fn Slot.is_trimmed(self) -> Bool { @join is some(:trim(_)) }
+
+pub fn Sewing.loose_jumps(self) -> Int { @slots.count(slot => slot.is_loose()) }
+pub fn Sewing.trims(self) -> Int { @slots.count(slot => slot.is_trimmed()) }

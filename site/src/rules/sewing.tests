@@ -18,34 +18,34 @@ fn covers(jump: Jump, sewn: Int) -> List<Cover> { jump.parts(sewn).map(part => p
 
 test "clips of one thread have a jump between them" {
   sewing = Sewing.of(lines(gold_lines()))
-  expect sewing.jumps.map(jump => (jump.clip, jump.after, jump.line))
+  expect sewing.jumps().map(jump => (jump.clip, jump.after, jump.line))
     == [(1, 2, line(0, 0, 100, 0))]
   expect sewing.loose_jumps() == 1
-  expect sewing.jumps[0].length_showing() == 97.5
+  expect sewing.jumps()[0].length_showing() == 97.5
 }
 
 test "a thread change leaves no jump, and nor does a split" {
   var design = lines(gold_lines())
   design.set_thread(1, :navy)
   design.split(0, 1)
-  expect Sewing.of(design).jumps.is_empty()
+  expect Sewing.of(design).jumps().is_empty()
 }
 
 test "a later fill hides a jump, once it has been sewn" {
   sewing = Sewing.of(lines(gold_lines() + [patch(-10, 110)]))
-  expect sewing.jumps[0].is_hidden() and sewing.loose_jumps() == 0
-  expect covers(sewing.jumps[0], 3) == [:covered_later, :covered]
-  expect covers(sewing.jumps[0], sewing.stitches.size) == [:covered]
+  expect sewing.jumps()[0].is_hidden() and sewing.loose_jumps() == 0
+  expect covers(sewing.jumps()[0], 3) == [:covered_later, :covered]
+  expect covers(sewing.jumps()[0], sewing.stitches.size) == [:covered]
 }
 
 test "an earlier fill hides nothing" {
   sewing = Sewing.of(lines([patch(-10, 110)] + gold_lines()))
-  expect sewing.jumps[0].length_showing() == 97.5
+  expect sewing.jumps()[0].length_showing() == 97.5
 }
 
 test "a fill over the middle leaves both ends showing" {
   sewing = Sewing.of(lines(gold_lines() + [patch(30, 70)]))
-  jump = sewing.jumps[0]
+  jump = sewing.jumps()[0]
   expect not jump.is_hidden() and jump.length_showing().is_near(55.0, 2.5)
   expect covers(jump, sewing.stitches.size) == [:stays_loose, :covered, :stays_loose, :covered]
 }
@@ -55,4 +55,35 @@ test "the needle is at the end of the latest stitch" {
   expect [0, 2, 3].map(sewn => sewing.needle(sewn)) == [point(-40, 0), point(0, 0), point(120, 0)]
   expect [0, 2, 3].map(sewn => sewing.slot_at(sewn)?.id) == [1, 1, 2]
   expect Sewing.of(Design()).needle(0) is none
+}
+
+// Gold lines with jumps of 5 and 6 mm between them.
+pub fn dashes() -> Design {
+  lines([0, 150, 310].map(x => (Thread.gold, straight((x, 0), (x + 100, 0)))))
+}
+
+// Two gold lines, the first of which ends at -10 mm, and then a navy patch from -20 to 20 mm.
+pub fn patched_lines(second_from: Across = 100) -> Design {
+  nodes = corners([(-200, -50), (200, -50), (200, 50), (-200, 50)])
+  lines([
+    (:gold, straight((-300, 0), (-100, 0))),
+    (:gold, straight((second_from, 0), (300, 0))),
+    (:navy, Drawing { nodes, is_closed: true, style: :fill(45) }),
+  ])
+}
+
+test "a loose jump is trimmed only if it's longer than the setting" {
+  var design = dashes()
+  (trim_over, loose, trims) = each<(Int?, Int, Int)>((none, 2, 0), (4, 0, 2), (5, 1, 1), (6, 2, 0))
+  design.trim_over = trim_over.map(it => it)
+  sewing = Sewing.of(design)
+  expect (sewing.loose_jumps(), sewing.jumps().size, sewing.trims()) == (loose, loose, trims)
+}
+
+test "a hidden jump is trimmed only if it's over 24 mm" {
+  (second_from, trims) = each((100, 0), (140, 0), (141, 1), (150, 1))
+  var design = patched_lines(second_from)
+  expect Sewing.of(design).jumps().map(jump => jump.is_hidden()) == [true]
+  design.trim_over = 5
+  expect Sewing.of(design).trims() == trims and Sewing.of(design).loose_jumps() == 0
 }

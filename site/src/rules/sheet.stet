@@ -13,6 +13,7 @@ pub data Block {
   stitches: Int,
   length: F64,
   loose_jumps: Int,
+  trims: Int,
 }
 
 pub fn blocks_of(sewing: Sewing) -> List<Block> {
@@ -25,7 +26,8 @@ pub fn blocks_of(sewing: Sewing) -> List<Block> {
       parts: parts_of(slots),
       stitches: end - start,
       length: sewing.stitches[start..end].sum(stitch => stitch.length()),
-      loose_jumps: sewing.jumps.count(jump => start <= jump.after < end and not jump.is_hidden()),
+      loose_jumps: slots.count(slot => slot.is_loose()),
+      trims: slots.count(slot => slot.is_trimmed()),
     })
   }
 

@@ -16,7 +16,8 @@ test "the sheet has a row for each thread that the downloads put on, with its st
   blocks = blocks_of(sewing)
   expect blocks.map(block => (block.number, block.thread, block.stitches)) == wanted
   expect blocks.sum(block => block.loose_jumps) == sewing.loose_jumps()
-  expect sewing.jumps.size == steps_of(design).count(step => step.move is :jump)
+  expect blocks.sum(block => block.trims) == steps_of(design).count(step => step.move is :trim)
+  expect sewing.jumps().size == steps_of(design).count(step => step.move is :jump)
 }
 
 test "a name that ends in a number is printed whole" {
