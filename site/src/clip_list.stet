@@ -2,11 +2,11 @@
 import icons { Icon }
 import extra/sortable { Sortable }
 import ./controls { Spool }
+import ./joins { verdict }
 import ./playback
 import ./rules/thread { Thread }
 import ./selection
 import ./studio
-import ./timeline { verdict }
 
 // All that a row shows, which is much less to copy than a clip and its stitches.
 data Row {

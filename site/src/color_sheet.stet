@@ -12,7 +12,16 @@ import ./rules/stitch { in_mm }
 import ./rules/thread { Thread }
 import ./studio
 
-data Row { number: Int, thread: Thread, parts: Text, stitches: Text, meters: Text, jumps: Int }
+data Row {
+  number: Int,
+  thread: Thread,
+  parts: Text,
+  stitches: Text,
+  meters: Text,
+  jumps: Int,
+  trims: Int,
+}
+
 pub Row is fields.Fields
 
 // The rows are steps to follow, so they can't be sorted.
@@ -25,6 +34,8 @@ const columns = [
   data_table.column("jumps", "Jumps to snip", sortable: false, numeric: true),
 ]
 
+const trims_column = data_table.column("trims", "Trims", sortable: false, numeric: true)
+
 pub view ColorSheet(on.close) {
   live blocks = blocks_of(studio.sewing)
   live rows = @blocks.map(it => Row {
@@ -34,17 +45,21 @@ pub view ColorSheet(on.close) {
     stitches: it.stitches.with_commas(),
     meters: it.meters(),
     jumps: it.loose_jumps,
+    trims: it.trims,
   })
 
+  live counts_trims = studio.design.trim_over is not none
+  live shown_columns = columns.list() + if @counts_trims { [trims_column] } else { [] }
+
   // One page holds every row, so that they're all printed.
-  live table = data_table.table(@rows, row => "{row.number}", columns, data_table.Query {
+  live table = data_table.table(@rows, row => "{row.number}", @shown_columns, data_table.Query {
     page_size: max(@rows.size, 1),
   })
 
   <Dialog class="color-sheet" aria-label="Color sheet" on.close={on.close()}>
     <div class="buttons">
       <button class="primary" on.click={Window.print()}><Icon name={icons.printer}/>"Print"</button>
-      <button on.click={download(" colors.csv", "text/csv", sheet_csv(@blocks))}>
+      <button on.click={download(" colors.csv", "text/csv", sheet_csv(@blocks, @counts_trims))}>
         <Icon name={icons.download}/>"Download CSV"
       </button>
       <button class="ghost" on.click={on.close()}>"Close"</button>

@@ -41,6 +41,9 @@ pub fn on_screen(tab: BrowserTab, x: Int, y: Int) -> (F64, F64) {
 
 pub fn order(tab: BrowserTab) -> List<Text> { tab.texts(css(".clip-row .name")) }
 
+// The thread changes, the jumps to snip and any trims.
+pub fn figures(tab: BrowserTab) -> List<Text> { tab.texts(css(".proposal dd")) }
+
 pub const surface = css(".surface")
 
 pub fn click_at(tab: BrowserTab, places: [(Int, Int)]) {

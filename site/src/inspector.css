@@ -24,3 +24,15 @@
     justify-content: space-between;
   }
 }
+
+.setting {
+  display: flex;
+  align-items: center;
+  justify-content: space-between;
+  gap: 0.4rem;
+  white-space: nowrap;
+
+  select {
+    width: auto;
+  }
+}

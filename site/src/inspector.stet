@@ -1,12 +1,13 @@
 // The settings of the selected clip, and of the shape that it's cut from.
 import icons { Icon }
 import ./controls { ThreadRack }
+import ./joins { describe }
 import ./rules/clip { Clip }
 import ./rules/drawing { Drawing, Style }
+import ./rules/jump { longest_untrimmed }
 import ./rules/stitch { in_mm }
 import ./selection
 import ./studio
-import ./timeline { verdict }
 
 pub view Inspector(clip: Clip) {
   <div class="stack inspector">
@@ -32,8 +33,8 @@ pub view Inspector(clip: Clip) {
     />
     <StyleFields drawing={clip.shape.drawing}/>
     <p class="note">"It overlaps {selection.names_of(selection.overlapping)}."</p>
-    if studio.design.position_of(clip.id) is some(at) and studio.sewing.slots[at].join is some(:jump(jump)) {
-      <p class="note">"Jump to it: {verdict(jump)}."</p>
+    if studio.design.position_of(clip.id) is some(at) and studio.sewing.slots[at].join is some(join) {
+      <p class="note">"{describe(join, "it")}."</p>
     }
     <p class="muted note">
       "Drag the shape or its points. Click a point to make it sharp or round."
@@ -81,7 +82,7 @@ view StyleFields(drawing: Drawing) {
   }
 }
 
-pub view MaxLengthField() {
+pub view DesignSettings() {
   <Slider
     label="Longest stitch"
     amount={studio.design.max_length}
@@ -90,6 +91,17 @@ pub view MaxLengthField() {
     unit={:mm}
     on.set={studio.set_max_length(value)}
   />
+  <label class="setting">
+    "Trim jumps longer than"
+    <select
+      aria-label="Trim jumps longer than"
+      value={studio.design.trim_over}
+      on.change={studio.change(it => it.trim_over = value)}
+    >
+      <option value="">"Off"</option>
+      for length in 1..=longest_untrimmed { <option value={length}>"{length} mm"</option> }
+    </select>
+  </label>
 }
 
 type Unit = mm | degrees

@@ -9,9 +9,14 @@
 }
 
 dl {
-  display: grid;
-  grid-template-columns: 1fr 1fr;
+  display: flex;
+  flex-wrap: wrap;
+  gap: 0 0.6rem;
   margin: 0;
+}
+
+dl > div {
+  flex: 1 1 auto;
 }
 
 dt {

@@ -7,6 +7,7 @@ import ./studio
 pub view ProposalCard() {
   live changes = thread_changes(studio.design.clips)
   live threads = studio.design.threads().size
+  live own = if studio.is_previewing { some(Sewing.of(studio.own)) } else { none }
 
   <div class="proposal" class.previewing={studio.is_previewing}>
     <dl>
@@ -15,11 +16,10 @@ pub view ProposalCard() {
         now={@changes}
         before={if studio.is_previewing { thread_changes(studio.own.clips) } else { none }}
       />
-      <Figure
-        label="Jumps to snip"
-        now={studio.sewing.loose_jumps()}
-        before={if studio.is_previewing { Sewing.of(studio.own).loose_jumps() } else { none }}
-      />
+      <Figure label="Jumps to snip" now={studio.sewing.loose_jumps()} before={@own?.loose_jumps()}/>
+      if studio.design.trim_over is not none {
+        <Figure label="Trims" now={studio.sewing.trims()} before={@own?.trims()}/>
+      }
     </dl>
     if studio.is_previewing {
       <p class="note">

@@ -1,10 +1,8 @@
-import test_tabs { BrowserTab, css }
-import ./fixtures { open_with, order, three_lines }
+import test_tabs
+import ./fixtures { figures, open_with, order, three_lines }
 import ./rules/design { lines, straight }
 
 with test_tabs
-
-fn figures(tab: BrowserTab) -> List<Text> { tab.texts(css(".proposal dd")) }
 
 test "a proposal is shown with what it costs, and can be used and undone" {
   tab = open_with(three_lines())

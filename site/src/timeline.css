@@ -151,7 +151,7 @@
   border-top: 1px solid var(--border);
 }
 
-/* A loose jump is a solid diamond and a hidden one is a ring, so color isn't all that tells them apart. */
+/* Each kind has its own shape, so color isn't all that tells them apart. A loose jump is a diamond. */
 .pin {
   position: absolute;
   top: 0.45rem;
@@ -169,6 +169,15 @@
   border: 2px solid var(--hidden);
   border-radius: 50%;
   background: var(--background);
+}
+
+.pin.trim {
+  width: 11px;
+  height: 11px;
+  margin: -1px 0 0 -5.5px;
+  background:
+    linear-gradient(var(--foreground) 0 0) center / 100% 2px no-repeat,
+    linear-gradient(var(--foreground) 0 0) center / 2px 100% no-repeat;
 }
 
 @media (max-width: 40rem) {

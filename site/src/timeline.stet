@@ -2,10 +2,10 @@
 // lane to another is a thread change.
 import page
 import extra/sortable/dragging
-import ./controls { Spool, length_text }
+import ./controls { Spool }
+import ./joins { describe }
 import ./playback
-import ./rules/jump { Jump }
-import ./rules/sewing { Slot }
+import ./rules/sewing { Join, Slot }
 import ./rules/thread { Thread }
 import ./selection
 import ./studio
@@ -34,7 +34,9 @@ pub view Timeline() {
       <Ruler/>
       <Lanes/>
       <div class="jumps">
-        for jump in studio.sewing.jumps() key jump.clip { <JumpPin jump={jump}/> }
+        for slot in studio.sewing.slots {
+          if slot.join is some(join) { <JoinPin slot={slot} join={join}/> }
+        }
       </div>
       <div class="playhead" style.left="{percent(playback.sewn)}%"></div>
     </div>
@@ -135,22 +137,17 @@ view ClipBar(slot: Slot, held_at: Int?, ...button) {
   ></button>
 }
 
-view JumpPin(jump: Jump) {
-  live label = "Jump to {studio.sewing.slots.get(jump.clip)?.clip.name else ""}: {verdict(jump)}"
+view JoinPin(slot: Slot, join: Join) {
+  live label = describe(join, slot.clip.name)
 
   <button
     class="plain pin"
-    class.hidden-jump={jump.is_hidden()}
+    class.hidden-jump={join is :jump(jump) and jump.is_hidden()}
+    class.trim={join is :trim(_)}
     tabindex="-1"
     aria-label={@label}
     data-tip={@label}
-    style.left="{percent(jump.after)}%"
-    on.click={playback.seek(jump.after + 1)}
+    style.left="{percent(slot.start)}%"
+    on.click={playback.seek(slot.start + 1)}
   ></button>
-}
-
-pub fn verdict(jump: Jump) -> Text {
-  length = length_text(jump.line.length())
-  if jump.is_hidden() { return "all {length} hidden" }
-  "{length_text(jump.length_showing())} of {length} shows"
 }

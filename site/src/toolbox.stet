@@ -1,7 +1,7 @@
 // The panel of tools, and under them the settings for the tool or the clip in hand.
 import icons { Icon }
 import ./controls { ThreadRack }
-import ./inspector { Inspector, MaxLengthField }
+import ./inspector { DesignSettings, Inspector }
 import ./pen { Tool }
 import ./selection
 
@@ -29,7 +29,7 @@ pub view Toolbox() {
     } else {
       <Welcome/>
     }
-    <footer><MaxLengthField/></footer>
+    <footer><DesignSettings/></footer>
   </section>
 }
 

@@ -46,12 +46,15 @@ fn parts_of(slots: [Slot]) -> Text {
 
 pub fn Block.meters(self) -> Text { (@length / 10_000.0).to_fixed(2) }
 
-pub fn sheet_csv(blocks: [Block]) -> Text {
+const headings: List<Text> = ["Step", "Thread", "Color", "Sews", "Stitches", "Meters sewn", "Jumps to snip", "Trims"]
+
+pub fn sheet_csv(blocks: [Block], counts_trims: Bool) -> Text {
   var out = csv.Writer.for_people(',')
-  out.write_row(["Step", "Thread", "Color", "Sews", "Stitches", "Meters sewn", "Jumps to snip"])
+  columns = if counts_trims { headings.size } else { headings.size - 1 }
+  out.write_row(headings[..columns])
   for block in blocks {
     thread = block.thread
-    out.write_row([
+    cells: List<Text> = [
       "{block.number}",
       thread.label,
       thread.color,
@@ -59,7 +62,9 @@ pub fn sheet_csv(blocks: [Block]) -> Text {
       "{block.stitches}",
       block.meters(),
       "{block.loose_jumps}",
-    ])
+      "{block.trims}",
+    ]
+    out.write_row(cells[..columns])
   }
 
   out.take_text()
