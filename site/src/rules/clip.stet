@@ -2,6 +2,7 @@
 // refers to its source, so a shape can be stitched afresh without losing its cuts.
 import ./cuts { are_cuts, each_piece_has_a_stitch }
 import ./shape { Shape }
+import ./sight { Strand }
 import ./stitch { Point, Stitch, is_one_thread }
 import ./thread { Thread }
 
@@ -41,6 +42,11 @@ pub fn Clip.stitches(self) -> List<Stitch> {
   claim is_one_thread(result)
 
   List.filled_by(@size(), at => @stitch(at))
+}
+
+pub fn Clip.strands(self) -> List<Strand> {
+  is_dense = @shape.drawing.style is not :running
+  @stitches().map(stitch => Strand { stitch, thread: @thread, is_dense })
 }
 
 // Each stitch in order, with the thread that it's sewn in.

@@ -5,6 +5,7 @@ import ./drawing { Drawing }
 import ./jump { TrimLength }
 import ./overlap { any_touch }
 import ./shape { Shape, stitches_for }
+import ./sight { Strand }
 import ./stitch { MaxLength, Point, Stitch }
 import ./thread { Thread }
 
@@ -66,6 +67,8 @@ pub fn Design.stitches(self) -> List<Stitch> {
 
   @clips.flat_map(clip => clip.stitches())
 }
+
+pub fn Design.strands(self) -> List<Strand> { @clips.flat_map(clip => clip.strands()) }
 
 // Every stitch in order, with the thread that it's sewn in.
 pub spec fn Design.sewn(self) -> [(Stitch, Thread)] { @clips.flat_map(clip => clip.sewn()) }
