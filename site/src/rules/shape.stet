@@ -2,7 +2,7 @@
 import ./drawing { Drawing, SatinWidth }
 import ./fill { fill_route }
 import ./overlap { Bounds, any_touch, bounds_of, overlap }
-import ./stitch { MaxLength, Point, Stitch, is_one_thread, sew_through }
+import ./stitch { MaxLength, Point, Stitch, is_one_thread, rounding_room, sew_through }
 import ./vector { Vector, spaced_evenly }
 
 // A longer running stitch would make curves look angular.
@@ -10,9 +10,6 @@ const running_step = 22.0
 
 // A satin line advances this far with each crossing, so each side has a thread every 0.4 mm.
 const satin_step = 2.0
-
-// Rounding a stitch's two ends to needle points can make it this much longer.
-const rounding_room = 1.5
 
 pub type Shape {
   pub readonly id: Int,

@@ -10,6 +10,9 @@ pub type Down = Int where -half_height <= it <= half_height
 // The longest stitch that a designer allows. A machine can move 12.1 mm at most for one stitch.
 pub type MaxLength = Int where 10 <= it <= 120
 
+// Rounding a stitch's two ends to needle points can make it this much longer.
+pub const rounding_room = 1.5
+
 // A place in the hoop, measured from its center.
 pub data Point { x: Across, y: Down }
 

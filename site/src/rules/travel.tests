@@ -1,0 +1,135 @@
+import ./design { Design, lines, straight }
+import ./drawing { Drawing, Style, corners }
+import ./edits { Edit, design_after }
+import ./regroup { regroup }
+import ./samples
+import ./sewing { patched_lines }
+import ./sight { is_seen }
+import ./stitch { Across, Down }
+import ./thread { Thread }
+
+pub fn through(places: [(Across, Down)], style: Style) -> Drawing {
+  Drawing { nodes: corners(places), is_closed: style is :fill(_), style }
+}
+
+pub fn rectangle(left: Across, top: Down, right: Across, bottom: Down) -> Drawing {
+  through([(left, top), (right, top), (right, bottom), (left, bottom)], :fill(45))
+}
+
+// The design's travels, each of which is held to the owner's rules.
+fn checked_travels(design: Design) -> List<List<Stitch>> {
+  strands = design.strands()
+  travels = travels_among(strands, design.max_length)
+  for next, way in travels {
+    jump = Stitch { from: strands[next - 1].stitch.to, to: strands[next].stitch.from }
+    expect strands[next - 1].thread == strands[next].thread and jump.length() > 0.0
+    expect [jump.from] + way.map(it => it.to) == way.map(it => it.from) + [jump.to]
+    expect way.sum(it => it.length()) <= 3.0 * jump.length() + 100.0
+    expect way.all(it => 0.0 < it.length() <= F64(design.max_length))
+    expect not way.any(stitch => is_seen(strands, stitch, next))
+  }
+
+  travels.values()
+}
+
+test "a travel goes straight under a later fill, but not over an earlier one" {
+  var design = patched_lines()
+  [way] = checked_travels(design) else panic("there's one travel")
+  expect way.size == 6 and way.all(stitch => stitch.to.y == 0)
+  design.move(2, 0)
+  expect checked_travels(design).is_empty()
+}
+
+// Two gold lines with a 20 mm jump between them, and then something that joins their ends.
+fn bridged(thread: Thread, bridge: Drawing) -> Design {
+  lines([
+    (:gold, straight((-300, 0), (-100, 0))),
+    (:gold, straight((100, 0), (300, 0))),
+    (thread, bridge),
+  ])
+}
+
+pub fn under_a_gable() -> Design {
+  bridged(:navy, through([(-120, 20), (0, -100), (120, 20)], :satin(30)))
+}
+
+test "a travel bends to stay under a satin, and another thread's outline hides none" {
+  var design = under_a_gable()
+  design.set_max_length(each(10, 40, 120))
+  [way] = checked_travels(design) else panic("there's one travel")
+  expect way.any(stitch => stitch.to.y < -60)
+  expect design.redraw(2, Drawing { ..design.clips[2].shape.drawing, style: :running })
+  expect checked_travels(design).is_empty()
+}
+
+test "a travel crosses its own fill, unless another thread has been sewn over that" {
+  var design = lines([
+    (:gold, rectangle(0, -100, 200, 0)),
+    (:navy, through([(100, 100), (100, -200)], :satin(30))),
+    (:gold, straight((20, -20), (50, -50))),
+    (:gold, straight((150, -50), (180, -80))),
+  ])
+  expect checked_travels(design).is_empty()
+  design.move(1, 3)
+  expect checked_travels(design).size == 2
+}
+
+type Sideways = Int where -150 <= it <= 150
+type Height = Int where 30 <= it <= 200
+
+test "a travel follows one outline in its own thread, at any angle" (x: Sideways, height: Height) {
+  design = bridged(:gold, through([(-100, 0), (x, -height), (100, 0)], :running))
+  expect checked_travels(design).size == 2
+}
+
+test "a way may be three times the jump and 10 mm, and no longer" {
+  (depth, travels) = each((245, 1), (265, 0))
+  u = through([(-100, 0), (-100, depth), (100, depth), (100, 0)], :satin(10))
+  expect checked_travels(bridged(:navy, u)).size == travels
+}
+
+test "a travel finds its way round a wall that nearly cuts the hoop in two" {
+  design = lines([
+    (:gold, rectangle(-700, -500, 700, 500)),
+    (:navy, through([(0, -500), (0, 440)], :satin(30))),
+    (:gold, straight((-320, -300), (-300, -300))),
+    (:gold, straight((300, -300), (320, -300))),
+  ])
+  expect checked_travels(design).size == 1
+}
+
+test "no travel of the meadow can be seen, in either order" {
+  var design = samples.meadow()
+  if each(false, true) {
+    design = regroup(design)?.design else panic("it can be regrouped")
+  }
+
+  design.set_max_length(each(10, 40))
+  expect checked_travels(design).size >= 18
+}
+
+test "no travel can be seen after any run of edits" (changes: List<Edit>) {
+  _ = checked_travels(design_after(changes))
+}
+
+type Peg = Int where -4 <= it <= 4
+
+// Shapes in two threads, on so small a patch that most of them cross.
+pub data Scrap { is_gold: Bool, pegs: [(Peg, Peg); 3], style: Style }
+
+pub fn heap_of(scraps: [Scrap]) -> Design {
+  lines(
+    scraps.map(
+      it => (
+        if it.is_gold { Thread.gold } else { :navy },
+        through(it.pegs.map(((x, y)) => (x * 19, y * 17)), it.style),
+      )
+    )
+  )
+}
+
+test "no travel can be seen in a heap of shapes" (scraps: [Scrap; 7], max_length: MaxLength) {
+  var design = heap_of(scraps)
+  design.set_max_length(max_length)
+  _ = checked_travels(design)
+}
