@@ -13,6 +13,8 @@ part proofs/design
 
 pub type Design {
   pub title: Text = "",
+  // Whether a jump becomes running stitches, wherever those would be out of sight.
+  pub has_travels: Bool = false,
   // The machine cuts loose jumps that are longer than this, or none if it isn't set.
   pub trim_over: TrimLength? = none,
   pub readonly max_length: MaxLength,
@@ -57,12 +59,10 @@ pub fn Design.shown_title(self) -> Str {
   if @title.is_empty() { "Untitled" } else { @title }
 }
 
-// Every stitch, in the order that it's sewn. None is longer than the chosen maximum.
+// The clips' stitches, in the order that they're sewn. None is longer than the chosen maximum.
 pub fn Design.stitches(self) -> List<Stitch> {
   claim every stitch in result { stitch.fits(@max_length) }
   claim result.size == @clips.sum(clip => clip.size())
-
-  // So the preview, which is drawn from these, has the stitches that are downloaded.
   claim result == @sewn().map(it => it.0)
 
   @clips.flat_map(clip => clip.stitches())
@@ -75,7 +75,11 @@ pub spec fn Design.sewn(self) -> [(Stitch, Thread)] { @clips.flat_map(clip => cl
 
 // Whether the two differ in nothing but their clips.
 pub spec fn Design.has_settings_of(self, other: Design) -> Bool {
-  @title == other.title and @max_length == other.max_length and @trim_over == other.trim_over
+  @title == other.title and @max_length == other.max_length and @has_remedies_of(other)
+}
+
+spec fn Design.has_remedies_of(self, other: Design) -> Bool {
+  @has_travels == other.has_travels and @trim_over == other.trim_over
 }
 
 pub spec fn Design.pierces(self, point: Point) -> Bool {
@@ -308,7 +312,7 @@ pub fn Design.redraw(edit self, at: Int, drawing: Drawing) -> Bool {
 
 pub fn Design.set_max_length(edit self, max_length: MaxLength) {
   claim @max_length == max_length and @clips.size == (old @clips).size
-  claim are_recut(@clips, old @clips) and @title == old @title and @trim_over == old @trim_over
+  claim are_recut(@clips, old @clips) and @title == old @title and @has_remedies_of(old self)
   claim every i, clip in @clips { clip.shape.drawing == (old @clips)[i].shape.drawing }
   claim every i, clip in @clips {
     (clip.shape.kept_points is none) == has_room_for(old @clips, i, clip.shape.drawing, max_length)

@@ -3,7 +3,7 @@
 import ./design { Design }
 import ./overlap { bounds_of }
 import ./program { Step, is_sewable, steps_of }
-import ./stitch { MaxLength, Point }
+import ./stitch { MaxLength, Point, Stitch }
 
 const header_size = 512
 const longest_move = 121
@@ -43,8 +43,9 @@ pub proof fn a_machine_sews_nothing_too_long(design: Design) {
 }
 
 pub fn dst_file(design: Design) -> List<u8> {
-  records = records_for(steps_of(design))
-  var file = header(design, records).into_bytes()
+  steps = steps_of(design)
+  records = records_for(steps)
+  var file = header(design.shown_title(), steps, records).into_bytes()
   file.grow_to(header_size, ' ')
   for record in records { file.extend(record.bytes()) }
   file
@@ -127,13 +128,13 @@ fn Record.bytes(self) -> [u8; 3] {
 // A number's last digit in balanced ternary, which is -1, 0 or 1.
 fn lowest_digit(number: Int) -> Int { (number + 1).floor_mod(3) - 1 }
 
-fn header(design: Design, records: [Record]) -> Text {
+fn header(title: Str, steps: [Step], records: [Record]) -> Text {
   var label = ""
-  for c in design.shown_title().bytes {
+  for c in title.bytes {
     if c is ' '..='~' { label.push(c) }
   }
 
-  bounds = bounds_of(design.stitches())
+  bounds = bounds_of(steps.map(step => Stitch { from: step.at, to: step.at }))
   fields = [
     "LA:{label.first_bytes(16).pad_end(16)}",
     "ST:{padded(records.size, 7)}",

@@ -4,7 +4,7 @@ import ./edits { Edit, design_after }
 import ./program { coordinates_csv }
 import ./samples
 import ./sewing { Sewing, dashes }
-import ./stitch { Stitch }
+import ./travel { Scrap, heap_of }
 
 // What each bit of a record adds to x and to y, from the highest bit of its first byte on.
 const x_weights = [0, 0, 0, 0, -9, 9, -1, 1, 0, 0, 0, 0, -27, 27, -3, 3, 0, 0, 0, 0, -81, 81, 0, 0]
@@ -41,12 +41,14 @@ fn actions_in(file: [u8]) -> List<Action> {
   actions
 }
 
-// The design's stitches in order, with a stop between threads, and a lock at each end of a stretch.
+// The preview's stitches in order, with a stop between threads, and a lock at each end of a
+// stretch.
 fn actions_for(design: Design) -> List<Action> {
   var actions = List<Action>()
-  for number, clips in design.clips.chunks_by(clip => clip.thread) {
+  sewing = Sewing.of(design)
+  for number, slots in sewing.slots.chunks_by(slot => slot.clip.thread) {
     if number > 0 { actions.push(:stop) }
-    stitches = clips.flat_map(clip => clip.stitches())
+    stitches = sewing.stitches[slots[0].start..slots[slots.size - 1].end]
     for i, stitch in stitches {
       is_first = i == 0 or stitches[i - 1].to != stitch.from
       is_last = i == stitches.size - 1 or stitches[i + 1].from != stitch.to
@@ -85,12 +87,12 @@ fn check_file(design: Design) {
   expect header_number(file, "ST") == (file.size - 512) / 3
   expect header_number(file, "CO") == actions.count(action => action is :stop)
   if design.trim_over is not none {
-    joined = Sewing.of(design).slots.filter(slot => slot.join is not none)
+    joined = Sewing.of(design).slots.filter(slot => slot.join is some(:jump(_) | :trim(_)))
     expect hops_in(file).map(hops => hops.size >= 3) == joined.map(slot => slot.is_trimmed())
   }
 
   // A machine goes by these to tell whether the design fits its hoop.
-  points = design.stitches().flat_map(it => [it.from, it.to]) + [Point { x: 0, y: 0 }]
+  points = Sewing.of(design).stitches.flat_map(it => [it.from, it.to]) + [Point { x: 0, y: 0 }]
   expect header_number(file, "+X") == points.map(at => Int(at.x)).max()
   expect header_number(file, "-X") == points.map(at => -at.x).max()
   expect header_number(file, "+Y") == points.map(at => -at.y).max()
@@ -160,4 +162,14 @@ test "with the remedies off, both files are byte for byte as they were" {
     it => (crc.crc32(0, coordinates_csv(it).bytes), crc.crc32(0, dst_file(it)))
   )
   expect sums == [(2598317053, 4204788138), (3409047068, 1995183215)]
+}
+
+test "a machine sews the travels that the preview does, with no locks" (
+  scraps: [Scrap; 5],
+  trim_over: u8,
+) {
+  var design = heap_of(scraps)
+  design.has_travels = true
+  design.trim_over = Int(trim_over) % 24 + 1
+  check_file(design)
 }

@@ -52,6 +52,7 @@ pub type Edit =
   | retitle(Text)
   | redraw(Pick, Sketch)
   | set_max_length(MaxLength)
+  | set_travels(Bool)
   | set_trim(TrimLength?)
   | regroup
   | save_and_open
@@ -87,6 +88,7 @@ fn apply(edit design: Design, change: Edit) {
     :add(spool, sketch) => _ = design.add("Sketch", threads[spool], sketch.drawing())
     :retitle(title) => design.title = title
     :set_max_length(max_length) => design.set_max_length(max_length)
+    :set_travels(has_travels) => design.has_travels = has_travels
     :set_trim(trim_over) => design.trim_over = trim_over
     :regroup => if regroup(design) is some(proposal) { design = proposal.design }
     :save_and_open => design = read_back(design)
@@ -182,7 +184,7 @@ test "whatever edits reach is read back the same" (changes: List<Edit>) {
     apply(edit design, change)
     back = read_back(design)
     expect (back.title, back.max_length) == (design.title, design.max_length)
-    expect back.trim_over == design.trim_over
+    expect (back.has_travels, back.trim_over) == (design.has_travels, design.trim_over)
     expect back.clips.map(it => facts_of(back, it)) == design.clips.map(it => facts_of(design, it))
     expect saved_text(back) == saved_text(design)
   }

@@ -25,12 +25,13 @@ pub type Jump {
   covered_after: List<Int?>,
 }
 
-pub fn Jump.new(clip: Int, after: Int, line: Stitch, stitches: [Stitch]) -> Jump {
+// `is_travel` marks the stitches that belong to no clip, and those hide nothing.
+pub fn Jump.new(clip: Int, after: Int, line: Stitch, stitches: [Stitch], is_travel: [Bool]) -> Jump {
   count = (line.length() / piece_length).ceil().to_int_clamped(1)
   middles = List.filled_by(count, i => along(line, (F64(i) + 0.5) / F64(count)))
   var covered_after: List<Int?> = List.filled(count, none)
   for at in after..stitches.size {
-    if not touch(line, stitches[at]) { continue }
+    if not touch(line, stitches[at]) or is_travel[at] { continue }
     (from, to) = (Vector.of(stitches[at].from), Vector.of(stitches[at].to))
     for i, middle in middles {
       if covered_after[i] is none and middle.distance_to_line(from, to) <= cover_reach {

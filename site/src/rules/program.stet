@@ -66,7 +66,7 @@ pub fn steps_of(design: Design) -> List<Step> {
     invariant if at == 0 { steps.is_empty() } else { has_reached(steps, design.clips, at - 1) }
 
     spec before = sewn_by(steps)
-    for done, stitch in clip.stitches() {
+    for done, stitch in slots[at].stitches() {
       invariant sewn_by(steps) == before + clip.sewn()[..done]
       invariant is_sewable(steps, design.max_length)
       invariant stops_between_threads(steps) and has_no_idle_moves(steps)

@@ -1,7 +1,10 @@
 import ./design { lines, straight }
 import ./edits { Edit, design_after }
 import ./samples
-import ./sewing { dashes }
+import ./dst { dst_file }
+import ./regroup { regroup }
+import ./saved { read_saved, saved_text }
+import ./sewing { dashes, patched_lines }
 
 test "the coordinates say where each stitch, jump and new thread lands" {
   design = lines([
@@ -62,8 +65,13 @@ test "the coordinates of whatever edits reach are its stitches, in order and in 
     needle = at
   }
 
-  expect sewn
-    == design.clips.flat_map(clip => clip.stitches().map(it => (it, Text(clip.thread.label))))
+  sewing = Sewing.of(design)
+  expect sewn.map(it => it.0) == sewing.stitches
+  expect sewn == design.clips.flat_map(clip => {
+    slot = sewing.slots.first_where(it => it.id == clip.id) else panic("each clip has a slot")
+    (slot.travel() + clip.stitches()).map(it => (it, Text(clip.thread.label)))
+  })
+
   expect threaded == design.clips.chunks_by(it => it.thread).map(run => Text(run[0].thread.label))
 }
 
@@ -72,4 +80,26 @@ test "the coordinates call a trim's move trim" {
   design.trim_over = 5
   expect coordinates_csv(design).lines().filter(row => not row.contains("stitch"))[2..]
     == ["15.0,0.0,jump,Gold", "31.0,0.0,trim,Gold"]
+}
+
+test "a travel is in the coordinates as stitches" {
+  var design = patched_lines()
+  design.has_travels = true
+  rows = coordinates_csv(design).lines()
+  expect rows.size == coordinates_csv(patched_lines()).lines().size - 1 + 6
+  expect not rows.any(row => row.contains("jump")) and rows.count(row => row.contains("new_")) == 2
+}
+
+test "with every remedy on, both files outlast a split of any clip, and being saved" {
+  set_time_limit(120s)
+  var design = regroup(samples.meadow())?.design else panic("it can be regrouped")
+  design.has_travels = true
+  design.trim_over = 5
+  files = (coordinates_csv(design), dst_file(design))
+  for at, clip in design.clips {
+    var split = copy design
+    split.split(at, [1, clip.size() / 2, clip.size() - 1][at % 3])
+    back = read_saved(saved_text(split))?.design() else panic("it reads back")
+    expect (coordinates_csv(split), dst_file(back)) == files
+  }
 }

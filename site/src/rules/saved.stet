@@ -25,6 +25,7 @@ pub data SavedClip {
 pub data Saved {
   title: Text,
   max_length: MaxLength,
+  has_travels: Bool = false,
   trim_over: TrimLength? = none,
   drawings: List<Drawing>,
   // For each drawing, the needle points that its shape has kept from an earlier maximum, if any.
@@ -105,6 +106,7 @@ pub fn Saved.of(design: Design) -> Saved {
   Saved {
     title: design.title,
     max_length: design.max_length,
+    has_travels: design.has_travels,
     trim_over: design.trim_over,
     drawings,
     kept_points,
@@ -147,6 +149,7 @@ pub fn Saved.design(self) -> Design? {
   }
 
   var design = try Design.of(@title, @max_length, without_repeats(clips))
+  design.has_travels = @has_travels
   design.trim_over = @trim_over
   design
 }

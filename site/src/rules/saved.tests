@@ -54,7 +54,7 @@ test "a speck in a file from before needle points were saved is sewn at the shor
   design = read_saved(text)?.design() else panic("it's read")
   expect design.max_length == 40 and design.clips[0].size() == 3
   expect design.clips[0].shape.kept_points is not none
-  expect design.trim_over is none
+  expect design.trim_over is none and not design.has_travels
 }
 
 test "needle points that are far apart in a file still give stitches that fit" {

@@ -1,6 +1,8 @@
 import ./design { lines, straight }
 import ./drawing { Drawing, corners }
 import ./jump { Cover }
+import ./regroup { regroup }
+import ./samples
 import ./stitch { Across, line, point }
 import ./thread { Thread }
 
@@ -86,4 +88,53 @@ test "a hidden jump is trimmed only if it's over 24 mm" {
   expect Sewing.of(design).jumps().map(jump => jump.is_hidden()) == [true]
   design.trim_over = 5
   expect Sewing.of(design).trims() == trims and Sewing.of(design).loose_jumps() == 0
+}
+
+fn with_travels(take design: Design) -> Sewing {
+  design.has_travels = true
+  Sewing.of(design)
+}
+
+fn joins(sewing: Sewing) -> (Int, Int, Int) {
+  (sewing.slots.count(it => it.join is some(:travel(_))), sewing.jumps().size, sewing.trims())
+}
+
+test "a travel takes a jump's place, and its stitches come between the two clips" {
+  sewing = with_travels(patched_lines())
+  expect joins(sewing) == (1, 0, 0)
+  expect sewing.stitches.size == patched_lines().stitches().size + 6
+  expect (sewing.slots[0].end, sewing.slots[1].start) == (10, 16)
+  expect sewing.needle(13) == point(0, 0) and sewing.needle(16) == point(100, 0)
+}
+
+test "a jump that can travel isn't trimmed" {
+  var design = patched_lines(150)
+  design.trim_over = 5
+  expect joins(Sewing.of(design)) == (0, 0, 1) and joins(with_travels(design)) == (1, 0, 0)
+}
+
+test "a travel belongs to no clip, so it can't be picked" {
+  sewing = with_travels(patched_lines())
+  expect sewing.clip_under(Vector { x: 0.0, y: 0.0 }, 20.0, 16) is none
+}
+
+test "a travel hides no jump" {
+  // The travel is 0.2 mm from the navy jump, and the line that hides the travel is 0.4 mm from
+  // that.
+  sewing = with_travels(lines([
+    (:navy, straight((-30, 50), (-30, 4))),
+    (:navy, straight((30, 4), (30, 50))),
+    (:gold, straight((-60, -50), (-60, 2))),
+    (:gold, straight((60, 2), (60, 0))),
+    (:gold, straight((60, 0), (-60, 0))),
+  ]))
+  expect sewing.slots[3].travel().map(it => it.to.y) == [2, 2, 2, 2]
+  expect sewing.loose_jumps() == 1
+}
+
+test "travels leave the meadow few jumps to snip" {
+  regrouped = regroup(samples.meadow())?.design else panic("it can be regrouped")
+  expect (Sewing.of(samples.meadow()).loose_jumps(), Sewing.of(regrouped).loose_jumps()) == (17, 34)
+  expect with_travels(samples.meadow()).loose_jumps() <= 7
+  expect with_travels(regrouped).loose_jumps() <= 24
 }

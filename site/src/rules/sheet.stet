@@ -46,7 +46,9 @@ fn parts_of(slots: [Slot]) -> Text {
 
 pub fn Block.meters(self) -> Text { (@length / 10_000.0).to_fixed(2) }
 
-const headings: List<Text> = ["Step", "Thread", "Color", "Sews", "Stitches", "Meters sewn", "Jumps to snip", "Trims"]
+const headings: List<Text> = [
+  "Step", "Thread", "Color", "Sews", "Stitches", "Meters sewn", "Jumps to snip", "Trims",
+]
 
 pub fn sheet_csv(blocks: [Block], counts_trims: Bool) -> Text {
   var out = csv.Writer.for_people(',')
