@@ -1,5 +1,5 @@
 // Small designs for the page tests, whose figures can be worked out by hand.
-import test_tabs { BrowserTab, css, open_blank_tab }
+import test_tabs { BrowserTab, css, open_blank_tab, wait }
 import ./rules/design { Design, straight }
 import ./rules/drawing { Drawing, corners }
 import ./rules/saved { saved_text }
@@ -59,4 +59,11 @@ pub fn drag_through(tab: BrowserTab, places: [(Int, Int)]) {
     tab.point_at(surface, F64(x), F64(y))
     if i == 0 { tab.pointer_down() }
   }
+}
+
+pub fn hue_at(tab: BrowserTab, x: Int, y: Int) -> Str {
+  wait(50ms)
+  (across, down) = on_screen(tab, x, y)
+  color = tab.color_at(css(".cloth"), across, down)
+  if color.b > color.r { "blue" } else if color.r - color.b > 50 { "yellow" } else { "bare" }
 }

@@ -91,6 +91,15 @@ pub view DesignSettings() {
     unit={:mm}
     on.set={studio.set_max_length(value)}
   />
+  <label>
+    <input
+      type="checkbox"
+      role="switch"
+      checked={studio.design.has_travels}
+      on.change={studio.change(it => it.has_travels = checked)}
+    />
+    "Travel between clips"
+  </label>
   <label class="setting">
     "Trim jumps longer than"
     <select

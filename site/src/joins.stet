@@ -6,7 +6,8 @@ import ./rules/sewing { Join }
 // Such as "Jump to Stem: all 2.0 mm hidden".
 pub fn describe(join: Join, clip_name: Str) -> Text {
   match join {
-    :travel(way) => "Travel to {clip_name}: {way.size.with_noun("stitch", "stitches")}, out of sight"
+    :travel(way) =>
+      "Travel to {clip_name}: {way.size.with_noun("stitch", "stitches")}, out of sight"
     :jump(jump) => "Jump to {clip_name}: {verdict(jump)}"
     :trim(line) => "Trim before {clip_name}: {length_text(line.length())}, with no thread left"
   }

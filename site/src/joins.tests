@@ -1,13 +1,14 @@
-import test_tabs { BrowserTab, css }
-import ./fixtures { figures, open_with }
-import ./rules/sewing { dashes }
+import test_tabs { BrowserTab, css, wait }
+import ./fixtures { figures, hue_at, open_with, position }
+import ./rules/sewing { dashes, patched_lines }
 
 with test_tabs
 
 const trim_field = "Trim jumps longer than"
+const travel_switch = "Travel between clips"
 
 fn pins(tab: BrowserTab) -> List<Int> {
-  [".pin", ".pin.hidden-jump", ".pin.trim"].map(it => tab.count(css(it)))
+  [".pin", ".pin.hidden-jump", ".pin.trim", ".pin.travel"].map(it => tab.count(css(it)))
 }
 
 test "a trim is counted beside the jumps to snip, and leaves no thread to mark" {
@@ -15,7 +16,7 @@ test "a trim is counted beside the jumps to snip, and leaves no thread to mark" 
   expect tab.value(trim_field) == "" and figures(tab) == ["0", "2"]
   expect tab.count(css(".hoop .jump")) == 2
   tab.type(trim_field, "5")
-  expect figures(tab) == ["0", "1", "1"] and pins(tab) == [2, 0, 1]
+  expect figures(tab) == ["0", "1", "1"] and pins(tab) == [2, 0, 1, 0]
   expect tab.count(css(".hoop .jump")) == 1
   expect tab.texts(css(".clip-row:has(.loose) .name")) == ["Line 2"]
   expect tab.is_visible("Trim before Line 3: 6.0 mm, with no thread left")
@@ -45,4 +46,64 @@ test "trimming is undone, outlasts a new maximum and a reload, and can be turned
   expect tab.value(trim_field) == "5" and figures(tab) == ["0", "1", "1"]
   tab.type(trim_field, "Off")
   expect figures(tab) == ["0", "2"]
+}
+
+test "a travel goes when its cover does, and Undo brings the same one back" {
+  tab = open_with(patched_lines())
+  total = patched_lines().stitches().size
+  expect not tab.is_checked(travel_switch) and pins(tab) == [1, 1, 0, 0]
+  tab.click(travel_switch)
+  expect pins(tab) == [1, 0, 0, 1] and figures(tab) == ["1", "0"]
+  expect position(tab) == "Stitch {total + 6} of {total + 6}, Line 3"
+  traveled = coordinates(tab)
+  expect not traveled.contains("jump")
+  tab.click("Line 3")
+  if each(false, true) {
+    tab.click("Delete")
+  } else {
+    tab.press_in(css("li:has(#clip-3) > button:not(.clip-row)"), "space")
+    for key in ["up", "up", "space"] { tab.press(key) }
+  }
+
+  expect pins(tab) == [1, 0, 0, 0] and figures(tab)[1] == "1"
+  tab.click("Undo")
+  expect coordinates(tab) == traveled
+  tab.click("Undo")
+  expect not tab.is_checked(travel_switch) and pins(tab) == [1, 1, 0, 0]
+}
+
+fn coordinates(tab: BrowserTab) -> Text {
+  tab.click("Stitches")
+  tab.click("Coordinates (CSV)")
+  tab.downloads().last()?.text() else panic("it was downloaded")
+}
+
+test "a travel outlasts a reload, and is in its clip's settings and on the color sheet" {
+  tab = open_with(patched_lines())
+  tab.click(travel_switch)
+  tab.reload()
+  tab.click("Line 2")
+  expect tab.is_visible("Travel to it: 6 stitches, out of sight.")
+  expect tab.texts(css(".clip-row small"))[..2] == ["10", "10"]
+  tab.click("Color sheet")
+  expect tab.texts(css("dialog td"))[..6] == ["1", "Gold", "Line ×2", "26", "0.06", "0"]
+}
+
+test "a travel is sewn under the playhead, which can't split it or stick at it" {
+  tab = open_with(patched_lines())
+  tab.click(travel_switch)
+  tab.click("Travel to Line 2: 6 stitches, out of sight")
+  expect position(tab).starts_with("Stitch 11 ") and position(tab).ends_with(", Travel to Line 2")
+  expect hue_at(tab, -80, 0) == "yellow" and hue_at(tab, 50, 0) == "bare"
+  expect tab.is_disabled("Split")
+  tab.click("Forward a clip")
+  expect tab.value("Playhead") == "26" and position(tab).ends_with(", Line 2")
+  expect hue_at(tab, 50, 0) == "yellow"
+  tab.click("Back a clip")
+  expect tab.value("Playhead") == "16" and tab.is_disabled("Split")
+  tab.click("Back a clip")
+  expect tab.value("Playhead") == "0"
+  tab.type("Playhead", "19")
+  tab.click("Split")
+  expect tab.texts(css(".clip-row small"))[..3] == ["10", "3", "7"] and pins(tab) == [1, 0, 0, 1]
 }

@@ -17,8 +17,10 @@ pub var speed = Speed.fast
 pub live total = studio.sewing.stitches.size
 pub live sewn = min(@place else @total, @total)
 
-// The clip under the playhead.
+// The clip under the playhead, or the one that it's traveling to.
 pub live slot = studio.sewing.slot_at(@sewn)
+
+pub live is_traveling = @sewn > 0 and studio.sewing.is_travel[@sewn - 1]
 
 fn move_to(count: Int) {
   @place = if count < @total { max(count, 0) } else { none }
@@ -35,7 +37,9 @@ pub fn to_next_clip() {
   seek(studio.sewing.slots.first_where(slot => slot.end > @sewn)?.end else @total)
 }
 
-pub fn to_previous_clip() { seek(@slot?.start else 0) }
+pub fn to_previous_clip() {
+  seek(studio.sewing.slots.last_where(slot => slot.start < @sewn)?.start else 0)
+}
 
 pub fn set_speed(speed: Speed) { @speed = speed }
 

@@ -1,5 +1,5 @@
 import test_tabs { BrowserTab, css, open_tab, wait }
-import ./fixtures { on_screen, open_with, patched_jump, position, three_lines }
+import ./fixtures { hue_at, open_with, patched_jump, position, three_lines }
 
 with test_tabs
 
@@ -74,11 +74,4 @@ test "the cloth has the jump's thread until the patch is sewn over it" {
   tab.click("Show jumps")
   tab.type("Playhead", "10")
   expect hue_at(tab, -200, 0) == "yellow" and hue_at(tab, 0, 0) == "bare"
-}
-
-fn hue_at(tab: BrowserTab, x: Int, y: Int) -> Str {
-  wait(50ms)
-  (across, down) = on_screen(tab, x, y)
-  color = tab.color_at(css(".cloth"), across, down)
-  if color.b > color.r { "blue" } else if color.r - color.b > 50 { "yellow" } else { "bare" }
 }

@@ -171,6 +171,16 @@
   background: var(--background);
 }
 
+/* A travel is a bar, as long as its stitches. */
+.pin.travel {
+  min-width: 9px;
+  height: 5px;
+  margin: 2px 0 0;
+  border-radius: 2px;
+  background: var(--hidden);
+  rotate: none;
+}
+
 .pin.trim {
   width: 11px;
   height: 11px;

@@ -139,15 +139,18 @@ view ClipBar(slot: Slot, held_at: Int?, ...button) {
 
 view JoinPin(slot: Slot, join: Join) {
   live label = describe(join, slot.clip.name)
+  live start = slot.start - slot.travel().size
 
   <button
     class="plain pin"
     class.hidden-jump={join is :jump(jump) and jump.is_hidden()}
+    class.travel={join is :travel(_)}
     class.trim={join is :trim(_)}
     tabindex="-1"
     aria-label={@label}
     data-tip={@label}
-    style.left="{percent(slot.start)}%"
-    on.click={playback.seek(slot.start + 1)}
+    style.left="{percent(@start)}%"
+    style.width={if join is :travel(way) { "{percent(way.size)}%" } else { none }}
+    on.click={playback.seek(@start + 1)}
   ></button>
 }

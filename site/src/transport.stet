@@ -59,7 +59,12 @@ pub view Transport() {
       <strong class="number">
         "Stitch {playback.sewn.with_commas()} of {playback.total.with_commas()}"
       </strong>
-      if playback.slot is some(slot) { <span class="muted">{slot.clip.name}</span> }
+      if playback.slot is some(slot) {
+        <span class="muted">
+          if playback.is_traveling { "Travel to " }
+          {slot.clip.name}
+        </span>
+      }
     </p>
   </div>
 }
