@@ -33,7 +33,8 @@ pub view Inspector(clip: Clip) {
     />
     <StyleFields drawing={clip.shape.drawing}/>
     <p class="note">"It overlaps {selection.names_of(selection.overlapping)}."</p>
-    if studio.design.position_of(clip.id) is some(at) and studio.sewing.slots[at].join is some(join) {
+    if studio.design.position_of(clip.id) is some(at)
+        and studio.sewing.slots[at].join is some(join) {
       <p class="note">"{describe(join, "it")}."</p>
     }
     <p class="muted note">

@@ -26,7 +26,13 @@ pub type Jump {
 }
 
 // `is_travel` marks the stitches that belong to no clip, and those hide nothing.
-pub fn Jump.new(clip: Int, after: Int, line: Stitch, stitches: [Stitch], is_travel: [Bool]) -> Jump {
+pub fn Jump.new(
+  clip: Int,
+  after: Int,
+  line: Stitch,
+  stitches: [Stitch],
+  is_travel: [Bool],
+) -> Jump {
   count = (line.length() / piece_length).ceil().to_int_clamped(1)
   middles = List.filled_by(count, i => along(line, (F64(i) + 0.5) / F64(count)))
   var covered_after: List<Int?> = List.filled(count, none)

@@ -4,11 +4,9 @@ import ./sight { Layers }
 import ./stitch { MaxLength, Point, Stitch, half_height, half_width, rounding_room, sew_through }
 import ./vector { Vector, spaced_evenly }
 
-// A way that bends is found on a grid of this pitch, which is fine enough to follow one thread.
-const pitch = 4
-
-// From this close to its goal, a way may leave the grid.
-const last_hop = 8.0
+// A way that bends is found on a grid. The first crosses a fill quickly, and the second is fine
+// enough to follow one thread.
+const pitches = [16, 4]
 
 // How much the search favors spots that are near its goal. At 1 it would find the shortest way on
 // the grid, and take far longer.
@@ -20,21 +18,30 @@ const slack = 1.1
 // The ground that a jump crosses: it's made just before the strand at `next`.
 pub data Crossing { line: Stitch, next: Int, longest: F64, max_length: MaxLength }
 
-// It gives up when it has used its `effort`, which counts the strands that it has looked through.
-pub fn find_way(layers: Layers, crossing: Crossing, edit effort: Int) -> List<Stitch>? {
-  Crossing { line, next, max_length, .. } = crossing
+pub fn straight_way(line: Stitch, max_length: MaxLength) -> List<Stitch> {
   ends = [Vector.of(line.from), Vector.of(line.to)]
   points = spaced_evenly(ends, F64(max_length) - rounding_room).map(at => at.point())
-  straight = sew_through(points, max_length)
-  if straight.all(stitch => layers.hide(stitch, next)) { return straight }
+  sew_through(points, max_length)
+}
 
-  // The two ends take turns, since it's soon clear that there's no way if either is on an island.
-  var onward = Front(line), back = Front(line.flipped())
+// It gives up when it has used its `effort`, which is the length of each step that it tries, weighted
+// by how many strands lie there.
+pub fn bent_way(layers: Layers, crossing: Crossing, edit effort: Int) -> List<Stitch>? {
+  for pitch in pitches {
+    path = path_on_grid(pitch, layers, crossing, edit effort) else continue
+    way = pulled(path, layers, crossing) else continue
+    if way.sum(stitch => stitch.length()) <= crossing.longest { return way }
+  }
+
+  none
+}
+
+// The two ends take turns, since it's soon clear that there's no way if either is on an island.
+fn path_on_grid(pitch: Int, layers: Layers, crossing: Crossing, edit effort: Int) -> List<Point>? {
+  var onward = Front(crossing.line, pitch), back = Front(crossing.line.flipped(), pitch)
   while effort > 0 and not onward.steps.is_empty() and not back.steps.is_empty() {
-    if onward.advance(layers, crossing, edit effort) { return pulled(onward.path(), layers, crossing) }
-    if back.advance(layers, crossing, edit effort) {
-      return pulled(back.path().reversed(), layers, crossing)
-    }
+    if onward.advance(layers, crossing, edit effort) { return onward.path() }
+    if back.advance(layers, crossing, edit effort) { return back.path().reversed() }
   }
 
   none
@@ -46,13 +53,13 @@ data Step { stitch: Stitch, length: F64, rank: F64 }
 fn is_before(a: Step, b: Step) -> Bool { a.rank < b.rank }
 
 // An A* search from one end of a line to the other.
-data Front { line: Stitch, steps: Heap<Step>, came_from: Map<Int, Point> }
+data Front { line: Stitch, pitch: Int, steps: Heap<Step>, came_from: Map<Int, Point> }
 
 fn key_of(point: Point) -> Int { (point.y + half_height) * 2048 + point.x + half_width }
 
-fn Front.new(line: Stitch) -> Front {
+fn Front.new(line: Stitch, pitch: Int) -> Front {
   start = Step { stitch: Stitch { from: line.from, to: line.from }, length: 0.0, rank: 0.0 }
-  Front { line, steps: Heap.of([start], is_before), came_from: Map() }
+  Front { line, pitch, steps: Heap.of([start], is_before), came_from: Map() }
 }
 
 // Tries the most promising step, and returns whether that reached the goal.
@@ -60,7 +67,7 @@ fn Front.advance(edit self, layers: Layers, crossing: Crossing, edit effort: Int
   step = @steps.pop(is_before) else return false
   here = step.stitch.to
   if @came_from.has(key_of(here)) { return false }
-  effort -= 10 + layers.near(here).size
+  effort -= @pitch * (10 + layers.near(here).size)
   if not layers.hide(step.stitch, crossing.next) { return false }
   @came_from[key_of(here)] = step.stitch.from
   if here == @line.to { return true }
@@ -70,7 +77,10 @@ fn Front.advance(edit self, layers: Layers, crossing: Crossing, edit effort: Int
     length = step.length + distance(here, to)
     left = distance(to, @line.to)
     if length + left > crossing.longest * slack { continue }
-    @steps.push(Step { stitch: Stitch { from: here, to }, length, rank: length + left * haste }, is_before)
+    @steps.push(
+      Step { stitch: Stitch { from: here, to }, length, rank: length + left * haste },
+      is_before,
+    )
   }
 
   false
@@ -80,10 +90,10 @@ fn distance(from: Point, to: Point) -> F64 { (Vector.of(to) - Vector.of(from)).l
 
 fn Front.spots_round(self, here: Point) -> List<Point> {
   var spots = List<Point>()
-  if distance(here, @line.to) <= last_hop { spots.push(@line.to) }
+  if distance(here, @line.to) <= F64(2 * @pitch) { spots.push(@line.to) }
   for down in -1..=1 {
     for across in -1..=1 {
-      (x, y) = (here.x + across * pitch, here.y + down * pitch)
+      (x, y) = (here.x + across * @pitch, here.y + down * @pitch)
       if x.abs() <= half_width and y.abs() <= half_height { spots.push(Point { x, y }) }
     }
   }
@@ -102,17 +112,24 @@ fn Front.path(self) -> List<Point> {
 }
 
 // Sews along a path with stitches that are as long as they can be while they stay out of sight.
-fn pulled(path: [Point], layers: Layers, crossing: Crossing) -> List<Stitch> {
-  var stitches = List<Stitch>(), from = 0
-  while from < path.size - 1 {
-    var to = from + 1
-    while to < path.size - 1 and hop(path, from, to + 1).fits(crossing.max_length) { to += 1 }
-    while to > from + 1 and not layers.hide(hop(path, from, to), crossing.next) { to -= 1 }
-    stitches.push(hop(path, from, to))
-    from = to
+fn pulled(path: [Point], layers: Layers, crossing: Crossing) -> List<Stitch>? {
+  hops = sew_through(path, crossing.max_length)
+  var stitches = List<Stitch>(), first = 0
+  while first < hops.size {
+    var last = first
+    while last + 1 < hops.size and joined(hops, first, last + 1).fits(crossing.max_length) { last += 1 }
+    while not layers.hide(joined(hops, first, last), crossing.next) {
+      if last == first { return none }
+      last -= 1
+    }
+
+    stitches.push(joined(hops, first, last))
+    first = last + 1
   }
 
   stitches
 }
 
-fn hop(path: [Point], from: Int, to: Int) -> Stitch { Stitch { from: path[from], to: path[to] } }
+fn joined(hops: [Stitch], first: Int, last: Int) -> Stitch {
+  Stitch { from: hops[first].from, to: hops[last].to }
+}

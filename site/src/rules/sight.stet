@@ -74,6 +74,7 @@ fn Layers.hide_piece(self, piece: Piece, next: Int) -> Bool {
   near = @near(middle)
   cover = near.last_where(
     at => (@strands[at].thread == thread or (at >= next and @strands[at].is_dense))
+      and is_in_line(@strands[at].stitch, middle)
       and piece.lies_under(@strands[at].stitch)
   ) else return false
 
@@ -83,6 +84,13 @@ fn Layers.hide_piece(self, piece: Piece, next: Int) -> Bool {
     or not near.any(
       at => cover < at < next and @strands[at].thread != thread and touch(spot, @strands[at].stitch)
     )
+}
+
+// This quickly rules out most of the rows of a fill.
+fn is_in_line(stitch: Stitch, point: Point) -> Bool {
+  (dx, dy) = (stitch.dx(), stitch.dy())
+  offset = dx * (point.y - stitch.from.y) - dy * (point.x - stitch.from.x)
+  offset * offset <= thread_width * thread_width * (dx * dx + dy * dy)
 }
 
 // Whether one point of the stitch has both ends of the piece within reach, and so all of it.

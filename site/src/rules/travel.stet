@@ -1,11 +1,11 @@
 // A travel is running stitches that take the place of a jump, by a way that's out of sight.
-import ./route { Crossing, find_way }
+import ./route { Crossing, bent_way, straight_way }
 import ./sight { Layers, Strand }
 import ./stitch { MaxLength, Stitch }
 
 // The searches for a design's travels share this much effort, since they run after every edit. Each
 // may use a quarter of what's left, and always has a little.
-const shared_effort = 8_000_000
+const shared_effort = 12_000_000
 const least_effort = 20_000
 
 // Each travel, by the position of the strand that it leads to. These are worked out from the
@@ -36,12 +36,17 @@ pub fn travel_for(
 ) -> List<Stitch>? {
   require 0 <= next < layers.strands.size
 
-  longest = 3.0 * line.length() + 100.0
-  way = try find_way(layers, Crossing { line, next, longest, max_length }, edit effort)
-  is_sound = leads_along(way, line)
-    and way.sum(stitch => stitch.length()) <= longest
-    and way.all(stitch => stitch.fits(max_length) and layers.hide(stitch, next))
-  if is_sound { way } else { none }
+  crossing = Crossing { line, next, longest: 3.0 * line.length() + 100.0, max_length }
+  straight = straight_way(line, max_length)
+  if is_sound(straight, layers, crossing) { return straight }
+  bent = try bent_way(layers, crossing, edit effort)
+  if is_sound(bent, layers, crossing) { bent } else { none }
+}
+
+fn is_sound(way: [Stitch], layers: Layers, crossing: Crossing) -> Bool {
+  leads_along(way, crossing.line)
+    and way.sum(stitch => stitch.length()) <= crossing.longest
+    and way.all(stitch => stitch.fits(crossing.max_length) and layers.hide(stitch, crossing.next))
 }
 
 // Whether it's one thread from the start of the line to its end.

@@ -133,3 +133,48 @@ test "no travel can be seen in a heap of shapes" (scraps: [Scrap; 7], max_length
   design.set_max_length(max_length)
   _ = checked_travels(design)
 }
+
+// What's sewn with 300 gold clips that are scattered over the hoop.
+pub type Crowd = islands | covered | walled_off | short_wall | stacked
+
+pub fn crowd_of(crowd: Crowd) -> Design {
+  whole_hoop = rectangle(-700, -500, 700, 500)
+  scattered = List.filled_by(300, i => {
+    (x, y) = (i * 131 % 300 % 20 * 68 - 680, i * 131 % 300 / 20 * 64 - 480)
+    drawing = match crowd {
+      :islands => rectangle(x, y, x + 55, y + 50)
+      :stacked => rectangle(x / 4, y / 4, x / 4 + 200, y / 4 + 200)
+      else => straight((x, y), (x + 30, y + 20))
+    }
+
+    (Thread.gold, drawing)
+  })
+
+  var design = lines(match crowd {
+    :islands | :stacked => scattered
+    :covered => scattered + [(:navy, whole_hoop)]
+    :walled_off => [
+      (Thread.gold, whole_hoop),
+      (:navy, through([(-20, -500), (-20, 500)], :satin(20))),
+    ] + scattered
+    :short_wall => [
+      (Thread.gold, whole_hoop),
+      (:navy, through([(-20, -200), (-20, 200)], :satin(20))),
+    ] + scattered
+  })
+
+  design.has_travels = true
+  design
+}
+
+// Searching the whole hoop for each jump would run out of time.
+test "300 jumps are searched in good time, and most of those that have a way get it" {
+  (crowd, least) = each<(Crowd, Int)>(
+    (:islands, 0),
+    (:covered, 299),
+    (:walled_off, 29),
+    (:short_wall, 240),
+    (:stacked, 299),
+  )
+  expect travels_among(crowd_of(crowd).strands(), 40).size >= least
+}
