@@ -27,6 +27,14 @@ pub view Inspector(clip: Clip) {
         <Icon name={icons.trash_2}/>"Delete"
       </button>
     </div>
+    <label data-tip="Shorten jumps won't reverse it">
+      <input
+        type="checkbox"
+        checked={clip.keeps_direction}
+        on.change={selection.change((design, at) => design.set_keeps_direction(at, checked))}
+      />
+      "Keep direction"
+    </label>
     <ThreadRack
       thread={clip.thread}
       on.pick={selection.change((design, at) => design.set_thread(at, value))}

@@ -179,3 +179,20 @@ test "a field that's changed and put back still follows Undo" {
   tab.click("Middle")
   expect tab.is_enabled("Redo")
 }
+
+test "both halves of a split keep their direction, which is saved and can be undone" {
+  tab = open_with(three_lines())
+  tab.click("Top")
+  expect not tab.is_checked("Keep direction")
+  tab.click("Keep direction")
+  tab.click("Undo")
+  expect not tab.is_checked("Keep direction")
+  tab.click("Redo")
+  tab.type("Playhead", "1")
+  tab.click("Split")
+  tab.reload()
+  for name in ["Top", "Top 2", "Middle"] {
+    tab.click(name)
+    expect tab.is_checked("Keep direction") == (name != "Middle")
+  }
+}

@@ -14,6 +14,8 @@ pub data Clip {
   start: Int,
   end: Int,
   is_reversed: Bool = false,
+  // Shortening jumps never reverses it, though the designer may.
+  keeps_direction: Bool = false,
 } where 0 <= start < end <= shape.stitches.size
 
 pub fn Clip.whole(name: Str, thread: Thread, take shape: Shape) -> Clip {
@@ -72,6 +74,7 @@ pub fn Clip.split(self, count: Int) -> (Clip, Clip) {
   require 0 < count < @size()
   claim result.0.size() == count and result.0.stitches() + result.1.stitches() == @stitches()
   claim result.0.thread == @thread and result.1.thread == @thread
+  claim result.0.keeps_direction == @keeps_direction and result.1.keeps_direction == @keeps_direction
   claim every point: Point {
     @pierces(point) == (result.0.pierces(point) or result.1.pierces(point))
   }

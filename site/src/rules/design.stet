@@ -199,6 +199,14 @@ pub fn Design.set_thread(edit self, at: Int, thread: Thread) {
   @clips[at].thread = thread
 }
 
+pub fn Design.set_keeps_direction(edit self, at: Int, keeps_direction: Bool) {
+  require 0 <= at < @clips.size
+  claim identical(@clips, (old @clips).with_item_at(at, Clip { ..(old @clips)[at], keeps_direction }))
+  claim @has_settings_of(old self)
+
+  @clips[at].keeps_direction = keeps_direction
+}
+
 // The clip ends up at position `to`, and the others stay in their order.
 pub fn Design.move(edit self, from: Int, to: Int) {
   require 0 <= from < @clips.size and 0 <= to < @clips.size
@@ -237,6 +245,7 @@ pub fn Design.split(edit self, at: Int, count: Int) {
   require 0 <= at < @clips.size and 0 < count < @clips[at].size()
   claim @stitches() == (old self).stitches() and @sewn() == (old self).sewn()
   claim @clips.size == (old @clips).size + 1 and @clips[at].size() == count
+  claim every half in @clips[at..at + 2] { half.keeps_direction == (old @clips)[at].keeps_direction }
   claim identical(@clips[..at], (old @clips)[..at])
     and identical(@clips[at + 2..], (old @clips)[at + 1..])
   claim @has_settings_of(old self)

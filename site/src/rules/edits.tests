@@ -46,6 +46,7 @@ pub type Edit =
   | split(Pick, Pick)
   | chop(Pick, count: Pick)
   | reverse(Pick)
+  | keep_direction(Pick, Bool)
   | move(Pick, Pick)
   | recolor(Pick, Spool)
   | rename(Pick, Text)
@@ -102,6 +103,7 @@ fn apply(edit design: Design, change: Edit) {
       design.split(at, 1)
     }
     :reverse(pick) => design.reverse(pick % count)
+    :keep_direction(pick, keeps) => design.set_keeps_direction(pick % count, keeps)
     :move(from, to) => design.move(from % count, to % count)
     :recolor(pick, spool) => design.set_thread(pick % count, threads[spool])
     :rename(pick, name) => design.rename(pick % count, name)
@@ -186,6 +188,7 @@ test "whatever edits reach is read back the same" (changes: List<Edit>) {
     expect (back.title, back.max_length) == (design.title, design.max_length)
     expect (back.has_travels, back.trim_over) == (design.has_travels, design.trim_over)
     expect back.clips.map(it => facts_of(back, it)) == design.clips.map(it => facts_of(design, it))
+    expect back.clips.map(it => it.keeps_direction) == design.clips.map(it => it.keeps_direction)
     expect saved_text(back) == saved_text(design)
   }
 }

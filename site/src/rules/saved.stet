@@ -20,6 +20,7 @@ pub data SavedClip {
   end: u32,
   count: u32,
   is_reversed: Bool,
+  keeps_direction: Bool = false,
 } where start < end <= count <= 100_000_000
 
 pub data Saved {
@@ -100,6 +101,7 @@ pub fn Saved.of(design: Design) -> Saved {
       end,
       count,
       is_reversed: clip.is_reversed,
+      keeps_direction: clip.keeps_direction,
     })
   }
 
@@ -145,6 +147,7 @@ pub fn Saved.design(self) -> Design? {
       start,
       end,
       is_reversed: saved.is_reversed,
+      keeps_direction: saved.keeps_direction,
     })
   }
 

@@ -55,6 +55,7 @@ test "a speck in a file from before needle points were saved is sewn at the shor
   expect design.max_length == 40 and design.clips[0].size() == 3
   expect design.clips[0].shape.kept_points is not none
   expect design.trim_over is none and not design.has_travels
+  expect not design.clips[0].keeps_direction
 }
 
 test "needle points that are far apart in a file still give stitches that fit" {

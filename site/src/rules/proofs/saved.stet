@@ -2,6 +2,7 @@ part of saved
 
 spec fn SavedClip.describes(self, clip: Clip) -> Bool {
   (@name == clip.name and @thread == clip.thread and @is_reversed == clip.is_reversed)
+    and @keeps_direction == clip.keeps_direction
     and (@start == clip.start and @end == clip.end and @count == clip.shape.stitches.size)
 }
 
