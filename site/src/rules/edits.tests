@@ -7,6 +7,7 @@ import ./jump { TrimLength }
 import ./regroup { regroup }
 import ./saved { read_saved, saved_text }
 import ./shape { Shape }
+import ./shorten { shorten }
 import ./stitch { MaxLength, Stitch, point }
 import ./thread { Thread }
 import ./vector { Vector }
@@ -56,6 +57,7 @@ pub type Edit =
   | set_travels(Bool)
   | set_trim(TrimLength?)
   | regroup
+  | shorten
   | save_and_open
 
 fn first_design() -> Design {
@@ -92,6 +94,7 @@ fn apply(edit design: Design, change: Edit) {
     :set_travels(has_travels) => design.has_travels = has_travels
     :set_trim(trim_over) => design.trim_over = trim_over
     :regroup => if regroup(design) is some(proposal) { design = proposal.design }
+    :shorten => if shorten(design) is some(proposal) { design = proposal.design }
     :save_and_open => design = read_back(design)
     _ if count == 0 => {}
     :remove(pick) => design.remove(pick % count)

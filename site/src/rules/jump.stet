@@ -1,6 +1,7 @@
 // Between two clips of one thread, the needle jumps and leaves a loose thread behind. It has to be
 // snipped by hand, unless later stitches cover it.
 import ./overlap { touch }
+import ./sight { Layers }
 import ./stitch { Stitch }
 import ./vector { Vector }
 
@@ -33,20 +34,35 @@ pub fn Jump.new(
   stitches: [Stitch],
   is_travel: [Bool],
 ) -> Jump {
-  count = (line.length() / piece_length).ceil().to_int_clamped(1)
-  middles = List.filled_by(count, i => along(line, (F64(i) + 0.5) / F64(count)))
-  var covered_after: List<Int?> = List.filled(count, none)
+  middles = middles_of(line)
+  var covered_after: List<Int?> = List.filled(middles.size, none)
   for at in after..stitches.size {
     if not touch(line, stitches[at]) or is_travel[at] { continue }
-    (from, to) = (Vector.of(stitches[at].from), Vector.of(stitches[at].to))
     for i, middle in middles {
-      if covered_after[i] is none and middle.distance_to_line(from, to) <= cover_reach {
+      if covered_after[i] is none and covers(stitches[at], middle) {
         covered_after[i] = at + 1
       }
     }
   }
 
   Jump { clip, after, line, covered_after }
+}
+
+// Whether the strands from `next` on would hide a jump. It's quicker than making a Jump, if there are
+// many to ask about.
+pub fn would_be_hidden(line: Stitch, layers: Layers, next: Int) -> Bool {
+  middles_of(line).all(middle => {
+    layers.near(middle.point()).any(at => at >= next and covers(layers.strands[at].stitch, middle))
+  })
+}
+
+fn middles_of(line: Stitch) -> List<Vector> {
+  count = (line.length() / piece_length).ceil().to_int_clamped(1)
+  List.filled_by(count, i => along(line, (F64(i) + 0.5) / F64(count)))
+}
+
+fn covers(stitch: Stitch, spot: Vector) -> Bool {
+  spot.distance_to_line(Vector.of(stitch.from), Vector.of(stitch.to)) <= cover_reach
 }
 
 fn along(line: Stitch, share: F64) -> Vector {

@@ -10,7 +10,7 @@ import ./tour { with_short_jumps }
 pub data Proposal { design: Design, order: List<Int> }
 
 // No two clips whose shapes overlap have changed places.
-spec fn keeps_layers(clips: [Clip], order: [Int]) -> Bool {
+pub spec fn keeps_layers(clips: [Clip], order: [Int]) -> Bool {
   every later in 0..order.size {
     every earlier in 0..later {
       if 0 <= order[later] < order[earlier] < clips.size {
@@ -42,7 +42,7 @@ pub fn regroup(design: Design) -> Proposal? {
   Proposal { design: regrouped, order }
 }
 
-fn jobs_for(design: Design) -> List<Job> {
+pub fn jobs_for(design: Design) -> List<Job> {
   spec clips = design.clips
   claim result.size == clips.size
   claim every upper in 0..clips.size {
@@ -82,7 +82,7 @@ fn Overlaps.among(shapes: [Frozen<Shape>]) -> Overlaps {
 fn Overlaps.has(self, a: Int, b: Int) -> Bool { a == b or @rows[max(a, b)][min(a, b)] }
 
 // Whether the order has each job once, and none before a job that's beneath it.
-fn is_allowed(order: [Int], jobs: [Job]) -> Bool {
+pub fn is_allowed(order: [Int], jobs: [Job]) -> Bool {
   claim if result { is_permutation(order, range_list(0, jobs.size)) }
   claim if result {
     every at in order { 0 <= at < jobs.size }

@@ -103,5 +103,15 @@ pub fn Sewing.jumps(self) -> List<Jump> {
 pub fn Slot.is_loose(self) -> Bool { @join is some(:jump(jump)) and not jump.is_hidden() }
 pub fn Slot.is_trimmed(self) -> Bool { @join is some(:trim(_)) }
 
+// The length of its jump or its trim.
+pub fn Slot.jump_length(self) -> F64 {
+  match @join {
+    some(:jump(jump)) => jump.line.length()
+    some(:trim(line)) => line.length()
+    some(:travel(_)) | none => 0.0
+  }
+}
+
+pub fn Sewing.jump_length(self) -> F64 { @slots.sum(slot => slot.jump_length()) }
 pub fn Sewing.loose_jumps(self) -> Int { @slots.count(slot => slot.is_loose()) }
 pub fn Sewing.trims(self) -> Int { @slots.count(slot => slot.is_trimmed()) }

@@ -1,0 +1,111 @@
+// Proposes an order with fewer or shorter jumps, by reversing clips and by reordering them within
+// each run of one thread.
+import ./design { Design }
+import ./polish { Run, least_gain }
+import ./prices { Pricer, price_of }
+import ./regroup { Proposal, is_allowed, jobs_for }
+import ./search { Job }
+import ./sewing { Sewing }
+import ./tour { with_short_jumps }
+
+// The position that a clip has now, and whether it's to be sewn the other way.
+data Pick { at: Int, is_turned: Bool }
+
+// It's none if nothing better was found.
+pub fn shorten(design: Design) -> Proposal? {
+  (jobs, sewing) = (jobs_for(design), Sewing.of(design))
+  picks = best_picks(design, sewing, jobs)
+  proposal = arranged(design, picks, jobs)
+  if is_better(Sewing.of(proposal.design), sewing) { proposal } else { none }
+}
+
+fn is_better(new: Sewing, before: Sewing) -> Bool {
+  (chores, chores_before) = (new.loose_jumps() + new.trims(), before.loose_jumps() + before.trims())
+  chores < chores_before
+    or (chores == chores_before and new.jump_length() < before.jump_length() - least_gain)
+}
+
+fn arranged(design: Design, picks: [Pick], jobs: [Job]) -> Proposal {
+  order = picks.map(pick => pick.at)
+  if not is_allowed(order, jobs) { panic("the search found an order that isn't allowed") }
+  var changed = design.in_order(order)
+  for at, pick in picks {
+    clip = design.clips[pick.at]
+    if clip.thread != design.clips[at].thread or (pick.is_turned and clip.keeps_direction) {
+      panic("the search moved or reversed a clip that it may not")
+    }
+
+    if pick.is_turned { changed.reverse(at) }
+  }
+
+  Proposal { design: changed, order }
+}
+
+// The positions `first..end` of a run of one thread.
+fn runs_of(design: Design) -> List<(Int, Int)> {
+  var runs = List<(Int, Int)>(), first = 0
+  for run in design.clips.chunks_by(clip => clip.thread) {
+    runs.push((first, first + run.size))
+    first += run.size
+  }
+
+  runs
+}
+
+// Prices can mislead, since moving a clip may bare a jump that it hid. So each plan is sewn, and
+// each run takes whichever does best there. What's done in one run can't bare a jump in another.
+fn best_picks(design: Design, sewing: Sewing, jobs: [Job]) -> List<Pick> {
+  var best = List.filled_by(design.clips.size, at => Pick { at, is_turned: false })
+  var prices = sewing.slots.map(price_of)
+  for plan in plans_for(design, sewing, jobs) {
+    if plan == best { continue }
+    tried = Sewing.of(arranged(design, plan, jobs).design).slots.map(price_of)
+    for (first, end) in runs_of(design) {
+      if tried[first..end].sum() >= prices[first..end].sum() - least_gain { continue }
+      for at in first..end { (best[at], prices[at]) = (plan[at], tried[at]) }
+    }
+  }
+
+  best
+}
+
+// One plan only reverses clips. The other polishes the present order and a fresh one, and takes
+// the cheaper.
+fn plans_for(design: Design, sewing: Sewing, jobs: [Job]) -> [List<Pick>; 2] {
+  pricer = Pricer(design)
+  fresh = with_short_jumps(List.filled_by(jobs.size, at => at), jobs)
+  var turned = List<Pick>(), reordered = List<Pick>()
+  for (first, end) in runs_of(design) {
+    other = fresh[first..end].map(at => at - first)
+    run = Run {
+      prices: pricer.prices(first, sewing.slots[first..end], other),
+      overlaps: overlaps_among(jobs, first, end),
+      keeps_direction: design.clips[first..end].map(clip => clip.keeps_direction),
+    }
+
+    present = List.filled_by(end - first, clip => 2 * clip)
+    (kept, afresh) = (run.polished(present), run.polished(other.map(clip => 2 * clip)))
+    turned.append(picks_for(run.turned(present), first))
+    reordered.append(
+      picks_for(if run.price(afresh) < run.price(kept) - least_gain { afresh } else { kept }, first)
+    )
+  }
+
+  [turned, reordered]
+}
+
+fn picks_for(tour: [Int], first: Int) -> List<Pick> {
+  tour.map(end => Pick { at: first + end / 2, is_turned: end % 2 == 1 })
+}
+
+fn overlaps_among(jobs: [Job], first: Int, end: Int) -> List<List<Bool>> {
+  var overlaps = List.filled(end - first, List.filled(end - first, false))
+  for upper in first..end {
+    for lower in jobs[upper].beneath.filter(it => it >= first) {
+      overlaps[upper - first][lower - first] = true
+      overlaps[lower - first][upper - first] = true
+    }
+  }
+
+  overlaps
+}
