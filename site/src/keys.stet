@@ -71,7 +71,7 @@ fn run(action: Action) {
     :split => selection.split()
     :reverse => selection.reverse()
     :remove => if pen.nodes.is_empty() { selection.remove() } else { pen.remove_last_node() }
-    :regroup => studio.preview_proposal()
+    :regroup => studio.preview_regrouped()
     :take_up(tool) => pen.take_up(tool)
     :finish => pen.finish()
     :cancel => cancel()

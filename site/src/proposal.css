@@ -40,3 +40,8 @@ dd {
 .row > button {
   flex: 1;
 }
+
+/* It stays in the page while it's empty, so that a screen reader hears it fill. */
+[role="status"]:empty {
+  position: absolute;
+}

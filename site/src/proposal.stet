@@ -1,5 +1,6 @@
 // What the order costs a customer, and the offer of a better one.
 import icons { Icon }
+import ./controls { length_text }
 import ./rules/clip { thread_changes }
 import ./rules/sewing { Sewing }
 import ./studio
@@ -21,7 +22,11 @@ pub view ProposalCard() {
         <Figure label="Trims" now={studio.sewing.trims()} before={@own?.trims()}/>
       }
     </dl>
-    if studio.is_previewing {
+    if @own is some(own) {
+      <p class="note lengths">
+        if studio.design.trim_over is none { "Jumps" } else { "Jumps and trims" }
+        " in all: {length_text(own.jump_length())} → {length_text(studio.sewing.jump_length())}"
+      </p>
       <p class="note">
         "The same shapes lie on top. Sew it to check, or edit it to make it yours."
       </p>
@@ -31,19 +36,29 @@ pub view ProposalCard() {
         </button>
         <button on.click={studio.dismiss_proposal()}>"Keep mine"</button>
       </div>
-    } else if studio.proposal is some(proposal) {
-      <button class="primary" on.click={studio.preview_proposal()}>
-        <Icon name={icons.wand_sparkles}/>
-        "Regroup to {thread_changes(proposal.design.clips).with_noun("change")}"
-      </button>
-    } else if @changes >= max(@threads, 1) {
-      <p class="note muted">
-        "No order with fewer changes was found that keeps the same shapes on top."
-      </p>
     } else if @threads > 0 {
-      <p class="note muted">"Each thread goes on the machine just once."</p>
+      <Offers changes={@changes} threads={@threads}/>
     }
   </div>
+}
+
+view Offers(changes: Int, threads: Int) {
+  if studio.proposal is some(proposal) {
+    <button class="primary" on.click={studio.preview_regrouped()}>
+      <Icon name={icons.wand_sparkles}/>
+      "Regroup to {thread_changes(proposal.design.clips).with_noun("change")}"
+    </button>
+  } else if changes >= threads {
+    <p class="note muted">
+      "No order with fewer changes was found that keeps the same shapes on top."
+    </p>
+  } else {
+    <p class="note muted">"Each thread goes on the machine just once."</p>
+  }
+  <button on.click={studio.preview_shortened()}><Icon name={icons.route}/>"Shorten jumps"</button>
+  <p class="note muted" role="status">
+    if studio.is_shortest_found { "Found nothing better for the jumps." }
+  </p>
 }
 
 view Figure(label: Str, now: Int, before: Int?) {

@@ -1,6 +1,7 @@
-import test_tabs
+import test_tabs { css }
 import ./fixtures { figures, open_with, order, three_lines }
 import ./rules/design { lines, straight }
+import ./rules/shorten { back_and_forth }
 
 with test_tabs
 
@@ -40,4 +41,44 @@ test "nothing is offered when a shape lies between two of one thread" {
   across = straight((0, 0), (90, 0))
   tab = open_with(lines([(:gold, across), (:navy, across), (:gold, across)]))
   expect tab.is_visible("No order with fewer changes was found that keeps the same shapes on top.")
+}
+
+const nothing_better = "Found nothing better for the jumps."
+
+test "shorter jumps are previewed with their length, and then nothing better is found" {
+  tab = open_with(back_and_forth())
+  tab.click("Shorten jumps")
+  expect figures(tab) == ["0 → 0", "2 → 2"] and order(tab) == ["Line", "Line 3", "Line 2"]
+  expect tab.texts(css(".lengths")) == ["Jumps in all: 45.0 mm → 10.0 mm"]
+  tab.click("Use this order")
+  expect not tab.is_visible(nothing_better)
+  tab.click("Shorten jumps")
+  expect tab.is_visible(nothing_better) and not tab.is_visible("Use this order")
+  tab.click("Undo")
+  expect order(tab) == ["Line", "Line 2", "Line 3"] and tab.is_disabled("Undo")
+  expect not tab.is_visible(nothing_better)
+}
+
+test "shortening goes by the ticks and the trims" {
+  tab = open_with(back_and_forth())
+  for name in ["Line", "Line 2", "Line 3"] {
+    tab.click(name)
+    tab.click("Keep direction")
+  }
+
+  tab.type("Trim jumps longer than", "5")
+  tab.click("Shorten jumps")
+  expect figures(tab) == ["0 → 0", "0 → 1", "2 → 1"] and order(tab) == ["Line", "Line 3", "Line 2"]
+  expect tab.texts(css(".lengths")) == ["Jumps and trims in all: 45.0 mm → 20.0 mm"]
+}
+
+test "shorter jumps that aren't used change nothing, and an edit to them keeps them" {
+  tab = open_with(back_and_forth())
+  tab.click("Shorten jumps")
+  tab.click(each("Keep mine", "Undo"))
+  expect order(tab) == ["Line", "Line 2", "Line 3"] and tab.is_disabled("Undo")
+  tab.click("Shorten jumps")
+  tab.click("Travel between clips")
+  tab.reload()
+  expect order(tab) == ["Line", "Line 3", "Line 2"]
 }

@@ -7,6 +7,7 @@ import ./rules/regroup { regroup }
 import ./rules/samples
 import ./rules/saved { Saved, read_saved }
 import ./rules/sewing { Sewing }
+import ./rules/shorten { shorten }
 import ./rules/stitch { MaxLength }
 import ./selection
 
@@ -21,8 +22,14 @@ live kept = storage.slot(
 
 // The design in the designer's own order.
 pub var own = kept_design()
-pub var is_previewing = false
 var history = undo.History<Design>.new(200)
+
+// A proposal that's being tried out.
+var preview: Design? = none
+pub live is_previewing = @preview is not none
+
+// Shorten jumps has been tried on the design as it stands, and found nothing better.
+pub var is_shortest_found = false
 
 // The design before the latest run of new maximums, and after it.
 var restitching: (Design, Design)? = none
@@ -30,11 +37,7 @@ var restitching: (Design, Design)? = none
 pub live proposal = regroup(@own)
 
 // What the page shows, which is the proposal while that's being previewed.
-pub live design = if @is_previewing and @proposal is some(proposal) {
-  proposal.design
-} else {
-  @own
-}
+pub live design = @preview else @own
 
 pub live sewing = Sewing.of(@design)
 
@@ -58,8 +61,22 @@ pub fn set_max_length(max_length: MaxLength) {
   @restitching = (first, changed)
 }
 
-pub fn preview_proposal() { @is_previewing = @proposal is not none }
-pub fn dismiss_proposal() { @is_previewing = false }
+pub fn preview_regrouped() {
+  if @proposal is some(proposal) { @preview = proposal.design }
+}
+
+// This takes too long to be done after every edit, as regrouping is.
+pub fn preview_shortened() {
+  @preview = shorten(@own)?.design
+  @is_shortest_found = @preview is none
+}
+
+pub fn dismiss_proposal() { @preview = none }
+
+fn forget_proposals() {
+  @preview = none
+  @is_shortest_found = false
+}
 
 pub fn accept_proposal() {
   if @is_previewing { adopt(@design) }
@@ -80,7 +97,7 @@ fn adopt(take next: Design) {
 }
 
 fn keep() {
-  @is_previewing = false
+  forget_proposals()
   @kept.set(Saved.of(@own))
 }
 
@@ -112,6 +129,6 @@ fn take_kept() {
   selection.drop_name()
   selection.clear()
   @own = kept_design()
-  @is_previewing = false
+  forget_proposals()
   @history.clear()
 }

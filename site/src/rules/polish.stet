@@ -10,7 +10,7 @@ const most_rounds = 20
 pub const least_gain = 0.001
 
 // A long run only has short stretches moved, so that it stays quick.
-fn longest_moved(clips: Int) -> Int { max(1500 / clips, 3) }
+fn longest_moved(clips: Int) -> Int { max(900 / clips, 3) }
 
 pub data Run {
   // The price of going from each end to each other.
@@ -49,6 +49,18 @@ pub fn Run.turned(self, tour: [Int]) -> List<Int> {
 
   (price, turned) = best.min_by(it => it.0) else panic("there's always a tour")
   if price < @price(tour) - least_gain { turned } else { tour.list() }
+}
+
+// Of two tours that cost the same, it's the one that reverses fewer clips.
+pub fn Run.cheaper(self, a: [Int], b: [Int]) -> List<Int> {
+  gain = @price(a) - @price(b)
+  takes_b = if gain.abs() > least_gain {
+    gain > 0.0
+  } else {
+    b.sum(it => it % 2) < a.sum(it => it % 2)
+  }
+
+  if takes_b { b.list() } else { a.list() }
 }
 
 pub fn Run.polished(self, start: [Int]) -> List<Int> {

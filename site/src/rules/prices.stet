@@ -13,7 +13,7 @@ const chore = 1e7
 // About this many pairs of clips are looked at closely, nearest first, and their searches for
 // travels share this much effort. Any other jump is taken to be loose.
 const pairs_examined = 2000
-const shared_effort = 30_000_000
+const shared_effort = 15_000_000
 
 // The price of the way that a clip is really reached.
 pub fn price_of(slot: Slot) -> F64 {

@@ -86,9 +86,7 @@ fn plans_for(design: Design, sewing: Sewing, jobs: [Job]) -> [List<Pick>; 2] {
     present = List.filled_by(end - first, clip => 2 * clip)
     (kept, afresh) = (run.polished(present), run.polished(other.map(clip => 2 * clip)))
     turned.append(picks_for(run.turned(present), first))
-    reordered.append(
-      picks_for(if run.price(afresh) < run.price(kept) - least_gain { afresh } else { kept }, first)
-    )
+    reordered.append(picks_for(run.cheaper(kept, afresh), first))
   }
 
   [turned, reordered]

@@ -24,6 +24,7 @@ fn shortened(design: Design) -> Design { shorten(design)?.design else panic("it 
 test "clips are reordered and reversed until nothing better is found" {
   expect jumps_of(back_and_forth()) == [300.0, 150.0]
   expect jumps_of(shortened(back_and_forth())) == [50.0, 50.0]
+  expect shortened(back_and_forth()).clips.map(it => it.is_reversed) == [false, false, true]
   expect shorten(shortened(back_and_forth())) is none and shorten(Design()) is none
 }
 
