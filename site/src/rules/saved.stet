@@ -138,7 +138,7 @@ pub fn Saved.design(self) -> Design? {
     }
 
     shape = try shapes.get(saved.shape)
-    (start, end) = saved.rescaled(shape.stitches.size)
+    (start, end) = @rescaled(saved, shape.stitches.size)
     clips.push(Clip {
       id: at + 1,
       name: saved.name,
@@ -186,12 +186,31 @@ fn Saved.shape(self, at: Int) -> Shape? {
   Shape.of(at + 1, @drawings[at], 10)?.restitched(@max_length)
 }
 
-// Its start and end in a shape of this size. Another version may stitch a drawing differently.
-fn SavedClip.rescaled(self, size: Int) -> (Int, Int) {
-  claim if size == @count { result.0 == @start and result.1 == @end }
+// A clip's start and end in a shape of this size. Another version may stitch a drawing differently,
+// and then close cuts make room for each other if they can, so that no clip is lost.
+fn Saved.rescaled(self, clip: SavedClip, size: Int) -> (Int, Int) {
+  claim if size == clip.count { result.0 == clip.start and result.1 == clip.end }
 
-  start = min(same_share(@start, @count, size), size - 1)
-  (start, max(same_share(@end, @count, size), start + 1))
+  if size == clip.count { return (clip.start, clip.end) }
+  var cuts: List<Int> = [0, clip.count]
+  for other in @clips {
+    if other.shape == clip.shape and other.count == clip.count {
+      cuts.extend([other.start, other.end])
+    }
+  }
+
+  cuts.sort()
+  cuts.dedup()
+  var moved = cuts.map(cut => same_share(cut, clip.count, size))
+  pieces = cuts.size - 1
+  if pieces <= size {
+    for i in 1..pieces {
+      moved[i] = moved[i].clamp(moved[i - 1] + 1, size - (pieces - i))
+    }
+  }
+
+  start = min(moved[cuts.partition_point(cut => cut < clip.start)], size - 1)
+  (start, max(moved[cuts.partition_point(cut => cut < clip.end)], start + 1))
 }
 
 // Where stitch `at` out of `before` falls, when there are `after` of them.

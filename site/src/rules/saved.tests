@@ -1,4 +1,5 @@
 import ./design { lines, speck, straight }
+import ./drawing { corners }
 import ./samples
 
 pub fn saved_text(design: Design) -> Text { json.encode(Saved.of(design)) }
@@ -99,4 +100,17 @@ test "a file opens however its clips overlap, and sews each of their stitches on
   expect opened_with(cuts.filter(it => it.0 < it.1).map(it => (u32(it.0), u32(it.1))), 8)
       .stitches().size
     <= 4
+}
+
+// This square had 776 stitches before its first corner was rounded.
+test "a closed satin in an older file keeps all of its clips, however close their cuts" {
+  nodes = corners([(-100, -100), (100, -100), (100, 100), (-100, 100)])
+  var saved = Saved.of(lines([(:gold, Drawing { nodes, is_closed: true, style: :satin(40) })]))
+  whole = saved.clips.remove(0)
+  cuts: List<u32> = [0] + List.filled_by(120, i => u32(i + 1)) + [776]
+  saved.clips =
+    List.filled_by(121, i => SavedClip { ..whole, start: cuts[i], end: cuts[i + 1], count: 776 })
+  design = saved.design() else panic("it's read")
+  expect design.clips.size == 121 and design.stitches() == design.clips[0].shape.stitches
+  expect design.stitches().size == 768
 }

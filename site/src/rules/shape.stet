@@ -82,17 +82,25 @@ fn needle_route(drawing: Drawing, step: F64) -> List<Vector> {
   match drawing.style {
     :running =>
       drawing.stretches().flat_map(stretch => spaced_evenly(stretch, min(step, running_step)))
-    :satin(width) => satin_route(drawing.line(), width)
+    :satin(width) =>
+      satin_route(drawing.line(), width, drawing.is_loop() and drawing.nodes[0].is_corner)
     :fill(angle) => if drawing.is_loop() { fill_route(drawing.line(), angle, step) } else { [] }
   }
 }
 
 // Zigzags across the line. Its direction is taken over a distance, so that it fans round corners.
-fn satin_route(line: [Vector], width: SatinWidth) -> List<Vector> {
+// If it ends at the corner where it began, that distance reaches round from each end to the other.
+fn satin_route(line: [Vector], width: SatinWidth, closes_at_corner: Bool) -> List<Vector> {
   middle = spaced_evenly(line, satin_step)
+  last = middle.size - 1
   reach = width / 4
   List.filled_by(middle.size, i => {
-    heading = middle[min(i + reach, middle.size - 1)] - middle[max(i - reach, 0)]
+    heading = if closes_at_corner and last > 2 * reach {
+      middle[(i + reach) % last] - middle[(i - reach).floor_mod(last)]
+    } else {
+      middle[min(i + reach, last)] - middle[max(i - reach, 0)]
+    }
+
     side = if i % 2 == 0 { 90.0 } else { -90.0 }
     middle[i] + heading.unit().turned(side) * (F64(width) / 2.0)
   })

@@ -60,3 +60,16 @@ test "any shape is one unbroken thread of stitches that fit" (
   expect shape.stitches.all(stitch => 0.0 < stitch.length() <= F64(max_length))
   for i in 1..shape.stitches.size { expect shape.stitches[i - 1].to == shape.stitches[i].from }
 }
+
+test "a closed satin square is as round at its first corner as at the others" (width: SatinWidth) {
+  nodes = corners([(-100, -100), (100, -100), (100, 100), (-100, 100)])
+  stitches = stitches_for(Drawing { nodes, is_closed: true, style: :satin(width) }, 120, none)
+
+  // The cloth shows as much along its diagonal, out to the satin's edge.
+  for out in 100..=100 + width / 3 {
+    first = distance_to(stitches, -out, -out)
+    for (x, y) in [(out, -out), (out, out), (-out, out)] {
+      expect distance_to(stitches, x, y).is_near(first, 0.5)
+    }
+  }
+}
