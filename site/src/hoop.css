@@ -26,3 +26,7 @@
 .stage {
   container-type: size;
 }
+
+.edge-warning {
+  margin: 0 1rem 0.8rem;
+}

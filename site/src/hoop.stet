@@ -5,6 +5,7 @@ import ./crosshair { Crosshair }
 import ./marks
 import ./playback
 import ./rules/vector { Vector }
+import ./selection
 import ./studio
 import ./surface { Surface }
 
@@ -32,4 +33,20 @@ pub view Hoop() {
       <Crosshair zoom={@zoom.scale} on.aim={center_on(value)}/>
     </div>
   </Zoomable>
+}
+
+// It stays for as long as it's true, however the shapes came to be there.
+pub view EdgeWarning() {
+  live clips = studio.design.flattened()
+
+  if not @clips.is_empty() {
+    <p class="alert warning note edge-warning" role="alert">
+      {edge_warning(selection.names_of(@clips), @clips.size)}
+    </p>
+  }
+}
+
+pub fn edge_warning(names: Str, count: Int) -> Text {
+  (passes, is_verb) = if count == 1 { ("passes", "is") } else { ("pass", "are") }
+  "{names} {passes} the hoop's edge, and {is_verb} flattened there."
 }

@@ -1,7 +1,9 @@
 // The tool in hand, and the shape that's being drawn with it.
 import widgets/toasts
+import ./hoop { edge_warning }
 import ./playback
 import ./rules/drawing { Drawing, Node, Style, oval }
+import ./rules/stitch { Point }
 import ./rules/thread { Thread }
 import ./rules/vector { Vector }
 import ./selection
@@ -25,6 +27,9 @@ pub var tool = Tool.select
 pub var thread = Thread.berry
 pub var is_curved = true
 pub var nodes = List<Node>()
+
+// The nodes that were put down past the hoop's edge, and pulled in to it.
+var pulled_in = List<Point>()
 var pointer: Vector? = none
 var press: Press? = none
 var last_ending: (Vector, Moment)? = none
@@ -53,7 +58,9 @@ pub fn take_up(next: Tool) {
 }
 
 // `reach` is how near the pointer has to be to a node to be on it.
-pub fn press_at(at: Vector, reach: F64, is_shifted: Bool) {
+pub fn press_at(spot: Vector, reach: F64, is_shifted: Bool) {
+  at = spot.in_hoop()
+
   // The second half of a double click shouldn't begin another shape, or be told off again.
   if @last_ending.take() is some((place, time)) and Clock.now() - time < 500ms {
     if (at - place).length() <= reach { return }
@@ -66,10 +73,11 @@ pub fn press_at(at: Vector, reach: F64, is_shifted: Bool) {
   }
 
   @press = Press { from: at, began_draft: @nodes.is_empty() }
-  if @tool is not :oval { @nodes.push(node_at(at, is_shifted)) }
+  if @tool is not :oval { put_down(node_at(at, is_shifted), spot) }
 }
 
-pub fn move_to(at: Vector, reach: F64) {
+pub fn move_to(spot: Vector, reach: F64) {
+  at = spot.in_hoop()
   @pointer = at
   held = @press else return
   if @tool is :oval {
@@ -80,11 +88,12 @@ pub fn move_to(at: Vector, reach: F64) {
       oval(held.from + radius, radius.x.abs(), radius.y.abs())
     }
   } else if not is_near(at, @nodes.last(), reach * freehand_step) {
-    @nodes.push(Node { at: at.point() })
+    put_down(Node { at: at.point() }, spot)
   }
 }
 
-pub fn release_at(at: Vector, reach: F64) {
+pub fn release_at(spot: Vector, reach: F64) {
+  at = spot.in_hoop()
   held = @press.take() else return
   if not held.began_draft or @nodes.size < 2 { return }
   if @tool is :oval { return finish(is_closed: true) }
@@ -92,10 +101,15 @@ pub fn release_at(at: Vector, reach: F64) {
   is_closed = @nodes.size > 3 and is_near(at, @nodes.first(), reach * freehand_step)
   if is_closed and is_near(at, @nodes.last(), reach) { @nodes.pop() }
   if not is_closed and not is_near(at, @nodes.last(), reach / 2.0) {
-    @nodes.push(Node { at: at.point() })
+    put_down(Node { at: at.point() }, spot)
   }
 
   finish(is_closed)
+}
+
+fn put_down(node: Node, spot: Vector) {
+  @nodes.push(node)
+  if spot.is_past_edge() { @pulled_in.push(node.at) }
 }
 
 // The browser has taken the pointer away, in the middle of a press.
@@ -111,6 +125,7 @@ pub fn remove_last_node() {
 
 pub fn cancel() {
   @nodes.clear()
+  @pulled_in.clear()
   @press = none
 }
 
@@ -127,10 +142,14 @@ pub fn finish(is_closed: Bool = false) {
   }
 
   (drawing, name, color) = (drawing_of(@nodes, is_closed), "{@tool.label} 1", @thread)
+  was_pulled_in = @nodes.any(node => @pulled_in.has(node.at))
   cancel()
   studio.change(design => {
     if design.add(name, color, drawing) is none {
       toasts.show("That's too thin to hold a stitch.", kind: :warning)
+    } else if was_pulled_in and design.clips.last() is some(clip) and not clip.shape.is_flattened {
+      // Its drawing now fits the hoop, so there's no lasting warning to tell her.
+      toasts.show(edge_warning(clip.name, 1), kind: :warning)
     }
   })
 

@@ -23,16 +23,16 @@ fn reach_of(event: PointerEvent) -> F64 {
 // These hand a press to the tool in hand. This one returns whether the tool took it.
 pub fn press_at(at: Vector, reach: F64, is_shifted: Bool, holds_any: Bool) -> Bool {
   if pen.tool is :select { return grip.press_at(at, reach, holds_any) }
-  pen.press_at(at.in_hoop(), reach, is_shifted)
+  pen.press_at(at, reach, is_shifted)
   true
 }
 
 pub fn move_to(at: Vector, reach: F64) {
-  if pen.tool is :select { grip.move_to(at, reach) } else { pen.move_to(at.in_hoop(), reach) }
+  if pen.tool is :select { grip.move_to(at, reach) } else { pen.move_to(at, reach) }
 }
 
 pub fn release_at(at: Vector, reach: F64) {
-  pen.release_at(at.in_hoop(), reach)
+  pen.release_at(at, reach)
   grip.release()
 }
 

@@ -132,6 +132,16 @@ pub fn Design.overlapping(self, at: Int) -> List<Int> {
     .filter(other => other != at and does_overlap[places[other]])
 }
 
+// The first clip of each shape that passes the hoop's edge.
+pub fn Design.flattened(self) -> List<Clip> {
+  var clips = List<Clip>()
+  for clip in @clips {
+    if clip.shape.is_flattened and not clips.any(it => it.shape.id == clip.shape.id) { clips.push(clip) }
+  }
+
+  clips
+}
+
 pub fn Design.position_of(self, id: Int) -> Int? { @clips.find_where(clip => clip.id == id) }
 
 // A shape keeps its id after the clip that it began with has gone.

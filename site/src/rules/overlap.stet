@@ -15,6 +15,10 @@ pub fn Bounds.has(self, point: Point) -> Bool {
   @left <= point.x <= @right and @top <= point.y <= @bottom
 }
 
+pub fn Bounds.reaches_edge(self) -> Bool {
+  max(-@left, @right) >= half_width or max(-@top, @bottom) >= half_height
+}
+
 pub fn bounds_of(stitches: [Stitch]) -> Bounds {
   claim every stitch in stitches { result.has(stitch.from) and result.has(stitch.to) }
 

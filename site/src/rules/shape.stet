@@ -19,6 +19,8 @@ pub type Shape {
   pub readonly kept_points: List<Point>?,
   pub readonly stitches: List<Stitch>,
   pub readonly bounds: Bounds,
+  // It passes the hoop's edge, and is sewn along the edge there.
+  pub readonly is_flattened: Bool,
 }
   claim @stitches.size > 0 and is_one_thread(@stitches)
   // So its stitches can be worked out again from what's saved.
@@ -43,7 +45,10 @@ pub fn Shape.of(
 
   stitches = stitches_for(drawing, max_length, kept_points)
   if stitches.is_empty() { return none }
-  Shape { id, drawing, max_length, kept_points, bounds: bounds_of(stitches), stitches }
+  bounds = bounds_of(stitches)
+  is_flattened =
+    bounds.reaches_edge() and needle_route(drawing, max_length).any(at => at.is_past_edge())
+  Shape { id, drawing, max_length, kept_points, stitches, bounds, is_flattened }
 }
 
 // It keeps the needle points that it has if it would be left with fewer than `least` stitches, as a
@@ -75,10 +80,11 @@ pub fn stitches_for(
 }
 
 fn points_for(drawing: Drawing, max_length: MaxLength) -> List<Point> {
-  needle_route(drawing, F64(max_length) - rounding_room).map(at => at.point())
+  needle_route(drawing, max_length).map(at => at.point())
 }
 
-fn needle_route(drawing: Drawing, step: F64) -> List<Vector> {
+fn needle_route(drawing: Drawing, max_length: MaxLength) -> List<Vector> {
+  step = F64(max_length) - rounding_room
   match drawing.style {
     :running =>
       drawing.stretches().flat_map(stretch => spaced_evenly(stretch, min(step, running_step)))

@@ -1,4 +1,4 @@
-import ./drawing { Angle, Style, corners }
+import ./drawing { Angle, Node, Style, corners }
 import ./stitch { Across, Down, point }
 
 fn stitches_of(places: [(Across, Down)], style: Style, max_length: MaxLength = 40) -> List<Stitch> {
@@ -72,4 +72,22 @@ test "a closed satin square is as round at its first corner as at the others" (w
       expect distance_to(stitches, x, y).is_near(first, 0.5)
     }
   }
+}
+
+test "a shape is flattened if its stitches would pass the hoop's edge, and not if they only reach it" {
+  (y, style, is_flattened) = each<(Down, Style, Bool)>(
+    (490, :satin(20), false),
+    (491, :satin(20), true),
+    (-491, :satin(20), true),
+    (500, :running, false),
+    (500, :fill(30), false),
+  )
+  nodes = corners([(0, y), (100, y), (50, y / 2)])
+  expect Shape.of(1, Drawing { nodes, is_closed: false, style }, 40)?.is_flattened == is_flattened
+}
+
+test "a curve that swings past the hoop's edge is flattened, though its nodes are inside" {
+  nodes = [point(400, -300), point(695, -200), point(695, 200)].map(at => Node { at })
+  drawing = Drawing { nodes, is_closed: true, style: each<Style>(:running, :fill(0)) }
+  expect Shape.of(1, drawing, 40)?.is_flattened == true
 }

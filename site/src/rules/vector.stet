@@ -16,6 +16,11 @@ pub fn Vector.point(self) -> Point {
 
 pub fn Vector.in_hoop(self) -> Vector { Vector.of(@point()) }
 
+// Whether its needle point has to be pulled in to the hoop's edge.
+pub fn Vector.is_past_edge(self) -> Bool {
+  @x.round().abs() > F64(half_width) or @y.round().abs() > F64(half_height)
+}
+
 pub fn Vector.length(self) -> F64 { (@x * @x + @y * @y).sqrt() }
 
 pub fn Vector.unit(self) -> Vector {

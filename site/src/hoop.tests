@@ -1,0 +1,34 @@
+import test_tabs { css }
+import ./fixtures { click_at, open_with }
+import ./rules/design { Design, lines, straight }
+
+with test_tabs
+
+const warning = css(".edge-warning")
+
+test "a shape that passes the hoop's edge is named once, for as long as it does" {
+  var design =
+    lines([(:gold, straight((0, 495), (80, 495))), (:gold, straight((700, 0), (700, 80)))])
+  design.split(0, 2)
+  tab = open_with(design)
+  expect tab.count(warning) == 0
+  for name in ["Line 2", "Line"] {
+    tab.click(name)
+    tab.click("Satin stitch")
+  }
+
+  tab.reload()
+  expect tab.texts(warning) == ["Line and Line 2 pass the hoop's edge, and are flattened there."]
+  tab.click("Line")
+  tab.click("Running")
+  expect tab.texts(warning) == ["Line 2 passes the hoop's edge, and is flattened there."]
+}
+
+test "a line that's drawn past the hoop's edge is named too" {
+  tab = open_with(Design())
+  tab.click("Outline")
+  is_past = each(false, true)
+  click_at(tab, [(200, 200), (if is_past { 740 } else { 690 }, 200)])
+  tab.click("Finish")
+  expect tab.is_visible("Outline 1 passes the hoop's edge, and is flattened there.") == is_past
+}
