@@ -19,7 +19,7 @@
   grid-template:
     "bar bar bar" auto
     "tools table order" minmax(18rem, 1fr)
-    "timeline timeline timeline" auto / 17.5rem minmax(0, 1fr) 21rem;
+    "tools timeline timeline" auto / 17.5rem minmax(0, 1fr) 21rem;
   height: 100dvh;
 }
 
@@ -62,7 +62,7 @@
   display: flex;
   flex-direction: column;
   gap: 0.9rem;
-  padding: 0.8rem 1rem;
+  padding: 0.8rem 1rem 0;
   overflow-y: auto;
   border-right: 1px solid var(--border);
 
@@ -70,10 +70,16 @@
     --gap: 0.7rem;
   }
 
+  /* The design's settings stay in view, however long a clip's are. */
   > footer {
+    position: sticky;
+    bottom: 0;
+    display: grid;
+    gap: 0.4rem;
     margin-top: auto;
-    padding-top: 0.7rem;
+    padding-block: 0.7rem;
     border-top: 1px solid var(--border);
+    background: var(--background);
   }
 }
 
@@ -138,7 +144,7 @@ dialog.keys {
       "bar bar" auto
       "table table" min(76vw, 62dvh)
       "timeline timeline" auto
-      "tools order" 34rem / minmax(0, 1fr) minmax(0, 1fr);
+      "tools order" 46rem / minmax(0, 1fr) minmax(0, 1fr);
     height: auto;
   }
 
@@ -155,7 +161,7 @@ dialog.keys {
   .app {
     grid-template:
       "bar" auto
-      "table" 76vw
+      "table" calc(76vw + 2.5rem)
       "timeline" auto
       "proposal" auto
       "tools" auto

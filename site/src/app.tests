@@ -15,6 +15,18 @@ test "the page fits a phone, a tablet and a laptop" with test_tabs {
   expect not tab.overflows_horizontally(css("html"))
 }
 
+test "the design's settings stay in view with a clip selected" with test_tabs {
+  tab = open_tab("/")
+  tab.resize(1280, each(720, 560))
+  tab.click("Poppy petal 2")
+  panel = tab.bounding_box(css(".tools"))
+  expect panel.y + panel.height <= 720.0
+  for name in ["Longest stitch", "Travel between clips", "Trim jumps longer than"] {
+    box = tab.bounding_box(name)
+    expect panel.y <= box.y and box.y + box.height <= panel.y + panel.height
+  }
+}
+
 test "clicking and typing at random breaks nothing" with test_tabs {
   set_time_limit(120s)
   simulate(only: [], () => {

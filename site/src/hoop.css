@@ -23,8 +23,25 @@
   height: 100%;
 }
 
+/* The zoom buttons have a margin of their own, to keep them off the hoop. */
 .stage {
   container-type: size;
+  box-sizing: border-box;
+  padding-inline-end: 2.5rem;
+}
+
+.stage :global(.zoomable-buttons) {
+  flex-direction: column;
+}
+
+@media (max-width: 40rem) {
+  .stage {
+    padding: 0 0 2.5rem;
+  }
+
+  .stage :global(.zoomable-buttons) {
+    flex-direction: row;
+  }
 }
 
 .edge-warning {

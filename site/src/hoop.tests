@@ -32,3 +32,13 @@ test "a line that's drawn past the hoop's edge is named too" {
   tab.click("Finish")
   expect tab.is_visible("Outline 1 passes the hoop's edge, and is flattened there.") == is_past
 }
+
+test "the zoom buttons keep off the hoop" {
+  tab = open_with(Design())
+  (width, height) = each((1280, 720), (1024, 900), (1920, 1080), (800, 720), (360, 720))
+  tab.resize(width, height)
+  hoop = tab.bounding_box(css(".hoop"))
+  for name in ["Zoom in", "Zoom out", "Show all"] {
+    expect not tab.bounding_box(name).overlaps(hoop)
+  }
+}

@@ -116,6 +116,14 @@
   box-shadow: inset 0 0 0 1px color-mix(in srgb, var(--foreground) 35%, transparent);
 }
 
+/* A dark thread would be lost against its lane without a bright edge. */
+@media (prefers-color-scheme: dark) {
+  .clip {
+    background-image: repeating-linear-gradient(115deg, rgb(255 255 255 / 0.35) 0 1px, transparent 1px 4px);
+    box-shadow: inset 0 0 0 1px var(--foreground);
+  }
+}
+
 .clip:hover {
   cursor: grab;
 }
