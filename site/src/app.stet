@@ -6,7 +6,7 @@ import ./hoop { EdgeWarning, Hoop }
 import ./keys
 import ./marks { JumpKey }
 import ./proposal { ProposalCard }
-import ./timeline { Timeline }
+import ./timeline { PinKey, Timeline }
 import ./toolbox { Toolbox }
 import ./transport { Transport }
 
@@ -21,7 +21,7 @@ view Page() {
       <ClipList/>
     </section>
     <section class="deck" aria-label="Timeline">
-      <div class="deck-bar"><Transport/><JumpKey/></div>
+      <div class="deck-bar"><Transport/><JumpKey/><PinKey/></div>
       <Timeline/>
     </section>
     <Tooltips/>

@@ -17,6 +17,7 @@ test "a trim is counted beside the jumps to snip, and leaves no thread to mark" 
   expect tab.count(css(".hoop .jump")) == 2
   tab.type(trim_field, "5")
   expect figures(tab) == ["0", "1", "1"] and pins(tab) == [2, 0, 1, 0]
+  expect tab.texts(css(".pin-key")) == ["Trim"]
   expect tab.count(css(".hoop .jump")) == 1
   expect tab.texts(css(".clip-row:has(.loose) .name")) == ["Line 2"]
   expect tab.is_visible("Trim before Line 3: 6.0 mm, with no thread left")
@@ -54,6 +55,7 @@ test "a travel goes when its cover does, and Undo brings the same one back" {
   expect not tab.is_checked(travel_switch) and pins(tab) == [1, 1, 0, 0]
   tab.click(travel_switch)
   expect pins(tab) == [1, 0, 0, 1] and figures(tab) == ["1", "0"]
+  expect tab.texts(css(".pin-key")) == ["Travel"]
   expect position(tab) == "Stitch {total + 6} of {total + 6}, Line 3"
   traveled = coordinates(tab)
   expect not traveled.contains("jump")

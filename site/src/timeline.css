@@ -180,7 +180,7 @@
 }
 
 /* A travel is a bar, as long as its stitches. */
-.pin.travel {
+.travel {
   min-width: 9px;
   height: 5px;
   margin: 2px 0 0;
@@ -189,13 +189,26 @@
   rotate: none;
 }
 
-.pin.trim {
+.trim {
   width: 11px;
   height: 11px;
   margin: -1px 0 0 -5.5px;
+  rotate: 45deg;
   background:
     linear-gradient(var(--foreground) 0 0) center / 100% 2px no-repeat,
     linear-gradient(var(--foreground) 0 0) center / 2px 100% no-repeat;
+}
+
+.pin-key {
+  display: flex;
+  align-items: center;
+  gap: 0.3rem;
+  font-size: 0.85rem;
+  color: var(--muted-foreground);
+
+  span {
+    margin: 0;
+  }
 }
 
 @media (max-width: 40rem) {
