@@ -139,8 +139,12 @@ view ClipBar(slot: Slot, held_at: Int?, ...button) {
 
 // The key to the marks that are only on the timeline, for the remedies that are switched on.
 pub view PinKey() {
-  if studio.design.has_travels { <span class="pin-key"><span class="travel"></span>"Travel"</span> }
-  if studio.design.trim_over is not none { <span class="pin-key"><span class="trim"></span>"Trim"</span> }
+  if studio.design.has_travels {
+    <span class="pin-key"><span class="travel"></span>"Travel"</span>
+  }
+  if studio.design.trim_over is not none {
+    <span class="pin-key"><span class="trim"></span>"Trim"</span>
+  }
 }
 
 view JoinPin(slot: Slot, join: Join) {

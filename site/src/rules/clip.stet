@@ -74,7 +74,8 @@ pub fn Clip.split(self, count: Int) -> (Clip, Clip) {
   require 0 < count < @size()
   claim result.0.size() == count and result.0.stitches() + result.1.stitches() == @stitches()
   claim result.0.thread == @thread and result.1.thread == @thread
-  claim result.0.keeps_direction == @keeps_direction and result.1.keeps_direction == @keeps_direction
+  claim result.0.keeps_direction == @keeps_direction
+    and result.1.keeps_direction == @keeps_direction
   claim every point: Point {
     @pierces(point) == (result.0.pierces(point) or result.1.pierces(point))
   }

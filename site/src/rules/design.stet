@@ -136,7 +136,9 @@ pub fn Design.overlapping(self, at: Int) -> List<Int> {
 pub fn Design.flattened(self) -> List<Clip> {
   var clips = List<Clip>()
   for clip in @clips {
-    if clip.shape.is_flattened and not clips.any(it => it.shape.id == clip.shape.id) { clips.push(clip) }
+    if clip.shape.is_flattened and not clips.any(it => it.shape.id == clip.shape.id) {
+      clips.push(clip)
+    }
   }
 
   clips
@@ -211,7 +213,11 @@ pub fn Design.set_thread(edit self, at: Int, thread: Thread) {
 
 pub fn Design.set_keeps_direction(edit self, at: Int, keeps_direction: Bool) {
   require 0 <= at < @clips.size
-  claim identical(@clips, (old @clips).with_item_at(at, Clip { ..(old @clips)[at], keeps_direction }))
+  claim identical(@clips, (old @clips).with_item_at(at, Clip {
+    ..(old @clips)[at],
+    keeps_direction,
+  }))
+
   claim @has_settings_of(old self)
 
   @clips[at].keeps_direction = keeps_direction
@@ -255,7 +261,10 @@ pub fn Design.split(edit self, at: Int, count: Int) {
   require 0 <= at < @clips.size and 0 < count < @clips[at].size()
   claim @stitches() == (old self).stitches() and @sewn() == (old self).sewn()
   claim @clips.size == (old @clips).size + 1 and @clips[at].size() == count
-  claim every half in @clips[at..at + 2] { half.keeps_direction == (old @clips)[at].keeps_direction }
+  claim every half in @clips[at..at + 2] {
+    half.keeps_direction == (old @clips)[at].keeps_direction
+  }
+
   claim identical(@clips[..at], (old @clips)[..at])
     and identical(@clips[at + 2..], (old @clips)[at + 1..])
   claim @has_settings_of(old self)

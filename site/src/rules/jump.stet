@@ -39,17 +39,15 @@ pub fn Jump.new(
   for at in after..stitches.size {
     if not touch(line, stitches[at]) or is_travel[at] { continue }
     for i, middle in middles {
-      if covered_after[i] is none and covers(stitches[at], middle) {
-        covered_after[i] = at + 1
-      }
+      if covered_after[i] is none and covers(stitches[at], middle) { covered_after[i] = at + 1 }
     }
   }
 
   Jump { clip, after, line, covered_after }
 }
 
-// Whether the strands from `next` on would hide a jump. It's quicker than making a Jump, if there are
-// many to ask about.
+// Whether the strands from `next` on would hide a jump. It's quicker than making a Jump, if there
+// are many to ask about.
 pub fn would_be_hidden(line: Stitch, layers: Layers, next: Int) -> Bool {
   middles_of(line).all(middle => {
     layers.near(middle.point()).any(at => at >= next and covers(layers.strands[at].stitch, middle))

@@ -86,7 +86,7 @@ pub fn overlap(first: [Stitch], second: [Stitch]) -> Bool {
 }
 
 // The point that's `part` out of `whole` of the way from `start` to `end`, times `whole`.
-spec fn along(start: Int, end: Int, part: Int, whole: Int) -> Int {
+pub spec fn along(start: Int, end: Int, part: Int, whole: Int) -> Int {
   start * (whole - part) + end * part
 }
 

@@ -31,13 +31,22 @@ pub type Pricer {
 
 pub fn Pricer.new(design: Design) -> Pricer {
   var strands_after = List<Int>(), pairs = 1
-  for clip in design.clips { strands_after.push((strands_after.last() else 0) + clip.size()) }
+  for clip in design.clips {
+    strands_after.push((strands_after.last() else 0) + clip.size())
+  }
+
   neighbors = max(pairs_examined / max(design.clips.size, 1), 4)
   for run in design.clips.chunks_by(clip => clip.thread) {
     pairs += run.size * min(run.size - 1, neighbors)
   }
 
-  Pricer { design, layers: Layers(design.strands()), strands_after, neighbors, effort: shared_effort / (2 * pairs) }
+  Pricer {
+    design,
+    layers: Layers(design.strands()),
+    strands_after,
+    neighbors,
+    effort: shared_effort / (2 * pairs),
+  }
 }
 
 // The prices for a run whose first clip is at `first`, with its ends numbered as in polish.stet.
@@ -48,7 +57,8 @@ pub fn Pricer.prices(self, first: Int, slots: [Slot], other: [Int]) -> List<List
   var pairs = Set<(Int, Int)>()
   for a in 0..slots.size {
     gaps = List.filled_by(slots.size, b => min(gap(prices[2 * a], b), gap(prices[2 * a + 1], b)))
-    nearest = List.filled_by(slots.size, b => b).sorted_by(b => gaps[b]).first_items(@neighbors + 1).list()
+    nearest =
+      List.filled_by(slots.size, b => b).sorted_by(b => gaps[b]).first_items(@neighbors + 1).list()
     for b in nearest { pairs.add((min(a, b), max(a, b))) }
     if a > 0 {
       pairs.add((a - 1, a))
@@ -57,7 +67,12 @@ pub fn Pricer.prices(self, first: Int, slots: [Slot], other: [Int]) -> List<List
   }
 
   for (a, b) in pairs {
-    for (from, to) in [(2 * a, 2 * b), (2 * a, 2 * b + 1), (2 * a + 1, 2 * b), (2 * a + 1, 2 * b + 1)] {
+    for (from, to) in [
+      (2 * a, 2 * b),
+      (2 * a, 2 * b + 1),
+      (2 * a + 1, 2 * b),
+      (2 * a + 1, 2 * b + 1),
+    ] {
       line = Stitch { from: ends[from], to: ends[to] }
       if a == b or line.from == line.to { continue }
       (prices[from][to], prices[to][from]) = if @can_travel(line, first + a) {
@@ -88,5 +103,9 @@ fn Pricer.can_travel(self, line: Stitch, clip: Int) -> Bool {
 // It supposes that the clips after the one that the jump leaves will still be after it.
 fn Pricer.jump_price(self, line: Stitch, clip: Int) -> F64 {
   is_hidden = would_be_hidden(line, @layers, @strands_after[clip])
-  if is_hidden and not is_trimmed(line, is_hidden, @design.trim_over) { line.length() } else { plain_price(line) }
+  if is_hidden and not is_trimmed(line, is_hidden, @design.trim_over) {
+    line.length()
+  } else {
+    plain_price(line)
+  }
 }

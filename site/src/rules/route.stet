@@ -24,8 +24,8 @@ pub fn straight_way(line: Stitch, max_length: MaxLength) -> List<Stitch> {
   sew_through(points, max_length)
 }
 
-// It gives up when it has used its `effort`, which is the length of each step that it tries, weighted
-// by how many strands lie there.
+// It gives up when it has used its `effort`, which is the length of each step that it tries,
+// weighted by how many strands lie there.
 pub fn bent_way(layers: Layers, crossing: Crossing, edit effort: Int) -> List<Stitch>? {
   for pitch in pitches {
     path = path_on_grid(pitch, layers, crossing, edit effort) else continue
@@ -117,7 +117,10 @@ fn pulled(path: [Point], layers: Layers, crossing: Crossing) -> List<Stitch>? {
   var stitches = List<Stitch>(), first = 0
   while first < hops.size {
     var last = first
-    while last + 1 < hops.size and joined(hops, first, last + 1).fits(crossing.max_length) { last += 1 }
+    while last + 1 < hops.size and joined(hops, first, last + 1).fits(crossing.max_length) {
+      last += 1
+    }
+
     while not layers.hide(joined(hops, first, last), crossing.next) {
       if last == first { return none }
       last -= 1
