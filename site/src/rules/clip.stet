@@ -47,6 +47,12 @@ pub fn Clip.stitches(self) -> List<Stitch> {
 }
 
 pub fn Clip.strands(self) -> List<Strand> {
+  claim result.size == @size() and every at, strand in result {
+    strand.stitch == @stitch(at)
+      and strand.thread == @thread
+      and strand.is_dense == (@shape.drawing.style is :satin(_) | :fill(_))
+  }
+
   is_dense = @shape.drawing.style is not :running
   @stitches().map(stitch => Strand { stitch, thread: @thread, is_dense })
 }

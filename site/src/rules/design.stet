@@ -70,6 +70,19 @@ pub fn Design.stitches(self) -> List<Stitch> {
 
 pub fn Design.strands(self) -> List<Strand> { @clips.flat_map(clip => clip.strands()) }
 
+// So a position among the strands says which clips are earlier and which are later.
+pub proof fn strands_follow_the_clips(design: Design, at: Int) {
+  require 0 <= at < design.clips.size
+
+  spec earlier = design.clips[..at]
+  spec later = design.clips[at + 1..]
+  claim design.strands()
+    == earlier.flat_map(it => it.strands())
+      + design.clips[at].strands()
+      + later.flat_map(it => it.strands())
+  claim earlier.flat_map(it => it.strands()).size == earlier.sum(it => it.size())
+}
+
 // Every stitch in order, with the thread that it's sewn in.
 pub spec fn Design.sewn(self) -> [(Stitch, Thread)] { @clips.flat_map(clip => clip.sewn()) }
 
@@ -260,6 +273,9 @@ pub fn Design.reverse(edit self, at: Int) {
 pub fn Design.split(edit self, at: Int, count: Int) {
   require 0 <= at < @clips.size and 0 < count < @clips[at].size()
   claim @stitches() == (old self).stitches() and @sewn() == (old self).sewn()
+
+  // Travels are worked out from these and the settings, so a split changes none.
+  claim @strands() == (old self).strands()
   claim @clips.size == (old @clips).size + 1 and @clips[at].size() == count
   claim every half in @clips[at..at + 2] {
     half.keeps_direction == (old @clips)[at].keeps_direction

@@ -99,8 +99,20 @@ fn jump(edit records: List<Record>, from: Point, to: Point, least: Int = 0) {
   claim records.sum(it => it.dx) == (old records).sum(it => it.dx) + to.x - from.x
     and records.sum(it => it.dy) == (old records).sum(it => it.dy) + from.y - to.y
 
+  // A trim has all the hops that ask for one, and a jump of up to 24 mm has too few.
+  claim records.size >= (old records).size + least
+  claim if least == 0 and not Stitch { from, to }.is_longer_than(240) {
+    records.size <= (old records).size + 2
+  }
+
   var dx: Int = to.x - from.x, dy: Int = from.y - to.y
-  for hops_left in reverse 1..=max(max(dx.abs(), dy.abs()).ceil_div(longest_move), least) {
+  count = max(max(dx.abs(), dy.abs()).ceil_div(longest_move), least)
+  for hops_left in reverse 1..=count {
+    invariant records.sum(it => it.dx) + dx == (old records).sum(it => it.dx) + to.x - from.x
+    invariant records.sum(it => it.dy) + dy == (old records).sum(it => it.dy) + from.y - to.y
+    invariant records.size + hops_left == (old records).size + count
+    invariant if hops_left == 0 { dx == 0 and dy == 0 }
+
     hop = Record { command: :jump, dx: dx / hops_left, dy: dy / hops_left }
     records.push(hop)
     (dx, dy) = (dx - hop.dx, dy - hop.dy)

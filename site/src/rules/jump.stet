@@ -72,6 +72,11 @@ pub fn Jump.is_hidden(self) -> Bool { @covered_after.all(count => count is not n
 
 // Whether the machine cuts a jump along this line, when it's set to trim those over `trim_over`.
 pub fn is_trimmed(line: Stitch, is_hidden: Bool, trim_over: TrimLength?) -> Bool {
+  spec squared = (line.to.x - line.from.x).power(2) + (line.to.y - line.from.y).power(2)
+  claim result
+    == (trim_over is some(mm)
+      and (squared > 240 * 240 or (not is_hidden and squared > 100 * mm * mm)))
+
   limit = trim_over else return false
   line.is_longer_than(10 * if is_hidden { longest_untrimmed } else { limit })
 }

@@ -48,7 +48,8 @@ spec fn has_no_idle_moves(steps: [Step]) -> Bool {
 spec fn threads_put_on(steps: [Step]) -> Int { steps.count(step => step.move is :new_thread) }
 
 pub fn steps_of(design: Design) -> List<Step> {
-  claim sewn_by(result) == design.sewn()
+  claim sewn_by(result) == Sewing.of(design).sewn()
+  claim if not design.has_travels { sewn_by(result) == design.sewn() }
   claim is_sewable(result, design.max_length)
   claim stops_between_threads(result) and has_no_idle_moves(result)
 
@@ -60,14 +61,14 @@ pub fn steps_of(design: Design) -> List<Step> {
   slots = Sewing.of(design).slots
   var steps = List<Step>()
   for at, clip in design.clips {
-    invariant sewn_by(steps) == design.clips[..at].flat_map(it => it.sewn())
+    invariant sewn_by(steps) == slots[..at].flat_map(it => it.sewn())
     invariant is_sewable(steps, design.max_length)
     invariant stops_between_threads(steps) and has_no_idle_moves(steps)
     invariant if at == 0 { steps.is_empty() } else { has_reached(steps, design.clips, at - 1) }
 
     spec before = sewn_by(steps)
     for done, stitch in slots[at].stitches() {
-      invariant sewn_by(steps) == before + clip.sewn()[..done]
+      invariant sewn_by(steps) == before + slots[at].sewn()[..done]
       invariant is_sewable(steps, design.max_length)
       invariant stops_between_threads(steps) and has_no_idle_moves(steps)
       invariant if done > 0 {

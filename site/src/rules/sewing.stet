@@ -3,7 +3,8 @@ import ./clip { Clip }
 import ./design { Design }
 import ./jump { Jump, cover_reach, is_trimmed }
 import ./stitch { Point, Stitch }
-import ./travel { travels_among }
+import ./thread { Thread }
+import ./travel { is_travel_to, travels_among }
 import ./vector { Vector }
 
 // How the needle gets from one clip to the next, if they're in one thread and don't meet.
@@ -24,33 +25,94 @@ pub fn Slot.stitches(self) -> List<Stitch> { @travel() + @clip.stitches() }
 // `stitches` has the travels too, and `is_travel` says which those are.
 pub data Sewing { stitches: List<Stitch>, is_travel: List<Bool>, slots: List<Slot> }
 
+// What the preview sews: each stitch in order, with its thread.
+pub spec fn Slot.sewn(self) -> [(Stitch, Thread)] { @stitches().map(it => (it, @clip.thread)) }
+pub spec fn Sewing.sewn(self) -> [(Stitch, Thread)] { @slots.flat_map(slot => slot.sewn()) }
+
+// There's a slot for each clip, and each travel is out of sight where it's sewn.
+spec fn lay_out(slots: [Slot], design: Design) -> Bool {
+  slots.size == design.clips.size and every at, slot in slots {
+    identical(slot.clip, design.clips[at])
+      and if slot.join is some(:travel(way)) {
+        design.has_travels
+          and is_travel_to(
+            way,
+            design.strands(),
+            design.clips[..at].sum(it => it.size()),
+            design.max_length,
+          )
+      }
+  }
+}
+
+// No jump is left that the setting would cut, and nothing is cut that's too short for it.
+spec fn is_trimmed_as_set(join: Join?, design: Design) -> Bool {
+  match join {
+    some(:jump(jump)) => not is_trimmed(jump.line, jump.is_hidden(), design.trim_over)
+    some(:trim(line)) => is_trimmed(line, false, design.trim_over)
+    some(:travel(_)) | none => true
+  }
+}
+
 pub fn Sewing.of(design: Design) -> Sewing {
-  var slots = slots_with_travels(design)
-  stitches = slots.flat_map(slot => slot.stitches())
-  var is_travel = List.filled(stitches.size, true)
-  for slot in slots { is_travel[slot.start..slot.end].fill(false) }
-
-  for at in 1..slots.size {
-    (before, clip) = (design.clips[at - 1], design.clips[at])
-    line = Stitch { from: before.last_point(), to: clip.first_point() }
-
-    // The thread is cut at a change, so nothing is left lying there.
-    if before.thread != clip.thread or line.from == line.to or slots[at].join is not none {
-      continue
-    }
-
-    jump = Jump(at, slots[at].start, line, stitches, is_travel)
-    is_cut = is_trimmed(line, jump.is_hidden(), design.trim_over)
-    slots[at].join = if is_cut { :trim(line) } else { :jump(jump) }
+  claim lay_out(result.slots, design)
+  claim result.stitches == result.sewn().map(it => it.0)
+  claim every slot in result.slots {
+    every stitch in slot.stitches() { stitch.fits(design.max_length) }
   }
 
+  claim every slot in result.slots { is_trimmed_as_set(slot.join, design) }
+
+  traveled = slots_with_travels(design)
+  stitches = traveled.flat_map(slot => slot.stitches())
+  var is_travel = List.filled(stitches.size, true)
+  for slot in traveled { is_travel[slot.start..slot.end].fill(false) }
+
+  slots = List.filled_by(traveled.size, at => {
+    slot = traveled[at]
+    Slot {
+      ..slot,
+      join: if slot.join is none {
+        jump_to(at, design, slot.start, stitches, is_travel)
+      } else {
+        slot.join
+      },
+    }
+  })
+
+  proof same_stitches_are_sewn(traveled, slots)
   Sewing { stitches, is_travel, slots }
 }
 
+proof fn same_stitches_are_sewn(before: [Slot], slots: [Slot]) {
+  require before.size == slots.size
+    and every at, slot in slots { slot.stitches() == before[at].stitches() }
+
+  claim before.flat_map(slot => slot.stitches())
+    == slots.flat_map(slot => slot.sewn()).map(it => it.0)
+}
+
+// The jump or the trim that leads to the clip at `at`, which begins after `start` stitches.
+fn jump_to(at: Int, design: Design, start: Int, stitches: [Stitch], is_travel: [Bool]) -> Join? {
+  claim result is not some(:travel(_)) and is_trimmed_as_set(result, design)
+
+  // The thread is cut at a change, so nothing is left lying there.
+  if at == 0 or design.clips[at - 1].thread != design.clips[at].thread { return none }
+  line = Stitch { from: design.clips[at - 1].last_point(), to: design.clips[at].first_point() }
+  if line.from == line.to { return none }
+  jump = Jump(at, start, line, stitches, is_travel)
+  if is_trimmed(line, jump.is_hidden(), design.trim_over) { :trim(line) } else { :jump(jump) }
+}
+
 fn slots_with_travels(design: Design) -> List<Slot> {
+  claim lay_out(result, design)
+  claim every slot in result { slot.join is none | some(:travel(_)) }
+
   travels = travels_of(design)
   var slots = List<Slot>(), next = 0, start = 0
-  for clip in design.clips {
+  for at, clip in design.clips {
+    invariant slots.size == at and next == design.clips[..at].sum(it => it.size())
+
     var join: Join? = none
     if travels.get(next) is some(way) {
       join = :travel(way)

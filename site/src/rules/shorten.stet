@@ -1,18 +1,52 @@
 // Proposes an order with fewer or shorter jumps, by reversing clips and by reordering them within
 // each run of one thread.
+import ./clip { Clip, thread_changes }
 import ./design { Design }
 import ./polish { Run, least_gain }
 import ./prices { Pricer, price_of }
-import ./regroup { Proposal, is_allowed, jobs_for }
+import ./regroup { Proposal, is_allowed, jobs_for, keeps_layers }
 import ./search { Job }
 import ./sewing { Sewing }
+import ./stitch { Point }
 import ./tour { with_short_jumps }
 
 // The position that a clip has now, and whether it's to be sewn the other way.
 data Pick { at: Int, is_turned: Bool }
 
+// It has the same clips, once each, and each place in the order has the thread that it had. A clip
+// may be reversed, which keeps its needle points, unless it keeps its direction.
+spec fn rearranges(proposal: Proposal, design: Design) -> Bool {
+  is_permutation(proposal.order, range_list(0, design.clips.size))
+    and proposal.design.has_settings_of(design)
+    and proposal.design.clips.size == design.clips.size
+    and every at, clip in proposal.design.clips {
+      0 <= proposal.order[at] < design.clips.size
+        and is_turned_from(clip, design.clips[proposal.order[at]])
+        and clip.thread == design.clips[at].thread
+    }
+}
+
+spec fn is_turned_from(clip: Clip, was: Clip) -> Bool {
+  identical(clip, Clip { ..was, is_reversed: clip.is_reversed })
+    and if was.keeps_direction { clip.is_reversed == was.is_reversed }
+}
+
 // It's none if nothing better was found.
 pub fn shorten(design: Design) -> Proposal? {
+  claim if result is some(proposal) { rearranges(proposal, design) }
+  claim if result is some(proposal) { keeps_layers(design.clips, proposal.order) }
+  claim if result is some(proposal) { is_better(Sewing.of(proposal.design), Sewing.of(design)) }
+
+  // The harms: a customer changes thread more often, or the needle goes somewhere else.
+  claim if result is some(proposal) {
+    thread_changes(proposal.design.clips) == thread_changes(design.clips)
+      and every at, clip in proposal.design.clips {
+        every point: Point {
+          clip.pierces(point) == design.clips[proposal.order[at]].pierces(point)
+        }
+      }
+  }
+
   (jobs, sewing) = (jobs_for(design), Sewing.of(design))
   picks = best_picks(design, sewing, jobs)
   proposal = arranged(design, picks, jobs)
@@ -26,10 +60,19 @@ fn is_better(new: Sewing, before: Sewing) -> Bool {
 }
 
 fn arranged(design: Design, picks: [Pick], jobs: [Job]) -> Proposal {
+  proved require jobs.size == design.clips.size
+  claim rearranges(result, design) and is_allowed(result.order, jobs)
+
   order = picks.map(pick => pick.at)
   if not is_allowed(order, jobs) { panic("the search found an order that isn't allowed") }
   var changed = design.in_order(order)
   for at, pick in picks {
+    invariant changed.has_settings_of(design) and changed.clips.size == picks.size
+    invariant every i, clip in changed.clips {
+      is_turned_from(clip, design.clips[order[i]])
+        and if i < at { clip.thread == design.clips[i].thread }
+    }
+
     clip = design.clips[pick.at]
     if clip.thread != design.clips[at].thread or (pick.is_turned and clip.keeps_direction) {
       panic("the search moved or reversed a clip that it may not")
@@ -55,6 +98,8 @@ fn runs_of(design: Design) -> List<(Int, Int)> {
 // Prices can mislead, since moving a clip may bare a jump that it hid. So each plan is sewn, and
 // each run takes whichever does best there. What's done in one run can't bare a jump in another.
 fn best_picks(design: Design, sewing: Sewing, jobs: [Job]) -> List<Pick> {
+  proved require jobs.size == design.clips.size
+
   var best = List.filled_by(design.clips.size, at => Pick { at, is_turned: false })
   var prices = sewing.slots.map(price_of)
   for plan in plans_for(design, sewing, jobs) {

@@ -1,19 +1,55 @@
 // A travel is running stitches that take the place of a jump, by a way that's out of sight.
 import ./route { Crossing, bent_way, straight_way }
-import ./sight { Layers, Strand }
-import ./stitch { MaxLength, Stitch }
+import ./sight { Layers, Strand, is_never_in_sight }
+import ./stitch { MaxLength, Stitch, is_one_thread }
 
 // The searches for a design's travels share this much effort, since they run after every edit. Each
 // may use a quarter of what's left, and always has a little.
 const shared_effort = 12_000_000
 const least_effort = 20_000
 
+// One thread from the start of the line to its end, all out of sight, of stitches that fit.
+spec fn can_replace(
+  way: [Stitch],
+  line: Stitch,
+  strands: [Strand],
+  next: Int,
+  max_length: MaxLength,
+) -> Bool {
+  (way.first()?.from == line.from and way.last()?.to == line.to and is_one_thread(way))
+    and every stitch in way {
+      stitch.fits(max_length) and is_never_in_sight(strands, next, stitch)
+    }
+}
+
+// It takes the place of a jump between the strand at `next` and the one before.
+pub spec fn is_travel_to(
+  way: [Stitch],
+  strands: [Strand],
+  next: Int,
+  max_length: MaxLength,
+) -> Bool {
+  0 < next < strands.size
+    and strands[next - 1].thread == strands[next].thread
+    and can_replace(
+      way,
+      Stitch { from: strands[next - 1].stitch.to, to: strands[next].stitch.from },
+      strands,
+      next,
+      max_length,
+    )
+}
+
 // Each travel, by the position of the strand that it leads to. These are worked out from the
 // strands and not from the clips, so it doesn't matter where those are split.
 pub fn travels_among(take strands: List<Strand>, max_length: MaxLength) -> Map<Int, List<Stitch>> {
+  claim every next, way in result { is_travel_to(way, old strands, next, max_length) }
+
   layers = Layers(strands)
   var travels = Map<Int, List<Stitch>>(), effort_left = shared_effort
   for next in 1..layers.strands.size {
+    invariant every at, way in travels { is_travel_to(way, layers.strands, at, max_length) }
+
     (before, after) = (layers.strands[next - 1], layers.strands[next])
     if before.thread != after.thread or before.stitch.to == after.stitch.from { continue }
     line = Stitch { from: before.stitch.to, to: after.stitch.from }
@@ -35,6 +71,10 @@ pub fn travel_for(
   edit effort: Int,
 ) -> List<Stitch>? {
   require 0 <= next < layers.strands.size
+  claim if result is some(way) { can_replace(way, line, layers.strands, next, max_length) }
+  claim if result is some(way) {
+    way.sum(stitch => stitch.length()) <= 3.0 * line.length() + 100.0
+  }
 
   crossing = Crossing { line, next, longest: 3.0 * line.length() + 100.0, max_length }
   straight = straight_way(line, max_length)

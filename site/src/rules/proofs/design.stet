@@ -3,10 +3,13 @@ part of design
 proof fn halves_sew_the_same(clips: [Clip], at: Int, head: Clip, tail: Clip) {
   require 0 <= at < clips.size and head.stitches() + tail.stitches() == clips[at].stitches()
   require head.thread == clips[at].thread and tail.thread == clips[at].thread
+  require head.shape == clips[at].shape and tail.shape == clips[at].shape
   claim (clips[..at] + [head, tail] + clips[at + 1..]).flat_map(clip => clip.sewn())
     == clips.flat_map(clip => clip.sewn())
   claim (clips[..at] + [head, tail] + clips[at + 1..]).flat_map(clip => clip.stitches())
     == clips.flat_map(clip => clip.stitches())
+  claim (clips[..at] + [head, tail] + clips[at + 1..]).flat_map(clip => clip.strands())
+    == clips.flat_map(clip => clip.strands())
 }
 
 // Each clip of the shape with this id has gone from two of `cuts` to the same two of `moved`.
