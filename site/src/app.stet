@@ -2,7 +2,7 @@ import widgets/toasts { ToastList }
 import widgets/tooltips { Tooltips }
 import ./bar { Bar }
 import ./clip_list { ClipList }
-import ./hoop { EdgeWarning, Hoop }
+import ./hoop { Hoop }
 import ./keys
 import ./marks { JumpKey }
 import ./proposal { ProposalCard }
@@ -17,7 +17,6 @@ view Page() {
     <main class="table"><Hoop/></main>
     <section class="order" aria-label="Order">
       <ProposalCard/>
-      <EdgeWarning/>
       <ClipList/>
     </section>
     <section class="deck" aria-label="Timeline">

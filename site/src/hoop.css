@@ -43,7 +43,3 @@
     flex-direction: row;
   }
 }
-
-.edge-warning {
-  margin: 0 1rem 0.8rem;
-}

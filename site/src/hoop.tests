@@ -42,3 +42,12 @@ test "the zoom buttons keep off the hoop" {
     expect not tab.bounding_box(name).overlaps(hoop)
   }
 }
+
+test "on a phone, the warning comes before the tools and is only as tall as its words" {
+  tab = open_with(lines([(:gold, straight((0, 495), (80, 495)))]))
+  tab.resize(360, 720)
+  tab.click("Line")
+  tab.click("Satin stitch")
+  box = tab.bounding_box(warning)
+  expect box.height < 100.0 and box.y < tab.bounding_box(css(".tools")).y
+}

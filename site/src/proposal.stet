@@ -1,6 +1,7 @@
 // What the order costs a customer, and the offer of a better one.
 import icons { Icon }
 import ./controls { length_text }
+import ./hoop { EdgeWarning }
 import ./rules/clip { thread_changes }
 import ./rules/sewing { Sewing }
 import ./studio
@@ -39,6 +40,7 @@ pub view ProposalCard() {
     } else if @threads > 0 {
       <Offers changes={@changes} threads={@threads}/>
     }
+    <EdgeWarning/>
   </div>
 }
 
