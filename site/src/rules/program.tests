@@ -95,6 +95,7 @@ test "with every remedy on, both files outlast a split of any clip, and being sa
   var design = regroup(samples.meadow())?.design else panic("it can be regrouped")
   design.has_travels = true
   design.trim_over = 5
+  design.set_keeps_direction(3, true)
   files = (coordinates_csv(design), dst_file(design))
   for at, clip in design.clips {
     var split = copy design

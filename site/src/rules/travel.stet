@@ -3,10 +3,10 @@ import ./route { Crossing, bent_way, straight_way }
 import ./sight { Layers, Strand, is_never_in_sight }
 import ./stitch { MaxLength, Stitch, is_one_thread }
 
-// The searches for a design's travels share this much effort, since they run after every edit. Each
-// may use a quarter of what's left, and always has a little.
+// The searches for a design's travels share their effort, since they run after every edit. Each may
+// use a quarter of what's left, or an equal part of the reserve if that's more.
 const shared_effort = 12_000_000
-const least_effort = 20_000
+const reserved_effort = 6_000_000
 
 // One thread from the start of the line to its end, all out of sight, of stitches that fit.
 spec fn can_replace(
@@ -46,20 +46,25 @@ pub fn travels_among(take strands: List<Strand>, max_length: MaxLength) -> Map<I
   claim every next, way in result { is_travel_to(way, old strands, next, max_length) }
 
   layers = Layers(strands)
+  jumps = List
+    .filled_by(layers.strands.size, at => at)
+    .filter(at => at > 0 and is_jump(layers.strands[at - 1], layers.strands[at]))
   var travels = Map<Int, List<Stitch>>(), effort_left = shared_effort
-  for next in 1..layers.strands.size {
+  for next in jumps {
     invariant every at, way in travels { is_travel_to(way, layers.strands, at, max_length) }
 
-    (before, after) = (layers.strands[next - 1], layers.strands[next])
-    if before.thread != after.thread or before.stitch.to == after.stitch.from { continue }
-    line = Stitch { from: before.stitch.to, to: after.stitch.from }
-    var effort = max(effort_left / 4, least_effort)
+    line = Stitch { from: layers.strands[next - 1].stitch.to, to: layers.strands[next].stitch.from }
+    var effort = max(effort_left / 4, reserved_effort / jumps.size)
     effort_left -= effort
     if travel_for(line, layers, next, max_length, edit effort) is some(way) { travels[next] = way }
     effort_left += effort
   }
 
   travels
+}
+
+fn is_jump(before: Strand, after: Strand) -> Bool {
+  before.thread == after.thread and before.stitch.to != after.stitch.from
 }
 
 // The travel in place of a jump along `line`, which is made just before the strand at `next`.

@@ -178,3 +178,16 @@ test "300 jumps are searched in good time, and most of those that have a way get
   )
   expect travels_among(crowd_of(crowd).strands(), 40).size >= least
 }
+
+test "jumps that have no way don't use up the search for a later one that has" {
+  var shapes: List<(Thread, Drawing)> = [
+    (:poppy, rectangle(-700, -500, 700, 500)),
+    (:navy, through([(400, -500), (400, 500)], :satin(30))),
+  ]
+  for i in 0..40 {
+    shapes.push((:poppy, straight((i % 2 * 400 + 200, i * 9), (i % 2 * 400 + 210, i * 9))))
+  }
+
+  shapes.append(under_a_gable().clips.map(clip => (clip.thread, clip.shape.drawing)))
+  expect checked_travels(lines(shapes)).size == 1
+}
