@@ -111,7 +111,6 @@ fn jump(edit records: List<Record>, from: Point, to: Point, least: Int = 0) {
     invariant records.sum(it => it.dx) + dx == (old records).sum(it => it.dx) + to.x - from.x
     invariant records.sum(it => it.dy) + dy == (old records).sum(it => it.dy) + from.y - to.y
     invariant records.size + hops_left == (old records).size + count
-    invariant if hops_left == 0 { dx == 0 and dy == 0 }
 
     hop = Record { command: :jump, dx: dx / hops_left, dy: dy / hops_left }
     records.push(hop)

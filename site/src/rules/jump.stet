@@ -40,7 +40,9 @@ pub fn Jump.new(
     if not touch(line, stitches[at]) or is_travel[at] { continue }
     (from, to) = (Vector.of(stitches[at].from), Vector.of(stitches[at].to))
     for i, middle in middles {
-      if covered_after[i] is none and middle.distance_to_line(from, to) <= cover_reach { covered_after[i] = at + 1 }
+      if covered_after[i] is none and middle.distance_to_line(from, to) <= cover_reach {
+        covered_after[i] = at + 1
+      }
     }
   }
 

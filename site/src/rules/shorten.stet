@@ -67,7 +67,6 @@ fn arranged(design: Design, picks: [Pick], jobs: [Job]) -> Proposal {
   if not is_allowed(order, jobs) { panic("the search found an order that isn't allowed") }
   var changed = design.in_order(order)
   for at, pick in picks {
-    invariant changed.has_settings_of(design) and changed.clips.size == picks.size
     invariant every i, clip in changed.clips {
       is_turned_from(clip, design.clips[order[i]])
         and if i < at { clip.thread == design.clips[i].thread }

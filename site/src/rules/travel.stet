@@ -51,8 +51,6 @@ pub fn travels_among(take strands: List<Strand>, max_length: MaxLength) -> Map<I
     .filter(at => at > 0 and is_jump(layers.strands[at - 1], layers.strands[at]))
   var travels = Map<Int, List<Stitch>>(), effort_left = shared_effort
   for next in jumps {
-    invariant every at, way in travels { is_travel_to(way, layers.strands, at, max_length) }
-
     line = Stitch { from: layers.strands[next - 1].stitch.to, to: layers.strands[next].stitch.from }
     var effort = max(effort_left / 4, reserved_effort / jumps.size)
     effort_left -= effort

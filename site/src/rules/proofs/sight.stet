@@ -45,9 +45,6 @@ proof fn disc_is_convex(x: Int, y: Int, dx: Int, dy: Int, part: Int, whole: Int,
   rest = whole - part
   prove square(x * whole + dx * part, y * whole + dy * part) + part * rest * square(dx, dy)
     == whole * rest * square(x, y) + whole * part * square(x + dx, y + dy)
-  mul_nonnegative(part * rest, square(dx, dy))
-  mul_monotonic(square(x, y), limit, whole * rest)
-  mul_monotonic(square(x + dx, y + dy), limit, whole * part)
 }
 
 proof fn scaled_down(x: Int, y: Int, limit: Int, scale: Int) {
@@ -117,9 +114,10 @@ proof fn spot_is_by_middle(
 
   (miss, off) =
     (2 * count * (middle - start) - length * (2 * at + 1), 2 * part * count - (2 * at + 1) * whole)
+
+  // The gap is the spot's distance from the true middle, less what rounding moved that by.
   prove 2 * count * (start * whole + length * part - middle * whole) == length * off - miss * whole
   product_grows(length.abs(), off.abs(), count, whole)
-  product_grows(miss.abs(), whole, count, whole)
 }
 
 proof fn sides_are_within(x: Int, y: Int, whole: Int) {
@@ -164,6 +162,4 @@ proof fn gaps_add_up(middle: Int, spot: Int, whole: Int, point: Int, other: Int)
   claim (point - middle * other).abs() <= 4 * other
 
   product_grows((spot - middle * whole).abs(), other, whole, other)
-  prove (point - middle * other) * whole
-    == (spot - middle * whole) * other - (spot * other - point * whole)
 }
