@@ -21,6 +21,8 @@ It opens on a meadow that has 26 thread changes, and can be sewn with 9.
   list. You may change what lies on top by hand, and the page says when a move has.
 - **Regroup** previews an order with fewer changes. That usually means more jumps to snip, so both
   figures are shown. Editing a preview accepts it.
+- **Travels, trims** and **Shorten jumps** get rid of those jumps. On the timeline a travel is a bar, a
+  trim is a cross, a loose jump is a diamond and a hidden one is a ring.
 - **Stitches** downloads the coordinates as CSV, in millimeters right of and above the hoop's center,
   or as a DST machine file. **Color sheet** lists the threads in order, to print or download.
 
@@ -36,20 +38,32 @@ stitches come within 0.4 mm of each other at any point. That the search finds a 
 tested, against trying every order of seven lines. On a tangled design it may miss the best, as it
 did by one change for 3 of 30 random designs of 40 clips.
 
+**A travel is never in sight.** The search for a way isn't proved. Each way is checked on every call, and
+the check is proved, for any design: a travel leads from one clip's end to the next one's start, in
+stitches that fit the maximum, and every spot along it is out of sight by the rule below. Its length is
+checked too. That travels are found at all is only tested. They're worked out from the settings and the
+clips' stitches, threads and styles alone, and it's proved that a split leaves those as they were.
+
+**Shortening jumps never swaps shapes that overlap, adds a thread change or alters a needle point.** As
+with regrouping, the answer is checked on every call, and the check is proved. A proposal has the same
+clips once each, with the same thread at each place in the order. It reverses none that keeps its
+direction, and is better by the page's own figures. That it finds a good order is only tested.
+
 **Splitting or reversing a clip keeps exactly the same needle points.** This is proved. After a split
 the design has the very same stitches, in the same order and threads. A reversed clip has the same
 stitches in the same thread, from last to first. Neither touches another clip, and moving a clip
 leaves the others in their order.
 
 **No sewn stitch exceeds the chosen maximum length.** This is proved of every design, however it was
-edited or loaded, of the list of needle points that both downloads are written from, and of the DST
-file's moves, locks included.
+edited or loaded, travels included, of the list of needle points that both downloads are written from,
+and of the DST file's moves, locks included.
 
-**The downloads sew the design.** It's proved that the list of needle points sews just the design's
-stitches, in order and in their threads, and stops for a thread just where the thread differs, as
-often as the page says. Writing that list out is only tested, apart from the length of the DST's moves
-and that a jump's hops add up. The tests read both files back stitch by stitch, for generated designs.
-No machine has sewn the DST file.
+**The downloads sew what the preview does.** It's proved that the list of needle points sews just the
+clips' stitches and the travels, in order and in their threads, and stops for a thread just where the
+thread differs, as often as the page says. It's proved that the preview leaves no jump that the setting
+would trim, and trims none that's too short. Marking the trims in that list is only tested. So is
+writing it out, apart from the length of the DST's moves and that a jump's hops add up. The tests read
+both files back stitch by stitch, for generated designs. No machine has sewn the DST file.
 
 **The clips of a shape sew each of its stitches just once,** apart from what's been deleted. It's
 proved that no design sews one twice. It's also proved that a new maximum or a redraw keeps every clip,
@@ -58,9 +72,9 @@ deleted stretch still leaves a gap. A shape is refused, or keeps its old needle 
 drawing has too few stitches for its pieces. Where the cuts fall is only tested.
 
 **A saved design is read back the same.** It's proved that any design's saved text is accepted, and
-gives the same title, maximum and clips, with the same drawings and stitches. Only ids may differ. That's
-for the version that saved it. Older and damaged files, and keeping the text in the browser, are only
-tested.
+gives the same title, settings and clips, with the same drawings and stitches. Only ids may differ.
+That's for the version that saved it. Older and damaged files, and keeping the text in the browser, are
+only tested.
 
 These proofs are about calls that return, so they don't rule out a panic. The rest is only tested: that
 stitches follow and cover the drawing, which jumps are hidden, the color sheet's figures, and all that
@@ -77,14 +91,26 @@ the last clip to have sewn within 0.3 mm of it so far is in that thread. Travels
 counted as stitches, and need no locks. They belong to no clip, hide nothing and overlap nothing. They're
 worked out afresh after every edit, and a split changes none.
 
+The search tries the straight line, and then grids of 1.6 and 0.4 mm. It can miss a way:
+
+- that only just stays hidden, or passes within about 0.6 mm of another thread that lies on its own;
+- that's within about a tenth of the longest allowed, since it doesn't always find the shortest;
+- that takes too much searching. A design's jumps share a fixed effort, the earlier ones first, so with
+  hundreds of them a long detour may be missed, and an edit elsewhere may change which.
+
+That effort adds about 0.2 s to an edit of the regrouped meadow, and up to 0.5 s with 300 clips.
+
 **Trims.** "Trim jumps longer than" is Off, or 1 to 24 mm. When it's set, the machine cuts each loose
 jump that's longer, and any jump over 24 mm. A trim leaves no thread, and both its ends are locked. The
-CSV calls it `trim`. In the DST it's three or more jump records, and a jump is then two at most.
+CSV calls it `trim`. In the DST it's three or more jump records, and a jump is then two at most. The
+page and the color sheet count trims while the setting is on.
 
 **Shorten jumps** previews an order that has fewer jumps to snip plus trims, or as many with less length
 of jumps and trims, hidden ones included. It reorders clips only within a run of one thread, keeps
 overlapping shapes in order, and reverses no clip that's ticked "Keep direction". A split's halves
-inherit that tick. Regroup reverses nothing.
+inherit that tick. Regroup reverses nothing, and the Reverse button reverses any clip. The search
+improves an order a move at a time, and missed the best for 10 of 200 random designs of five lines. It
+takes a few seconds for 300 clips, during which the page waits.
 
 ## Where the brief was silent
 
@@ -109,16 +135,19 @@ inherit that tick. Regroup reverses nothing.
 - The color sheet counts clips whose names differ only in a last number together, so "Digit 2" and
   "Digit 7" are "Digit ×2". Each half of a split shape counts.
 - What passes the hoop's edge is flattened against it, and the page warns of that by the shape's name.
+- A closed satin is rounded at its first point if that's a corner. If it's a curve's, the two ends just
+  meet, which can leave a sliver at the outer edge of a wide, tight ring.
 - The DST file locks each end of a thread by sewing that stitch back and forth, on the same needle
   points. So it has a few more stitches than the page counts.
 - Fills have no underlay, and nothing makes up for the cloth's pull.
 
 ## The code
 
-site/src/rules/ has the rules and their claims, with no vars or views. Start at design.stet and
-regroup.stet. Their lemmas are in proofs/ there, and edits.tests generates designs by runs of edits, so
-add any new kind of edit to it. In site/src/, studio, playback, selection, pen and grip hold the state,
-and most other files are one view each, with its styles and tests beside it.
+site/src/rules/ has the rules and their claims, with no vars or views. Start at design.stet,
+sewing.stet, regroup.stet and shorten.stet. sight.stet has the rule for travels. Their lemmas are in
+proofs/ there, and edits.tests generates designs by runs of edits, so add any new kind of edit to it. In
+site/src/, studio, playback, selection, pen and grip hold the state, and most other files are one view
+each, with its styles and tests beside it.
 
 The page uses Stet's look, sortable, zoomable, data_table, undo, uploads, icons, dialog, menus, toasts,
 tooltips and shortcuts. Two parts that might have fitted were left:
