@@ -1,5 +1,5 @@
 import ./design { Design, lines, straight }
-import ./drawing { Drawing, Style, corners }
+import ./drawing { Angle, Drawing, Style, corners }
 import ./edits { Edit, design_after }
 import ./regroup { regroup }
 import ./samples
@@ -190,4 +190,18 @@ test "jumps that have no way don't use up the search for a later one that has" {
 
   shapes.append(under_a_gable().clips.map(clip => (clip.thread, clip.shape.drawing)))
   expect checked_travels(lines(shapes)).size == 1
+}
+
+test "a travel crosses a fill, under it or in its thread, at any angle and maximum" (
+  angle: Angle,
+  max_length: MaxLength,
+) {
+  var design = lines([
+    (:gold, straight((-300, 0), (-100, 0))),
+    (:gold, straight((100, 0), (300, 0))),
+    (:navy, Drawing { ..rectangle(-200, -50, 200, 50), style: :fill(angle) }),
+    (:navy, straight((-150, 20), (-140, 30))),
+  ])
+  design.set_max_length(max_length)
+  expect checked_travels(design).size == 2
 }
