@@ -112,6 +112,22 @@ inherit that tick. Regroup reverses nothing, and the Reverse button reverses any
 improves an order a move at a time, and missed the best for 10 of 200 random designs of five lines. It
 takes a few seconds for 300 clips, during which the page waits.
 
+## Skipping tiny stitches
+
+"Skip stitches shorter than" is Off, or 0.3 to 0.8 mm. It's saved and undoable, and is off at first and
+in older files. A shorter stitch goes when the needle point at one of its ends is left out, and the
+thread goes straight on to the next. A stitch of just that length isn't shorter. No point is added or
+moved, and each that's left out lies within twice the set length of one that stays. The preview, the
+totals, the color sheet and both downloads show the result, and Off brings back every needle point.
+
+- Every clip still starts and ends where it did, and has a stitch. So a cut never moves, and a clip
+  that's one tiny stitch keeps it.
+- A point stays if leaving it out would make a stitch longer than the maximum.
+- Travels are worked out from the stitches that are left, and none of their own points is skipped.
+- The page says how many shorter stitches are still sewn. That counts travels' stitches, but not locks.
+- A shape overlaps whatever its stitches touch, the skipped ones as well as those sewn in their place.
+  So turning skipping off after regrouping doesn't change what lies on top.
+
 ## Where the brief was silent
 
 - Overlap goes by the stitches of whole shapes. So regrouping keeps both halves of a split shape in
@@ -135,8 +151,8 @@ takes a few seconds for 300 clips, during which the page waits.
 - The color sheet counts clips whose names differ only in a last number together, so "Digit 2" and
   "Digit 7" are "Digit ×2". Each half of a split shape counts.
 - What passes the hoop's edge is flattened against it, and the page warns of that by the shape's name.
-- A closed satin is rounded at its first point if that's a corner. If it's a curve's, the two ends just
-  meet, which can leave a sliver at the outer edge of a wide, tight ring.
+- A closed satin fans round its first point as it does round the others, so a ring has no sliver where
+  its ends meet.
 - The DST file locks each end of a thread by sewing that stitch back and forth, on the same needle
   points. So it has a few more stitches than the page counts.
 - Fills have no underlay, and nothing makes up for the cloth's pull.
