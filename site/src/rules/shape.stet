@@ -88,20 +88,22 @@ fn needle_route(drawing: Drawing, max_length: MaxLength) -> List<Vector> {
   match drawing.style {
     :running =>
       drawing.stretches().flat_map(stretch => spaced_evenly(stretch, min(step, running_step)))
-    :satin(width) =>
-      satin_route(drawing.line(), width, drawing.is_loop() and drawing.nodes[0].is_corner)
+    :satin(width) => satin_route(drawing, width)
     :fill(angle) => if drawing.is_loop() { fill_route(drawing.line(), angle, step) } else { [] }
   }
 }
 
 // Zigzags across the line. Its direction is taken over a distance, so that it fans round corners.
-// If it ends at the corner where it began, that distance reaches round from each end to the other.
-fn satin_route(line: [Vector], width: SatinWidth, closes_at_corner: Bool) -> List<Vector> {
-  middle = spaced_evenly(line, satin_step)
+// If it ends where it began, that distance reaches round from each end to the other.
+fn satin_route(drawing: Drawing, width: SatinWidth) -> List<Vector> {
+  middle = spaced_evenly(drawing.line(), satin_step)
   last = middle.size - 1
-  reach = width / 4
+  is_ring = drawing.is_loop() and not drawing.nodes[0].is_corner
+
+  // The usual distance would go right round a tight ring.
+  reach = if is_ring and last <= 2 * (width / 4) { max(last / 4, 1) } else { width / 4 }
   List.filled_by(middle.size, i => {
-    heading = if closes_at_corner and last > 2 * reach {
+    heading = if drawing.is_loop() and last > 2 * reach {
       middle[(i + reach) % last] - middle[(i - reach).floor_mod(last)]
     } else {
       middle[min(i + reach, last)] - middle[max(i - reach, 0)]

@@ -74,6 +74,28 @@ test "a closed satin square is as round at its first corner as at the others" (w
   }
 }
 
+// The gaps between the needle points on a ring's outer edge. The last is where its ends meet.
+fn outer_gaps(radius: Down, width: SatinWidth, is_clockwise: Bool) -> List<F64> {
+  top = if is_clockwise { -radius } else { radius }
+  nodes =
+    [point(-radius, 0), point(0, top), point(radius, 0), point(0, -top)].map(at => Node { at })
+  outer = points_for(Drawing { nodes, is_closed: true, style: :satin(width) }, 40)
+    .filter(at => Vector.of(at).length() > F64(max(radius, width / 2)))
+  List
+    .filled_by(outer.size, i => Stitch { from: outer[i], to: outer[(i + 1) % outer.size] })
+    .map(gap => gap.length())
+}
+
+test "a wide satin ring has no gap over 0.8 mm in its outer edge" {
+  expect outer_gaps(80, 60, each(true, false)).all(gap => gap <= 8.0)
+}
+
+test "a ring's ends are as close as its other needle points, however tight it is" {
+  gaps = outer_gaps(each(5..100), each<SatinWidth>(10, 35, 60), each(true, false))
+  widest = gaps[..gaps.size - 1].max() else panic("it has an outer edge")
+  expect gaps[gaps.size - 1] <= widest + rounding_room
+}
+
 test "a shape is flattened if its stitches would pass the hoop's edge, and not if they only reach it" {
   (y, style, is_flattened) = each<(Down, Style, Bool)>(
     (490, :satin(20), false),
