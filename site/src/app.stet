@@ -20,7 +20,7 @@ view Page() {
       <ClipList/>
     </section>
     <section class="deck" aria-label="Timeline">
-      <div class="deck-bar"><Transport/><JumpKey/><PinKey/></div>
+      <div class="deck-bar"><Transport/><JumpKey><PinKey/></JumpKey></div>
       <Timeline/>
     </section>
     <Tooltips/>

@@ -27,6 +27,20 @@ test "the design's settings stay in view with a clip selected" with test_tabs {
   }
 }
 
+test "the key stays on one line, with its Travel and Trim" with test_tabs {
+  tab = open_with(three_lines())
+  tab.resize(each(1024, 1280, 1400, 1920), 900)
+  tab.click("Travel between clips")
+  tab.type("Trim jumps longer than", "5")
+  boxes = tab.bounding_boxes(css(".key > *, .pin-key"))
+  expect boxes.size == 6
+  for i in 1..boxes.size {
+    (before, box) = (boxes[i - 1], boxes[i])
+    expect (box.y + box.height / 2.0).is_near(before.y + before.height / 2.0, 1.0)
+    expect 0.0 < box.x - (before.x + before.width) < 20.0
+  }
+}
+
 test "clicking and typing at random breaks nothing" with test_tabs {
   set_time_limit(120s)
   simulate(only: [], () => {

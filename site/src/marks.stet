@@ -30,13 +30,15 @@ view JumpMark(jump: Jump) {
   </g>
 }
 
-// The key to the jumps' marks, and the switch that shows the design with its jumps snipped.
-pub view JumpKey() {
+// The key to the jumps' marks, and the switch that shows the design with its jumps snipped. Its
+// children are more entries, which stay with these when the bar wraps.
+pub view JumpKey(children: view()) {
   <div class="key">
     <label><input type="checkbox" role="switch" checked={edit @shows_jumps}/>"Show jumps"</label>
     <span><Sample cover="stays_loose"/>"Stays loose"</span>
     <span><Sample cover="covered_later"/>"Covered later"</span>
     <span><Sample cover="covered"/>"Covered"</span>
+    children()
   </div>
 }
 
