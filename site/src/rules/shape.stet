@@ -65,6 +65,11 @@ pub fn Shape.restitched(self, max_length: MaxLength, least: Int = 1) -> Shape {
   Shape.of(@id, @drawing, max_length, kept_points) else panic("a shape has a stitch")
 }
 
+// One stitch in place of those from `start` up to `end`.
+pub fn Shape.straight(self, start: Int, end: Int) -> Stitch {
+  Stitch { from: @stitches[start].from, to: @stitches[end - 1].to }
+}
+
 pub fn Shape.overlaps(self, other: Shape) -> Bool {
   claim result == any_touch(@stitches, other.stitches)
 

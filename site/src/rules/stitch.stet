@@ -35,6 +35,10 @@ pub fn Stitch.is_longer_than(self, tenths: Int) -> Bool {
   @dx() * @dx() + @dy() * @dy() > tenths * tenths
 }
 
+pub fn Stitch.is_shorter_than(self, tenths: Int) -> Bool {
+  @dx() * @dx() + @dy() * @dy() < tenths * tenths
+}
+
 pub fn Stitch.flipped(self) -> Stitch { Stitch { from: @to, to: @from } }
 
 // Each stitch goes somewhere, and starts where the one before it ended.
