@@ -61,7 +61,8 @@ pub fn remove() {
 pub fn redraw(drawing: Drawing) {
   change((design, at) => {
     if design.redraw(at, drawing) { return }
-    is_cut = design.clips[at].size() < design.clips[at].shape.stitches.size
+    refused = design.clips[at]
+    is_cut = refused.end - refused.start < refused.shape.stitches.size
     left = if is_cut { "too few stitches for its cuts" } else { "nothing to sew" }
     toasts.show("That would leave {left}.", kind: :warning)
   })

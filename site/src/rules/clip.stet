@@ -3,9 +3,15 @@
 import ./cuts { are_cuts, each_piece_has_a_stitch }
 import ./shape { Shape }
 import ./sight { Strand }
-import ./stitch { Point, Stitch, is_one_thread }
+import ./skip { SkipLength }
+import ./stitch { Point, Stitch, is_one_thread, shortcut }
 import ./thread { Thread }
 
+// The needle points of a clip that stay, when its stitches that are shorter than `under` are
+// skipped.
+pub data Skipping { under: SkipLength, points: Frozen<List<Int>> }
+
+// `start` and `end` count all of the shape's stitches, so skipping some never moves a cut.
 pub data Clip {
   key id: Int,
   name: Text,
@@ -16,6 +22,7 @@ pub data Clip {
   is_reversed: Bool = false,
   // Shortening jumps never reverses it, though the designer may.
   keeps_direction: Bool = false,
+  skipping: Skipping? = none,
 } where 0 <= start < end <= shape.stitches.size
 
 pub fn Clip.whole(name: Str, thread: Thread, take shape: Shape) -> Clip {
@@ -23,13 +30,33 @@ pub fn Clip.whole(name: Str, thread: Thread, take shape: Shape) -> Clip {
   Clip { id, name, thread, shape: Frozen.of(shape), start: 0, end }
 }
 
-pub fn Clip.size(self) -> Int { @end - @start }
+pub fn Clip.skip_under(self) -> SkipLength? { @skipping?.under }
+
+pub fn Clip.with_skip_under(self, skip_under: SkipLength?) -> Clip {
+  under = skip_under else return Clip { ..self, skipping: none }
+  points = Frozen.of(@shape.skipper(under).staying_points(@start, @end))
+  Clip { ..self, skipping: Skipping { under, points } }
+}
+
+// A clip like this one, that sews another stretch.
+fn Clip.with_stretch(self, shape: Frozen<Shape>, start: Int, end: Int) -> Clip {
+  Clip { ..self, shape, start, end, skipping: none }.with_skip_under(@skip_under())
+}
+
+pub fn Clip.size(self) -> Int {
+  if @skipping is some(skipping) { skipping.points.size - 1 } else { @end - @start }
+}
 
 // The stitch that's sewn when `at` others of the clip have been.
 pub fn Clip.stitch(self, at: Int) -> Stitch {
   require 0 <= at < @size()
 
-  if @is_reversed { @shape.stitches[@end - 1 - at].flipped() } else { @shape.stitches[@start + at] }
+  if @is_reversed { @forward_stitch(@size() - 1 - at).flipped() } else { @forward_stitch(at) }
+}
+
+fn Clip.forward_stitch(self, at: Int) -> Stitch {
+  skipping = @skipping else return @shape.stitches[@start + at]
+  shortcut(@shape.stitches, skipping.points[at], skipping.points[at + 1])
 }
 
 pub fn Clip.first_point(self) -> Point { @stitch(0).from }
@@ -86,11 +113,10 @@ pub fn Clip.split(self, count: Int) -> (Clip, Clip) {
     @pierces(point) == (result.0.pierces(point) or result.1.pierces(point))
   }
 
-  if @is_reversed {
-    (Clip { ..self, start: @end - count }, Clip { ..self, end: @end - count })
-  } else {
-    (Clip { ..self, end: @start + count }, Clip { ..self, start: @start + count })
-  }
+  along = if @is_reversed { @size() - count } else { count }
+  cut = if @skipping is some(skipping) { skipping.points[along] } else { @start + along }
+  (early, late) = (@with_stretch(@shape, @start, cut), @with_stretch(@shape, cut, @end))
+  if @is_reversed { (late, early) } else { (early, late) }
 }
 
 // Whether the two can be in one design. Clips of one shape have none of its stitches in common.
@@ -152,13 +178,21 @@ pub fn cuts_in(shape: Shape, clips: [Clip]) -> List<Int> {
 pub fn Clip.recut(self, cuts: [Int], moved: [Int], shape: Frozen<Shape>) -> Clip {
   proved require are_cuts(cuts, @shape.stitches.size) and cuts.has(@start) and cuts.has(@end)
   proved require are_cuts(moved, shape.stitches.size) and moved.size == cuts.size
-  claim identical(result, Clip { ..self, shape, start: result.start, end: result.end })
+  claim identical(result, Clip {
+    ..self,
+    shape,
+    start: result.start,
+    end: result.end,
+    skipping: result.skipping,
+  })
+
+  claim result.skip_under() == @skip_under()
   claim every i, cut in cuts {
     (cut == @start) == (moved[i] == result.start) and (cut == @end) == (moved[i] == result.end)
   }
 
   (some(first), some(last)) = (cuts.find(@start), cuts.find(@end)) else panic("its ends are cuts")
-  Clip { ..self, shape, start: moved[first], end: moved[last] }
+  @with_stretch(shape, moved[first], moved[last])
 }
 
 // How often the machine stops for another thread. Threading it at the start doesn't count.

@@ -6,6 +6,7 @@ import ./jump { TrimLength }
 import ./overlap { any_touch }
 import ./shape { Shape, stitches_for }
 import ./sight { Strand }
+import ./skip { SkipLength }
 import ./stitch { MaxLength, Point, Stitch }
 import ./thread { Thread }
 
@@ -18,9 +19,12 @@ pub type Design {
   // The machine cuts loose jumps that are longer than this, or none if it isn't set.
   pub trim_over: TrimLength? = none,
   pub readonly max_length: MaxLength,
+  // Stitches that are shorter than this are skipped, or none are if it isn't set.
+  pub readonly skip_under: SkipLength? = none,
   pub readonly clips: List<Clip>,
 }
   claim every clip in @clips { clip.shape.max_length == @max_length }
+  claim every clip in @clips { clip.skip_under() == @skip_under }
   claim are_distinct(@clips)
 
 // Each clip has an id of its own, and no stitch of a shape is sewn twice.
@@ -39,16 +43,20 @@ pub spec fn are_distinct(clips: [Clip]) -> Bool {
 
 pub fn Design.new(max_length: MaxLength = 40) -> Design { Design { max_length, clips: [] } }
 
-// It's none if a clip was stitched to some other maximum, or if two share an id or a stitch.
+// It's none if a clip was stitched to some other maximum or skips stitches, or if two share an id
+// or a stitch.
 pub fn Design.of(title: Str, max_length: MaxLength, take clips: List<Clip>) -> Design? {
   claim (result is not none)
-    == (are_distinct(clips) and every clip in clips { clip.shape.max_length == max_length })
+    == (are_distinct(clips) and every clip in clips {
+      clip.shape.max_length == max_length and clip.skipping is none
+    })
+
   claim if result is some(design) {
     design.title == title and design.max_length == max_length and identical(design.clips, clips)
   }
 
   for at, clip in clips {
-    if clip.shape.max_length != max_length { return none }
+    if clip.shape.max_length != max_length or clip.skipping is not none { return none }
     if not clips[..at].all(earlier => earlier.is_distinct_from(clip)) { return none }
   }
 
@@ -92,7 +100,9 @@ pub spec fn Design.has_settings_of(self, other: Design) -> Bool {
 }
 
 spec fn Design.has_remedies_of(self, other: Design) -> Bool {
-  @has_travels == other.has_travels and @trim_over == other.trim_over
+  @has_travels == other.has_travels
+    and @trim_over == other.trim_over
+    and @skip_under == other.skip_under
 }
 
 pub spec fn Design.pierces(self, point: Point) -> Bool {
@@ -191,13 +201,14 @@ pub fn Design.add(edit self, name: Str, thread: Thread, drawing: Drawing) -> Int
     @clips.last() is some(clip)
       and identical(@clips[..@clips.size - 1], old @clips)
       and (result == clip.id and clip.thread == thread and clip.shape.drawing == drawing)
-      and clip.stitches() == clip.shape.stitches
+      and (clip.start == 0 and clip.end == clip.shape.stitches.size and not clip.is_reversed)
+      and (if @skip_under is none { clip.stitches() == clip.shape.stitches })
       and @has_settings_of(old self)
   }
 
   id = @unused_id()
   shape = try Shape.of(id, drawing, @max_length)
-  @clips.push(Clip.whole(@unused_name(name), thread, shape))
+  @clips.push(Clip.whole(@unused_name(name), thread, shape).with_skip_under(@skip_under))
   id
 }
 
@@ -304,7 +315,13 @@ spec fn sew_all_of(clips: [Clip], shape: Shape) -> Bool {
 // pieces lie along it in the same order, and meet each other and its ends just where they did.
 spec fn are_recut(clips: [Clip], before: [Clip]) -> Bool {
   clips.size == before.size and every i, clip in clips {
-    identical(clip, Clip { ..before[i], shape: clip.shape, start: clip.start, end: clip.end })
+    identical(clip, Clip {
+      ..before[i],
+      shape: clip.shape,
+      start: clip.start,
+      end: clip.end,
+      skipping: clip.skipping,
+    })
       and clip.shape.id == before[i].shape.id
       and (clip.start == 0) == (before[i].start == 0)
       and (clip.end == clip.shape.stitches.size) == (before[i].end == before[i].shape.stitches.size)
@@ -381,6 +398,10 @@ pub fn Design.set_max_length(edit self, max_length: MaxLength) {
   }
 
   self = Design { ..self, max_length, clips }
+}
+
+pub fn Design.set_skip_under(edit self, skip_under: SkipLength?) {
+  self = Design { ..self, skip_under, clips: @clips.map(clip => clip.with_skip_under(skip_under)) }
 }
 
 // The design that sews the clips at these positions, in this order.

@@ -8,6 +8,7 @@ import ./regroup { regroup }
 import ./saved { read_saved, saved_text }
 import ./shape { Shape }
 import ./shorten { shorten }
+import ./skip { SkipLength }
 import ./stitch { MaxLength, Stitch, point }
 import ./thread { Thread }
 import ./vector { Vector }
@@ -56,6 +57,7 @@ pub type Edit =
   | set_max_length(MaxLength)
   | set_travels(Bool)
   | set_trim(TrimLength?)
+  | set_skip(SkipLength?)
   | regroup
   | shorten
   | save_and_open
@@ -93,6 +95,7 @@ fn apply(edit design: Design, change: Edit) {
     :set_max_length(max_length) => design.set_max_length(max_length)
     :set_travels(has_travels) => design.has_travels = has_travels
     :set_trim(trim_over) => design.trim_over = trim_over
+    :set_skip(skip_under) => design.set_skip_under(skip_under)
     :regroup => if regroup(design) is some(proposal) { design = proposal.design }
     :shorten => if shorten(design) is some(proposal) { design = proposal.design }
     :save_and_open => design = read_back(design)
@@ -153,7 +156,8 @@ test "no run of edits loses a stitch, sews one twice or shares an id" (changes: 
     apply(edit design, change)
     match change {
       :add(..) | :remove(_) | :recolor(..) => {}
-      :redraw(..) | :set_max_length(_) => expect stretches(design) == stretches(before)
+      :redraw(..) | :set_max_length(_) | :set_skip(_) =>
+        expect stretches(design) == stretches(before)
       else => expect tally(design) == tally(before)
     }
 
@@ -190,6 +194,7 @@ test "whatever edits reach is read back the same" (changes: List<Edit>) {
     back = read_back(design)
     expect (back.title, back.max_length) == (design.title, design.max_length)
     expect (back.has_travels, back.trim_over) == (design.has_travels, design.trim_over)
+    expect back.skip_under == design.skip_under
     expect back.clips.map(it => facts_of(back, it)) == design.clips.map(it => facts_of(design, it))
     expect back.clips.map(it => it.keeps_direction) == design.clips.map(it => it.keeps_direction)
     expect saved_text(back) == saved_text(design)

@@ -6,6 +6,7 @@ import ./design { Design, are_distinct }
 import ./drawing { Drawing }
 import ./jump { TrimLength }
 import ./shape { Shape, stitches_for }
+import ./skip { SkipLength }
 import ./stitch { MaxLength, Point }
 import ./thread { Thread }
 
@@ -28,6 +29,7 @@ pub data Saved {
   max_length: MaxLength,
   has_travels: Bool = false,
   trim_over: TrimLength? = none,
+  skip_under: SkipLength? = none,
   drawings: List<Drawing>,
   // For each drawing, the needle points that its shape has kept from an earlier maximum, if any.
   kept_points: List<List<Point>?> = [],
@@ -110,6 +112,7 @@ pub fn Saved.of(design: Design) -> Saved {
     max_length: design.max_length,
     has_travels: design.has_travels,
     trim_over: design.trim_over,
+    skip_under: design.skip_under,
     drawings,
     kept_points,
     clips,
@@ -154,6 +157,7 @@ pub fn Saved.design(self) -> Design? {
   var design = try Design.of(@title, @max_length, without_repeats(clips))
   design.has_travels = @has_travels
   design.trim_over = @trim_over
+  design.set_skip_under(@skip_under)
   design
 }
 

@@ -23,6 +23,8 @@ test "a damaged file is refused" {
   (good, bad) = each(
     (`"max_length":40`, `"max_length":400`),
     (`"max_length":40`, `"max_length":40,"trim_over":25`),
+    (`"max_length":40`, `"max_length":40,"skip_under":2`),
+    (`"max_length":40`, `"max_length":40,"skip_under":9`),
     (`"shape":0`, `"shape":1`),
     (`"end":4`, `"end":5`),
     (`"x":80`, `"x":0`),
@@ -55,7 +57,7 @@ test "a speck in a file from before needle points were saved is sewn at the shor
   design = read_saved(text)?.design() else panic("it's read")
   expect design.max_length == 40 and design.clips[0].size() == 3
   expect design.clips[0].shape.kept_points is not none
-  expect design.trim_over is none and not design.has_travels
+  expect design.trim_over is none and not design.has_travels and design.skip_under is none
   expect not design.clips[0].keeps_direction
 }
 

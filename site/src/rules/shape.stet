@@ -2,6 +2,7 @@
 import ./drawing { Drawing, SatinWidth }
 import ./fill { fill_route }
 import ./overlap { Bounds, any_touch, bounds_of, overlap }
+import ./skip { SkipLength, Skipper }
 import ./stitch { MaxLength, Point, Stitch, is_one_thread, rounding_room, sew_through }
 import ./vector { Vector, spaced_evenly }
 
@@ -65,9 +66,8 @@ pub fn Shape.restitched(self, max_length: MaxLength, least: Int = 1) -> Shape {
   Shape.of(@id, @drawing, max_length, kept_points) else panic("a shape has a stitch")
 }
 
-// One stitch in place of those from `start` up to `end`.
-pub fn Shape.straight(self, start: Int, end: Int) -> Stitch {
-  Stitch { from: @stitches[start].from, to: @stitches[end - 1].to }
+pub fn Shape.skipper(self, under: SkipLength) -> Skipper {
+  Skipper { stitches: @stitches, max_length: @max_length, under }
 }
 
 pub fn Shape.overlaps(self, other: Shape) -> Bool {

@@ -1,5 +1,10 @@
 import ./clip { shape_through }
-import ./stitch { Across, MaxLength, Point, Stitch }
+import ./design { Design, lines }
+import ./drawing { Drawing, corners }
+import ./edits { Edit, design_after }
+import ./samples
+import ./shape { Shape }
+import ./stitch { Across, Point, line, point }
 
 fn points_of(shape: Shape) -> List<Point> {
   [shape.stitches[0].from] + shape.stitches.map(stitch => stitch.to)
@@ -8,7 +13,7 @@ fn points_of(shape: Shape) -> List<Point> {
 // What's left of an outline along y = 0.
 fn left_of(places: List<Across>, under: SkipLength, max_length: MaxLength) -> List<Across> {
   shape = shape_through(1, places.map(x => (x, 0)), :running, max_length)
-  staying_points(shape, under, 0, shape.stitches.size).map(at => points_of(shape)[at].x)
+  shape.skipper(under).staying_points(0, shape.stitches.size).map(at => points_of(shape)[at].x)
 }
 
 test left_of {
@@ -78,7 +83,90 @@ test "no choice of points does better" (
     score(points, stay, F64(under), F64(max_length))
   })
 
-  stay = staying_points(shape, under, 0, end)
+  stay = shape.skipper(under).staying_points(0, end)
   expect stay.first() == 0 and stay.last() == end
   expect score(points, stay, F64(under), F64(max_length)) == scores.filter_map(it => it).min()
+}
+
+pub fn outline_through(places: [Across]) -> Design {
+  nodes = corners(places.map(x => (x, 0)))
+  lines([(:gold, Drawing { nodes, is_closed: false, style: :running })])
+}
+
+// It's 2 mm wide and 10 mm high, so each of its rows is one stitch.
+pub fn narrow_fill() -> Design {
+  nodes = corners([(0, 0), (20, 0), (20, -100), (0, -100)])
+  lines([(:navy, Drawing { nodes, is_closed: true, style: :fill(0) })])
+}
+
+pub fn skipping(take design: Design, under: SkipLength?) -> Design {
+  design.set_skip_under(under)
+  design
+}
+
+test "a fill's turns are skipped only if they're shorter, and it starts and ends where it did" {
+  all = narrow_fill().stitches()
+  expect all.size == 49 and all.count(it => it.length() == 4.0) == 24
+  expect skipping(narrow_fill(), 4).stitches() == all
+  left = skipping(narrow_fill(), 5).stitches()
+  expect left.size == 25 and left.all(it => it.length() >= 20.0)
+  expect (left[0].from, left[24].to) == (point(0, -98), point(20, -2))
+}
+
+test "a cut stays at either end of a tiny stitch, and the other end is left out" {
+  (count, x) = each<(Int, Across)>((1, 20), (2, 22))
+  var design = outline_through([0, 20, 22, 40])
+  design.split(0, count)
+  expect skipping(design, 5).stitches() == [line(0, 0, x, 0), line(x, 0, 40, 0)]
+}
+
+test "a clip that's one tiny stitch keeps it, and a deleted one doesn't come back" {
+  var design = outline_through([0, 20, 22, 40])
+  for at in 0..2 { design.split(at, 1) }
+  if each(false, true) { design.remove(1) }
+  expect skipping(design, 5).stitches() == design.stitches()
+}
+
+test "a shape that's drawn, redrawn or stitched afresh is skipped too" {
+  var design = skipping(Design(), 5)
+  _ = design.add("Line", :gold, outline_through([0, 20, 22, 40]).clips[0].shape.drawing)
+  expect design.stitches().size == 2
+  expect design.redraw(0, narrow_fill().clips[0].shape.drawing) and design.stitches().size == 25
+  design.set_max_length(30)
+  expect design.stitches().size == 25
+}
+
+test "the meadow loses all 469 of its tiny stitches, and no split changes which points stay" {
+  expect samples.meadow().stitches().count(it => it.length() < 5.0) == 469
+  var design = skipping(samples.meadow(), 5)
+  whole = design.stitches()
+  expect whole.all(it => it.length() >= 5.0)
+  for at in reverse 0..design.clips.size {
+    for count in reverse 1..design.clips[at].size() {
+      if count % 29 == 1 { design.split(at, count) }
+    }
+  }
+
+  expect design.stitches() == whole
+}
+
+test "whatever edits reach, skipping only leaves out points, and Off brings them back" (
+  changes: List<Edit>,
+  under: SkipLength,
+) {
+  design = skipping(design_after(changes), none)
+  skipped = skipping(design, under)
+  expect skipping(skipped, none) == design
+  for at, clip in design.clips {
+    left = skipped.clips[at]
+    expect (left.first_point(), left.last_point()) == (clip.first_point(), clip.last_point())
+    stay = [left.first_point()] + left.stitches().map(it => it.to)
+    var found = 1
+    for stitch in clip.stitches() {
+      if stay.get(found) == stitch.to { found += 1 }
+      expect stay.any(it => distance(it, stitch.to) <= 2.0 * F64(under))
+    }
+
+    expect found == stay.size
+  }
 }

@@ -41,6 +41,11 @@ pub fn Stitch.is_shorter_than(self, tenths: Int) -> Bool {
 
 pub fn Stitch.flipped(self) -> Stitch { Stitch { from: @to, to: @from } }
 
+// One stitch in place of those from `start` up to `end`.
+pub fn shortcut(stitches: [Stitch], start: Int, end: Int) -> Stitch {
+  Stitch { from: stitches[start].from, to: stitches[end - 1].to }
+}
+
 // Each stitch goes somewhere, and starts where the one before it ended.
 pub spec fn is_one_thread(stitches: [Stitch]) -> Bool {
   (every stitch in stitches { stitch.from != stitch.to })

@@ -16,6 +16,7 @@ spec fn Saved.has_shape(self, at: Int, shape: Shape) -> Bool {
 spec fn Saved.describes(self, design: Design) -> Bool {
   (@title == design.title and @max_length == design.max_length and @clips.size == design.clips.size)
     and (@has_travels == design.has_travels and @trim_over == design.trim_over)
+    and @skip_under == design.skip_under
     and every i, saved in @clips {
       saved.describes(design.clips[i])
         and @has_shape(saved.shape, design.clips[i].shape)
