@@ -59,6 +59,12 @@ fn Clip.forward_stitch(self, at: Int) -> Stitch {
   shortcut(@shape.stitches, skipping.points[at], skipping.points[at + 1])
 }
 
+// The stitches that go past a point that's left out, in the direction that the shape was drawn.
+pub fn Clip.shortcuts(self) -> List<Stitch> {
+  skipping = @skipping else return []
+  List.filled_by(@size(), at => at).filter(at => skipping.points[at + 1] > skipping.points[at] + 1).map(at => @forward_stitch(at))
+}
+
 pub fn Clip.first_point(self) -> Point { @stitch(0).from }
 pub fn Clip.last_point(self) -> Point { @stitch(@size() - 1).to }
 

@@ -2,6 +2,7 @@
 import ./clip { Clip, cuts_in }
 import ./cuts { are_cuts, moved_cuts }
 import ./drawing { Drawing }
+import ./footprint { Footprint, footprint_of }
 import ./jump { TrimLength }
 import ./overlap { any_touch }
 import ./shape { Shape, stitches_for }
@@ -145,11 +146,12 @@ pub fn Design.overlapping(self, at: Int) -> List<Int> {
     result.has(other)
       == (0 <= other < @clips.size
         and other != at
-        and any_touch(@clips[other].shape.stitches, @clips[at].shape.stitches))
+        and any_touch(footprint_of(@clips[other].shape, @clips), footprint_of(@clips[at].shape, @clips)))
   }
 
   (shapes, places) = @shapes()
-  does_overlap = shapes.map(shape => shape.overlaps(@clips[at].shape))
+  own = Footprint.of(@clips[at].shape, @clips)
+  does_overlap = shapes.map(shape => Footprint.of(shape, @clips).overlaps(own))
   List
     .filled_by(@clips.size, other => other)
     .filter(other => other != at and does_overlap[places[other]])
@@ -264,7 +266,7 @@ pub fn Design.crossed_by_move(self, from: Int, to: Int) -> List<Clip> {
     result.has(clip) == any at in 0..@clips.size {
       (from < at <= to or to <= at < from)
         and @clips[at] == clip
-        and any_touch(clip.shape.stitches, @clips[from].shape.stitches)
+        and any_touch(footprint_of(clip.shape, @clips), footprint_of(@clips[from].shape, @clips))
     }
   }
 

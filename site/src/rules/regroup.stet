@@ -1,9 +1,9 @@
 // Proposes an order with fewer thread changes, in which the same shapes lie on top.
 import ./clip { Clip, thread_changes }
 import ./design { Design }
+import ./footprint { Footprint, footprint_of }
 import ./overlap { any_touch, are_close, close_stitches_touch, touch }
 import ./search { Job, fewest_changes }
-import ./shape { Shape }
 import ./tour { with_short_jumps }
 
 // `order` gives the position that each of the design's clips used to have.
@@ -14,7 +14,10 @@ pub spec fn keeps_layers(clips: [Clip], order: [Int]) -> Bool {
   every later in 0..order.size {
     every earlier in 0..later {
       if 0 <= order[later] < order[earlier] < clips.size {
-        not any_touch(clips[order[later]].shape.stitches, clips[order[earlier]].shape.stitches)
+        not any_touch(
+          footprint_of(clips[order[later]].shape, clips),
+          footprint_of(clips[order[earlier]].shape, clips),
+        )
       }
     }
   }
@@ -47,13 +50,15 @@ pub fn jobs_for(design: Design) -> List<Job> {
   claim result.size == clips.size
   claim every upper in 0..clips.size {
     every lower in 0..upper {
-      result[upper].beneath.has(lower)
-        == any_touch(clips[lower].shape.stitches, clips[upper].shape.stitches)
+      result[upper].beneath.has(lower) == any_touch(
+        footprint_of(clips[lower].shape, clips),
+        footprint_of(clips[upper].shape, clips),
+      )
     }
   }
 
   (shapes, places) = design.shapes()
-  overlaps = Overlaps.among(shapes)
+  overlaps = Overlaps.among(shapes.map(shape => Footprint.of(shape, design.clips)))
   List.filled_by(places.size, at => Job {
     thread: design.clips[at].thread,
     first: design.clips[at].first_point(),
@@ -65,7 +70,7 @@ pub fn jobs_for(design: Design) -> List<Job> {
 // For each shape, whether it overlaps each of those before it.
 data Overlaps { rows: List<List<Bool>> }
 
-fn Overlaps.among(shapes: [Frozen<Shape>]) -> Overlaps {
+fn Overlaps.among(shapes: [Footprint]) -> Overlaps {
   claim result.rows.size == shapes.size
   claim every a in 0..shapes.size {
     every b in 0..shapes.size {

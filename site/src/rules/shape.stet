@@ -1,7 +1,7 @@
 // A drawing, together with the stitches that sew it.
 import ./drawing { Drawing, SatinWidth }
 import ./fill { fill_route }
-import ./overlap { Bounds, any_touch, bounds_of, overlap }
+import ./overlap { bounds_of }
 import ./skip { SkipLength, Skipper }
 import ./stitch { MaxLength, Point, Stitch, is_one_thread, rounding_room, sew_through }
 import ./vector { Vector, spaced_evenly }
@@ -19,7 +19,6 @@ pub type Shape {
   // Needle points from an earlier maximum, if it's sewn through those in place of its drawing's.
   pub readonly kept_points: List<Point>?,
   pub readonly stitches: List<Stitch>,
-  pub readonly bounds: Bounds,
   // It passes the hoop's edge, and is sewn along the edge there.
   pub readonly is_flattened: Bool,
 }
@@ -27,7 +26,6 @@ pub type Shape {
   // So its stitches can be worked out again from what's saved.
   claim @stitches == stitches_for(@drawing, @max_length, @kept_points)
   claim every stitch in @stitches { stitch.fits(@max_length) }
-  claim every stitch in @stitches { @bounds.has(stitch.from) and @bounds.has(stitch.to) }
 
 // It's none if the drawing is too small or too thin to hold a stitch.
 pub fn Shape.of(
@@ -46,10 +44,9 @@ pub fn Shape.of(
 
   stitches = stitches_for(drawing, max_length, kept_points)
   if stitches.is_empty() { return none }
-  bounds = bounds_of(stitches)
   is_flattened =
-    bounds.reaches_edge() and needle_route(drawing, max_length).any(at => at.is_past_edge())
-  Shape { id, drawing, max_length, kept_points, stitches, bounds, is_flattened }
+    bounds_of(stitches).reaches_edge() and needle_route(drawing, max_length).any(at => at.is_past_edge())
+  Shape { id, drawing, max_length, kept_points, stitches, is_flattened }
 }
 
 // It keeps the needle points that it has if it would be left with fewer than `least` stitches, as a
@@ -68,12 +65,6 @@ pub fn Shape.restitched(self, max_length: MaxLength, least: Int = 1) -> Shape {
 
 pub fn Shape.skipper(self, under: SkipLength) -> Skipper {
   Skipper { stitches: @stitches, max_length: @max_length, under }
-}
-
-pub fn Shape.overlaps(self, other: Shape) -> Bool {
-  claim result == any_touch(@stitches, other.stitches)
-
-  @bounds.is_near(other.bounds) and overlap(@stitches, other.stitches)
 }
 
 pub fn stitches_for(

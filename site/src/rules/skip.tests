@@ -1,10 +1,11 @@
 import ./clip { shape_through }
-import ./design { Design, lines }
+import ./design { Design, lines, straight }
 import ./drawing { Drawing, corners }
 import ./edits { Edit, design_after }
+import ./regroup { regroup }
 import ./samples
 import ./shape { Shape }
-import ./stitch { Across, Point, line, point }
+import ./stitch { Across, Down, Point, line, point }
 
 fn points_of(shape: Shape) -> List<Point> {
   [shape.stitches[0].from] + shape.stitches.map(stitch => stitch.to)
@@ -169,4 +170,28 @@ test "whatever edits reach, skipping only leaves out points, and Off brings them
 
     expect found == stay.size
   }
+}
+
+// A gold hook whose corner at (20, 0) can be skipped, under a navy line. Sewing the line first
+// would save a change, since the hook lies on navy and the line lies under gold.
+fn hook_and_line(from: (Across, Down), to: (Across, Down)) -> Design {
+  hook = Drawing { nodes: corners([(-40, 0), (20, 0), (20, 7)]), is_closed: false, style: :running }
+  lines([
+    (:navy, straight((-40, 0), (-60, 0))),
+    (:gold, hook),
+    (:navy, straight(from, to)),
+    (:gold, straight(to, (60, to.1))),
+  ])
+}
+
+test "regrouping doesn't swap shapes that only overlap once a corner is skipped" {
+  design = hook_and_line((10, 6), (10, 60))
+  expect design.overlapping(1) == [0] and regroup(design) is not none
+  expect skipping(design, 8).overlapping(1) == [0, 2] and regroup(skipping(design, 8)) is none
+}
+
+test "regrouping doesn't swap shapes that will overlap again when skipping is turned off" {
+  design = skipping(hook_and_line((22, -4), (22, -60)), 8)
+  expect design.clips[1].stitches().last() == line(0, 0, 20, 7)
+  expect design.overlapping(1) == [0, 2] and regroup(design) is none
 }
