@@ -29,10 +29,13 @@
   display: flex;
   align-items: center;
   justify-content: space-between;
-  gap: 0.4rem;
-  white-space: nowrap;
+  gap: 0.25rem;
+  line-height: 1.15;
+  text-wrap: balance;
 
   select {
+    flex: none;
     width: auto;
+    padding-inline-start: 0.4rem;
   }
 }

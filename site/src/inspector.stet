@@ -5,6 +5,7 @@ import ./joins { describe }
 import ./rules/clip { Clip }
 import ./rules/drawing { Drawing, Style }
 import ./rules/jump { longest_untrimmed }
+import ./rules/skip { highest_skip, lowest_skip }
 import ./rules/stitch { in_mm }
 import ./selection
 import ./studio
@@ -100,6 +101,7 @@ pub view DesignSettings() {
     unit={:mm}
     on.set={studio.set_max_length(value)}
   />
+  <SkipSetting/>
   <label>
     <input
       type="checkbox"
@@ -120,6 +122,30 @@ pub view DesignSettings() {
       for length in 1..=longest_untrimmed { <option value={length}>"{length} mm"</option> }
     </select>
   </label>
+}
+
+view SkipSetting() {
+  live left = studio.design.skip_under.map(under => studio.sewing.count_shorter_than(under)) else 0
+
+  <label class="setting">
+    "Skip stitches shorter than"
+    <select
+      aria-label="Skip stitches shorter than"
+      aria-describedby={if @left > 0 { "shorter-left" } else { none }}
+      value={studio.design.skip_under}
+      on.change={studio.change(it => it.set_skip_under(value))}
+    >
+      <option value="">"Off"</option>
+      for length in lowest_skip..=highest_skip {
+        <option value={length}>"{in_mm(length)} mm"</option>
+      }
+    </select>
+  </label>
+  if @left > 0 {
+    <p id="shorter-left" class="muted note" role="status">
+      "{@left.with_noun("shorter stitch remains", "shorter stitches remain")}."
+    </p>
+  }
 }
 
 type Unit = mm | degrees

@@ -157,6 +157,11 @@ pub fn Sewing.passed_by(self, id: Int, at: Int) -> List<Slot> {
   @slots.filter(slot => slot.id != id and slot.start + slot.end < 2 * at)
 }
 
+// That includes the travels' stitches. Locks are only in the DST file, and aren't counted.
+pub fn Sewing.count_shorter_than(self, tenths: Int) -> Int {
+  @stitches.count(stitch => stitch.is_shorter_than(tenths))
+}
+
 // The jumps that leave a thread, which a trim doesn't.
 pub fn Sewing.jumps(self) -> List<Jump> {
   @slots.filter_map(slot => if slot.join is some(:jump(jump)) { jump } else { none })

@@ -5,7 +5,10 @@
 // own ends, which is why the halves of a split clip keep the points that the whole did.
 import ./stitch { MaxLength, Stitch, shortcut }
 
-pub type SkipLength = Int where 3 <= it <= 8
+pub const lowest_skip = 3
+pub const highest_skip = 8
+
+pub type SkipLength = Int where lowest_skip <= it <= highest_skip
 
 // All that the choice depends on. A shape's id isn't saved, so it's no part of this.
 pub data Skipper { stitches: [Stitch], max_length: MaxLength, under: SkipLength }
