@@ -55,14 +55,19 @@ fn Skipper.price(self, from: Int, to: Int) -> Int {
   left_out + if shortcut(@stitches, from, to).is_shorter_than(@under) { @stitches.size } else { 0 }
 }
 
-// No stitch to the point `to` can begin before this one, which is too far off to be left out.
+// No stitch to the point `to` can begin before this one. The points that it leaves out are near its
+// start unless they're near `to`, so no two of those can be far apart.
 fn Skipper.earliest_for(self, to: Int) -> Int {
-  var at = to - 1
-  while at > 0 and not shortcut(@stitches, at, to).is_longer_than(@max_length + 2 * @under) {
-    at -= 1
+  var last_far: Int? = none
+  for at in reverse 1..to {
+    if not shortcut(@stitches, at, to).is_longer_than(2 * @under) { continue }
+    match last_far {
+      none => last_far = at
+      some(other) => if shortcut(@stitches, at, other).is_longer_than(4 * @under) { return at }
+    }
   }
 
-  at
+  0
 }
 
 // Whether one stitch may leave out all the points between these two.

@@ -42,6 +42,13 @@ test "a run of tiny stitches is thinned, and not flattened" {
   expect left_of([0, 2, 4, 6, 8, 10, 12, 14, 16, 18], 5, 40) == [0, 6, 12, 18]
 }
 
+// Trying every two of its points would run out of time.
+test "a long satin that's scribbled in one spot is gone through promptly" {
+  places = List.filled_by<(Across, Down)>(2000, i => (i % 2 * 60, i % 7 * 10))
+  shape = shape_through(1, places, :satin(20), 120)
+  expect shape.skipper(8).staying_points(0, shape.stitches.size).size > 60_000
+}
+
 fn distance(from: Point, to: Point) -> F64 {
   F64((to.x - from.x) * (to.x - from.x) + (to.y - from.y) * (to.y - from.y)).sqrt()
 }
