@@ -21,7 +21,12 @@ test "the design's settings stay in view with a clip selected" with test_tabs {
   tab.click("Poppy petal 2")
   panel = tab.bounding_box(css(".tools"))
   expect panel.y + panel.height <= 720.0
-  for name in ["Longest stitch", "Skip stitches shorter than", "Travel between clips", "Trim jumps longer than"] {
+  for name in [
+    "Longest stitch",
+    "Skip stitches shorter than",
+    "Travel between clips",
+    "Trim jumps longer than",
+  ] {
     box = tab.bounding_box(name)
     expect panel.y <= box.y and box.y + box.height <= panel.y + panel.height
   }

@@ -3,13 +3,24 @@
 import ./cuts { are_cuts, each_piece_has_a_stitch }
 import ./shape { Shape }
 import ./sight { Strand }
-import ./skip { SkipLength }
+import ./skip { SkipLength, a_part_keeps_its_points, squared_gap }
 import ./stitch { Point, Stitch, is_one_thread, shortcut }
 import ./thread { Thread }
 
+part proofs/clip
+
 // The needle points of a clip that stay, when its stitches that are shorter than `under` are
 // skipped.
-pub data Skipping { under: SkipLength, points: Frozen<List<Int>> }
+pub type Skipping {
+  shape: Frozen<Shape>,
+  start: Int,
+  end: Int,
+  under: SkipLength,
+  points: List<Int>,
+}
+  claim @shape.skipper(@under).may_stay(@points, @start, @end)
+  // So which points stay doesn't depend on the edits that led here.
+  claim @shape.skipper(@under).are_cheapest(@points, @start, @end)
 
 // `start` and `end` count all of the shape's stitches, so skipping some never moves a cut.
 pub data Clip {
@@ -22,8 +33,13 @@ pub data Clip {
   is_reversed: Bool = false,
   // Shortening jumps never reverses it, though the designer may.
   keeps_direction: Bool = false,
-  skipping: Skipping? = none,
-} where 0 <= start < end <= shape.stitches.size
+  skipping: Frozen<Skipping>? = none,
+} where 0 <= start < end <= shape.stitches.size and is_for(skipping, shape, start, end)
+
+fn is_for(skipping: Frozen<Skipping>?, shape: Frozen<Shape>, start: Int, end: Int) -> Bool {
+  own = skipping else return true
+  own.shape == shape and own.start == start and own.end == end
+}
 
 pub fn Clip.whole(name: Str, thread: Thread, take shape: Shape) -> Clip {
   (id, end) = (shape.id, shape.stitches.size)
@@ -33,13 +49,23 @@ pub fn Clip.whole(name: Str, thread: Thread, take shape: Shape) -> Clip {
 pub fn Clip.skip_under(self) -> SkipLength? { @skipping?.under }
 
 pub fn Clip.with_skip_under(self, skip_under: SkipLength?) -> Clip {
+  claim identical(result, Clip { ..self, skipping: result.skipping })
+    and result.skip_under() == skip_under
+
   under = skip_under else return Clip { ..self, skipping: none }
-  points = Frozen.of(@shape.skipper(under).staying_points(@start, @end))
-  Clip { ..self, skipping: Skipping { under, points } }
+  points = @shape.skipper(under).staying_points(@start, @end)
+  Clip {
+    ..self,
+    skipping: Frozen.of(Skipping { shape: @shape, start: @start, end: @end, under, points }),
+  }
 }
 
 // A clip like this one, that sews another stretch.
 fn Clip.with_stretch(self, shape: Frozen<Shape>, start: Int, end: Int) -> Clip {
+  require 0 <= start < end <= shape.stitches.size
+  claim identical(result, Clip { ..self, shape, start, end, skipping: result.skipping })
+  claim result.skip_under() == @skip_under()
+
   Clip { ..self, shape, start, end, skipping: none }.with_skip_under(@skip_under())
 }
 
@@ -61,8 +87,23 @@ fn Clip.forward_stitch(self, at: Int) -> Stitch {
 
 // The stitches that go past a point that's left out, in the direction that the shape was drawn.
 pub fn Clip.shortcuts(self) -> List<Stitch> {
-  skipping = @skipping else return []
-  List.filled_by(@size(), at => at).filter(at => skipping.points[at + 1] > skipping.points[at] + 1).map(at => @forward_stitch(at))
+  claim every at in 0..@size() {
+    stitch = if @is_reversed { @stitch(at).flipped() } else { @stitch(at) }
+    result.has(stitch) or @shape.stitches.has(stitch)
+  }
+
+  if @skipping is none { return [] }
+  var shortcuts = List<Stitch>()
+  for at in 0..@size() {
+    invariant every done in 0..at {
+      shortcuts.has(@forward_stitch(done)) or @shape.stitches.has(@forward_stitch(done))
+    }
+
+    if @place(at + 1) > @place(at) + 1 { shortcuts.push(@forward_stitch(at)) }
+    prove if @place(at + 1) <= @place(at) + 1 { @forward_stitch(at) == @shape.stitches[@place(at)] }
+  }
+
+  shortcuts
 }
 
 pub fn Clip.first_point(self) -> Point { @stitch(0).from }
@@ -120,9 +161,64 @@ pub fn Clip.split(self, count: Int) -> (Clip, Clip) {
   }
 
   along = if @is_reversed { @size() - count } else { count }
-  cut = if @skipping is some(skipping) { skipping.points[along] } else { @start + along }
+  cut = @place(along)
   (early, late) = (@with_stretch(@shape, @start, cut), @with_stretch(@shape, cut, @end))
+  proof part_sews_the_same(self, early, 0, along)
+  proof part_sews_the_same(self, late, along, @size())
   if @is_reversed { (late, early) } else { (early, late) }
+}
+
+// Which of the shape's needle points is `at` of the clip's stitches past `start`.
+fn Clip.place(self, at: Int) -> Int {
+  if @skipping is some(skipping) { skipping.points[at] } else { @start + at }
+}
+
+spec fn Clip.pierces_within(self, reach: Int, point: Point) -> Bool {
+  any near: Point { @pierces(near) and squared_gap(near, point) <= reach * reach }
+}
+
+// The harms that skipping must never do: lose a clip or move its ends, put the needle somewhere
+// new, or flatten a detail.
+pub proof fn skipping_only_leaves_out_points(clip: Clip, under: SkipLength) {
+  require clip.skip_under() == under
+
+  spec all = Clip { ..clip, skipping: none }
+  claim clip.size() > 0
+    and clip.first_point() == all.first_point()
+    and clip.last_point() == all.last_point()
+  claim every point: Point {
+    if clip.pierces(point) { all.pierces(point) }
+  }
+
+  claim every point: Point {
+    if all.pierces(point) { clip.pierces_within(2 * under, point) }
+  }
+
+  prove every at in clip.start..clip.end {
+    all.pierces(clip.shape.stitches[at].from) and all.pierces(clip.shape.stitches[at].to)
+  } by {
+    sewn = all.stitch(if clip.is_reversed { clip.end - 1 - at } else { at - clip.start })
+    prove all.pierces(sewn.from) and all.pierces(sewn.to)
+  }
+
+  prove every at in clip.start..clip.end {
+    clip.pierces_within(2 * under, clip.shape.stitches[at].from)
+      and clip.pierces_within(2 * under, clip.shape.stitches[at].to)
+  } by {
+    ends_are_near_a_stitch(clip, under, at, 0)
+  }
+}
+
+// So a clip's stitches can be worked out again from what's saved.
+pub proof fn same_stretch_sews_the_same(a: Clip, b: Clip) {
+  require a.shape.stitches == b.shape.stitches and a.shape.max_length == b.shape.max_length
+  require a.start == b.start and a.end == b.end and a.is_reversed == b.is_reversed
+  require a.skip_under() == b.skip_under()
+  claim a.size() == b.size() and every at in 0..a.size() { a.stitch(at) == b.stitch(at) }
+
+  if a.skipping is some(own) and b.skipping is some(other) {
+    a_part_keeps_its_points(a.shape.skipper(own.under), own.points, 0, a.size(), other.points)
+  }
 }
 
 // Whether the two can be in one design. Clips of one shape have none of its stitches in common.

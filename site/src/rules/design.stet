@@ -146,12 +146,15 @@ pub fn Design.overlapping(self, at: Int) -> List<Int> {
     result.has(other)
       == (0 <= other < @clips.size
         and other != at
-        and any_touch(footprint_of(@clips[other].shape, @clips), footprint_of(@clips[at].shape, @clips)))
+        and any_touch(
+          footprint_of(@clips[other].shape, @clips),
+          footprint_of(@clips[at].shape, @clips),
+        ))
   }
 
   (shapes, places) = @shapes()
-  own = Footprint.of(@clips[at].shape, @clips)
-  does_overlap = shapes.map(shape => Footprint.of(shape, @clips).overlaps(own))
+  footprints = shapes.map(shape => Footprint.of(shape, @clips))
+  does_overlap = footprints.map(it => it.overlaps(footprints[places[at]]))
   List
     .filled_by(@clips.size, other => other)
     .filter(other => other != at and does_overlap[places[other]])
@@ -402,7 +405,13 @@ pub fn Design.set_max_length(edit self, max_length: MaxLength) {
   self = Design { ..self, max_length, clips }
 }
 
+// No clip's shape or cuts change, so turning it off brings back every needle point.
 pub fn Design.set_skip_under(edit self, skip_under: SkipLength?) {
+  claim identical(self, Design { ..old self, skip_under, clips: @clips })
+  claim @clips.size == (old @clips).size and every i, clip in old @clips {
+    identical(@clips[i], Clip { ..clip, skipping: @clips[i].skipping })
+  }
+
   self = Design { ..self, skip_under, clips: @clips.map(clip => clip.with_skip_under(skip_under)) }
 }
 

@@ -30,3 +30,16 @@ pub fn Footprint.overlaps(self, other: Footprint) -> Bool {
 
   @bounds.is_near(other.bounds) and overlap(@stitches, other.stitches)
 }
+
+// Nothing that's sewn is missing from it, though a reversed clip's stitches are the other way
+// round.
+pub proof fn footprint_has_what_is_sewn(clips: [Clip], clip: Clip, at: Int) {
+  require every it in clips { it.shortcuts() returns _ }
+  require clips.has(clip) and 0 <= at < clip.size()
+  claim footprint_of(clip.shape, clips)
+    .has(if clip.is_reversed { clip.stitch(at).flipped() } else { clip.stitch(at) })
+
+  own = clips.filter(it => it.shape.id == clip.shape.id)
+  prove own.has(clip)
+  prove every stitch in clip.shortcuts() { own.flat_map(it => it.shortcuts()).has(stitch) }
+}

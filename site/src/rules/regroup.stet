@@ -117,14 +117,14 @@ pub proof fn the_same_thread_lies_on_top(
   whole: Int,
 ) {
   require regroup(design) == proposal and 0 <= earlier < later < proposal.order.size
-  claim every over in proposal.design.clips[later].shape.stitches {
-    every under in proposal.design.clips[earlier].shape.stitches {
+  claim every over in footprint_of(proposal.design.clips[later].shape, design.clips) {
+    every under in footprint_of(proposal.design.clips[earlier].shape, design.clips) {
       if are_close(over, under, i, j, whole) { proposal.order[earlier] < proposal.order[later] }
     }
   }
 
-  prove every over in proposal.design.clips[later].shape.stitches {
-    every under in proposal.design.clips[earlier].shape.stitches {
+  prove every over in footprint_of(proposal.design.clips[later].shape, design.clips) {
+    every under in footprint_of(proposal.design.clips[earlier].shape, design.clips) {
       if are_close(over, under, i, j, whole) { touch(over, under) }
     }
   } by {

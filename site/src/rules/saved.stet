@@ -1,7 +1,7 @@
 // A design as it's kept in the browser or in a file. Stitches aren't saved, but worked out again,
 // so not even a damaged file can bring in one that's too long.
 import json { Json }
-import ./clip { Clip }
+import ./clip { Clip, same_stretch_sews_the_same }
 import ./design { Design, are_distinct }
 import ./drawing { Drawing }
 import ./jump { TrimLength }
@@ -41,7 +41,13 @@ pub Saved is Json { is_saved = true }
 // They differ in nothing but their ids, which aren't saved.
 spec fn are_alike(a: Design, b: Design) -> Bool {
   a.has_settings_of(b) and a.clips.size == b.clips.size and every i, clip in a.clips {
-    identical(b.clips[i], Clip { ..clip, id: b.clips[i].id, shape: b.clips[i].shape })
+    identical(b.clips[i], Clip {
+      ..clip,
+      id: b.clips[i].id,
+      shape: b.clips[i].shape,
+      skipping: b.clips[i].skipping,
+    })
+      and b.clips[i].stitches() == clip.stitches()
       and b.clips[i].shape.drawing == clip.shape.drawing
       and b.clips[i].shape.stitches == clip.shape.stitches
       and every j, other in a.clips {
@@ -54,6 +60,12 @@ spec fn are_alike(a: Design, b: Design) -> Bool {
 pub proof fn reads_back(design: Design) {
   claim if Saved.of(design) returns saved {
     if saved.design() returns opened { opened is some(back) and are_alike(design, back) }
+  }
+
+  if Saved.of(design) returns saved and saved.design() returns some(back) {
+    prove every i, clip in design.clips { back.clips[i].stitches() == clip.stitches() } by {
+      same_stretch_sews_the_same(clip, back.clips[i])
+    }
   }
 }
 
@@ -136,7 +148,10 @@ pub fn Saved.design(self) -> Design? {
     invariant clips.size == at
     invariant if @is_exact() {
       every i, clip in clips {
-        @clips[i].describes(clip) and clip.id == i + 1 and shapes.get(@clips[i].shape) == clip.shape
+        @clips[i].describes(clip)
+          and clip.skipping is none
+          and clip.id == i + 1
+          and shapes.get(@clips[i].shape) == clip.shape
       }
     }
 

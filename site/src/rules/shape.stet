@@ -44,8 +44,8 @@ pub fn Shape.of(
 
   stitches = stitches_for(drawing, max_length, kept_points)
   if stitches.is_empty() { return none }
-  is_flattened =
-    bounds_of(stitches).reaches_edge() and needle_route(drawing, max_length).any(at => at.is_past_edge())
+  is_flattened = bounds_of(stitches).reaches_edge()
+    and needle_route(drawing, max_length).any(at => at.is_past_edge())
   Shape { id, drawing, max_length, kept_points, stitches, is_flattened }
 }
 
