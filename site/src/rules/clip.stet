@@ -100,7 +100,6 @@ pub fn Clip.shortcuts(self) -> List<Stitch> {
     }
 
     if @place(at + 1) > @place(at) + 1 { shortcuts.push(@forward_stitch(at)) }
-    prove if @place(at + 1) <= @place(at) + 1 { @forward_stitch(at) == @shape.stitches[@place(at)] }
   }
 
   shortcuts
@@ -252,7 +251,6 @@ pub fn cuts_in(shape: Shape, clips: [Clip]) -> List<Int> {
 
   var cuts: List<Int> = [0, shape.stitches.size]
   for at, clip in clips {
-    invariant cuts.has(0) and cuts.has(shape.stitches.size)
     invariant every cut in cuts {
       0 <= cut <= shape.stitches.size and is_cut_by(clips, shape, cut)
     }

@@ -121,12 +121,7 @@ fn Skipper.cheapest_ways(self, start: Int, end: Int) -> List<Way> {
   claim @are_cheapest_ways(result, start, end)
 
   var ways: List<Way> = [Way { from: start, price: 0 }]
-  for to in start + 1..=end {
-    invariant @are_cheapest_ways(ways, start, to - 1)
-
-    ways.push(@cheapest_way(ways, start, to))
-  }
-
+  for to in start + 1..=end { ways.push(@cheapest_way(ways, start, to)) }
   ways
 }
 

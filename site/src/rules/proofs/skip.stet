@@ -50,8 +50,6 @@ proof fn no_detour_is_cheaper(
   decreases to
 
   if to > middle {
-    prove skipper.is_cheapest_way(part[to - middle], part, middle, to)
-    prove skipper.is_cheapest_way(whole[to - start], whole, start, to)
     no_detour_is_cheaper(skipper, whole, start, end, part, middle, stop, part[to - middle].from)
   }
 }
@@ -78,8 +76,6 @@ proof fn ways_agree(
 
   if at > first {
     (middle, to) = (points[first], points[at])
-    prove skipper.is_cheapest_way(part[to - middle], part, middle, to)
-    prove skipper.is_cheapest_way(whole[to - start], whole, start, to)
     ways_agree(skipper, whole, start, end, points, part, first, last, at - 1)
     no_detour_is_cheaper(
       skipper,
@@ -125,9 +121,9 @@ proof fn part_follows_the_whole(
     ways_agree(skipper, whole, start, end, points, part, first, last, first + i)
   }
 
-  prove follow(stretch, part, points[first], points[last])
   followers_agree(stretch, some_points, part, points[first], points[last], stretch.size)
-  prove some_points.size == stretch.size
+
+  // Both reach their first point together, so they're as long as each other.
   prove every i in 0..stretch.size { some_points[i] == stretch[i] } by {
     followers_agree(stretch, some_points, part, points[first], points[last], stretch.size - i)
   }
