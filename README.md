@@ -23,6 +23,7 @@ It opens on a meadow that has 26 thread changes, and can be sewn with 9.
   figures are shown. Editing a preview accepts it.
 - **Travels, trims** and **Shorten jumps** get rid of those jumps. On the timeline a travel is a bar, a
   trim is a cross, a loose jump is a diamond and a hidden one is a ring.
+- **Skip stitches shorter than** gets rid of tiny stitches, such as the meadow's 469 under 0.5 mm.
 - **Stitches** downloads the coordinates as CSV, in millimeters right of and above the hoop's center,
   or as a DST machine file. **Color sheet** lists the threads in order, to print or download.
 
@@ -52,7 +53,13 @@ direction, and is better by the page's own figures. That it finds a good order i
 **Splitting or reversing a clip keeps exactly the same needle points.** This is proved. After a split
 the design has the very same stitches, in the same order and threads. A reversed clip has the same
 stitches in the same thread, from last to first. Neither touches another clip, and moving a clip
-leaves the others in their order.
+leaves the others in their order. All of that holds with skipping on.
+
+**Skipping only leaves out needle points.** It's proved of every clip that it keeps a stitch, starts and
+ends where it did and gains no needle point, and that each point it loses is within twice the set length
+of one that it keeps. It's proved that the setting changes no clip's shape, cuts, thread, direction or
+place, so Off brings back every point. That shorter stitches do go, and no more points than they need,
+is only tested, against trying every choice of points on small shapes. So is the count of those left.
 
 **No sewn stitch exceeds the chosen maximum length.** This is proved of every design, however it was
 edited or loaded, travels included, of the list of needle points that both downloads are written from,
@@ -123,7 +130,9 @@ totals, the color sheet and both downloads show the result, and Off brings back 
 - Every clip still starts and ends where it did, and has a stitch. So a cut never moves, and a clip
   that's one tiny stitch keeps it.
 - A point stays if leaving it out would make a stitch longer than the maximum.
+- The ends to leave out are chosen so that the fewest shorter stitches remain, and then the most points.
 - Travels are worked out from the stitches that are left, and none of their own points is skipped.
+  A fill's more open edge may bare a jump that it hid.
 - The page says how many shorter stitches are still sewn. That counts travels' stitches, but not locks.
 - A shape overlaps whatever its stitches touch, the skipped ones as well as those sewn in their place.
   So turning skipping off after regrouping doesn't change what lies on top.
@@ -152,7 +161,7 @@ totals, the color sheet and both downloads show the result, and Off brings back 
   "Digit 7" are "Digit ×2". Each half of a split shape counts.
 - What passes the hoop's edge is flattened against it, and the page warns of that by the shape's name.
 - A closed satin fans round its first point as it does round the others, so a ring has no sliver where
-  its ends meet.
+  its ends meet. One that begins at a corner, and is no longer than it's wide, isn't rounded there.
 - The DST file locks each end of a thread by sewing that stitch back and forth, on the same needle
   points. So it has a few more stitches than the page counts.
 - Fills have no underlay, and nothing makes up for the cloth's pull.
@@ -160,10 +169,10 @@ totals, the color sheet and both downloads show the result, and Off brings back 
 ## The code
 
 site/src/rules/ has the rules and their claims, with no vars or views. Start at design.stet,
-sewing.stet, regroup.stet and shorten.stet. sight.stet has the rule for travels. Their lemmas are in
-proofs/ there, and edits.tests generates designs by runs of edits, so add any new kind of edit to it. In
-site/src/, studio, playback, selection, pen and grip hold the state, and most other files are one view
-each, with its styles and tests beside it.
+sewing.stet, regroup.stet and shorten.stet. sight.stet has the rule for travels, and skip.stet the one
+for tiny stitches. Their lemmas are in proofs/ there, and edits.tests generates designs by runs of
+edits, so add any new kind of edit to it. In site/src/, studio, playback, selection, pen and grip hold
+the state, and most other files are one view each, with its styles and tests beside it.
 
 The page uses Stet's look, sortable, zoomable, data_table, undo, uploads, icons, dialog, menus, toasts,
 tooltips and shortcuts. Two parts that might have fitted were left:
