@@ -156,12 +156,15 @@ test "the longest jump that isn't trimmed is two records, and the shortest trim 
   expect hops_in(dst_file(design)).map(it => (it.size, it.sum())) == [(hops, gap)]
 }
 
-// The checksums are from the version before there were trims or travels.
+// The checksums are from the version before there were trims or travels. The meadow's ring has
+// been mended since, so it's left out.
 test "with the remedies off, both files are byte for byte as they were" {
-  sums = [dashes(), samples.meadow()].map(
+  var meadow = samples.meadow()
+  meadow.remove(meadow.clips.find_where(it => it.name == "Daisy ring") else panic("it has a ring"))
+  sums = [dashes(), meadow].map(
     it => (crc.crc32(0, coordinates_csv(it).bytes), crc.crc32(0, dst_file(it)))
   )
-  expect sums == [(2598317053, 4204788138), (3409047068, 1995183215)]
+  expect sums == [(2598317053, 4204788138), (2128932030, 2846079510)]
 }
 
 test "a machine sews the travels that the preview does, with no locks" (
