@@ -121,8 +121,11 @@ test "the maximums that were tried on the way to one leave no trace" (
 ) {
   var design = design_after(changes)
   tab = open_with(design)
-  for max_length in tried { tab.type("Longest stitch", "{max_length}") }
-  tab.type("Longest stitch", "{chosen}")
+
+  // A clip may have been given the slider's name.
+  slider = css("input[aria-label='Longest stitch']")
+  for max_length in tried { tab.type(slider, "{max_length}") }
+  tab.type(slider, "{chosen}")
   if chosen != design.max_length { design.set_max_length(chosen) }
   expect tab.stored(:local, "design") == saved_text(design)
 }
