@@ -32,60 +32,66 @@ pointer, Tab into the hoop for a crosshair: the arrows move it, and Space is its
 
 ## The rules, and how they're kept
 
-**Regrouping never swaps two shapes that overlap, and never adds a thread change.** The search for an
-order isn't proved. Its answer is checked on every call, and the check is proved: a proposal has the
-same clips once each, has strictly fewer changes, and keeps the order of any two shapes whose
-stitches come within 0.4 mm of each other at any point. That the search finds a good order is only
-tested, against trying every order of seven lines. On a tangled design it may miss the best, as it
-did by one change for 3 of 30 random designs of 40 clips.
+Three limits apply to all of these rules:
 
-**A travel is never in sight.** The search for a way isn't proved. Each way is checked on every call, and
-the check is proved, for any design: a travel leads from one clip's end to the next one's start, in
-stitches that fit the maximum, and every spot along it is out of sight by the rule below. Its length is
-checked too. That travels are found at all is only tested. They're worked out from the settings and the
-clips' stitches, threads and styles alone, and it's proved that a split leaves those as they were.
+- Rules about needle points are about the clips' own. Travels are worked out afresh after every edit, so
+  reversing, reordering or skipping can add a travel's needle points to the downloads, or take them away.
+- Finding the jumps, and telling which are hidden, is only tested. So are the figures that count them.
+- The proofs don't rule out a panic. Whatever isn't called proved here is only tested, such as that
+  stitches follow and cover the drawing, the color sheet, and all that the page shows and its controls do.
 
-**Shortening jumps never swaps shapes that overlap, adds a thread change or alters a needle point.** As
-with regrouping, the answer is checked on every call, and the check is proved. A proposal has the same
-clips once each, with the same thread at each place in the order. It reverses none that keeps its
-direction, and is better by the page's own figures. That it finds a good order is only tested.
+**Regrouping never swaps two shapes that overlap, and never adds a thread change.** Each proposal is
+checked before it's offered, and the check is proved: the proposal has the same clips once each, has
+fewer changes, and keeps the order of any two shapes whose stitches come within 0.4 mm of each other.
+That the search finds a good order is only tested, against trying every order of seven lines. On a
+tangled design it may miss the best, as it did by one change for 3 of 30 random designs of 40 clips.
 
-**Splitting or reversing a clip keeps exactly the same needle points.** This is proved. After a split
-the design has the very same stitches, in the same order and threads. A reversed clip has the same
-stitches in the same thread, from last to first. Neither touches another clip, and moving a clip
-leaves the others in their order. All of that holds with skipping on.
+**A travel is never in sight.** Each travel is checked before it's used, and the check is proved: the
+travel leads from one clip's end to the next one's start, its stitches fit the maximum, and every spot
+along it is out of sight, as "Travels" below defines that. Its length is checked too. That travels are
+found at all is only tested. It's proved that a split changes nothing that they're worked out from.
 
-**Skipping only leaves out needle points.** It's proved of every clip that it keeps a stitch, starts and
-ends where it did and gains no needle point, and that each point it loses is within twice the set length
-of one that it keeps. It's proved that the setting changes no clip's shape, cuts, thread, direction or
-place, so Off brings back every point. That shorter stitches do go, and no more points than they need,
-is only tested, against trying every choice of points on small shapes. So is the count of those left.
+**Shortening jumps never swaps shapes that overlap, adds a thread change or alters a clip's needle
+points.** Each proposal is checked before it's offered, and the check is proved: the proposal has the
+same clips once each, has the same thread at each place in the order, reverses no clip that's ticked
+"Keep direction", and is better by the page's figures. That it finds a good order is only tested.
 
-**No sewn stitch exceeds the chosen maximum length.** This is proved of every design, however it was
-edited or loaded, travels included, of the list of needle points that both downloads are written from,
-and of the DST file's moves, locks included.
+**Splitting or reversing a clip keeps exactly the same needle points.** This is proved, with skipping on
+or off. After a split the design has the very same stitches, in the same order and threads. A reversed
+clip has the same stitches in the same thread, from last to first. Neither touches another clip, and
+moving a clip earlier or later leaves the others in their order.
+
+**Skipping only leaves out a clip's needle points.** It's proved that every clip keeps a stitch, starts
+and ends where it did and gains no needle point, and that each point it loses is within twice the set
+length of one that it keeps. It's proved that the setting changes nothing else about a clip, so Off
+brings back every point. That shorter stitches do go, with as few points as possible, is only tested,
+against trying every choice of points on small shapes. The count of those left is only tested too.
+
+**No sewn stitch exceeds the chosen maximum length.** This is proved for every design, however it was
+edited or loaded. It covers the clips, the travels, the list of needle points that both downloads are
+written from, and the DST file's moves, locks included.
 
 **The downloads sew what the preview does.** It's proved that the list of needle points sews just the
-clips' stitches and the travels, in order and in their threads, and stops for a thread just where the
-thread differs, as often as the page says. It's proved that the preview leaves no jump that the setting
-would trim, and trims none that's too short. Marking the trims in that list is only tested. So is
-writing it out, apart from the length of the DST's moves and that a jump's hops add up. The tests read
-both files back stitch by stitch, for generated designs. No machine has sewn the DST file.
+clips' stitches and the travels, in order and in their threads. It's proved that it stops just where the
+thread changes, as often as the page says. Of the jumps that are found, it's proved that the preview
+trims all that the setting asks for, and none that's within the set length. Marking the trims in the
+list is only tested. So is writing the two files, apart from the length of the DST's moves and that a
+jump's hops add up. The tests read both files back stitch by stitch. No machine has sewn the DST file.
 
-**The clips of a shape sew each of its stitches just once,** apart from what's been deleted. It's
-proved that no design sews one twice. It's also proved that a new maximum or a redraw keeps every clip,
-with its name, thread, direction and place, that a shape that was sewn in full still is, and that a
-deleted stretch still leaves a gap. A shape is refused, or keeps its old needle points, just when its
-drawing has too few stitches for its pieces. Where the cuts fall is only tested.
+**The clips of a shape sew each of its stitches just once,** apart from what's deleted or skipped. It's
+proved that no design sews one twice. When the maximum changes, or a shape is moved, reshaped or
+restyled, it's proved that:
 
-**A saved design is read back the same.** It's proved that any design's saved text is accepted, and
-gives the same title, settings and clips, with the same drawings and stitches. Only ids may differ.
-That's for the version that saved it. Older and damaged files, and keeping the text in the browser, are
-only tested.
+- every clip keeps its name, thread, direction and place in the order;
+- a shape that was sewn in full still is, and a deleted stretch still leaves a gap;
+- the shape is stitched afresh, unless that would leave it fewer stitches than it has pieces.
 
-These proofs are about calls that return, so they don't rule out a panic. The rest is only tested: that
-stitches follow and cover the drawing, which jumps are hidden, the color sheet's figures, and all that
-the page shows and that its controls do.
+It isn't proved that a clip then covers the same part of its shape. In a fill that forks, a color or a
+deleted stretch can end up on another arm, even after a plain move (see REVIEWS.md).
+
+**A saved design is read back the same.** It's proved that the version that saved a design accepts its
+text, and gets the same title, settings and clips, with the same drawings and stitches. Older and damaged
+files, and keeping the text in the browser, are only tested.
 
 ## Travels, trims and shorter jumps
 
