@@ -199,18 +199,23 @@ fn without_repeats(clips: [Clip]) -> List<Clip> {
 
 fn Saved.shape(self, at: Int) -> Shape? {
   kept_points = if at < @kept_points.size { @kept_points[at] } else { none }
-  if Shape.of(at + 1, @drawings[at], @max_length, kept_points) is some(shape) { return shape }
+  if Shape.of(at + 1, @drawings[at], @max_length, kept_points) is some(shape) {
+    return @with_room_for_clips(shape, at)
+  }
 
   // An older file has no needle points for a speck that only shows at a shorter maximum.
   Shape.of(at + 1, @drawings[at], 10)?.restitched(@max_length)
 }
 
-// A clip's start and end in a shape of this size. Another version may stitch a drawing differently,
-// and then close cuts make room for each other if they can, so that no clip is lost.
-fn Saved.rescaled(self, clip: SavedClip, size: Int) -> (Int, Int) {
-  claim if size == clip.count { result.0 == clip.start and result.1 == clip.end }
+// A fill that was knotted in an older file may now have fewer stitches than it has pieces.
+fn Saved.with_room_for_clips(self, take shape: Shape, at: Int) -> Shape {
+  clip = @clips.first_where(it => it.shape == at) else return shape
+  if clip.count == shape.stitches.size or shape.drawing.style is not :fill(_) { return shape }
+  shape.subdivided(least: @cuts_with(clip).size - 1)
+}
 
-  if size == clip.count { return (clip.start, clip.end) }
+// All the cuts in a clip's shape, in order, with the shape's own two ends.
+fn Saved.cuts_with(self, clip: SavedClip) -> List<Int> {
   var cuts: List<Int> = [0, clip.count]
   for other in @clips {
     if other.shape == clip.shape and other.count == clip.count {
@@ -220,6 +225,16 @@ fn Saved.rescaled(self, clip: SavedClip, size: Int) -> (Int, Int) {
 
   cuts.sort()
   cuts.dedup()
+  cuts
+}
+
+// A clip's start and end in a shape of this size. Another version may stitch a drawing differently,
+// and then close cuts make room for each other if they can, so that no clip is lost.
+fn Saved.rescaled(self, clip: SavedClip, size: Int) -> (Int, Int) {
+  claim if size == clip.count { result.0 == clip.start and result.1 == clip.end }
+
+  if size == clip.count { return (clip.start, clip.end) }
+  cuts = @cuts_with(clip)
   var moved = cuts.map(cut => same_share(cut, clip.count, size))
   pieces = cuts.size - 1
   if pieces <= size {

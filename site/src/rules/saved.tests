@@ -1,6 +1,8 @@
 import ./design { lines, speck, straight }
-import ./drawing { corners }
+import ./drawing { Node, corners, oval }
+import ./fill { most_in_one_hole }
 import ./samples
+import ./vector { Vector }
 
 pub fn saved_text(design: Design) -> Text { json.encode(Saved.of(design)) }
 
@@ -115,4 +117,27 @@ test "a closed satin in an older file keeps all of its clips, however close thei
   design = saved.design() else panic("it's read")
   expect design.clips.size == 121 and design.stitches() == design.clips[0].shape.stitches
   expect design.stitches().size == 768
+}
+
+// The counts are those that these fills had when they were knotted.
+test "a fill with no width in an older file keeps all of its clips, however many" {
+  (nodes, count) = each<(List<Node>, u32)>(
+    (corners([(0, 0), (200, 0), (400, 0)]), 403),
+    (oval(Vector { x: 0.0, y: 0.0 }, 200.0, 0.0), 1171),
+  )
+  pieces = each(1, 2, 150, Int(count))
+  var saved = Saved.of(lines([(:gold, Drawing { nodes, is_closed: true, style: :fill(45) })]))
+  whole = saved.clips.remove(0)
+  saved.clips = List.filled_by(pieces, i => SavedClip {
+    ..whole,
+    start: u32(i * count / pieces),
+    end: u32((i + 1) * count / pieces),
+    count,
+  })
+
+  design = saved.design() else panic("it's read")
+  expect design.clips.size == pieces and design.stitches() == design.clips[0].shape.stitches
+  expect design.stitches().all(stitch => stitch.to.y == 0)
+  if pieces <= 150 { expect most_in_one_hole(design.stitches()) <= 3 }
+  expect read_saved(saved_text(design))?.design() == design
 }
