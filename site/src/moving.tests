@@ -1,0 +1,53 @@
+// A shape that's dragged is the same picture in a new place.
+import test_tabs { BrowserTab }
+import ./fixtures { drag_through, open_with }
+import ./rules/design { Design, lines }
+import ./rules/fill { filled, letter_i }
+import ./rules/stitch { in_mm }
+
+with test_tabs
+
+// Its rows fork, and its top left arm is gold.
+fn two_color_letter() -> Design {
+  var design = lines([(:navy, filled(letter_i, 90))])
+  expect design.stitches().size == 548
+  design.split(0, 460)
+  design.set_thread(1, :gold)
+  design
+}
+
+fn csv_rows(tab: BrowserTab) -> List<Text> {
+  tab.click("Stitches")
+  tab.click("Coordinates (CSV)")
+  file = tab.downloads().last() else panic("it's downloaded")
+  file.text().lines()[1..].map(row => Text(row))
+}
+
+fn plus_tenths(mm: Str, tenths: Int) -> Text {
+  in_mm((mm.replace(".", "").to_int() else panic("it's a number")) + tenths)
+}
+
+test "a split fill that's dragged keeps each of its rows in the CSV" {
+  (right, up) = each((-200, 0), (0, 100))
+  var design = two_color_letter()
+  if each(false, true) { design.remove(1) }
+  tab = open_with(design)
+  wanted = csv_rows(tab).map(row => {
+    [x, y, move, thread] = row.split(',').list() else panic("a row has four cells")
+    "{plus_tenths(x, right)},{plus_tenths(y, up)},{move},{thread}"
+  })
+
+  drag_through(tab, [(150, 150), (150 + right, 150 - up)])
+  tab.pointer_up()
+  expect csv_rows(tab) == wanted
+  tab.reload()
+  expect csv_rows(tab) == wanted
+
+  tab.click("Save")
+  file = tab.downloads().last() else panic("it's saved")
+  tab.click("New")
+  tab.click("Empty hoop")
+  tab.add_file(file.name, "application/json", file.body)
+  tab.type("Open", file.name)
+  expect csv_rows(tab) == wanted
+}
