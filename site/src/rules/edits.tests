@@ -9,12 +9,13 @@ import ./saved { read_saved, saved_text }
 import ./shape { Shape }
 import ./shorten { shorten }
 import ./skip { SkipLength }
-import ./stitch { MaxLength, Stitch, point }
+import ./stitch { MaxLength, Point, Stitch, point }
 import ./thread { Thread }
 import ./vector { Vector }
 
 pub type Pick = Int where 0 <= it < 50
 pub type Peg = Int where -3 <= it <= 3
+pub type Pull = Int where -400 <= it <= 400
 pub type Spool = Int where 0 <= it <= 2
 
 pub table Scale | tenths: Int {
@@ -54,6 +55,7 @@ pub type Edit =
   | rename(Pick, Text)
   | retitle(Text)
   | redraw(Pick, Sketch)
+  | drag(Pick, right: Pull, down: Pull)
   | set_max_length(MaxLength)
   | set_travels(Bool)
   | set_trim(TrimLength?)
@@ -114,6 +116,10 @@ fn apply(edit design: Design, change: Edit) {
     :recolor(pick, spool) => design.set_thread(pick % count, threads[spool])
     :rename(pick, name) => design.rename(pick % count, name)
     :redraw(pick, sketch) => _ = design.redraw(pick % count, sketch.drawing())
+    :drag(pick, right, down) => {
+      drawing = design.clips[pick % count].shape.drawing
+      _ = design.redraw(pick % count, drawing.moved(Vector { x: F64(right), y: F64(down) }))
+    }
   }
 }
 
@@ -156,7 +162,7 @@ test "no run of edits loses a stitch, sews one twice or shares an id" (changes: 
     apply(edit design, change)
     match change {
       :add(..) | :remove(_) | :recolor(..) => {}
-      :redraw(..) | :set_max_length(_) | :set_skip(_) =>
+      :redraw(..) | :drag(..) | :set_max_length(_) | :set_skip(_) =>
         expect stretches(design) == stretches(before)
       else => expect tally(design) == tally(before)
     }
@@ -179,6 +185,63 @@ test "a shape has its drawing's stitches, unless they're too few for its pieces"
     fresh = Shape.of(1, clip.shape.drawing, max_length)?.stitches else []
     expect (clip.shape.stitches == fresh) == (fresh.size >= pieces)
   }
+}
+
+// Each needle point of a clip, measured from its shape's first node.
+fn points_in_shape(clip: Clip) -> List<(Int, Int)> {
+  first = clip.shape.drawing.nodes[0].at
+  points: List<Point> = [clip.first_point()] + clip.stitches().map(stitch => stitch.to)
+  points.map(at => (at.x - first.x, at.y - first.y))
+}
+
+fn expect_drag_keeps_the_picture(before: Design, pick: Pick, right: Pull, down: Pull) {
+  at = pick % before.clips.size
+  was = before.clips[at].shape
+  moved = was.drawing.moved(Vector { x: F64(right), y: F64(down) })
+  step = Vector.of(moved.nodes[0].at) - Vector.of(was.drawing.nodes[0].at)
+  is_out =
+    was.stitches.any(it => [it.from, it.to].any(end => (Vector.of(end) + step).is_past_edge()))
+  if was.is_flattened or is_out { return }
+
+  var design = copy before
+  apply(edit design, :drag(pick, right, down))
+  expect design.clips[at].shape.drawing == moved
+  for opened in [design, read_back(design)] {
+    expect opened.clips.map(it => (it.thread, points_in_shape(it)))
+      == before.clips.map(it => (it.thread, points_in_shape(it)))
+  }
+}
+
+test "a drag moves every needle point of a shape alike, each in its own thread" (
+  changes: List<Edit>,
+  pick: Pick,
+  right: Pull,
+  down: Pull,
+) {
+  design = design_after(changes)
+  if not design.clips.is_empty() { expect_drag_keeps_the_picture(design, pick, right, down) }
+}
+
+test "so it does for a large shape of any kind, with a stretch in another thread" (
+  drawing: Drawing,
+  max_length: MaxLength,
+  percent: Pick,
+  right: Pull,
+  down: Pull,
+) {
+  var design = Design(max_length)
+  _ = design.add("Large", :navy, drawing) else return
+  count = design.clips[0].size() * percent / 50
+  if count > 0 { design.split(0, count) }
+  design.set_thread(0, :gold)
+  expect_drag_keeps_the_picture(design, 0, right, down)
+}
+
+test "so it does for a shape that has kept its needle points from an earlier maximum" {
+  var design = design_after([:chop(2, 5), :set_max_length(120)])
+  pick = each(2, 8)
+  expect design.clips[pick].shape.kept_points is not none
+  expect_drag_keeps_the_picture(design, pick, -35, 101)
 }
 
 // All but the ids, which aren't saved.

@@ -1,6 +1,8 @@
+import crc
 import ./design { lines, speck, straight }
 import ./drawing { Node, corners, oval }
-import ./fill { most_in_one_hole }
+import ./fill { filled, letter_i, most_in_one_hole }
+import ./program { coordinates_csv }
 import ./samples
 import ./vector { Vector }
 
@@ -140,4 +142,22 @@ test "a fill with no width in an older file keeps all of its clips, however many
   expect design.stitches().all(stitch => stitch.to.y == 0)
   if pieces <= 150 { expect most_in_one_hole(design.stitches()) <= 3 }
   expect read_saved(saved_text(design))?.design() == design
+}
+
+// These cuts and checksums are from the version that stitched a shape afresh wherever it was put.
+test "a forked fill that was saved before a drag or after one is sewn as it was then" {
+  (right, down, cut, count, checksum) = each<(Int, Int, u32, u32, u32)>(
+    (0, 0, 460, 548, 2201592167),
+    (-200, 0, 443, 528, 3079945659),
+    (0, -100, 462, 552, 1451158734),
+  )
+  drawing = filled(letter_i.map(((x, y)) => (x + right, y + down)), 90)
+  var saved = Saved.of(lines([(:navy, drawing)]))
+  whole = saved.clips[0]
+  saved.clips = [
+    SavedClip { ..whole, end: cut, count },
+    SavedClip { ..whole, thread: :gold, start: cut, end: count, count },
+  ]
+  design = saved.design() else panic("it's read")
+  expect crc.crc32(0, coordinates_csv(design).bytes) == checksum
 }
