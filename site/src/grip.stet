@@ -61,7 +61,11 @@ pub fn move_to(at: Vector, reach: F64) {
 pub fn release() {
   held = @grip.take() else return
   if not held.is_current() { return }
-  if held.to is not none { return selection.redraw(held.dragged()) }
+  if held.to is some(to) {
+    if held.node is none { return selection.drag(to - held.from) }
+    return selection.redraw(held.dragged())
+  }
+
   var drawing = held.drawing
   edit node = drawing.nodes[held.node else return]
   node.is_corner = not node.is_corner

@@ -5,6 +5,7 @@ import ./playback
 import ./rules/clip { Clip }
 import ./rules/design { Design }
 import ./rules/drawing { Drawing }
+import ./rules/vector { Vector }
 import ./studio
 
 var chosen_id: Int? = none
@@ -59,13 +60,17 @@ pub fn remove() {
 }
 
 pub fn redraw(drawing: Drawing) {
-  change((design, at) => {
-    if design.redraw(at, drawing) { return }
-    refused = design.clips[at]
-    is_cut = refused.end - refused.start < refused.shape.stitches.size
-    left = if is_cut { "too few stitches for its cuts" } else { "nothing to sew" }
-    toasts.show("That would leave {left}.", kind: :warning)
-  })
+  change((design, at) => if not design.redraw(at, drawing) { explain_refusal(design.clips[at]) })
+}
+
+pub fn drag(offset: Vector) {
+  change((design, at) => if not design.drag(at, offset) { explain_refusal(design.clips[at]) })
+}
+
+fn explain_refusal(refused: Clip) {
+  is_cut = refused.end - refused.start < refused.shape.stitches.size
+  left = if is_cut { "too few stitches for its cuts" } else { "nothing to sew" }
+  toasts.show("That would leave {left}.", kind: :warning)
 }
 
 // Splits the clip under the playhead, and selects its second half.

@@ -10,6 +10,7 @@ import ./sight { Strand }
 import ./skip { SkipLength }
 import ./stitch { MaxLength, Point, Stitch }
 import ./thread { Thread }
+import ./vector { Vector }
 
 part proofs/design
 
@@ -359,9 +360,40 @@ pub fn Design.redraw(edit self, at: Int, drawing: Drawing) -> Bool {
     }
   }
 
-  id = @clips[at].shape.id
+  @replace_shape(at, Frozen.of(Shape.of(@clips[at].shape.id, drawing, @max_length) else return false))
+}
+
+// Moves the shape of a clip, with any others that were cut from it. Returns false, and changes
+// nothing, if the hoop's edge wouldn't leave a stitch for each piece of it.
+pub fn Design.drag(edit self, at: Int, offset: Vector) -> Bool {
+  require 0 <= at < @clips.size
+  claim are_recut(@clips, old @clips) and @has_settings_of(old self)
+  claim every i, clip in old @clips {
+    if result and clip.shape.id == (old @clips)[at].shape.id {
+      @clips[i].shape.drawing == clip.shape.drawing.moved(offset)
+    } else {
+      identical(@clips[i], clip)
+    }
+  }
+
+  @replace_shape(at, Frozen.of(@clips[at].shape.moved(offset) else return false))
+}
+
+fn Design.replace_shape(edit self, at: Int, shape: Frozen<Shape>) -> Bool {
+  proved require 0 <= at < @clips.size
+  proved require shape.id == @clips[at].shape.id and shape.max_length == @max_length
+  claim result == (shape.stitches.size >= cuts_in((old @clips)[at].shape, old @clips).size - 1)
+  claim are_recut(@clips, old @clips) and @has_settings_of(old self)
+  claim every i, clip in old @clips {
+    if result and clip.shape.id == shape.id {
+      identical(@clips[i].shape, shape)
+    } else {
+      identical(@clips[i], clip)
+    }
+  }
+
+  id = shape.id
   cuts = cuts_in(@clips[at].shape, @clips)
-  shape = Frozen.of(Shape.of(id, drawing, @max_length) else return false)
   if shape.stitches.size < cuts.size - 1 { return false }
   moved = moved_cuts(cuts, @clips[at].shape.stitches, shape.stitches)
   @clips = @clips.map(it => if it.shape.id == id { it.recut(cuts, moved, shape) } else { it })

@@ -1,5 +1,5 @@
 // What the designer draws: a line through some nodes, and the style to sew it in.
-import ./stitch { Point }
+import ./stitch { Point, Shift }
 import ./vector { Vector }
 
 // Curves are traced as straight pieces of about this length.
@@ -24,25 +24,39 @@ pub type Angle = Int where 0 <= it < 180
 
 pub type Style = running | satin(width: SatinWidth) | fill(angle: Angle)
 
-pub data Drawing { nodes: List<Node>, is_closed: Bool, style: Style }
+pub data Drawing {
+  nodes: List<Node>,
+  is_closed: Bool,
+  style: Style,
+  // Where its first node was when it was last shaped, if it has been moved since.
+  drawn_at: Point? = none,
+}
 
 // A fill always has an edge all the way round.
 pub fn Drawing.is_loop(self) -> Bool { (@is_closed or @style is :fill(_)) and @nodes.size > 2 }
 
 // Moves it as far as it can go with all its nodes in the hoop.
 pub fn Drawing.moved(self, offset: Vector) -> Drawing {
-  var step = Vector { x: offset.x.round(), y: offset.y.round() }
+  var step = offset.rounded()
   for node in @nodes {
     step = (Vector.of(node.at) + step).in_hoop() - Vector.of(node.at)
   }
 
-  Drawing { ..self, nodes: @nodes.map(node => node.moved(step)) }
+  nodes = @nodes.map(node => node.moved(step))
+  origin = if @drawn_at is none { @nodes.first()?.at } else { @drawn_at }
+  Drawing { ..self, nodes, drawn_at: if origin == nodes.first()?.at { none } else { origin } }
+}
+
+// How far it has been moved since it was last shaped.
+pub fn Drawing.shift(self) -> Shift {
+  (some(origin), some(first)) = (@drawn_at, @nodes.first()) else return Shift {}
+  Shift { x: first.at.x - origin.x, y: first.at.y - origin.y }
 }
 
 pub fn Drawing.with_node_moved(self, at: Int, offset: Vector) -> Drawing {
-  var drawing = self
-  drawing.nodes[at] = @nodes[at].moved(offset)
-  drawing
+  var nodes = @nodes
+  nodes[at] = @nodes[at].moved(offset)
+  if nodes == @nodes { self } else { Drawing { ..self, nodes, drawn_at: none } }
 }
 
 pub fn Drawing.node_near(self, spot: Vector, reach: F64) -> Int? {

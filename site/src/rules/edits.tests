@@ -116,10 +116,8 @@ fn apply(edit design: Design, change: Edit) {
     :recolor(pick, spool) => design.set_thread(pick % count, threads[spool])
     :rename(pick, name) => design.rename(pick % count, name)
     :redraw(pick, sketch) => _ = design.redraw(pick % count, sketch.drawing())
-    :drag(pick, right, down) => {
-      drawing = design.clips[pick % count].shape.drawing
-      _ = design.redraw(pick % count, drawing.moved(Vector { x: F64(right), y: F64(down) }))
-    }
+    :drag(pick, right, down) =>
+      _ = design.drag(pick % count, Vector { x: F64(right), y: F64(down) })
   }
 }
 

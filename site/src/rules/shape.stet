@@ -62,6 +62,22 @@ pub fn Shape.restitched(self, max_length: MaxLength, least: Int = 1) -> Shape {
   Shape.of(@id, @drawing, max_length, @needle_points()) else panic("a shape has a stitch")
 }
 
+// Needle points that it has kept go with it, unless the hoop's edge flattens it.
+pub fn Shape.moved(self, offset: Vector) -> Shape? {
+  claim if result is some(shape) {
+    shape.id == @id and shape.drawing == @drawing.moved(offset) and shape.max_length == @max_length
+  }
+
+  drawing = @drawing.moved(offset)
+  step = Vector.of_shift(drawing.shift()) - Vector.of_shift(@drawing.shift())
+  spots = (@kept_points else []).map(at => Vector.of(at) + step)
+  if spots.is_empty() or @is_flattened or spots.any(at => at.is_past_edge()) {
+    return Shape.of(@id, drawing, @max_length)
+  }
+
+  Shape.of(@id, drawing, @max_length, spots.map(at => at.point()))
+}
+
 fn Shape.needle_points(self) -> List<Point> {
   [@stitches[0].from] + @stitches.map(stitch => stitch.to)
 }
@@ -92,14 +108,21 @@ pub fn stitches_for(
   max_length: MaxLength,
   kept_points: List<Point>?,
 ) -> List<Stitch> {
-  sew_through(kept_points else points_for(drawing, max_length), max_length)
+  sew_through(kept_points else points_for(drawing, max_length), max_length, drawing.shift())
 }
 
 fn points_for(drawing: Drawing, max_length: MaxLength) -> List<Point> {
   needle_route(drawing, max_length).map(at => at.point())
 }
 
+// Rounding, a fill's stagger and the order of its arms all depend on where a drawing lies. So its
+// route is worked out where it was drawn, and then moved by whole tenths.
 fn needle_route(drawing: Drawing, max_length: MaxLength) -> List<Vector> {
+  shift = Vector.of_shift(drawing.shift())
+  route_in_place(drawing.moved(shift * -1.0), max_length).map(at => at.rounded() + shift)
+}
+
+fn route_in_place(drawing: Drawing, max_length: MaxLength) -> List<Vector> {
   step = F64(max_length) - rounding_room
   match drawing.style {
     :running =>
