@@ -2,6 +2,7 @@ import test_tabs { BrowserTab, css }
 import ./fixtures { click_at, drag_through, open_with, order, position, surface }
 import ./rules/design { Design }
 import ./rules/saved { read_saved }
+import ./rules/shape { stitches_for }
 
 with test_tabs
 
@@ -59,6 +60,15 @@ test "an oval fills the box that's dragged, and a click alone draws nothing" {
   expect has_nodes_near(last_drawing(tab), [
     (200, 0), (141, 71), (0, 100), (-141, 71), (-200, 0), (-141, -71), (0, -100), (141, -71),
   ])
+}
+
+test "a long, thin oval is sewn within the box that's dragged" {
+  tab = open_with_tool("Oval")
+  height = each(40, 20)
+  drag_through(tab, [(-500, 0), (500, -height)])
+  tab.pointer_up()
+  stitches = stitches_for(last_drawing(tab), 40, none)
+  expect stitches.size > 300 and stitches.all(it => -height <= it.to.y <= 0)
 }
 
 test "a fill of two points waits for a third, and Cancel throws it away" {
