@@ -161,3 +161,16 @@ test "a forked fill that was saved before a drag or after one is sewn as it was 
   design = saved.design() else panic("it's read")
   expect crc.crc32(0, coordinates_csv(design).bytes) == checksum
 }
+
+// The checksum is from the version that sewed it as a dog bone.
+test "an oval in an older file stays as it was drawn" {
+  nodes = [
+    (500, -20), (354, -6), (0, 0), (-354, -6), (-500, -20), (-354, -34), (0, -40), (354, -34),
+  ].map(((x, y)) => `{"at":{"x":` + "{x}" + `,"y":` + "{y}" + `},"is_corner":false}`)
+  text = `{"title":"Old","max_length":40,"drawings":[{"nodes":[`
+    + nodes.join(",")
+    + `],"is_closed":true,"style":{"fill":45}}],"clips":[`
+    + `{"name":"Oval","thread":"gold","shape":0,"start":0,"end":1,"count":1,"is_reversed":false}]}`
+  design = read_saved(text)?.design() else panic("it's read")
+  expect crc.crc32(0, coordinates_csv(design).bytes) == 1193936222
+}

@@ -1,4 +1,4 @@
-import ./drawing { Angle, Node, Style, corners }
+import ./drawing { Angle, Node, Style, corners, oval }
 import ./stitch { Across, Down, point }
 
 fn stitches_of(places: [(Across, Down)], style: Style, max_length: MaxLength = 40) -> List<Stitch> {
@@ -112,4 +112,54 @@ test "a curve that swings past the hoop's edge is flattened, though its nodes ar
   nodes = [point(400, -300), point(695, -200), point(695, 200)].map(at => Node { at })
   drawing = Drawing { nodes, is_closed: true, style: each<Style>(:running, :fill(0)) }
   expect Shape.of(1, drawing, 40)?.is_flattened == true
+}
+
+// What the Oval tool draws in a box.
+fn oval_in(corner: Vector, opposite: Vector, style: Style) -> Drawing {
+  radius = (opposite - corner) / 2.0
+  Drawing { nodes: oval(corner + radius, radius.x.abs(), radius.y.abs()), is_closed: true, style }
+}
+
+// The true ellipse in a box, as many short lines.
+fn ellipse_in(corner: Vector, opposite: Vector) -> List<Vector> {
+  radius = (opposite - corner) / 2.0
+  List.filled_by(181, i => {
+    spoke = Vector { x: 1.0, y: 0.0 }.turned(2.0 * F64(i))
+    corner + radius + Vector { x: spoke.x * radius.x, y: spoke.y * radius.y }
+  })
+}
+
+fn distance_to_path(spot: Vector, path: [Vector]) -> F64 {
+  distances = List.filled_by(path.size - 1, i => spot.distance_to_line(path[i], path[i + 1]))
+  distances.min() else panic("it's a path")
+}
+
+test "an oval of any proportions follows the true ellipse, to within 0.15 mm" (
+  from: Point,
+  to: Point,
+) {
+  (corner, opposite) = (Vector.of(from), Vector.of(to))
+  (line, ellipse) = (oval_in(corner, opposite, :running).line(), ellipse_in(corner, opposite))
+  if line.size < 2 { return }
+  expect line.all(at => distance_to_path(at, ellipse) <= 1.5)
+  expect ellipse.all(at => distance_to_path(at, line) <= 1.5)
+}
+
+test "an oval's needle points are all in its box" (from: Point, to: Point, angle: Angle) {
+  for stitch in stitches_for(oval_in(Vector.of(from), Vector.of(to), :fill(angle)), 40, none) {
+    for at in [stitch.from, stitch.to] {
+      expect min(from.x, to.x) <= at.x <= max(from.x, to.x)
+      expect min(from.y, to.y) <= at.y <= max(from.y, to.y)
+    }
+  }
+}
+
+test "a long, thin oval has no needle point over 0.5 mm outside its ellipse" {
+  (corner, opposite) = (Vector { x: -500.0, y: 0.0 }, Vector { x: 500.0, y: each(-40.0, -20.0) })
+  (ellipse, radius) = (ellipse_in(corner, opposite), (opposite - corner) / 2.0)
+  for stitch in stitches_for(oval_in(corner, opposite, :fill(each(0, 5, 45, 90, 170))), 40, none) {
+    spoke = Vector.of(stitch.to) - (corner + radius)
+    is_inside = (spoke.x / radius.x).hypot(spoke.y / radius.y) <= 1.0
+    expect is_inside or distance_to_path(Vector.of(stitch.to), ellipse) <= 5.0
+  }
 }
