@@ -163,7 +163,12 @@ fn drawing_of(through: [Node], is_closed: Bool) -> Drawing {
     :fill | :oval => :fill(45)
   }
 
-  Drawing { nodes: through.list(), is_closed: is_closed or style is :fill(_), style }
+  Drawing {
+    nodes: through.list(),
+    is_closed: is_closed or style is :fill(_),
+    style,
+    is_oval: @tool is :oval,
+  }
 }
 
 fn node_at(at: Vector, is_shifted: Bool) -> Node {

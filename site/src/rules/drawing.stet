@@ -8,6 +8,10 @@ const curve_step = 10.0
 // How far a curve's handles reach toward the next node. This share makes the roundest circles.
 const handle_share = 0.37
 
+// An oval's handles are this share of the way between a node's neighbors. That makes a circle of
+// eight nodes, and stretching them stretches it into an ellipse.
+const oval_handle_share = 0.1875
+
 // The line turns sharply at a corner, and curves smoothly through any other node.
 pub data Node { at: Point, is_corner: Bool = false }
 
@@ -28,6 +32,8 @@ pub data Drawing {
   nodes: List<Node>,
   is_closed: Bool,
   style: Style,
+  // The Oval tool drew it. Ovals in older files are curved like any other line.
+  is_oval: Bool = false,
   // Where its first node was when it was last shaped, if it has been moved since.
   drawn_at: Point? = none,
 }
@@ -92,8 +98,8 @@ pub fn Drawing.line(self) -> List<Vector> {
 fn Drawing.leg(self, from: Int, to: Int) -> List<Vector> {
   (start, end) = (Vector.of(@nodes[from].at), Vector.of(@nodes[to].at))
   chord = (end - start).length()
-  leaving = @heading(from).map(heading => start + heading * (chord * handle_share))
-  arriving = @heading(to).map(heading => end - heading * (chord * handle_share))
+  leaving = @handle(from, chord).map(handle => start + handle)
+  arriving = @handle(to, chord).map(handle => end - handle)
   if leaving is none and arriving is none { return [end] }
 
   first = leaving else start.toward(arriving else end, 0.5)
@@ -102,14 +108,16 @@ fn Drawing.leg(self, from: Int, to: Int) -> List<Vector> {
   List.filled_by(count, i => bezier(start, first, second, end, F64(i + 1) / F64(count)))
 }
 
-// The line's direction at a node. It has none at a corner or an end.
-fn Drawing.heading(self, at: Int) -> Vector? {
+// It points the way that the line goes at a node, for a leg whose ends are `chord` apart. There's
+// none at a corner or an end.
+fn Drawing.handle(self, at: Int, chord: F64) -> Vector? {
   count = @nodes.size
   if @nodes[at].is_corner or (not @is_loop() and (at == 0 or at == count - 1)) { return none }
   here = Vector.of(@nodes[at].at)
   before = Vector.of(@nodes[(at + count - 1) % count].at)
   after = Vector.of(@nodes[(at + 1) % count].at)
-  ((here - before).unit() + (after - here).unit()).unit()
+  if @is_oval { return (after - before) * oval_handle_share }
+  ((here - before).unit() + (after - here).unit()).unit() * (chord * handle_share)
 }
 
 fn bezier(a: Vector, b: Vector, c: Vector, d: Vector, t: F64) -> Vector {

@@ -29,12 +29,13 @@ test "a blade isn't knotted at any row angle, and is sewn to its tip" {
 }
 
 test "a fill with no width isn't knotted" {
-  angle = each(0..180)
+  (angle, is_oval) = (each(0..180), each(false, true))
   for nodes in [
     corners([(0, 0), (200, 0), (400, 0)]),
     oval(Vector { x: 0.0, y: 0.0 }, 200.0, 0.0),
   ] {
-    stitches = stitches_for(Drawing { nodes, is_closed: true, style: :fill(angle) }, 40, none)
+    stitches =
+      stitches_for(Drawing { nodes, is_closed: true, style: :fill(angle), is_oval }, 40, none)
     expect most_in_one_hole(stitches) <= 3 and thread_in(stitches) <= 1000.0
     if 2 <= angle <= 178 { expect not stitches.is_empty() }
   }

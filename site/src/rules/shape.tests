@@ -117,7 +117,12 @@ test "a curve that swings past the hoop's edge is flattened, though its nodes ar
 // What the Oval tool draws in a box.
 fn oval_in(corner: Vector, opposite: Vector, style: Style) -> Drawing {
   radius = (opposite - corner) / 2.0
-  Drawing { nodes: oval(corner + radius, radius.x.abs(), radius.y.abs()), is_closed: true, style }
+  Drawing {
+    nodes: oval(corner + radius, radius.x.abs(), radius.y.abs()),
+    is_closed: true,
+    style,
+    is_oval: true,
+  }
 }
 
 // The true ellipse in a box, as many short lines.
