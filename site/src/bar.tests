@@ -1,6 +1,6 @@
-import test_tabs { css, open_tab }
+import test_tabs { BrowserTab, css, open_tab }
 import ./fixtures { open_with, order, position, three_lines }
-import ./rules/design { Design, speck }
+import ./rules/design { Design, lines, speck, straight }
 import ./rules/saved { SavedClip }
 
 with test_tabs
@@ -150,4 +150,34 @@ test "however a design comes in, it has all of its clips or the page says so" (
   }
 
   expect tab.count(css(".toast")) == if order(tab).size == saved.clips.size { 0 } else { 1 }
+}
+
+// Gold lines with a jump of 15 mm, which is 5 mm if the second is reversed.
+fn facing_lines() -> Design {
+  lines([(:gold, straight((0, 0), (100, 0))), (:gold, straight((250, 0), (150, 0)))])
+}
+
+fn open_text(tab: BrowserTab, text: Str) {
+  tab.add_file("design.json", "application/json", text.bytes)
+  tab.type("Open", "design.json")
+}
+
+fn jump_rows(tab: BrowserTab) -> List<Text> {
+  tab.click("Stitches")
+  tab.click("Coordinates (CSV)")
+  file = tab.downloads().last() else panic("it's downloaded")
+  file.text().lines().filter(row => row.contains("jump")).map(row => Text(row))
+}
+
+test "a file that's the same as the preview is opened and kept" {
+  tab = open_with(facing_lines())
+  tab.click("Shorten jumps")
+  tab.click("Save")
+  expect tab.is_visible("Keep mine")
+  open_text(tab, tab.downloads()[0].text())
+  expect not tab.is_visible("Keep mine") and jump_rows(tab) == ["15.0,0.0,jump,Gold"]
+  expect tab.is_visible("Undo brings back the design that was open.")
+  is_undone = each(false, true)
+  if is_undone { tab.click("Undo") } else { tab.reload() }
+  expect jump_rows(tab) == [if is_undone { "25.0,0.0,jump,Gold" } else { "15.0,0.0,jump,Gold" }]
 }
