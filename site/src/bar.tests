@@ -1,7 +1,7 @@
 import test_tabs { BrowserTab, css, open_tab }
 import ./fixtures { open_with, order, position, three_lines }
 import ./rules/design { Design, lines, speck, straight }
-import ./rules/saved { SavedClip }
+import ./rules/saved { SavedClip, saved_text }
 
 with test_tabs
 
@@ -180,4 +180,43 @@ test "a file that's the same as the preview is opened and kept" {
   is_undone = each(false, true)
   if is_undone { tab.click("Undo") } else { tab.reload() }
   expect jump_rows(tab) == [if is_undone { "25.0,0.0,jump,Gold" } else { "15.0,0.0,jump,Gold" }]
+}
+
+type Occasion = at_rest | regrouping | shortening | storage_cleared
+type Source = file_on_show | own_file | other_file | empty_hoop
+
+test "whatever is opened, and whenever, is the design that's shown and kept" {
+  (occasion, source) = (each(Occasion.all), each(Source.all))
+  var own = facing_lines()
+  _ = own.add("Line", :navy, straight((0, 100), (100, 100)))
+  _ = own.add("Line", :gold, straight((0, 200), (100, 200)))
+  tab = open_with(own)
+  match occasion {
+    :at_rest => {}
+    :regrouping => tab.click("Regroup to 1 change")
+    :shortening => tab.click("Shorten jumps")
+    :storage_cleared => tab.store(:local, "design", none)
+  }
+
+  expect tab.is_visible("Keep mine") == (occasion is :regrouping | :shortening)
+  tab.click("Save")
+  text = match source {
+    :file_on_show => tab.downloads()[0].text()
+    :own_file => saved_text(own)
+    :other_file => saved_text(three_lines())
+    :empty_hoop => saved_text(Design())
+  }
+
+  if source is :empty_hoop {
+    tab.click("New")
+    tab.click("Empty hoop")
+  } else {
+    open_text(tab, text)
+  }
+
+  tab.click("Save")
+  expect not tab.is_visible("Keep mine") and tab.downloads()[1].text() == text
+  expect tab.stored(:local, "design") == text
+  if tab.is_enabled("Undo") { tab.click("Undo") }
+  expect tab.stored(:local, "design") == saved_text(own)
 }
