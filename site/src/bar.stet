@@ -95,12 +95,12 @@ view FileButtons() {
 
 fn open(design: Design) {
   finish_work()
-  had_work = not studio.design.clips.is_empty() and studio.design != design
+  had_work = not studio.design.clips.is_empty()
   selection.clear()
-  studio.change(it => it = design)
+  is_another = studio.open(design)
   playback.seek(playback.total)
   pen.take_up(if design.clips.is_empty() { :fill } else { :select })
-  if had_work { toasts.show("Undo brings back the design that was open.") }
+  if had_work and is_another { toasts.show("Undo brings back the design that was open.") }
 }
 
 action open_file(file: File) {

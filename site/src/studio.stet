@@ -51,6 +51,14 @@ pub fn change(make_change: fn(edit Design)) {
   if changed != @design { adopt(changed) }
 }
 
+// Unlike an edit, this ends a preview and keeps the design even if it's the one that's shown.
+// Returns whether it took the place of another, which Undo brings back.
+pub fn open(next: Design) -> Bool {
+  is_another = @is_previewing or next != @own
+  if is_another { adopt(next) } else { keep() }
+  is_another
+}
+
 // Each of a run of maximums starts from the same design, since rounding its cuts to new needle
 // points over and over would walk them along the shape.
 pub fn set_max_length(max_length: MaxLength) {
