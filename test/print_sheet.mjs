@@ -11,6 +11,7 @@ import { extname, join } from "node:path";
 import { setTimeout as sleep } from "node:timers/promises";
 
 const a4 = { paperWidth: 8.27, paperHeight: 11.69 };
+const a5 = { paperWidth: 5.83, paperHeight: 8.27 };
 const letter = { paperWidth: 8.5, paperHeight: 11 };
 
 const types = { ".html": "text/html", ".js": "text/javascript", ".svg": "image/svg+xml" };
@@ -117,6 +118,12 @@ try {
 
   await openSteps(60);
   for (const paper of [a4, letter]) assert.ok(await print(60, paper) > 1);
+
+  // Some of these only just fill a page, and the narrow paper gets the phone's layout.
+  for (let steps = 2; steps <= 24; steps++) {
+    await openSteps(steps);
+    for (const paper of [a4, letter, { ...a4, landscape: true }, a5]) await print(steps, paper);
+  }
 } finally {
   chromium.kill();
   await closed;
