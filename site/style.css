@@ -176,3 +176,11 @@ dialog.keys {
     border-top: 1px solid var(--border);
   }
 }
+
+/* A dialog is printed over the page, which would otherwise still take up paper behind it. */
+@media print {
+  .app:has(dialog:modal) {
+    height: 0;
+    contain: strict;
+  }
+}
