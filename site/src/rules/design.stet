@@ -360,7 +360,7 @@ pub fn Design.redraw(edit self, at: Int, drawing: Drawing) -> Bool {
     }
   }
 
-  @replace_shape(at, Frozen.of(Shape.of(@clips[at].shape.id, drawing, @max_length) else return false))
+  @replace_shape(at, Shape.of(@clips[at].shape.id, drawing, @max_length))
 }
 
 // Moves the shape of a clip, with any others that were cut from it. Returns false, and changes
@@ -376,24 +376,30 @@ pub fn Design.drag(edit self, at: Int, offset: Vector) -> Bool {
     }
   }
 
-  @replace_shape(at, Frozen.of(@clips[at].shape.moved(offset) else return false))
+  @replace_shape(at, @clips[at].shape.moved(offset))
 }
 
-fn Design.replace_shape(edit self, at: Int, shape: Frozen<Shape>) -> Bool {
+// `next` is none if there's nothing to sew.
+fn Design.replace_shape(edit self, at: Int, next: Shape?) -> Bool {
   proved require 0 <= at < @clips.size
-  proved require shape.id == @clips[at].shape.id and shape.max_length == @max_length
-  claim result == (shape.stitches.size >= cuts_in((old @clips)[at].shape, old @clips).size - 1)
+  proved require if next is some(it) {
+    it.id == @clips[at].shape.id and it.max_length == @max_length
+  }
+
+  claim result
+    == ((next?.stitches.size else 0) >= cuts_in((old @clips)[at].shape, old @clips).size - 1)
   claim are_recut(@clips, old @clips) and @has_settings_of(old self)
   claim every i, clip in old @clips {
-    if result and clip.shape.id == shape.id {
-      identical(@clips[i].shape, shape)
+    if result and clip.shape.id == (old @clips)[at].shape.id {
+      next is some(it) and @clips[i].shape == Frozen.of(it)
     } else {
       identical(@clips[i], clip)
     }
   }
 
-  id = shape.id
+  id = @clips[at].shape.id
   cuts = cuts_in(@clips[at].shape, @clips)
+  shape = Frozen.of(next else return false)
   if shape.stitches.size < cuts.size - 1 { return false }
   moved = moved_cuts(cuts, @clips[at].shape.stitches, shape.stitches)
   @clips = @clips.map(it => if it.shape.id == id { it.recut(cuts, moved, shape) } else { it })
