@@ -5,7 +5,7 @@ colors without changing which shapes lie on top. It runs in the browser, with no
 in Stet, whose pages are experimental, and has only been tried in Chromium.
 
     stet run --watch    # serves it at http://127.0.0.1:8080, with Node 22.15 or later
-    stet test           # runs the tests, some of them in Chromium
+    stet test           # runs the tests, some of them in Chromium; --scripts also prints to PDF
     stet prove          # proves the claims
     stet release        # writes the site to site/dist
 
@@ -84,14 +84,36 @@ restyled, it's proved that:
 
 - every clip keeps its name, thread, direction and place in the order;
 - a shape that was sewn in full still is, and a deleted stretch still leaves a gap;
-- the shape is stitched afresh, unless that would leave it fewer stitches than it has pieces.
+- except in a move, the shape is stitched afresh, unless that would leave it fewer stitches than it has
+  pieces.
 
-It isn't proved that a clip then covers the same part of its shape. In a fill that forks, a color or a
-deleted stretch can end up on another arm, even after a plain move (see REVIEWS.md).
+It isn't proved that a clip then covers the same part of its shape.
+
+**Moving a shape moves all of its needle points alike,** each in its own thread, unless the hoop's edge
+flattens it. This is only tested, on generated shapes and edits. A moved shape's stitches are worked out
+where it was drawn or last reshaped, and that place is saved with it.
+
+**A narrow fill doesn't go back over the same place row after row.** This is only tested, on generated
+slivers, bands and necks at any row angle. A part is narrow if its sides are under 1 mm apart and within
+12° of parallel. A fill is sewn from the top, and walks along its edge to each part that's left. If those
+walks would pass a narrow part three times, it goes to the nearest part each time instead. A fill with
+no width is sewn as a line, or refused if it lies along the rows.
 
 **A saved design is read back the same.** It's proved that the version that saved a design accepts its
 text, and gets the same title, settings and clips, with the same drawings and stitches. Older and damaged
-files, and keeping the text in the browser, are only tested.
+files, and keeping the text in the browser, are only tested. An older file has the stitches that it had,
+ovals included, but for a fill that knotted. That keeps all of its clips, each with the same share of
+its stitches, so its colors may lie elsewhere.
+
+## Known limits
+
+- A reshape, a new row angle or a new maximum can put a forked fill's colors on other arms.
+- A fill's very narrow end may go unsewn where it lies along the rows.
+- Where a fill forks, the needle comes back along its edge, so a corner may be sewn several times.
+- A tiny closed satin with corners is sewn narrower than its width.
+- Shorten jumps may put a looped satin's other arm on top, unless it's ticked "Keep direction".
+- Typing a title counts as editing a preview.
+- A pinch zooms only with the Select tool, away from the selected shape.
 
 ## Travels, trims and shorter jumps
 
@@ -150,14 +172,16 @@ totals, the color sheet and both downloads show the result, and Off brings back 
 - Putting on the first thread isn't a change. The thread is cut at a change, so that leaves no jump.
 - A jump is hidden if later stitches pass within 0.3 mm of it all the way along. A jump isn't a sewn
   stitch, so it may be longer than the maximum.
-- A new maximum, or a change to a shape, works its stitches out afresh. A cut goes to the needle point
+- A new maximum, a reshape or a new style works the stitches out afresh. A cut goes to the needle point
   that's nearest the same share of the way along the thread, but close ones make room so that each clip,
   and each deleted stretch, has a stitch. Maximums that are tried one after another leave no trace.
 - If there wouldn't be enough stitches for that, a change to the shape is refused. A new maximum leaves
   such a shape its needle points, as it does a speck that would vanish, and they're saved with it.
-  A move stitches a shape afresh, so moving that one is refused until the maximum is shortened again.
+  They move with it too, but a move is refused if the hoop's edge would flatten that shape.
+- An oval is an ellipse in the box that's dragged. It keeps its kind of curve when it's reshaped.
 - If clips in an older file share a stitch, it's sewn once, and a clip with none of its own is dropped,
   with a message. If the design in the browser can't be read, the page says so and offers its text.
+- New and Open end a preview, and Undo then brings back the designer's own order.
 - The browser keeps one design. After New or Open, only Undo has the last one, until a reload. A browser
   that's killed may lose the last minute's edits.
 - A title, a name or a line that's under way is finished by New, Open or leaving the page.

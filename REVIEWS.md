@@ -1,5 +1,8 @@
 # Reviews
 
+These are as they were written. Their five bugs have since been fixed. The owner settled all nine
+questions by leaving things as they are, and README.md gives the limits that follow.
+
 ## 2027-01-08, at 228a8b2
 
 Two bugs were found, and neither is fixed. Points are in millimeters, as in the CSV.
