@@ -23,7 +23,9 @@ const server = createServer((request, response) => {
   } catch {
     response.writeHead(404).end();
   }
-}).listen(process.env.PORT, "127.0.0.1");
+}).listen(0, "127.0.0.1");
+await once(server, "listening");
+const url = `http://127.0.0.1:${server.address().port}/`;
 
 const profile = mkdtempSync(join(tmpdir(), "print-sheet-"));
 const chromium = spawn(
@@ -106,7 +108,7 @@ async function print(steps, paper) {
 }
 
 try {
-  const { targetId } = await send("Target.createTarget", { url: `http://127.0.0.1:${process.env.PORT}/` });
+  const { targetId } = await send("Target.createTarget", { url });
   ({ sessionId } = await send("Target.attachToTarget", { targetId, flatten: true }));
 
   await click("Regroup to 9 changes");
