@@ -434,6 +434,19 @@ pub fn Design.set_max_length(edit self, max_length: MaxLength) {
     @clips[at].recut(cuts, moved, shape)
   })
 
+  prove every i, a in @clips {
+    every j, b in @clips {
+      if a.shape.id == b.shape.id { changes[places[i]] == changes[places[j]] }
+    }
+  }
+
+  prove every i, a in @clips {
+    every j, b in @clips {
+      if a.shape.id == b.shape.id and a.end <= b.start { clips[i].end <= clips[j].start }
+    }
+  }
+
+  prove are_distinct(clips)
   prove every i, clip in @clips {
     if sew_all_of(@clips, clip.shape) { sew_all_of(clips, clips[i].shape) }
   } by {
