@@ -55,8 +55,8 @@ data Fill {
 // The needle's route over the inside of `edge`, whose last point is its first. Stitches aren't
 // saved, so a fill that doesn't knot when it's sewn from the top has to go on being sewn that way.
 pub fn fill_route(edge: [Vector], angle: Angle, step: F64) -> List<Vector> {
-  fill = Fill(edge.map(at => at.turned(-F64(angle))), step)
-  route = (copy fill).topmost_first() else fill.nearest_first()
+  level_edge = edge.map(at => at.turned(-F64(angle)))
+  route = Fill(level_edge, step).topmost_first() else Fill(level_edge, step).nearest_first()
   route.map(at => at.turned(F64(angle)))
 }
 
