@@ -1,5 +1,6 @@
 import test_tabs { css, open_tab, role }
-import ./fixtures { open_with, three_lines }
+import ./helpers { open_with }
+import ./rules/fixtures { three_lines }
 
 test "the page opens on a finished sample" with test_tabs {
   tab = open_tab("/")

@@ -1,7 +1,8 @@
 import test_tabs { BrowserTab, css, open_tab }
-import ./fixtures { open_with, order, position, three_lines }
-import ./rules/design { Design, lines, speck, straight }
-import ./rules/saved { SavedClip, saved_text }
+import ./helpers { open_with, order, position }
+import ./rules/design { Design }
+import ./rules/fixtures { design_of, saved_text, speck, straight, three_lines }
+import ./rules/saved { SavedClip }
 
 with test_tabs
 
@@ -154,7 +155,7 @@ test "however a design comes in, it has all of its clips or the page says so" (
 
 // Gold lines with a jump of 15 mm, which is 5 mm if the second is reversed.
 fn facing_lines() -> Design {
-  lines([(:gold, straight((0, 0), (100, 0))), (:gold, straight((250, 0), (150, 0)))])
+  design_of([(:gold, straight((0, 0), (100, 0))), (:gold, straight((250, 0), (150, 0)))])
 }
 
 fn open_text(tab: BrowserTab, text: Str) {

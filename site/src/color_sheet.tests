@@ -1,11 +1,11 @@
 import test_tabs { css }
-import ./fixtures { open_with, three_lines }
-import ./rules/design { lines, straight }
+import ./helpers { open_with }
+import ./rules/fixtures { design_of, straight, three_lines }
 
 with test_tabs
 
 test "the sheet has a row for each thread that goes on, and the design's figures" {
-  tab = open_with(lines([
+  tab = open_with(design_of([
     (:gold, straight((-600, 0), (600, 0))),
     (:gold, straight((600, 100), (0, 100))),
     (:navy, straight((0, -200), (0, 200))),
@@ -36,7 +36,9 @@ test "the sheet is downloaded in the order that's shown" {
 }
 
 test "a long sheet has all of its rows" {
-  tab = open_with(lines(List.filled_by(120, i => (Thread.all[i % 2], straight((0, 0), (9, 0))))))
+  tab = open_with(
+    design_of(List.filled_by(120, i => (Thread.all[i % 2], straight((0, 0), (9, 0)))))
+  )
   tab.click("Color sheet")
   expect tab.count(css("dialog .thread")) == 120
 }

@@ -1,6 +1,7 @@
 import test_tabs { BrowserTab, css, wait }
-import ./fixtures { open_with, order, patched_jump, three_lines }
+import ./helpers { open_with, order }
 import ./rules/design { Design }
+import ./rules/fixtures { patched_jump, three_lines }
 import ./rules/saved { read_saved }
 
 with test_tabs

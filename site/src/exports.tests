@@ -1,7 +1,7 @@
 import test_tabs
-import ./fixtures { open_with, three_lines }
-import ./rules/design { lines, straight }
+import ./helpers { open_with }
 import ./rules/dst { dst_file }
+import ./rules/fixtures { design_of, straight, three_lines }
 import ./rules/program { coordinates_csv }
 
 with test_tabs
@@ -26,7 +26,7 @@ test "the stitches are downloaded in the order that's shown" {
 }
 
 test "a split, a reversal and a new maximum all reach the coordinates" {
-  tab = open_with(lines([(:gold, straight((0, 0), (40, 0)))]))
+  tab = open_with(design_of([(:gold, straight((0, 0), (40, 0)))]))
   tab.type("Playhead", "1")
   tab.click("Split")
   tab.click("Reverse")

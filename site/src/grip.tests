@@ -1,5 +1,6 @@
 import test_tabs { BrowserTab, css, wait }
-import ./fixtures { click_at, drag_through, open_with, order, patched_jump, surface, three_lines }
+import ./helpers { click_at, drag_through, open_with, order, surface }
+import ./rules/fixtures { patched_jump, three_lines }
 
 with test_tabs
 
@@ -42,7 +43,7 @@ test "a corner that's clicked becomes a curve" {
   tab = open_with(patched_jump())
   tab.click("Patch")
   expect tab.count(css(".handle[rx='0']")) == 4
-  click_at(tab, [(120, 60)])
+  click_at(tab, [(200, 50)])
   expect tab.count(css(".handle[rx='0']")) == 3
 }
 

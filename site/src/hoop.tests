@@ -1,6 +1,7 @@
 import test_tabs { css }
-import ./fixtures { click_at, open_with }
-import ./rules/design { Design, lines, straight }
+import ./helpers { click_at, open_with }
+import ./rules/design { Design }
+import ./rules/fixtures { design_of, straight }
 
 with test_tabs
 
@@ -8,7 +9,7 @@ const warning = css(".edge-warning")
 
 test "a shape that passes the hoop's edge is named once, for as long as it does" {
   var design =
-    lines([(:gold, straight((0, 495), (80, 495))), (:gold, straight((700, 0), (700, 80)))])
+    design_of([(:gold, straight((0, 495), (80, 495))), (:gold, straight((700, 0), (700, 80)))])
   design.split(0, 2)
   tab = open_with(design)
   expect tab.count(warning) == 0
@@ -44,7 +45,7 @@ test "the zoom buttons keep off the hoop" {
 }
 
 test "on a phone, the warning comes before the tools and is only as tall as its words" {
-  tab = open_with(lines([(:gold, straight((0, 495), (80, 495)))]))
+  tab = open_with(design_of([(:gold, straight((0, 495), (80, 495)))]))
   tab.resize(360, 720)
   tab.click("Line")
   tab.click("Satin stitch")

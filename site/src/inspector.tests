@@ -1,7 +1,6 @@
 import test_tabs { BrowserTab, css, open_tab }
-import ./fixtures { open_with, position }
-import ./rules/design { lines, straight }
-import ./rules/skip { narrow_fill, outline_through, skipping }
+import ./helpers { open_with, position }
+import ./rules/fixtures { along_x, design_of, narrow_fill, skipping, straight, tiny_stitch }
 
 with test_tabs
 
@@ -29,7 +28,7 @@ fn across(tab: BrowserTab) -> Text {
 fn remark(tab: BrowserTab) -> Text { tab.texts(css("#shorter-left")).join("") }
 
 test "a tiny stitch is skipped everywhere, and Undo or Off brings it back" {
-  tab = open_with(outline_through([0, 20, 22, 40]))
+  tab = open_with(tiny_stitch())
   expect tab.value(skip_field) == "" and position(tab) == "Stitch 3 of 3, Line"
   files = both_files(tab)
   tab.type(skip_field, "0.5 mm")
@@ -44,7 +43,7 @@ test "a tiny stitch is skipped everywhere, and Undo or Off brings it back" {
 }
 
 test "the page says how many shorter stitches remain, if any do" {
-  tab = open_with(outline_through([0, 3]))
+  tab = open_with(design_of([(:gold, along_x([0, 3]))]))
   expect remark(tab) == ""
   expect tab.texts(css("[aria-label='{skip_field}'] option")).join(", ")
     == "Off, 0.3 mm, 0.4 mm, 0.5 mm, 0.6 mm, 0.7 mm, 0.8 mm"
@@ -55,7 +54,9 @@ test "the page says how many shorter stitches remain, if any do" {
 }
 
 test "a travel's shorter stitch is counted too" {
-  tab = open_with(lines([(:gold, straight((0, 0), (3, 0))), (:gold, straight((5, 0), (25, 0)))]))
+  tab = open_with(design_of([
+    (:gold, straight((0, 0), (3, 0))), (:gold, straight((5, 0), (25, 0))),
+  ]))
   tab.type(skip_field, "0.5 mm")
   tab.click("Travel between clips")
   expect across(tab) == "0.0 0.3 0.5 2.5" and remark(tab) == "2 shorter stitches remain."
@@ -78,7 +79,7 @@ test "skipping outlasts a reload, and Save and Open" {
 }
 
 test "a shape that has only skipped stitches isn't said to have cuts" {
-  tab = open_with(skipping(outline_through([0, 1, 2]), 5))
+  tab = open_with(skipping(design_of([(:gold, along_x([0, 1, 2]))]), 5))
   tab.click("Line")
   tab.click("Filled")
   expect tab.is_visible("That would leave nothing to sew.")

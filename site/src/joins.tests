@@ -1,6 +1,6 @@
-import test_tabs { BrowserTab, css, wait }
-import ./fixtures { figures, hue_at, open_with, position }
-import ./rules/sewing { dashes, patched_lines }
+import test_tabs { BrowserTab, css }
+import ./helpers { figures, hue_at, open_with, position }
+import ./rules/fixtures { dashes, patched_jump }
 
 with test_tabs
 
@@ -50,16 +50,16 @@ test "trimming is undone, outlasts a new maximum and a reload, and can be turned
 }
 
 test "a travel goes when its cover does, and Undo brings the same one back" {
-  tab = open_with(patched_lines())
-  total = patched_lines().stitches().size
+  tab = open_with(patched_jump())
+  total = patched_jump().stitches().size
   expect not tab.is_checked(travel_switch) and pins(tab) == [1, 1, 0, 0]
   tab.click(travel_switch)
   expect pins(tab) == [1, 0, 0, 1] and figures(tab) == ["1", "0"]
   expect tab.texts(css(".pin-key")) == ["Travel"]
-  expect position(tab) == "Stitch {total + 6} of {total + 6}, Line 3"
+  expect position(tab) == "Stitch {total + 6} of {total + 6}, Patch"
   traveled = coordinates(tab)
   expect not traveled.contains("jump")
-  tab.click("Line 3")
+  tab.click("Patch")
   if each(false, true) {
     tab.click("Delete")
   } else {
@@ -81,25 +81,25 @@ fn coordinates(tab: BrowserTab) -> Text {
 }
 
 test "a travel outlasts a reload, and is in its clip's settings and on the color sheet" {
-  tab = open_with(patched_lines())
+  tab = open_with(patched_jump())
   tab.click(travel_switch)
   tab.reload()
-  tab.click("Line 2")
+  tab.click("Right")
   expect tab.is_visible("Travel to it: 6 stitches, out of sight.")
   expect tab.texts(css(".clip-row small"))[..2] == ["10", "10"]
   tab.click("Color sheet")
-  expect tab.texts(css("dialog td"))[..6] == ["1", "Gold", "Line ×2", "26", "0.06", "0"]
+  expect tab.texts(css("dialog td"))[..6] == ["1", "Gold", "Left, Right", "26", "0.06", "0"]
 }
 
 test "a travel is sewn under the playhead, which can't split it or stick at it" {
-  tab = open_with(patched_lines())
+  tab = open_with(patched_jump())
   tab.click(travel_switch)
-  tab.click("Travel to Line 2: 6 stitches, out of sight")
-  expect position(tab).starts_with("Stitch 11 ") and position(tab).ends_with(", Travel to Line 2")
+  tab.click("Travel to Right: 6 stitches, out of sight")
+  expect position(tab).starts_with("Stitch 11 ") and position(tab).ends_with(", Travel to Right")
   expect hue_at(tab, -80, 0) == "yellow" and hue_at(tab, 50, 0) == "bare"
   expect tab.is_disabled("Split")
   tab.click("Forward a clip")
-  expect tab.value("Playhead") == "26" and position(tab).ends_with(", Line 2")
+  expect tab.value("Playhead") == "26" and position(tab).ends_with(", Right")
   expect hue_at(tab, 50, 0) == "yellow"
   tab.click("Back a clip")
   expect tab.value("Playhead") == "16" and tab.is_disabled("Split")

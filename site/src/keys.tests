@@ -1,5 +1,6 @@
 import test_tabs { css }
-import ./fixtures { click_at, drag_through, open_with, order, position, three_lines }
+import ./helpers { click_at, drag_through, open_with, order, position }
+import ./rules/fixtures { three_lines }
 
 with test_tabs
 

@@ -1,15 +1,15 @@
 // A shape that's dragged is the same picture in a new place.
 import test_tabs { BrowserTab }
-import ./fixtures { drag_through, open_with }
-import ./rules/design { Design, lines }
-import ./rules/fill { filled, letter_i }
+import ./helpers { drag_through, open_with }
+import ./rules/design { Design }
+import ./rules/fixtures { design_of, letter_i, through }
 import ./rules/stitch { in_mm }
 
 with test_tabs
 
 // Its rows fork, and its top left arm is gold.
 fn two_color_letter() -> Design {
-  var design = lines([(:navy, filled(letter_i, 90))])
+  var design = design_of([(:navy, through(letter_i, :fill(90)))])
   expect design.stitches().size == 548
   design.split(0, 460)
   design.set_thread(1, :gold)

@@ -1,8 +1,8 @@
 import test_tabs { BrowserTab, css }
-import ./fixtures { click_at, drag_through, open_with, order, position, surface }
+import ./helpers { click_at, drag_through, open_with, order, position, surface }
 import ./rules/design { Design }
+import ./rules/fixtures { stitches_of }
 import ./rules/saved { read_saved }
-import ./rules/shape { stitches_for }
 
 with test_tabs
 
@@ -67,7 +67,7 @@ test "a long, thin oval is sewn within the box that's dragged" {
   height = each(40, 20)
   drag_through(tab, [(-500, 0), (500, -height)])
   tab.pointer_up()
-  stitches = stitches_for(last_drawing(tab), 40, none)
+  stitches = stitches_of(last_drawing(tab))
   expect stitches.size > 300 and stitches.all(it => -height <= it.to.y <= 0)
 }
 

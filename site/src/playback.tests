@@ -1,5 +1,6 @@
 import test_tabs { BrowserTab, css, open_tab, wait }
-import ./fixtures { hue_at, open_with, patched_jump, position, three_lines }
+import ./helpers { hue_at, open_with, position }
+import ./rules/fixtures { patched_jump, three_lines }
 
 with test_tabs
 

@@ -1,7 +1,6 @@
 import test_tabs { css }
-import ./fixtures { figures, open_with, order, three_lines }
-import ./rules/design { lines, straight }
-import ./rules/shorten { back_and_forth }
+import ./helpers { figures, open_with, order }
+import ./rules/fixtures { back_and_forth, design_of, straight, three_lines }
 
 with test_tabs
 
@@ -39,7 +38,7 @@ test "an edit to a proposal is made to the clip that's shown, and keeps its orde
 
 test "nothing is offered when a shape lies between two of one thread" {
   across = straight((0, 0), (90, 0))
-  tab = open_with(lines([(:gold, across), (:navy, across), (:gold, across)]))
+  tab = open_with(design_of([(:gold, across), (:navy, across), (:gold, across)]))
   expect tab.is_visible("No order with fewer changes was found that keeps the same shapes on top.")
 }
 

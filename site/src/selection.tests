@@ -1,8 +1,7 @@
 import test_tabs { BrowserTab, css }
-import ./fixtures { open_with, order, patched_jump, position, three_lines }
-import ./rules/design { lines, straight }
+import ./helpers { open_with, order, position }
 import ./rules/edits { Edit, design_after }
-import ./rules/saved { saved_text }
+import ./rules/fixtures { design_of, patched_jump, saved_text, straight, three_lines }
 import ./rules/stitch { MaxLength }
 
 with test_tabs
@@ -85,9 +84,10 @@ test "a line becomes satin, but can't be filled" {
 test "a fill's rows are turned to the angle that's chosen" {
   tab = open_with(patched_jump())
   tab.click("Patch")
-  expect tab.attribute(css(".flag", text: "Start"), "transform") == "translate(118 -60) scale(1)"
+  tab.type("Row angle", "90")
+  expect tab.attribute(css(".flag", text: "Start"), "transform") == "translate(198 -50) scale(1)"
   tab.type("Row angle", "0")
-  expect tab.attribute(css(".flag", text: "Start"), "transform") == "translate(-120 -58) scale(1)"
+  expect tab.attribute(css(".flag", text: "Start"), "transform") == "translate(-200 -48) scale(1)"
 }
 
 test "a shape isn't given fewer stitches than it has clips" {
@@ -105,7 +105,7 @@ test "a shape isn't given fewer stitches than it has clips" {
 }
 
 test "a cut stays put while the longest stitch is stepped down a notch at a time" {
-  var design = lines([(:gold, straight((0, 0), (400, 0)))])
+  var design = design_of([(:gold, straight((0, 0), (400, 0)))])
   design.split(0, 4)
   tab = open_with(design)
   tab.click("Line")

@@ -1,5 +1,6 @@
 import test_tabs { BrowserTab, css, wait }
-import ./fixtures { open_with, order, patched_jump, three_lines }
+import ./helpers { open_with, order }
+import ./rules/fixtures { patched_jump, three_lines }
 
 with test_tabs
 

@@ -1,8 +1,8 @@
 // Whatever is under way when the designer turns to something else is kept, unless she cancels it.
 import test_tabs { BrowserTab }
-import ./fixtures { click_at, drag_through, open_with, order, three_lines }
+import ./helpers { click_at, drag_through, open_with, order }
 import ./rules/design { Design }
-import ./rules/saved { saved_text }
+import ./rules/fixtures { saved_text, three_lines }
 
 with test_tabs
 

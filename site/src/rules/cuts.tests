@@ -1,4 +1,4 @@
-import ./stitch { line }
+import ./fixtures { line }
 
 // The cuts in a thread of even stitches, once it has `size` of them.
 fn moved_evenly(cuts: [Int], size: Int) -> List<Int> {

@@ -1,12 +1,8 @@
-import ./stitch { Across, Down, point }
+import ./fixtures { point, through }
 import ./vector { spaced_evenly }
 
-pub fn corners(places: [(Across, Down)]) -> List<Node> {
-  places.map(((x, y)) => Node { at: point(x, y), is_corner: true })
-}
-
 test "corners are joined by straight lines, and a loop comes back to its start" {
-  open = Drawing { nodes: corners([(0, 0), (90, 0), (90, 50)]), is_closed: false, style: :running }
+  open = through([(0, 0), (90, 0), (90, 50)])
   expect open.line().map(at => at.point()) == [point(0, 0), point(90, 0), point(90, 50)]
   expect Drawing { ..open, is_closed: true }.line().size == 4
   expect Drawing { ..open, style: :fill(0) }.line().last() == Vector { x: 0.0, y: 0.0 }

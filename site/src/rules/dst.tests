@@ -1,9 +1,9 @@
 import crc
-import ./design { lines, straight }
 import ./edits { Edit, design_after }
+import ./fixtures { dashes, design_of, straight }
 import ./program { coordinates_csv }
 import ./samples
-import ./sewing { Sewing, dashes }
+import ./sewing { Sewing }
 import ./travel { Scrap, heap_of }
 
 // What each bit of a record adds to x and to y, from the highest bit of its first byte on.
@@ -110,7 +110,8 @@ test "every move reads back" {
 }
 
 test "a small design has its header, its locks, a stop and a jump in hops" {
-  design = lines([(:gold, straight((0, 0), (60, 0))), (:navy, straight((310, -10), (310, -20)))])
+  design =
+    design_of([(:gold, straight((0, 0), (60, 0))), (:navy, straight((310, -10), (310, -20)))])
   expect records_for(steps_of(design)).map(it => "{it.command.name} {it.dx} {it.dy}").join(", ")
     == "stitch 0 0, stitch 20 0, stitch -20 0, stitch 20 0, stitch 20 0, stitch 20 0, stitch -20 0, "
       + "stitch 20 0, stop 0 0, jump 83 3, jump 83 3, jump 84 4, stitch 0 0, stitch 0 10, "
@@ -133,7 +134,7 @@ test "a machine sews whatever edits reach" (changes: List<Edit>) {
 }
 
 test "a machine can jump across the whole hoop, under any title" {
-  var design = lines([
+  var design = design_of([
     (:gold, straight((-700, -500), (-699, -500))),
     (:gold, straight((700, 500), (700, 499))),
   ])
@@ -151,7 +152,8 @@ test "a trim is three jump records that add up to its length, and is locked at b
 
 test "the longest jump that isn't trimmed is two records, and the shortest trim is three" {
   (gap, trim_over, hops) = each((240, 24, 2), (241, 24, 3), (11, 1, 3), (600, 1, 5))
-  var design = lines([(:gold, straight((-9, 0), (0, 0))), (:gold, straight((gap, 0), (gap, 9)))])
+  var design =
+    design_of([(:gold, straight((-9, 0), (0, 0))), (:gold, straight((gap, 0), (gap, 9)))])
   design.trim_over = trim_over
   expect hops_in(dst_file(design)).map(it => (it.size, it.sum())) == [(hops, gap)]
 }

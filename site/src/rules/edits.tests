@@ -1,15 +1,17 @@
 // Runs of every kind of edit. Most shapes here have only a few stitches, and most cuts are near a
 // clip's ends, so that cuts crowd each other and shapes run short of stitches.
 import ./clip { Clip }
-import ./design { Design, lines, speck, straight }
-import ./drawing { Drawing, Node, Style, corners, oval }
+import ./design { Design }
+import ./drawing { Drawing, Node, Style, oval }
+import ./fixtures {
+  design_of, point, read_back, saved_text, speck, stitches_of, straight, thread_in, through,
+}
 import ./jump { TrimLength }
 import ./regroup { regroup }
-import ./saved { read_saved, saved_text }
 import ./shape { Shape }
 import ./shorten { shorten }
 import ./skip { SkipLength }
-import ./stitch { MaxLength, Point, Stitch, point }
+import ./stitch { Across, Down, MaxLength, Point, Stitch }
 import ./thread { Thread }
 import ./vector { Vector }
 
@@ -71,7 +73,7 @@ fn first_design() -> Design {
     style: :fill(20),
   }
 
-  var design = lines([
+  var design = design_of([
     (:gold, straight((-300, 0), (300, 0))),
     (:navy, disc),
     (:gold, straight((0, 90), (60, 90))),
@@ -119,10 +121,6 @@ fn apply(edit design: Design, change: Edit) {
     :drag(pick, right, down) =>
       _ = design.drag(pick % count, Vector { x: F64(right), y: F64(down) })
   }
-}
-
-fn read_back(design: Design) -> Design {
-  read_saved(saved_text(design))?.design() else panic("a saved design can't be read back")
 }
 
 // Each stitch in its thread, whichever way it's sewn, and how often it is.
@@ -180,7 +178,7 @@ test "a shape has its drawing's stitches, unless they're too few for its pieces"
   for at, clip in design.clips {
     pieces = design.clips.count(other => other.shape.id == clip.shape.id)
       + stretches(design)[at].count(times => times == 0)
-    fresh = Shape.of(1, clip.shape.drawing, max_length)?.stitches else []
+    fresh = stitches_of(clip.shape.drawing, max_length)
     expect (clip.shape.stitches == fresh) == (fresh.size >= pieces)
   }
 }
@@ -220,7 +218,7 @@ test "a drag moves every needle point of a shape alike, each in its own thread" 
   if not design.clips.is_empty() { expect_drag_keeps_the_picture(design, pick, right, down) }
 }
 
-test "so it does for a large shape of any kind, with a stretch in another thread" (
+test "a drag keeps the picture of any large shape that has a stretch in another thread" (
   drawing: Drawing,
   max_length: MaxLength,
   percent: Pick,
@@ -235,7 +233,7 @@ test "so it does for a large shape of any kind, with a stretch in another thread
   expect_drag_keeps_the_picture(design, 0, right, down)
 }
 
-test "so it does for a shape that has kept its needle points from an earlier maximum" {
+test "a drag keeps the picture of a shape whose needle points are from an earlier maximum" {
   var design = design_after([:chop(2, 5), :set_max_length(120)])
   pick = each(2, 8)
   expect design.clips[pick].shape.kept_points is not none
@@ -261,8 +259,6 @@ test "whatever edits reach is read back the same" (changes: List<Edit>) {
     expect saved_text(back) == saved_text(design)
   }
 }
-
-fn thread_in(stitches: [Stitch]) -> F64 { stitches.sum(stitch => stitch.length()) }
 
 fn share_before(clip: Clip) -> F64 {
   thread_in(clip.shape.stitches[..clip.start]) / thread_in(clip.shape.stitches)
@@ -293,7 +289,7 @@ test "a lone cut goes to the needle point that's nearest its place along the thr
 }
 
 // Each drawing's first stitches, as this many short clips. The shapes take turns.
-fn finely_cut(drawings: [Drawing], pieces: Int) -> Design {
+fn in_short_clips(drawings: [Drawing], pieces: Int) -> Design {
   var design = Design(10)
   for drawing in drawings { _ = design.add("Large", :gold, drawing) }
   clips = List.filled_by(drawings.size * pieces, at => {
@@ -306,8 +302,8 @@ fn finely_cut(drawings: [Drawing], pieces: Int) -> Design {
 
 // In these two, going through a shape's stitches for each of its clips would run out of time.
 test "an edit stitches each shape once, however many clips it has" {
-  nodes = List.filled_by(100, i => Node { at: point(i % 2 * 1300 - 650, i), is_corner: true })
-  var design = finely_cut([Drawing { nodes, is_closed: false, style: :satin(60) }], 1000)
+  places = List<(Across, Down)>.filled_by(100, i => (i % 2 * 1300 - 650, i))
+  var design = in_short_clips([through(places, :satin(60))], 1000)
   apply(edit design, each<Edit>(:set_max_length(11), :split(0, 0), :reverse(0), :save_and_open))
   expect design.clips.size >= 1000
 }
@@ -315,10 +311,10 @@ test "an edit stitches each shape once, however many clips it has" {
 test "regrouping compares each two shapes, and not each two clips" {
   // They're close all along the hoop's diagonal, but don't touch.
   halves: List<Drawing> = [
-    corners([(-700, -500), (680, -500), (-700, 480)]),
-    corners([(700, 500), (-680, 500), (700, -480)]),
-  ].map(nodes => Drawing { nodes, is_closed: true, style: :fill(0) })
-  var design = finely_cut(halves, 150)
+    through([(-700, -500), (680, -500), (-700, 480)], :fill(0)),
+    through([(700, 500), (-680, 500), (700, -480)], :fill(0)),
+  ]
+  var design = in_short_clips(halves, 150)
   for at in 0..300 by 2 { design.set_thread(at, :navy) }
   expect regroup(design)?.design.clips.chunks_by(clip => clip.thread).size == 2
 }

@@ -1,41 +1,22 @@
 import crc
-import ./drawing { Drawing, corners, oval }
-import ./shape { stitches_for }
-import ./stitch { Across, Down, MaxLength, Point, Stitch }
-
-pub fn filled(places: [(Across, Down)], angle: Angle = 45) -> Drawing {
-  Drawing { nodes: corners(places), is_closed: true, style: :fill(angle) }
-}
-
-// How often the needle goes into the hole that it uses most.
-pub fn most_in_one_hole(stitches: [Stitch]) -> Int {
-  first = stitches.first() else return 0
-  var counts = Map<Point, Int>()
-  counts[first.from] = 1
-  for stitch in stitches { counts.get_or_insert(stitch.to, 0) += 1 }
-  counts.values().max() else panic("it has a hole")
-}
-
-fn thread_in(stitches: [Stitch]) -> F64 { stitches.sum(stitch => stitch.length()) }
+import ./drawing { Drawing, oval }
+import ./fixtures { along_x, letter_i, most_in_one_hole, stitches_of, thread_in, through }
+import ./stitch { Across, Down, MaxLength }
 
 test "a blade isn't knotted at any row angle, and is sewn to its tip" {
   angle = each(0..180)
-  blade = stitches_for(filled([(0, 0), (10, 0), (0, -400)], angle), 40, none)
+  blade = stitches_of(through([(0, 0), (10, 0), (0, -400)], :fill(angle)))
   expect 1 <= most_in_one_hole(blade) <= 3 and thread_in(blade) <= 1500.0
   if angle is 45 | 135 { expect blade.any(it => min(it.from.y, it.to.y) <= -390) }
 
-  wider = stitches_for(filled([(0, 0), (20, 0), (10, -400)], angle), 40, none)
+  wider = stitches_of(through([(0, 0), (20, 0), (10, -400)], :fill(angle)))
   expect 1 <= most_in_one_hole(wider) <= 3
 }
 
 test "a fill with no width isn't knotted" {
   (angle, is_oval) = (each(0..180), each(false, true))
-  for nodes in [
-    corners([(0, 0), (200, 0), (400, 0)]),
-    oval(Vector { x: 0.0, y: 0.0 }, 200.0, 0.0),
-  ] {
-    stitches =
-      stitches_for(Drawing { nodes, is_closed: true, style: :fill(angle), is_oval }, 40, none)
+  for nodes in [along_x([0, 200, 400]).nodes, oval(Vector { x: 0.0, y: 0.0 }, 200.0, 0.0)] {
+    stitches = stitches_of(Drawing { nodes, is_closed: true, style: :fill(angle), is_oval })
     expect most_in_one_hole(stitches) <= 3 and thread_in(stitches) <= 1000.0
     if 2 <= angle <= 178 { expect not stitches.is_empty() }
   }
@@ -57,7 +38,7 @@ fn thread_to_cover(edge: [Vector]) -> F64 {
 
 // It sews every row, and beyond that takes less thread than would go twice round its edge.
 fn expect_no_knot(drawing: Drawing, max_length: MaxLength, in_one_hole: Int) {
-  (stitches, edge) = (stitches_for(drawing, max_length, none), drawing.line())
+  (stitches, edge) = (stitches_of(drawing, max_length), drawing.line())
   expect most_in_one_hole(stitches) <= in_one_hole
   expect thread_in(stitches) <= thread_to_cover(edge) + 2.0 * path_length(edge)
 
@@ -75,7 +56,7 @@ test "no sliver is knotted, whichever way it points" (
   angle: Angle,
   max_length: MaxLength,
 ) {
-  expect_no_knot(filled([(0, 0), base, tip], angle), max_length, in_one_hole: 3)
+  expect_no_knot(through([(0, 0), base, tip], :fill(angle)), max_length, in_one_hole: 3)
 }
 
 // Where the rows fork, the needle has to come back for the other arm, so a bend may be passed
@@ -88,7 +69,7 @@ test "no thin band is knotted, however it bends" (
 ) {
   top = List<(Across, Down)>.filled_by(4, i => (i * 100, heights[i]))
   bottom = List<(Across, Down)>.filled_by(4, i => (300 - i * 100, heights[3 - i] + width))
-  expect_no_knot(filled(top + bottom, angle), max_length, in_one_hole: 5)
+  expect_no_knot(through(top + bottom, :fill(angle)), max_length, in_one_hole: 5)
 }
 
 test "no thin neck or spike on a wide fill is knotted" (
@@ -101,19 +82,14 @@ test "no thin neck or spike on a wide fill is knotted" (
   (left, right) = (lean, lean + width)
   head: List<(Across, Down)> = if has_head { [(left - 40, -260), (right + 40, -260)] } else { [] }
   places: List<(Across, Down)> = [(width, 0), (100, 100), (-100, 100), (0, 0), (left, -200)]
-  drawing = filled(places + head + [(right, -200)], angle)
+  drawing = through(places + head + [(right, -200)], :fill(angle))
   expect_no_knot(drawing, max_length, in_one_hole: 5)
 }
-
-pub const letter_i: List<(Across, Down)> = [
-  (0, 0), (300, 0), (300, 50), (170, 50), (170, 250), (300, 250), (300, 300), (0, 300), (0, 250),
-  (130, 250), (130, 50), (0, 50),
-]
 
 fn checksum_at_every_angle(places: [(Across, Down)]) -> u32 {
   var sum: u32 = 0
   for angle in 0..180 {
-    for stitch in stitches_for(filled(places, angle), 40, none) {
+    for stitch in stitches_of(through(places, :fill(angle))) {
       sum = crc.crc32(sum, "{stitch.to.x},{stitch.to.y};".bytes)
     }
   }

@@ -1,4 +1,5 @@
-import ./stitch { line, point, sew_through }
+import ./fixtures { line, point }
+import ./stitch { sew_through }
 
 test touch {
   line(0, 0, 40, 40), line(0, 40, 40, 0)  => true

@@ -1,13 +1,10 @@
-import ./design { lines, straight }
 import ./edits { Edit, design_after }
+import ./fixtures { dashes, design_of, patched_jump, read_back, regrouped_meadow, straight }
 import ./samples
 import ./dst { dst_file }
-import ./regroup { regroup }
-import ./saved { read_saved, saved_text }
-import ./sewing { dashes, patched_lines }
 
 test "the coordinates say where each stitch, jump and new thread lands" {
-  design = lines([
+  design = design_of([
     (:gold, straight((-5, 0), (35, 0))),
     (:gold, straight((100, 10), (100, 30))),
     (:navy, straight((100, 30), (100, 15))),
@@ -83,16 +80,16 @@ test "the coordinates call a trim's move trim" {
 }
 
 test "a travel is in the coordinates as stitches" {
-  var design = patched_lines()
+  var design = patched_jump()
   design.has_travels = true
   rows = coordinates_csv(design).lines()
-  expect rows.size == coordinates_csv(patched_lines()).lines().size - 1 + 6
+  expect rows.size == coordinates_csv(patched_jump()).lines().size - 1 + 6
   expect not rows.any(row => row.contains("jump")) and rows.count(row => row.contains("new_")) == 2
 }
 
 test "with every remedy on, both files outlast a split of any clip, and being saved" {
   set_time_limit(120s)
-  var design = regroup(samples.meadow())?.design else panic("it can be regrouped")
+  var design = regrouped_meadow()
   design.has_travels = true
   design.trim_over = 5
   design.set_keeps_direction(3, true)
@@ -100,7 +97,7 @@ test "with every remedy on, both files outlast a split of any clip, and being sa
   for at, clip in design.clips {
     var split = copy design
     split.split(at, [1, clip.size() / 2, clip.size() - 1][at % 3])
-    back = read_saved(saved_text(split))?.design() else panic("it reads back")
+    back = read_back(split)
     expect (coordinates_csv(split), dst_file(back)) == files
   }
 }

@@ -1,6 +1,5 @@
-import ./design { lines, straight }
-import ./drawing { Drawing, corners }
 import ./edits { Edit, design_after }
+import ./fixtures { design_of, rectangle, regrouped_meadow, straight }
 import ./samples
 import ./stitch { Point }
 import ./thread { Thread }
@@ -9,7 +8,7 @@ import ./vector { Vector, spaced_evenly }
 fn order_for(design: Design) -> List<Int>? { regroup(design)?.order }
 
 test "shapes that are apart are gathered by thread" {
-  design = lines([
+  design = design_of([
     (:gold, straight((0, 0), (90, 0))),
     (:navy, straight((0, 20), (90, 20))),
     (:gold, straight((0, 40), (90, 40))),
@@ -19,7 +18,7 @@ test "shapes that are apart are gathered by thread" {
 }
 
 test "a shape that's sandwiched stays where it is" {
-  design = lines([
+  design = design_of([
     (:gold, straight((0, 0), (90, 0))),
     (:navy, straight((40, -20), (40, 60))),
     (:gold, straight((0, 40), (90, 40))),
@@ -29,7 +28,7 @@ test "a shape that's sandwiched stays where it is" {
 }
 
 test "the first thread waits if that saves a change" {
-  design = lines([
+  design = design_of([
     (:gold, straight((0, 0), (20, 0))),
     (:navy, straight((40, 20), (40, 60))),
     (:gold, straight((0, 40), (90, 40))),
@@ -38,18 +37,13 @@ test "the first thread waits if that saves a change" {
 }
 
 test "a speck in the middle of a fill overlaps it, though it's far from the edge" {
-  patch = Drawing {
-    nodes: corners([(0, 0), (200, 0), (200, 200), (0, 200)]),
-    is_closed: true,
-    style: :fill(30),
-  }
-
-  speck = straight((100, 100), (101, 100))
-  expect order_for(lines([(:gold, speck), (:navy, patch), (:gold, speck)])) is none
+  patch = rectangle(0, 0, 200, 200, angle: 30)
+  dot = straight((100, 100), (101, 100))
+  expect order_for(design_of([(:gold, dot), (:navy, patch), (:gold, dot)])) is none
 }
 
 test "half of a split shape doesn't pass a shape that overlaps its other half" {
-  var design = lines([
+  var design = design_of([
     (:gold, straight((0, 0), (200, 0))),
     (:navy, straight((10, -20), (10, 20))),
     (:poppy, straight((0, 15), (20, 15))),
@@ -60,7 +54,7 @@ test "half of a split shape doesn't pass a shape that overlaps its other half" {
 }
 
 test "a thread's clips are sewn in the order that keeps its jumps short" {
-  design = lines([
+  design = design_of([
     (:gold, straight((0, 0), (20, 0))),
     (:gold, straight((200, 0), (220, 0))),
     (:navy, straight((0, 60), (90, 60))),
@@ -94,7 +88,7 @@ fn least_changes(left: [Stroke], spool: Spool?) -> Int {
 }
 
 test "a small design gets the best order that there is" (strokes: [Stroke; 7]) {
-  design = lines(strokes.map(stroke => {
+  design = design_of(strokes.map(stroke => {
     (start, end) = (stroke.pegs()[0], stroke.pegs()[2])
     (Thread.all[stroke.spool], straight((start.0 * 30, start.1 * 30), (end.0 * 30, end.1 * 30)))
   }))
@@ -123,8 +117,7 @@ fn picture_of(design: Design) -> Map<Point, Int> {
 }
 
 test "the meadow goes from 26 changes to 9, and looks the same" {
-  meadow = samples.meadow()
-  regrouped = regroup(meadow)?.design else panic("it can be regrouped")
+  (meadow, regrouped) = (samples.meadow(), regrouped_meadow())
   expect (thread_changes(meadow.clips), thread_changes(regrouped.clips)) == (26, 9)
   expect picture_of(regrouped) == picture_of(meadow)
   expect regroup(regrouped) is none
@@ -137,8 +130,7 @@ test "whatever edits reach looks the same once it's regrouped" (changes: List<Ed
 }
 
 test "a hoop-sized fill in 300 clips is regrouped without freezing the page" {
-  nodes = corners([(-700, -500), (700, -500), (700, 500), (-700, 500)])
-  var design = lines([(:gold, Drawing { nodes, is_closed: true, style: :fill(0) })])
+  var design = design_of([(:gold, rectangle(-700, -500, 700, 500, angle: 0))])
   for at in 0..299 { design.split(at, 20) }
   design.set_max_length(10)
   expect regroup(design) is none

@@ -1,12 +1,12 @@
 import crc
-import ./design { lines, speck, straight }
-import ./drawing { Node, corners, oval }
-import ./fill { filled, letter_i, most_in_one_hole }
+import ./drawing { Node, oval }
+import ./fixtures {
+  along_x, design_in, design_of, letter_i, most_in_one_hole, read_back, saved_text, speck, straight,
+  through,
+}
 import ./program { coordinates_csv }
 import ./samples
 import ./vector { Vector }
-
-pub fn saved_text(design: Design) -> Text { json.encode(Saved.of(design)) }
 
 test "a design that's been cut up and shuffled is sewn the same when it's read back" {
   var design = samples.meadow()
@@ -15,14 +15,14 @@ test "a design that's been cut up and shuffled is sewn the same when it's read b
   design.move(5, 0)
   design.set_thread(0, :navy)
   design.set_max_length(25)
-  back = read_saved(saved_text(design))?.design() else panic("it reads back")
+  back = read_back(design)
   expect back.stitches() == design.stitches() and back.title == "Meadow"
   expect back.clips.map(it => (it.name, it.thread)) == design.clips.map(it => (it.name, it.thread))
   expect back.clips[0].shape.id == back.clips[5].shape.id
 }
 
 test "a damaged file is refused" {
-  text = saved_text(lines([(:gold, straight((0, 0), (80, 0)))]))
+  text = saved_text(design_of([(:gold, straight((0, 0), (80, 0)))]))
   expect read_saved(text) is not none
   (good, bad) = each(
     (`"max_length":40`, `"max_length":400`),
@@ -39,7 +39,7 @@ test "a damaged file is refused" {
 }
 
 // The speck has the two stitches that it was given at 1.5 mm, and would have none at 12 mm.
-pub fn design_with_speck() -> Design {
+fn design_with_speck() -> Design {
   var design = Design(15)
   _ = design.add("Line", :navy, straight((0, 50), (80, 50)))
   _ = design.add("Speck", :gold, speck())
@@ -50,7 +50,7 @@ pub fn design_with_speck() -> Design {
 test "a speck that has kept its needle points is read back with them" {
   design = design_with_speck()
   expect design.clips[1].size() == 2
-  expect read_saved(saved_text(design))?.design() == design
+  expect read_back(design) == design
 }
 
 test "a speck in a file from before needle points were saved is sewn at the shortest maximum" {
@@ -58,7 +58,7 @@ test "a speck in a file from before needle points were saved is sewn at the shor
     + `{"at":{"x":0,"y":0},"is_corner":false},{"at":{"x":5,"y":0},"is_corner":false},`
     + `{"at":{"x":0,"y":5},"is_corner":false}],"is_closed":true,"style":"running"}],"clips":[`
     + `{"name":"Speck","thread":"gold","shape":0,"start":0,"end":3,"count":3,"is_reversed":false}]}`
-  design = read_saved(text)?.design() else panic("it's read")
+  design = design_in(text)
   expect design.max_length == 40 and design.clips[0].size() == 3
   expect design.clips[0].shape.kept_points is not none
   expect design.trim_over is none and not design.has_travels and design.skip_under is none
@@ -68,7 +68,7 @@ test "a speck in a file from before needle points were saved is sewn at the shor
 test "needle points that are far apart in a file still give stitches that fit" {
   var saved = Saved.of(design_with_speck())
   saved.kept_points[1] = [Point { x: -200, y: 0 }, Point { x: 200, y: 0 }]
-  design = read_saved(json.encode(saved))?.design() else panic("it's read")
+  design = design_in(json.encode(saved))
   expect design.clips[1].stitches().map(stitch => stitch.length()) == [100.0, 100.0, 100.0, 100.0]
 }
 
@@ -76,10 +76,10 @@ type Cut = u32 where it <= 8
 
 // A file with these clips of one line of four stitches, which it says had `count` of them.
 fn opened_with(pieces: [(u32, u32)], count: u32) -> Design {
-  var saved = Saved.of(lines([(:gold, straight((0, 0), (80, 0)))]))
+  var saved = Saved.of(design_of([(:gold, straight((0, 0), (80, 0)))]))
   whole = saved.clips.remove(0)
   saved.clips = pieces.map(((start, end)) => SavedClip { ..whole, start, end, count })
-  read_saved(json.encode(saved))?.design() else panic("it's read")
+  design_in(json.encode(saved))
 }
 
 fn pieces_of(design: Design) -> List<(Int, Int)> { design.clips.map(it => (it.start, it.end)) }
@@ -110,8 +110,8 @@ test "a file opens however its clips overlap, and sews each of their stitches on
 
 // This square had 776 stitches before its first corner was rounded.
 test "a closed satin in an older file keeps all of its clips, however close their cuts" {
-  nodes = corners([(-100, -100), (100, -100), (100, 100), (-100, 100)])
-  var saved = Saved.of(lines([(:gold, Drawing { nodes, is_closed: true, style: :satin(40) })]))
+  square = through([(-100, -100), (100, -100), (100, 100), (-100, 100)], :satin(40))
+  var saved = Saved.of(design_of([(:gold, Drawing { ..square, is_closed: true })]))
   whole = saved.clips.remove(0)
   cuts: List<u32> = [0] + List.filled_by(120, i => u32(i + 1)) + [776]
   saved.clips =
@@ -124,11 +124,11 @@ test "a closed satin in an older file keeps all of its clips, however close thei
 // The counts are those that these fills had when they were knotted.
 test "a fill with no width in an older file keeps all of its clips, however many" {
   (nodes, count) = each<(List<Node>, u32)>(
-    (corners([(0, 0), (200, 0), (400, 0)]), 403),
+    (along_x([0, 200, 400]).nodes, 403),
     (oval(Vector { x: 0.0, y: 0.0 }, 200.0, 0.0), 1171),
   )
   pieces = each(1, 2, 150, Int(count))
-  var saved = Saved.of(lines([(:gold, Drawing { nodes, is_closed: true, style: :fill(45) })]))
+  var saved = Saved.of(design_of([(:gold, Drawing { nodes, is_closed: true, style: :fill(45) })]))
   whole = saved.clips.remove(0)
   saved.clips = List.filled_by(pieces, i => SavedClip {
     ..whole,
@@ -141,7 +141,7 @@ test "a fill with no width in an older file keeps all of its clips, however many
   expect design.clips.size == pieces and design.stitches() == design.clips[0].shape.stitches
   expect design.stitches().all(stitch => stitch.to.y == 0)
   if pieces <= 150 { expect most_in_one_hole(design.stitches()) <= 3 }
-  expect read_saved(saved_text(design))?.design() == design
+  expect read_back(design) == design
 }
 
 // These cuts and checksums are from the version that stitched a shape afresh wherever it was put.
@@ -151,8 +151,8 @@ test "a forked fill that was saved before a drag or after one is sewn as it was 
     (-200, 0, 443, 528, 3079945659),
     (0, -100, 462, 552, 1451158734),
   )
-  drawing = filled(letter_i.map(((x, y)) => (x + right, y + down)), 90)
-  var saved = Saved.of(lines([(:navy, drawing)]))
+  drawing = through(letter_i.map(((x, y)) => (x + right, y + down)), :fill(90))
+  var saved = Saved.of(design_of([(:navy, drawing)]))
   whole = saved.clips[0]
   saved.clips = [
     SavedClip { ..whole, end: cut, count },
@@ -171,6 +171,6 @@ test "an oval in an older file stays as it was drawn" {
     + nodes.join(",")
     + `],"is_closed":true,"style":{"fill":45}}],"clips":[`
     + `{"name":"Oval","thread":"gold","shape":0,"start":0,"end":1,"count":1,"is_reversed":false}]}`
-  design = read_saved(text)?.design() else panic("it's read")
+  design = design_in(text)
   expect crc.crc32(0, coordinates_csv(design).bytes) == 1193936222
 }

@@ -1,9 +1,9 @@
-import ./design { lines, straight }
-import ./drawing { Drawing, corners }
+import ./drawing { Drawing }
+import ./fixtures {
+  dashes, design_of, line, patched_jump, point, rectangle, regrouped_meadow, straight,
+}
 import ./jump { Cover }
-import ./regroup { regroup }
 import ./samples
-import ./stitch { Across, line, point }
 import ./thread { Thread }
 
 // Two gold lines, with a jump from (0, 0) to (100, 0) between them.
@@ -11,15 +11,10 @@ fn gold_lines() -> List<(Thread, Drawing)> {
   [(:gold, straight((-40, 0), (0, 0))), (:gold, straight((100, 0), (140, 0)))]
 }
 
-fn patch(left: Across, right: Across) -> (Thread, Drawing) {
-  nodes = corners([(left, -30), (right, -30), (right, 30), (left, 30)])
-  (:navy, Drawing { nodes, is_closed: true, style: :fill(60) })
-}
-
 fn covers(jump: Jump, sewn: Int) -> List<Cover> { jump.parts(sewn).map(part => part.cover) }
 
 test "clips of one thread have a jump between them" {
-  sewing = Sewing.of(lines(gold_lines()))
+  sewing = Sewing.of(design_of(gold_lines()))
   expect sewing.jumps().map(jump => (jump.clip, jump.after, jump.line))
     == [(1, 2, line(0, 0, 100, 0))]
   expect sewing.loose_jumps() == 1
@@ -27,51 +22,37 @@ test "clips of one thread have a jump between them" {
 }
 
 test "a thread change leaves no jump, and nor does a split" {
-  var design = lines(gold_lines())
+  var design = design_of(gold_lines())
   design.set_thread(1, :navy)
   design.split(0, 1)
   expect Sewing.of(design).jumps().is_empty()
 }
 
 test "a later fill hides a jump, once it has been sewn" {
-  sewing = Sewing.of(lines(gold_lines() + [patch(-10, 110)]))
+  sewing = Sewing.of(design_of(gold_lines() + [(:navy, rectangle(-10, -30, 110, 30, angle: 60))]))
   expect sewing.jumps()[0].is_hidden() and sewing.loose_jumps() == 0
   expect covers(sewing.jumps()[0], 3) == [:covered_later, :covered]
   expect covers(sewing.jumps()[0], sewing.stitches.size) == [:covered]
 }
 
 test "an earlier fill hides nothing" {
-  sewing = Sewing.of(lines([patch(-10, 110)] + gold_lines()))
+  sewing =
+    Sewing.of(design_of([(Thread.navy, rectangle(-10, -30, 110, 30, angle: 60))] + gold_lines()))
   expect sewing.jumps()[0].length_showing() == 97.5
 }
 
 test "a fill over the middle leaves both ends showing" {
-  sewing = Sewing.of(lines(gold_lines() + [patch(30, 70)]))
+  sewing = Sewing.of(design_of(gold_lines() + [(:navy, rectangle(30, -30, 70, 30, angle: 60))]))
   jump = sewing.jumps()[0]
   expect not jump.is_hidden() and jump.length_showing().is_near(55.0, 2.5)
   expect covers(jump, sewing.stitches.size) == [:stays_loose, :covered, :stays_loose, :covered]
 }
 
 test "the needle is at the end of the latest stitch" {
-  sewing = Sewing.of(lines(gold_lines()))
+  sewing = Sewing.of(design_of(gold_lines()))
   expect [0, 2, 3].map(sewn => sewing.needle(sewn)) == [point(-40, 0), point(0, 0), point(120, 0)]
   expect [0, 2, 3].map(sewn => sewing.slot_at(sewn)?.id) == [1, 1, 2]
   expect Sewing.of(Design()).needle(0) is none
-}
-
-// Gold lines with jumps of 5 and 6 mm between them.
-pub fn dashes() -> Design {
-  lines([0, 150, 310].map(x => (Thread.gold, straight((x, 0), (x + 100, 0)))))
-}
-
-// Two gold lines, the first of which ends at -10 mm, and then a navy patch from -20 to 20 mm.
-pub fn patched_lines(second_from: Across = 100) -> Design {
-  nodes = corners([(-200, -50), (200, -50), (200, 50), (-200, 50)])
-  lines([
-    (:gold, straight((-300, 0), (-100, 0))),
-    (:gold, straight((second_from, 0), (300, 0))),
-    (:navy, Drawing { nodes, is_closed: true, style: :fill(45) }),
-  ])
 }
 
 test "a loose jump is trimmed only if it's longer than the setting" {
@@ -83,8 +64,8 @@ test "a loose jump is trimmed only if it's longer than the setting" {
 }
 
 test "a hidden jump is trimmed only if it's over 24 mm" {
-  (second_from, trims) = each((100, 0), (140, 0), (141, 1), (150, 1))
-  var design = patched_lines(second_from)
+  (right_from, trims) = each((100, 0), (140, 0), (141, 1), (150, 1))
+  var design = patched_jump(right_from)
   expect Sewing.of(design).jumps().map(jump => jump.is_hidden()) == [true]
   design.trim_over = 5
   expect Sewing.of(design).trims() == trims and Sewing.of(design).loose_jumps() == 0
@@ -100,28 +81,28 @@ fn joins(sewing: Sewing) -> (Int, Int, Int) {
 }
 
 test "a travel takes a jump's place, and its stitches come between the two clips" {
-  sewing = with_travels(patched_lines())
+  sewing = with_travels(patched_jump())
   expect joins(sewing) == (1, 0, 0)
-  expect sewing.stitches.size == patched_lines().stitches().size + 6
+  expect sewing.stitches.size == patched_jump().stitches().size + 6
   expect (sewing.slots[0].end, sewing.slots[1].start) == (10, 16)
   expect sewing.needle(13) == point(0, 0) and sewing.needle(16) == point(100, 0)
 }
 
 test "a jump that can travel isn't trimmed" {
-  var design = patched_lines(150)
+  var design = patched_jump(150)
   design.trim_over = 5
   expect joins(Sewing.of(design)) == (0, 0, 1) and joins(with_travels(design)) == (1, 0, 0)
 }
 
 test "a travel belongs to no clip, so it can't be picked" {
-  sewing = with_travels(patched_lines())
+  sewing = with_travels(patched_jump())
   expect sewing.clip_under(Vector { x: 0.0, y: 0.0 }, 20.0, 16) is none
 }
 
 test "a travel hides no jump" {
   // The travel is 0.2 mm from the navy jump, and the line that hides the travel is 0.4 mm from
   // that.
-  sewing = with_travels(lines([
+  sewing = with_travels(design_of([
     (:navy, straight((-30, 50), (-30, 4))),
     (:navy, straight((30, 4), (30, 50))),
     (:gold, straight((-60, -50), (-60, 2))),
@@ -133,7 +114,7 @@ test "a travel hides no jump" {
 }
 
 test "travels leave the meadow few jumps to snip" {
-  regrouped = regroup(samples.meadow())?.design else panic("it can be regrouped")
+  regrouped = regrouped_meadow()
   expect (Sewing.of(samples.meadow()).loose_jumps(), Sewing.of(regrouped).loose_jumps()) == (17, 34)
   expect with_travels(samples.meadow()).loose_jumps() <= 7
   expect with_travels(regrouped).loose_jumps() <= 24

@@ -1,10 +1,6 @@
-import ./drawing { Angle, Node, Style, corners, oval }
-import ./stitch { Across, Down, point }
-
-fn stitches_of(places: [(Across, Down)], style: Style, max_length: MaxLength = 40) -> List<Stitch> {
-  drawing = Drawing { nodes: corners(places), is_closed: false, style }
-  Shape.of(1, drawing, max_length)?.stitches else []
-}
+import ./drawing { Angle, Node, Style, oval }
+import ./fixtures { point, rectangle, shape_of, stitches_of, straight, through }
+import ./stitch { Across, Down }
 
 fn distance_to(stitches: [Stitch], x: Int, y: Int) -> F64 {
   spot = Vector { x: F64(x), y: F64(y) }
@@ -13,22 +9,22 @@ fn distance_to(stitches: [Stitch], x: Int, y: Int) -> F64 {
 }
 
 test "a running stitch is even, and puts the needle in each corner" {
-  stitches = stitches_of([(0, 0), (60, 0), (60, 30)], :running)
+  stitches = stitches_of(through([(0, 0), (60, 0), (60, 30)]))
   expect stitches.map(it => it.to)
     == [point(20, 0), point(40, 0), point(60, 0), point(60, 15), point(60, 30)]
 }
 
 test "satin crosses its line from side to side" {
-  stitches = stitches_of([(0, 0), (6, 0)], :satin(20))
+  stitches = stitches_of(through([(0, 0), (6, 0)], :satin(20)))
   expect stitches.map(it => it.from) == [point(0, 10), point(2, -10), point(4, 10)]
 }
 
 test "satin that's wider than the longest stitch is pinned down in the middle" {
-  expect stitches_of([(0, 0), (6, 0)], :satin(60), 40)[0].to == point(1, 0)
+  expect stitches_of(through([(0, 0), (6, 0)], :satin(60)))[0].to == point(1, 0)
 }
 
 test "a narrow fill goes to and fro in rows 0.4 mm apart" {
-  stitches = stitches_of([(0, 0), (30, 0), (30, 12), (0, 12)], :fill(0))
+  stitches = stitches_of(Drawing { ..rectangle(0, 0, 30, 12, angle: 0), is_closed: false })
   expect stitches.map(it => it.to)
     == [point(30, 2), point(30, 6), point(0, 6), point(0, 10), point(30, 10)]
 }
@@ -37,7 +33,7 @@ test "a U is covered at any angle, and no thread crosses its gap" (angle: Angle)
   u: List<(Across, Down)> = [
     (0, 0), (40, 0), (40, 80), (100, 80), (100, 0), (140, 0), (140, 120), (0, 120),
   ]
-  stitches = stitches_of(u, :fill(angle))
+  stitches = stitches_of(Drawing { ..through(u), style: :fill(angle) })
   for x in 5..140 by 10 {
     for y in 5..120 by 10 {
       is_in_gap = 40 < x < 100 and y < 80
@@ -47,9 +43,9 @@ test "a U is covered at any angle, and no thread crosses its gap" (angle: Angle)
 }
 
 test "a drawing with nothing to sew isn't a shape" {
-  expect stitches_of([], :running).is_empty()
-  expect stitches_of([(5, 5), (5, 5)], :satin(20)).is_empty()
-  expect stitches_of([(0, 0), (50, 50)], :fill(0)).is_empty()
+  expect stitches_of(through([])).is_empty()
+  expect stitches_of(through([(5, 5), (5, 5)], :satin(20))).is_empty()
+  expect stitches_of(Drawing { ..straight((0, 0), (50, 50)), style: :fill(0) }).is_empty()
 }
 
 test "any shape is one unbroken thread of stitches that fit" (
@@ -62,8 +58,8 @@ test "any shape is one unbroken thread of stitches that fit" (
 }
 
 test "a closed satin square is as round at its first corner as at the others" (width: SatinWidth) {
-  nodes = corners([(-100, -100), (100, -100), (100, 100), (-100, 100)])
-  stitches = stitches_for(Drawing { nodes, is_closed: true, style: :satin(width) }, 120, none)
+  square = through([(-100, -100), (100, -100), (100, 100), (-100, 100)], :satin(width))
+  stitches = stitches_of(Drawing { ..square, is_closed: true }, 120)
 
   // The cloth shows as much along its diagonal, out to the satin's edge.
   for out in 100..=100 + width / 3 {
@@ -104,14 +100,14 @@ test "a shape is flattened if its stitches would pass the hoop's edge, and not i
     (500, :running, false),
     (500, :fill(30), false),
   )
-  nodes = corners([(0, y), (100, y), (50, y / 2)])
-  expect Shape.of(1, Drawing { nodes, is_closed: false, style }, 40)?.is_flattened == is_flattened
+  drawing = Drawing { ..through([(0, y), (100, y), (50, y / 2)]), style }
+  expect shape_of(drawing).is_flattened == is_flattened
 }
 
 test "a curve that swings past the hoop's edge is flattened, though its nodes are inside" {
   nodes = [point(400, -300), point(695, -200), point(695, 200)].map(at => Node { at })
   drawing = Drawing { nodes, is_closed: true, style: each<Style>(:running, :fill(0)) }
-  expect Shape.of(1, drawing, 40)?.is_flattened == true
+  expect shape_of(drawing).is_flattened
 }
 
 // What the Oval tool draws in a box.
@@ -151,7 +147,7 @@ test "an oval of any proportions follows the true ellipse, to within 0.15 mm" (
 }
 
 test "an oval's needle points are all in its box" (from: Point, to: Point, angle: Angle) {
-  for stitch in stitches_for(oval_in(Vector.of(from), Vector.of(to), :fill(angle)), 40, none) {
+  for stitch in stitches_of(oval_in(Vector.of(from), Vector.of(to), :fill(angle))) {
     for at in [stitch.from, stitch.to] {
       expect min(from.x, to.x) <= at.x <= max(from.x, to.x)
       expect min(from.y, to.y) <= at.y <= max(from.y, to.y)
@@ -162,7 +158,7 @@ test "an oval's needle points are all in its box" (from: Point, to: Point, angle
 test "a long, thin oval has no needle point over 0.5 mm outside its ellipse" {
   (corner, opposite) = (Vector { x: -500.0, y: 0.0 }, Vector { x: 500.0, y: each(-40.0, -20.0) })
   (ellipse, radius) = (ellipse_in(corner, opposite), (opposite - corner) / 2.0)
-  for stitch in stitches_for(oval_in(corner, opposite, :fill(each(0, 5, 45, 90, 170))), 40, none) {
+  for stitch in stitches_of(oval_in(corner, opposite, :fill(each(0, 5, 45, 90, 170)))) {
     spoke = Vector.of(stitch.to) - (corner + radius)
     is_inside = (spoke.x / radius.x).hypot(spoke.y / radius.y) <= 1.0
     expect is_inside or distance_to_path(Vector.of(stitch.to), ellipse) <= 5.0

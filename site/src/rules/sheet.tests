@@ -1,5 +1,5 @@
-import ./design { lines, straight }
 import ./edits { Edit, design_after }
+import ./fixtures { design_of, straight }
 import ./program { steps_of }
 
 test "the sheet has a row for each thread that the downloads put on, with its stitches" (
@@ -21,7 +21,7 @@ test "the sheet has a row for each thread that the downloads put on, with its st
 }
 
 test "a name that ends in a number is printed whole" {
-  var design = lines([(:gold, straight((0, 0), (80, 0)))])
+  var design = design_of([(:gold, straight((0, 0), (80, 0)))])
   design.rename(0, "Class of 2027")
   expect blocks_of(Sewing.of(design))[0].parts == "Class of 2027"
 }
@@ -31,7 +31,7 @@ type Word = petal | digit
 test "each clip is on the sheet by its whole name, or counted with others of that name" (
   names: List<(Word, u8?)>,
 ) {
-  var design = lines(names.map(_ => (Thread.gold, straight((0, 0), (9, 0)))))
+  var design = design_of(names.map(_ => (Thread.gold, straight((0, 0), (9, 0)))))
   for at, (word, number) in names {
     design.rename(at, if number is some(it) { "{word.name} {it}" } else { word.name })
   }

@@ -1,21 +1,9 @@
 import ./clip { thread_changes }
-import ./design { lines, straight }
 import ./edits { Edit, design_after }
+import ./fixtures { back_and_forth, design_of, rectangle, regrouped_meadow, straight }
 import ./jump { TrimLength }
-import ./regroup { regroup }
-import ./samples
 import ./stitch { Stitch }
-import ./thread { Thread }
-import ./travel { Crowd, Scrap, crowd_of, heap_of, rectangle }
-
-// Gold lines with jumps of 30 and 15 mm between them.
-pub fn back_and_forth() -> Design {
-  lines(
-    [(0, 100), (400, 300), (150, 250)].map(
-      ((from, to)) => (Thread.gold, straight((from, 0), (to, 0)))
-    )
-  )
-}
+import ./travel { Crowd, Scrap, crowd_of, heap_of }
 
 fn jumps_of(design: Design) -> List<F64> { Sewing.of(design).jumps().map(it => it.line.length()) }
 
@@ -35,7 +23,7 @@ test "clips that keep their direction are only reordered" {
 }
 
 test "a longer jump that's hidden is better, unless it would be trimmed" {
-  var design = lines([
+  var design = design_of([
     (:gold, straight((-200, 0), (0, 100))),
     (:gold, straight((50, 100), (200, 0))),
     (:navy, rectangle(-220, -20, 220, 20)),
@@ -48,7 +36,7 @@ test "a longer jump that's hidden is better, unless it would be trimmed" {
 }
 
 test "the regrouped meadow keeps its 9 changes, with fewer and shorter jumps" {
-  design = shortened(regroup(samples.meadow())?.design else panic("it can be regrouped"))
+  design = shortened(regrouped_meadow())
   expect thread_changes(design.clips) == 9
   expect Sewing.of(design).loose_jumps() < 34 and Sewing.of(design).jump_length() < 8000.0
   expect shorten(design) is none

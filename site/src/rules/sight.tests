@@ -1,4 +1,4 @@
-import ./stitch { line }
+import ./fixtures { line }
 import ./vector { Vector }
 
 // The rule as the owner put it, tried at 25 spots to a millimeter.

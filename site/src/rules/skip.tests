@@ -1,11 +1,12 @@
-import ./clip { shape_through }
-import ./design { Design, lines, straight }
-import ./drawing { Drawing, corners }
+import ./design { Design }
 import ./edits { Edit, design_after }
+import ./fixtures {
+  along_x, design_of, line, narrow_fill, point, shape_of, skipping, straight, through, tiny_stitch,
+}
 import ./regroup { regroup }
 import ./samples
 import ./shape { Shape }
-import ./stitch { Across, Down, Point, line, point }
+import ./stitch { Across, Down, Point }
 
 fn points_of(shape: Shape) -> List<Point> {
   [shape.stitches[0].from] + shape.stitches.map(stitch => stitch.to)
@@ -13,7 +14,7 @@ fn points_of(shape: Shape) -> List<Point> {
 
 // What's left of an outline along y = 0.
 fn left_of(places: List<Across>, under: SkipLength, max_length: MaxLength) -> List<Across> {
-  shape = shape_through(1, places.map(x => (x, 0)), :running, max_length)
+  shape = shape_of(along_x(places), max_length)
   shape.skipper(under).staying_points(0, shape.stitches.size).map(at => points_of(shape)[at].x)
 }
 
@@ -45,7 +46,7 @@ test "a run of tiny stitches is thinned, and not flattened" {
 // Trying every two of its points would run out of time.
 test "a long satin that's scribbled in one spot is gone through promptly" {
   places = List.filled_by<(Across, Down)>(2000, i => (i % 2 * 60, i % 7 * 10))
-  shape = shape_through(1, places, :satin(20), 120)
+  shape = shape_of(through(places, :satin(20)), 120)
   expect shape.skipper(8).staying_points(0, shape.stitches.size).size > 60_000
 }
 
@@ -82,7 +83,7 @@ test "no choice of points does better" (
   is_tight: Bool,
 ) {
   max_length: MaxLength = if is_tight { 10 } else { 40 }
-  shape = shape_through(1, places.map(((x, y)) => (x, y)) + [(6, 0)], :running, max_length)
+  shape = shape_of(through(places.map(((x, y)) => (x, y)) + [(6, 0)]), max_length)
   (points, end) = (points_of(shape), shape.stitches.size)
   scores = List.filled_by(1 << (end - 1), choice => {
     stay = List
@@ -96,22 +97,6 @@ test "no choice of points does better" (
   expect score(points, stay, F64(under), F64(max_length)) == scores.filter_map(it => it).min()
 }
 
-pub fn outline_through(places: [Across]) -> Design {
-  nodes = corners(places.map(x => (x, 0)))
-  lines([(:gold, Drawing { nodes, is_closed: false, style: :running })])
-}
-
-// It's 2 mm wide and 10 mm high, so each of its rows is one stitch.
-pub fn narrow_fill() -> Design {
-  nodes = corners([(0, 0), (20, 0), (20, -100), (0, -100)])
-  lines([(:navy, Drawing { nodes, is_closed: true, style: :fill(0) })])
-}
-
-pub fn skipping(take design: Design, under: SkipLength?) -> Design {
-  design.set_skip_under(under)
-  design
-}
-
 test "a fill's turns are skipped only if they're shorter, and it starts and ends where it did" {
   all = narrow_fill().stitches()
   expect all.size == 49 and all.count(it => it.length() == 4.0) == 24
@@ -123,13 +108,13 @@ test "a fill's turns are skipped only if they're shorter, and it starts and ends
 
 test "a cut stays at either end of a tiny stitch, and the other end is left out" {
   (count, x) = each<(Int, Across)>((1, 20), (2, 22))
-  var design = outline_through([0, 20, 22, 40])
+  var design = tiny_stitch()
   design.split(0, count)
   expect skipping(design, 5).stitches() == [line(0, 0, x, 0), line(x, 0, 40, 0)]
 }
 
 test "a clip that's one tiny stitch keeps it, and a deleted one doesn't come back" {
-  var design = outline_through([0, 20, 22, 40])
+  var design = tiny_stitch()
   for at in 0..2 { design.split(at, 1) }
   if each(false, true) { design.remove(1) }
   expect skipping(design, 5).stitches() == design.stitches()
@@ -137,7 +122,7 @@ test "a clip that's one tiny stitch keeps it, and a deleted one doesn't come bac
 
 test "a shape that's drawn, redrawn or stitched afresh is skipped too" {
   var design = skipping(Design(), 5)
-  _ = design.add("Line", :gold, outline_through([0, 20, 22, 40]).clips[0].shape.drawing)
+  _ = design.add("Line", :gold, along_x([0, 20, 22, 40]))
   expect design.stitches().size == 2
   expect design.redraw(0, narrow_fill().clips[0].shape.drawing) and design.stitches().size == 25
   design.set_max_length(30)
@@ -182,8 +167,8 @@ test "whatever edits reach, skipping only leaves out points, and Off brings them
 // A gold hook whose corner at (20, 0) can be skipped, under a navy line. Sewing the line first
 // would save a change, since the hook lies on navy and the line lies under gold.
 fn hook_and_line(from: (Across, Down), to: (Across, Down)) -> Design {
-  hook = Drawing { nodes: corners([(-40, 0), (20, 0), (20, 7)]), is_closed: false, style: :running }
-  lines([
+  hook = through([(-40, 0), (20, 0), (20, 7)])
+  design_of([
     (:navy, straight((-40, 0), (-60, 0))),
     (:gold, hook),
     (:navy, straight(from, to)),

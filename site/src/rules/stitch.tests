@@ -1,8 +1,4 @@
-pub fn point(x: Across, y: Down) -> Point { Point { x, y } }
-
-pub fn line(x1: Across, y1: Down, x2: Across, y2: Down) -> Stitch {
-  Stitch { from: point(x1, y1), to: point(x2, y2) }
-}
+import ./fixtures { line, point }
 
 test "a stitch of exactly the maximum fits, and a longer one doesn't" {
   expect line(0, 0, 30, -40).fits(50)

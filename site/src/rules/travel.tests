@@ -1,20 +1,10 @@
-import ./design { Design, lines, straight }
-import ./drawing { Angle, Drawing, Style, corners }
+import ./design { Design }
+import ./drawing { Angle, Drawing, Style }
 import ./edits { Edit, design_after }
-import ./regroup { regroup }
+import ./fixtures { design_of, patched_jump, rectangle, regrouped_meadow, straight, through }
 import ./samples
-import ./sewing { patched_lines }
 import ./sight { is_seen }
-import ./stitch { Across, Down }
 import ./thread { Thread }
-
-pub fn through(places: [(Across, Down)], style: Style) -> Drawing {
-  Drawing { nodes: corners(places), is_closed: style is :fill(_), style }
-}
-
-pub fn rectangle(left: Across, top: Down, right: Across, bottom: Down) -> Drawing {
-  through([(left, top), (right, top), (right, bottom), (left, bottom)], :fill(45))
-}
 
 // The design's travels, each of which is held to the owner's rules.
 fn checked_travels(design: Design) -> List<List<Stitch>> {
@@ -33,7 +23,7 @@ fn checked_travels(design: Design) -> List<List<Stitch>> {
 }
 
 test "a travel goes straight under a later fill, but not over an earlier one" {
-  var design = patched_lines()
+  var design = patched_jump()
   [way] = checked_travels(design) else panic("there's one travel")
   expect way.size == 6 and way.all(stitch => stitch.to.y == 0)
   design.move(2, 0)
@@ -42,14 +32,14 @@ test "a travel goes straight under a later fill, but not over an earlier one" {
 
 // Two gold lines with a 20 mm jump between them, and then something that joins their ends.
 fn bridged(thread: Thread, bridge: Drawing) -> Design {
-  lines([
+  design_of([
     (:gold, straight((-300, 0), (-100, 0))),
     (:gold, straight((100, 0), (300, 0))),
     (thread, bridge),
   ])
 }
 
-pub fn under_a_gable() -> Design {
+fn under_a_gable() -> Design {
   bridged(:navy, through([(-120, 20), (0, -100), (120, 20)], :satin(30)))
 }
 
@@ -63,7 +53,7 @@ test "a travel bends to stay under a satin, and another thread's outline hides n
 }
 
 test "a travel crosses its own fill, unless another thread has been sewn over that" {
-  var design = lines([
+  var design = design_of([
     (:gold, rectangle(0, -100, 200, 0)),
     (:navy, through([(100, 100), (100, -200)], :satin(30))),
     (:gold, straight((20, -20), (50, -50))),
@@ -78,7 +68,7 @@ type Sideways = Int where -150 <= it <= 150
 type Height = Int where 30 <= it <= 200
 
 test "a travel follows one outline in its own thread, at any angle" (x: Sideways, height: Height) {
-  design = bridged(:gold, through([(-100, 0), (x, -height), (100, 0)], :running))
+  design = bridged(:gold, through([(-100, 0), (x, -height), (100, 0)]))
   expect checked_travels(design).size == 2
 }
 
@@ -89,7 +79,7 @@ test "a way may be three times the jump and 10 mm, and no longer" {
 }
 
 test "a travel finds its way round a wall that nearly cuts the hoop in two" {
-  design = lines([
+  design = design_of([
     (:gold, rectangle(-700, -500, 700, 500)),
     (:navy, through([(0, -500), (0, 440)], :satin(30))),
     (:gold, straight((-320, -300), (-300, -300))),
@@ -99,11 +89,7 @@ test "a travel finds its way round a wall that nearly cuts the hoop in two" {
 }
 
 test "no travel of the meadow can be seen, in either order" {
-  var design = samples.meadow()
-  if each(false, true) {
-    design = regroup(design)?.design else panic("it can be regrouped")
-  }
-
+  var design = each(samples.meadow(), regrouped_meadow())
   design.set_max_length(each(10, 40))
   expect checked_travels(design).size >= 18
 }
@@ -118,7 +104,7 @@ type Peg = Int where -4 <= it <= 4
 pub data Scrap { is_gold: Bool, pegs: [(Peg, Peg); 3], style: Style }
 
 pub fn heap_of(scraps: [Scrap]) -> Design {
-  lines(
+  design_of(
     scraps.map(
       it => (
         if it.is_gold { Thread.gold } else { :navy },
@@ -150,7 +136,7 @@ pub fn crowd_of(crowd: Crowd) -> Design {
     (Thread.gold, drawing)
   })
 
-  var design = lines(match crowd {
+  var design = design_of(match crowd {
     :islands | :stacked => scattered
     :covered => scattered + [(:navy, whole_hoop)]
     :walled_off => [
@@ -189,17 +175,17 @@ test "jumps that have no way don't use up the search for a later one that has" {
   }
 
   shapes.append(under_a_gable().clips.map(clip => (clip.thread, clip.shape.drawing)))
-  expect checked_travels(lines(shapes)).size == 1
+  expect checked_travels(design_of(shapes)).size == 1
 }
 
 test "a travel crosses a fill, under it or in its thread, at any angle and maximum" (
   angle: Angle,
   max_length: MaxLength,
 ) {
-  var design = lines([
+  var design = design_of([
     (:gold, straight((-300, 0), (-100, 0))),
     (:gold, straight((100, 0), (300, 0))),
-    (:navy, Drawing { ..rectangle(-200, -50, 200, 50), style: :fill(angle) }),
+    (:navy, rectangle(-200, -50, 200, 50, angle)),
     (:navy, straight((-150, 20), (-140, 30))),
   ])
   design.set_max_length(max_length)

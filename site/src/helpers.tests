@@ -1,28 +1,7 @@
-// Small designs for the page tests, whose figures can be worked out by hand.
+// What the page's tests do in a tab, and read back from it.
 import test_tabs { BrowserTab, css, open_blank_tab, wait }
-import ./rules/design { Design, straight }
-import ./rules/drawing { Drawing, corners }
-import ./rules/saved { saved_text }
-
-// Three running stitches, 2 mm to a stitch, of which none touches another.
-pub fn three_lines() -> Design {
-  var design = Design()
-  design.title = "Lines"
-  _ = design.add("Top", :gold, straight((0, 0), (80, 0)))
-  _ = design.add("Middle", :navy, straight((0, 100), (60, 100)))
-  _ = design.add("Bottom", :gold, straight((80, 200), (20, 200)))
-  design
-}
-
-// Two gold lines with a 20 mm jump between them, and then a navy patch that covers the jump.
-pub fn patched_jump() -> Design {
-  var design = Design()
-  _ = design.add("Left", :gold, straight((-300, 0), (-100, 0)))
-  _ = design.add("Right", :gold, straight((100, 0), (300, 0)))
-  nodes = corners([(-120, -60), (120, -60), (120, 60), (-120, 60)])
-  _ = design.add("Patch", :navy, Drawing { nodes, is_closed: true, style: :fill(90) })
-  design
-}
+import ./rules/design { Design }
+import ./rules/fixtures { saved_text }
 
 pub fn open_with(design: Design) -> BrowserTab {
   tab = open_blank_tab()
