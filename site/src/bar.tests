@@ -1,7 +1,7 @@
 import test_tabs { BrowserTab, css, open_tab }
-import ./helpers { open_with, order, position }
+import ./helpers { csv_rows, empty_the_hoop, open_file, open_with, order, position, saved_file }
 import ./rules/design { Design }
-import ./rules/fixtures { design_of, saved_text, speck, straight, three_lines }
+import ./rules/fixtures { design_in, design_of, saved_text, speck, straight, three_lines }
 import ./rules/saved { SavedClip }
 
 with test_tabs
@@ -9,8 +9,7 @@ with test_tabs
 test "a new design can be undone, and the latest outlasts a reload" {
   tab = open_with(three_lines())
   expect tab.is_disabled("Undo") and position(tab) == "Stitch 10 of 10, Bottom"
-  tab.click("New")
-  tab.click("Empty hoop")
+  empty_the_hoop(tab)
   expect position(tab) == "Stitch 0 of 0" and tab.is_disabled("Sew")
   tab.click("Undo")
   expect tab.value("Design title") == "Lines"
@@ -21,16 +20,13 @@ test "a new design can be undone, and the latest outlasts a reload" {
 
 test "a saved file opens again, and any other file is refused" {
   tab = open_with(three_lines())
-  tab.click("Save")
-  file = tab.downloads()[0]
-  expect file.name == "Lines.topstitch.json"
+  file = saved_file(tab)
+  expect tab.downloads()[0].name == "Lines.topstitch.json"
 
   other = open_tab("/", browser: "other")
-  other.add_file("notes.json", "application/json", "[]".bytes)
-  other.type("Open", "notes.json")
+  open_file(other, "[]", name: "notes.json")
   expect other.is_visible("notes.json isn't a Topstitch design.") and other.is_disabled("Undo")
-  other.add_file(file.name, "application/json", file.body)
-  other.type("Open", file.name)
+  open_file(other, file, name: "Lines.topstitch.json")
   expect position(other) == "Stitch 10 of 10, Bottom"
 }
 
@@ -49,8 +45,7 @@ test "a stored design that can't be read is set aside" {
   tab.store(:local, "design", "nonsense")
   tab.reload()
   expect tab.value("Design title") == "Meadow"
-  tab.click("New")
-  tab.click("Empty hoop")
+  empty_the_hoop(tab)
   expect tab.stored(:local, "design.unread") == "nonsense"
 }
 
@@ -85,9 +80,7 @@ test "what Undo and Redo bring back outlasts a reload" {
 test "a file is saved in the order that's shown" {
   tab = open_with(three_lines())
   tab.click("Regroup to 1 change")
-  tab.click("Save")
-  saved = read_saved(tab.downloads()[0].text()) else panic("it reads back")
-  expect saved.clips.map(clip => clip.name) == ["Top", "Bottom", "Middle"]
+  expect design_in(saved_file(tab)).clips.map(clip => clip.name) == ["Top", "Bottom", "Middle"]
 }
 
 test "another tab's edit ends a preview, so an order that wasn't asked for isn't shown" {
@@ -143,8 +136,7 @@ test "however a design comes in, it has all of its clips or the page says so" (
   text = json.encode(saved).first_bytes(if is_cut_short { 99 } else { 9999 })
   tab = open_with(Design())
   if is_from_a_file {
-    tab.add_file("old.json", "application/json", text.bytes)
-    tab.type("Open", "old.json")
+    open_file(tab, text)
   } else {
     tab.store(:local, "design", text)
     tab.reload()
@@ -158,24 +150,14 @@ fn facing_lines() -> Design {
   design_of([(:gold, straight((0, 0), (100, 0))), (:gold, straight((250, 0), (150, 0)))])
 }
 
-fn open_text(tab: BrowserTab, text: Str) {
-  tab.add_file("design.json", "application/json", text.bytes)
-  tab.type("Open", "design.json")
-}
-
-fn jump_rows(tab: BrowserTab) -> List<Text> {
-  tab.click("Stitches")
-  tab.click("Coordinates (CSV)")
-  file = tab.downloads().last() else panic("it's downloaded")
-  file.text().lines().filter(row => row.contains("jump")).map(row => Text(row))
-}
+fn jump_rows(tab: BrowserTab) -> List<Text> { csv_rows(tab).filter(row => row.contains("jump")) }
 
 test "a file that's the same as the preview is opened and kept" {
   tab = open_with(facing_lines())
   tab.click("Shorten jumps")
-  tab.click("Save")
+  file = saved_file(tab)
   expect tab.is_visible("Keep mine")
-  open_text(tab, tab.downloads()[0].text())
+  open_file(tab, file)
   expect not tab.is_visible("Keep mine") and jump_rows(tab) == ["15.0,0.0,jump,Gold"]
   expect tab.is_visible("Undo brings back the design that was open.")
   is_undone = each(false, true)
@@ -200,23 +182,16 @@ test "whatever is opened, and whenever, is the design that's shown and kept" {
   }
 
   expect tab.is_visible("Keep mine") == (occasion is :regrouping | :shortening)
-  tab.click("Save")
+  on_show = saved_file(tab)
   text = match source {
-    :file_on_show => tab.downloads()[0].text()
+    :file_on_show => on_show
     :own_file => saved_text(own)
     :other_file => saved_text(three_lines())
     :empty_hoop => saved_text(Design())
   }
 
-  if source is :empty_hoop {
-    tab.click("New")
-    tab.click("Empty hoop")
-  } else {
-    open_text(tab, text)
-  }
-
-  tab.click("Save")
-  expect not tab.is_visible("Keep mine") and tab.downloads()[1].text() == text
+  if source is :empty_hoop { empty_the_hoop(tab) } else { open_file(tab, text) }
+  expect saved_file(tab) == text and not tab.is_visible("Keep mine")
   expect tab.stored(:local, "design") == text
   if tab.is_enabled("Undo") { tab.click("Undo") }
   expect tab.stored(:local, "design") == saved_text(own)

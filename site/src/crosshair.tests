@@ -1,8 +1,7 @@
 import test_tabs { BrowserTab, css, wait }
-import ./helpers { open_with, order }
+import ./helpers { kept_design, open_with, order }
 import ./rules/design { Design }
 import ./rules/fixtures { patched_jump, three_lines }
-import ./rules/saved { read_saved }
 
 with test_tabs
 
@@ -18,10 +17,9 @@ fn use_keys(tab: BrowserTab, keys: Str) {
   }
 }
 
-// Each node of a drawing that's kept, with a star on a corner.
+// Each node of a clip's drawing, with a star on a corner.
 fn nodes_of(tab: BrowserTab, at: Int) -> Text {
-  saved = read_saved(tab.stored(:local, "design") else "") else panic("the design is kept")
-  saved.drawings[at].nodes
+  kept_design(tab).clips[at].shape.drawing.nodes
     .map(it => "{it.at.x},{it.at.y}{if it.is_corner { "*" } else { "" }}")
     .join(" ")
 }

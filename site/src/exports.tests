@@ -1,5 +1,5 @@
 import test_tabs
-import ./helpers { open_with }
+import ./helpers { csv_file, csv_rows, machine_file, open_with }
 import ./rules/dst { dst_file }
 import ./rules/fixtures { design_of, straight, three_lines }
 import ./rules/program { coordinates_csv }
@@ -9,20 +9,16 @@ with test_tabs
 test "the stitches are downloaded in the order that's shown" {
   tab = open_with(three_lines())
   tab.click("Regroup to 1 change")
-  tab.click("Stitches")
-  tab.click("Coordinates (CSV)")
-  tab.click("Stitches")
-  tab.click("Machine file (DST)")
-  files = tab.downloads()
-  expect files.map(file => file.name) == ["Lines.csv", "Lines.dst"]
-  expect files[0].text().lines().filter(line => not line.contains("stitch")) == [
+  (csv, dst) = (csv_file(tab), machine_file(tab))
+  expect tab.downloads().map(file => file.name) == ["Lines.csv", "Lines.dst"]
+  expect csv.lines().filter(line => not line.contains("stitch")) == [
     "x_mm,y_mm,move,thread", "0.0,0.0,new_thread,Gold", "8.0,-20.0,jump,Gold",
     "0.0,-10.0,new_thread,Navy",
   ]
-  expect files[1].body.contains("CO:  1")
+  expect dst.contains("CO:  1")
 
   regrouped = three_lines().in_order([0, 2, 1])
-  expect files[0].text() == coordinates_csv(regrouped) and files[1].body == dst_file(regrouped)
+  expect csv == coordinates_csv(regrouped) and dst == dst_file(regrouped)
 }
 
 test "a split, a reversal and a new maximum all reach the coordinates" {
@@ -33,9 +29,7 @@ test "a split, a reversal and a new maximum all reach the coordinates" {
   tab.click("Navy")
   tab.type("Longest stitch", "12")
   if each(false, true) { tab.reload() }
-  tab.click("Stitches")
-  tab.click("Coordinates (CSV)")
-  expect tab.downloads()[0].text().lines()[1..] == [
+  expect csv_rows(tab) == [
     "0.0,0.0,new_thread,Gold", "1.0,0.0,stitch,Gold", "2.0,0.0,stitch,Gold",
     "4.0,0.0,new_thread,Navy", "3.0,0.0,stitch,Navy", "2.0,0.0,stitch,Navy",
   ]

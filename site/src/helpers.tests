@@ -1,7 +1,7 @@
 // What the page's tests do in a tab, and read back from it.
 import test_tabs { BrowserTab, css, open_blank_tab, wait }
 import ./rules/design { Design }
-import ./rules/fixtures { saved_text }
+import ./rules/fixtures { design_in, saved_text }
 
 pub fn open_with(design: Design) -> BrowserTab {
   tab = open_blank_tab()
@@ -45,4 +45,46 @@ pub fn hue_at(tab: BrowserTab, x: Int, y: Int) -> Str {
   (across, down) = on_screen(tab, x, y)
   color = tab.color_at(css(".cloth"), across, down)
   if color.b > color.r { "blue" } else if color.r - color.b > 50 { "yellow" } else { "bare" }
+}
+
+// Picks a clip up in the list by the keys, and moves it a place for each arrow.
+pub fn reorder_in_list(tab: BrowserTab, id: Int, arrows: [Str]) {
+  tab.press_in(css("li:has(#clip-{id}) > button:not(.clip-row)"), "space")
+  for arrow in arrows { tab.press(arrow) }
+  tab.press("space")
+}
+
+pub fn empty_the_hoop(tab: BrowserTab) {
+  tab.click("New")
+  tab.click("Empty hoop")
+}
+
+pub fn open_file(tab: BrowserTab, text: Str, name: Str = "design.json") {
+  tab.add_file(name, "application/json", text.bytes)
+  tab.type("Open", name)
+}
+
+// Presses the buttons in turn, and returns the file that the last one downloads.
+fn downloaded_by(tab: BrowserTab, buttons: [Str]) -> List<u8> {
+  before = tab.downloads().size
+  for button in buttons { tab.click(button) }
+  tab.downloads()[before].body
+}
+
+pub fn saved_file(tab: BrowserTab) -> Text { downloaded_by(tab, ["Save"]).utf8_lossy() }
+
+pub fn csv_file(tab: BrowserTab) -> Text {
+  downloaded_by(tab, ["Stitches", "Coordinates (CSV)"]).utf8_lossy()
+}
+
+pub fn machine_file(tab: BrowserTab) -> List<u8> {
+  downloaded_by(tab, ["Stitches", "Machine file (DST)"])
+}
+
+// A row for each needle point, without the headings.
+pub fn csv_rows(tab: BrowserTab) -> List<Text> { csv_file(tab).lines()[1..].map(row => Text(row)) }
+
+// The design that the browser is keeping.
+pub fn kept_design(tab: BrowserTab) -> Design {
+  design_in(tab.stored(:local, "design") else panic("no design is kept"))
 }

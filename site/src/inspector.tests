@@ -1,29 +1,15 @@
 import test_tabs { BrowserTab, css, open_tab }
-import ./helpers { open_with, position }
+import ./helpers { csv_file, csv_rows, machine_file, open_file, open_with, position, saved_file }
 import ./rules/fixtures { along_x, design_of, narrow_fill, skipping, straight, tiny_stitch }
 
 with test_tabs
 
 const skip_field = "Skip stitches shorter than"
 
-fn downloaded(tab: BrowserTab, item: Str) -> List<u8> {
-  tab.click("Stitches")
-  tab.click(item)
-  tab.downloads().last()?.body else panic("it was downloaded")
-}
-
-fn both_files(tab: BrowserTab) -> (List<u8>, List<u8>) {
-  (downloaded(tab, "Coordinates (CSV)"), downloaded(tab, "Machine file (DST)"))
-}
+fn both_files(tab: BrowserTab) -> (Text, List<u8>) { (csv_file(tab), machine_file(tab)) }
 
 // The x of each needle point in the CSV.
-fn across(tab: BrowserTab) -> Text {
-  downloaded(tab, "Coordinates (CSV)")
-    .utf8_lossy()
-    .lines()[1..]
-    .map(row => row.cut(',').0)
-    .join(" ")
-}
+fn across(tab: BrowserTab) -> Text { csv_rows(tab).map(row => row.cut(',').0).join(" ") }
 
 fn remark(tab: BrowserTab) -> Text { tab.texts(css("#shorter-left")).join("") }
 
@@ -70,11 +56,8 @@ test "skipping outlasts a reload, and Save and Open" {
   expect unskipped.1.size - files.1.size == 24 * 3
   tab.reload()
   expect tab.value(skip_field) == "5" and both_files(tab) == files
-  tab.click("Save")
-  file = tab.downloads().last() else panic("it was saved")
   other = open_tab("/", browser: "other")
-  other.add_file(file.name, "application/json", file.body)
-  other.type("Open", file.name)
+  open_file(other, saved_file(tab))
   expect other.value(skip_field) == "5" and both_files(other) == files
 }
 

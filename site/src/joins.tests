@@ -1,5 +1,5 @@
 import test_tabs { BrowserTab, css }
-import ./helpers { figures, hue_at, open_with, position }
+import ./helpers { csv_file, figures, hue_at, open_with, position, reorder_in_list }
 import ./rules/fixtures { dashes, patched_jump }
 
 with test_tabs
@@ -57,27 +57,15 @@ test "a travel goes when its cover does, and Undo brings the same one back" {
   expect pins(tab) == [1, 0, 0, 1] and figures(tab) == ["1", "0"]
   expect tab.texts(css(".pin-key")) == ["Travel"]
   expect position(tab) == "Stitch {total + 6} of {total + 6}, Patch"
-  traveled = coordinates(tab)
+  traveled = csv_file(tab)
   expect not traveled.contains("jump")
   tab.click("Patch")
-  if each(false, true) {
-    tab.click("Delete")
-  } else {
-    tab.press_in(css("li:has(#clip-3) > button:not(.clip-row)"), "space")
-    for key in ["up", "up", "space"] { tab.press(key) }
-  }
-
+  if each(false, true) { tab.click("Delete") } else { reorder_in_list(tab, 3, ["up", "up"]) }
   expect pins(tab) == [1, 0, 0, 0] and figures(tab)[1] == "1"
   tab.click("Undo")
-  expect coordinates(tab) == traveled
+  expect csv_file(tab) == traveled
   tab.click("Undo")
   expect not tab.is_checked(travel_switch) and pins(tab) == [1, 1, 0, 0]
-}
-
-fn coordinates(tab: BrowserTab) -> Text {
-  tab.click("Stitches")
-  tab.click("Coordinates (CSV)")
-  tab.downloads().last()?.text() else panic("it was downloaded")
 }
 
 test "a travel outlasts a reload, and is in its clip's settings and on the color sheet" {

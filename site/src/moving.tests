@@ -1,6 +1,6 @@
 // A shape that's dragged is the same picture in a new place.
-import test_tabs { BrowserTab }
-import ./helpers { drag_through, open_with }
+import test_tabs
+import ./helpers { csv_rows, drag_through, empty_the_hoop, open_file, open_with, saved_file }
 import ./rules/design { Design }
 import ./rules/fixtures { design_of, letter_i, through }
 import ./rules/stitch { in_mm }
@@ -14,13 +14,6 @@ fn two_color_letter() -> Design {
   design.split(0, 460)
   design.set_thread(1, :gold)
   design
-}
-
-fn csv_rows(tab: BrowserTab) -> List<Text> {
-  tab.click("Stitches")
-  tab.click("Coordinates (CSV)")
-  file = tab.downloads().last() else panic("it's downloaded")
-  file.text().lines()[1..].map(row => Text(row))
 }
 
 fn plus_tenths(mm: Str, tenths: Int) -> Text {
@@ -43,11 +36,8 @@ test "a split fill that's dragged keeps each of its rows in the CSV" {
   tab.reload()
   expect csv_rows(tab) == wanted
 
-  tab.click("Save")
-  file = tab.downloads().last() else panic("it's saved")
-  tab.click("New")
-  tab.click("Empty hoop")
-  tab.add_file(file.name, "application/json", file.body)
-  tab.type("Open", file.name)
+  file = saved_file(tab)
+  empty_the_hoop(tab)
+  open_file(tab, file)
   expect csv_rows(tab) == wanted
 }

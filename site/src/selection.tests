@@ -1,5 +1,5 @@
 import test_tabs { BrowserTab, css }
-import ./helpers { open_with, order, position }
+import ./helpers { open_with, order, position, reorder_in_list }
 import ./rules/edits { Edit, design_after }
 import ./rules/fixtures { design_of, patched_jump, saved_text, straight, three_lines }
 import ./rules/stitch { MaxLength }
@@ -51,14 +51,10 @@ test "moving a clip across one that it overlaps is allowed, and pointed out" {
   tab = open_with(patched_jump())
   tab.click("Patch")
   expect tab.is_visible("It overlaps Left and Right.")
-  tab.press_in(css("li:has(#clip-3) > button:not(.clip-row)"), "space")
-  tab.press("up")
-  tab.press("space")
+  reorder_in_list(tab, 3, ["up"])
   expect order(tab) == ["Left", "Patch", "Right"]
   expect tab.is_visible("Patch is now sewn under Right.")
-  tab.press_in(css("li:has(#clip-1) > button:not(.clip-row)"), "space")
-  tab.press("down")
-  tab.press("space")
+  reorder_in_list(tab, 1, ["down"])
   expect tab.is_visible("Left is now sewn over Patch.")
 }
 

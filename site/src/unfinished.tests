@@ -1,6 +1,6 @@
 // Whatever is under way when the designer turns to something else is kept, unless she cancels it.
 import test_tabs { BrowserTab }
-import ./helpers { click_at, drag_through, open_with, order }
+import ./helpers { click_at, drag_through, open_file, open_with, order }
 import ./rules/design { Design }
 import ./rules/fixtures { saved_text, three_lines }
 
@@ -34,9 +34,8 @@ fn turn_to(tab: BrowserTab, turn: Turn) {
       tab.press_in("Undo", "space")
     }
     :open_file => {
-      tab.add_file("empty.json", "application/json", saved_text(Design()).bytes)
       tab.focus("Save")
-      tab.type("Open", "empty.json")
+      open_file(tab, saved_text(Design()))
       tab.press_in("Undo", "space")
     }
     :other_clip => tab.press_in("Middle", "space")
