@@ -1,11 +1,35 @@
 import test_tabs { css, open_tab, role }
-import ./helpers { open_with }
+import ./helpers { figures, machine_file, open_with, position }
 import ./rules/fixtures { three_lines }
 
 test "the page opens on a finished sample" with test_tabs {
   tab = open_tab("/")
   expect tab.texts(css("h1")) == ["Topstitch"]
   expect tab.is_visible(role(:img, "The embroidery"))
+}
+
+// README.md goes through these steps.
+test "the meadow is taken from 26 changes to a machine file and a color sheet" with test_tabs {
+  set_time_limit(120s)
+  tab = open_tab("/")
+  expect figures(tab) == ["26", "17"]
+  tab.click("Regroup to 9 changes")
+  expect figures(tab) == ["26 → 9", "17 → 34"]
+  tab.click("Use this order")
+  tab.click("Travel between clips")
+  expect position(tab).starts_with("Stitch 6,386 of 6,386,") and figures(tab) == ["9", "19"]
+  tab.type("Trim jumps longer than", "5 mm")
+  expect figures(tab) == ["9", "2", "17"]
+  tab.type("Skip stitches shorter than", "0.5 mm")
+  expect position(tab).starts_with("Stitch 5,919 of 5,919,") and figures(tab) == ["9", "2", "17"]
+  tab.click("Shorten jumps")
+  tab.click("Use this order")
+  expect position(tab).starts_with("Stitch 5,919 of 5,919,") and figures(tab) == ["9", "2", "17"]
+  expect machine_file(tab).size == 19_088
+  tab.click("Color sheet")
+  expect tab.count(css("dialog .thread")) == 10
+  tab.click("Download CSV")
+  expect tab.downloads().map(file => file.name) == ["Meadow.dst", "Meadow colors.csv"]
 }
 
 test "the page fits a phone, a tablet and a laptop" with test_tabs {

@@ -120,6 +120,20 @@ test "the page says when the kept design can't be read, and hands it over" {
   expect tab.downloads().map(file => file.text()) == ["nonsense"]
 }
 
+test "a clip whose stitches others sew is left out of an older file, and the page says so" {
+  var saved = Saved.of(design_of([(:gold, straight((0, 0), (80, 0)))]))
+  whole = saved.clips[0]
+  saved.clips = [
+    SavedClip { ..whole, name: "First", start: 0, end: 3 },
+    SavedClip { ..whole, name: "Second", start: 1, end: 2 },
+    SavedClip { ..whole, name: "Third", start: 2, end: 4 },
+  ]
+  tab = open_with(Design())
+  open_file(tab, json.encode(saved))
+  expect order(tab) == ["First", "Third"] and tab.texts(css(".clip-row small")) == ["3", "1"]
+  expect tab.is_visible("Left out 1 clip whose stitches another clip already sews.")
+}
+
 type Cut = u32 where it <= 4
 
 test "however a design comes in, it has all of its clips or the page says so" (

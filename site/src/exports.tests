@@ -1,7 +1,7 @@
 import test_tabs
-import ./helpers { csv_file, csv_rows, machine_file, open_with }
+import ./helpers { csv_file, csv_rows, machine_file, open_with, saved_file }
 import ./rules/dst { dst_file }
-import ./rules/fixtures { design_of, straight, three_lines }
+import ./rules/fixtures { dashes, design_of, straight, three_lines }
 import ./rules/program { coordinates_csv }
 
 with test_tabs
@@ -33,4 +33,13 @@ test "a split, a reversal and a new maximum all reach the coordinates" {
     "0.0,0.0,new_thread,Gold", "1.0,0.0,stitch,Gold", "2.0,0.0,stitch,Gold",
     "4.0,0.0,new_thread,Navy", "3.0,0.0,stitch,Navy", "2.0,0.0,stitch,Navy",
   ]
+}
+
+test "the files of a design with no title are named Untitled" {
+  tab = open_with(dashes())
+  _ = (saved_file(tab), csv_file(tab), machine_file(tab))
+  tab.click("Color sheet")
+  tab.click("Download CSV")
+  expect tab.downloads().map(file => file.name)
+    == ["Untitled.topstitch.json", "Untitled.csv", "Untitled.dst", "Untitled colors.csv"]
 }

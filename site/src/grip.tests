@@ -1,5 +1,6 @@
 import test_tabs { BrowserTab, css, wait }
-import ./helpers { click_at, drag_through, open_with, order, surface }
+import ./helpers { click_at, csv_rows, drag_through, open_with, order, position, surface }
+import ./rules/design { Design }
 import ./rules/fixtures { patched_jump, three_lines }
 
 with test_tabs
@@ -37,6 +38,21 @@ test "a node is dragged by itself" {
   drag_through(tab, [(0, 0), (-100, -100)])
   tab.pointer_up()
   expect needle_is_near(tab, 0, -100, -100) and needle_is_near(tab, 10, 80, 0)
+}
+
+test "an oval keeps its kind of curve when one of its points is dragged" {
+  tab = open_with(Design())
+  tab.click("Oval")
+  drag_through(tab, [(-500, 0), (500, -40)])
+  tab.pointer_up()
+  tab.click("Oval 1")
+  drag_through(tab, [(500, -20), (600, -20)])
+  tab.pointer_up()
+  if each(false, true) { tab.reload() }
+  expect position(tab) == "Stitch 542 of 542, Oval 1"
+  heights =
+    csv_rows(tab).map(row => row.split(',').list()[1].to_float() else panic("it's a number"))
+  expect heights.min() == 0.0 and heights.max() == 4.0
 }
 
 test "a corner that's clicked becomes a curve" {

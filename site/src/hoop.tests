@@ -1,7 +1,7 @@
 import test_tabs { css }
 import ./helpers { click_at, open_with }
 import ./rules/design { Design }
-import ./rules/fixtures { design_of, straight }
+import ./rules/fixtures { design_of, straight, through }
 
 with test_tabs
 
@@ -23,6 +23,16 @@ test "a shape that passes the hoop's edge is named once, for as long as it does"
   tab.click("Line")
   tab.click("Running")
   expect tab.texts(warning) == ["Line 2 passes the hoop's edge, and is flattened there."]
+}
+
+test "of many shapes that pass the hoop's edge, two are named and the rest are counted" {
+  var design = Design()
+  for name in ["A", "B", "C", "D"] {
+    _ = design.add(name, :gold, through([(0, -495), (80, -495)], :satin(20)))
+  }
+
+  tab = open_with(design)
+  expect tab.texts(warning) == ["A, B and 2 more pass the hoop's edge, and are flattened there."]
 }
 
 test "a line that's drawn past the hoop's edge is named too" {

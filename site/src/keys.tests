@@ -1,5 +1,5 @@
-import test_tabs { css }
-import ./helpers { click_at, drag_through, open_with, order, position }
+import test_tabs { BrowserTab, css, open_tab }
+import ./helpers { click_at, drag_through, figures, open_with, order, position }
 import ./rules/fixtures { three_lines }
 
 with test_tabs
@@ -51,4 +51,28 @@ test "the keys are listed, and do nothing while the list is open" {
   tab.press("[")
   tab.click("Close")
   expect position(tab) == "Stitch 10 of 10, Bottom"
+}
+
+fn preview_with_a_selection() -> BrowserTab {
+  tab = open_tab("/")
+  tab.press("g")
+  tab.click("Bee head")
+  tab
+}
+
+test "one Escape ends a selection, and the next ends the preview" {
+  tab = preview_with_a_selection()
+  expect tab.is_visible("Clip name")
+  tab.press("escape")
+  expect not tab.is_visible("Clip name") and figures(tab)[0] == "26 → 9"
+  tab.press("escape")
+  expect figures(tab)[0] == "26"
+}
+
+test "reversing a clip by its key accepts the preview, which the keys undo and redo" {
+  tab = preview_with_a_selection()
+  for (key, changes) in [("r", "9"), ("ctrl+z", "26"), ("ctrl+y", "9")] {
+    tab.press(key)
+    expect figures(tab)[0] == changes
+  }
 }

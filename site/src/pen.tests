@@ -78,6 +78,15 @@ test "a fill of two points waits for a third, and Cancel throws it away" {
   expect tab.count(css(".handle")) == 0 and position(tab) == "Stitch 0 of 0"
 }
 
+test "a fill with no width that lies along its rows is refused" {
+  tab = open_with_tool("Fill")
+  tab.click("Curve through the points")
+  click_at(tab, [(0, 0), (100, 100), (200, 200)])
+  tab.click("Finish")
+  expect tab.is_visible("That's too thin to hold a stitch.")
+  expect order(tab).is_empty() and tab.is_disabled("Undo")
+}
+
 test "putting the tool down keeps a line that can be sewn" {
   tab = open_with_tool("Outline")
   click_at(tab, [(0, 0), (200, 0)])

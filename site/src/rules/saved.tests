@@ -74,12 +74,17 @@ test "needle points that are far apart in a file still give stitches that fit" {
 
 type Cut = u32 where it <= 8
 
-// A file with these clips of one line of four stitches, which it says had `count` of them.
-fn opened_with(pieces: [(u32, u32)], count: u32) -> Design {
-  var saved = Saved.of(design_of([(:gold, straight((0, 0), (80, 0)))]))
+// Opens a file that has these clips of one drawing, and says that it had `count` stitches.
+fn older_file(drawing: Drawing, pieces: [(u32, u32)], count: u32) -> Design {
+  var saved = Saved.of(design_of([(:gold, drawing)]))
   whole = saved.clips.remove(0)
   saved.clips = pieces.map(((start, end)) => SavedClip { ..whole, start, end, count })
   design_in(json.encode(saved))
+}
+
+// The drawing is a line that has four stitches today.
+fn opened_with(pieces: [(u32, u32)], count: u32) -> Design {
+  older_file(straight((0, 0), (80, 0)), pieces, count)
 }
 
 fn pieces_of(design: Design) -> List<(Int, Int)> { design.clips.map(it => (it.start, it.end)) }
@@ -119,6 +124,13 @@ test "a closed satin in an older file keeps all of its clips, however close thei
   design = saved.design() else panic("it's read")
   expect design.clips.size == 121 and design.stitches() == design.clips[0].shape.stitches
   expect design.stitches().size == 768
+}
+
+// This blade had 206 stitches when it was knotted.
+test "a fill that has been mended keeps the clips that an older file cut close together" {
+  blade = through([(0, 0), (10, 0), (0, -400)], :fill(45))
+  design = older_file(blade, [(0, 100), (100, 101), (101, 102), (102, 206)], count: 206)
+  expect design.clips.map(clip => clip.size()) == [68, 1, 1, 70]
 }
 
 // The counts are those that these fills had when they were knotted.
