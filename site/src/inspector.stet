@@ -4,10 +4,8 @@ import ./controls { ThreadRack }
 import ./joins { describe }
 import ./rules/clip { Clip }
 import ./rules/drawing { Drawing, Style }
-import ./rules/jump { longest_untrimmed }
-import ./rules/skip { highest_skip, lowest_skip }
-import ./rules/stitch { in_mm }
 import ./selection
+import ./slider { Slider }
 import ./studio
 
 pub view Inspector(clip: Clip) {
@@ -90,88 +88,4 @@ view StyleFields(drawing: Drawing) {
       on.set={restyle(:fill(value))}
     />
   }
-}
-
-pub view DesignSettings() {
-  <Slider
-    label="Longest stitch"
-    amount={studio.design.max_length}
-    low={10}
-    high={120}
-    unit={:mm}
-    on.set={studio.set_max_length(value)}
-  />
-  <SkipSetting/>
-  <label>
-    <input
-      type="checkbox"
-      role="switch"
-      checked={studio.design.has_travels}
-      on.change={studio.change(it => it.has_travels = checked)}
-    />
-    "Travel between clips"
-  </label>
-  <label class="setting">
-    "Trim jumps longer than"
-    <select
-      aria-label="Trim jumps longer than"
-      value={studio.design.trim_over}
-      on.change={studio.change(it => it.trim_over = value)}
-    >
-      <option value="">"Off"</option>
-      for length in 1..=longest_untrimmed { <option value={length}>"{length} mm"</option> }
-    </select>
-  </label>
-}
-
-view SkipSetting() {
-  live left = studio.design.skip_under.map(under => studio.sewing.count_shorter_than(under)) else 0
-
-  <label class="setting">
-    "Skip stitches shorter than"
-    <select
-      aria-label="Skip stitches shorter than"
-      aria-describedby={if @left > 0 { "shorter-left" } else { none }}
-      value={studio.design.skip_under}
-      on.change={studio.change(it => it.set_skip_under(value))}
-    >
-      <option value="">"Off"</option>
-      for length in lowest_skip..=highest_skip {
-        <option value={length}>"{in_mm(length)} mm"</option>
-      }
-    </select>
-  </label>
-  if @left > 0 {
-    <p id="shorter-left" class="muted note" role="status">
-      "{@left.with_noun("shorter stitch remains", "shorter stitches remain")}."
-    </p>
-  }
-}
-
-type Unit = mm | degrees
-
-// Its figure follows the thumb, but the design is only stitched afresh when that's let go. A
-// thumb that's put back where it was sends no change, so nothing is held there.
-view Slider(label: Str, amount: Int, low: Int, high: Int, unit: Unit, on.set: Int) {
-  var held: Int? = none
-  live shown = @held else amount
-  live figure = if unit is :mm { "{in_mm(@shown)} mm" } else { "{@shown}°" }
-
-  <label class="slider">
-    <span>{label} <output class="number muted">{@figure}</output></span>
-    <input
-      type="range"
-      aria-label={label}
-      aria-valuetext={@figure}
-      min={low}
-      max={high}
-      value={@shown}
-      on.input={@held = if value == amount { none } else { value }}
-      on.change={
-        on.set(value)
-        @held = none
-      }
-      on.blur={@held = none}
-    />
-  </label>
 }

@@ -1,9 +1,10 @@
 // The panel of tools, and under them the settings for the tool or the clip in hand.
 import icons { Icon }
 import ./controls { ThreadRack }
-import ./inspector { DesignSettings, Inspector }
+import ./inspector { Inspector }
 import ./pen { Tool }
 import ./selection
+import ./settings { DesignSettings }
 
 table icon_of(tool: Tool) -> icons.Drawing {
   :select  => icons.mouse_pointer_2
