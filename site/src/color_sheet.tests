@@ -1,6 +1,6 @@
 import test_tabs { css }
 import ./helpers { open_with }
-import ./rules/fixtures { design_of, straight, three_lines }
+import ./rules/fixtures { dashes, design_of, straight, three_lines }
 
 with test_tabs
 
@@ -41,4 +41,15 @@ test "a long sheet has all of its rows" {
   )
   tab.click("Color sheet")
   expect tab.count(css("dialog .thread")) == 120
+}
+
+test "the color sheet counts trims, on the page and in its file" {
+  tab = open_with(dashes())
+  tab.type("Trim jumps longer than", "4")
+  tab.click("Color sheet")
+  expect tab.texts(css("dialog th")).last_items(2) == ["Jumps to snip", "Trims"]
+  expect tab.texts(css("dialog td")).last_items(2) == ["0", "2"]
+  tab.click("Download CSV")
+  rows = tab.downloads()[0].text().lines()
+  expect rows[0].ends_with("Jumps to snip,Trims") and rows[1].ends_with(`"0.03","0","2"`)
 }

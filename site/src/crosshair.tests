@@ -1,7 +1,7 @@
 import test_tabs { BrowserTab, css, wait }
-import ./helpers { kept_design, open_with, order }
+import ./helpers { stored_design, open_with, order }
 import ./rules/design { Design }
-import ./rules/fixtures { patched_jump, three_lines }
+import ./rules/fixtures { three_lines }
 
 with test_tabs
 
@@ -19,7 +19,7 @@ fn use_keys(tab: BrowserTab, keys: Str) {
 
 // Each node of a clip's drawing, with a star on a corner.
 fn nodes_of(tab: BrowserTab, at: Int) -> Text {
-  kept_design(tab).clips[at].shape.drawing.nodes
+  stored_design(tab).clips[at].shape.drawing.nodes
     .map(it => "{it.at.x},{it.at.y}{if it.is_corner { "*" } else { "" }}")
     .join(" ")
 }
@@ -65,14 +65,6 @@ test "the crosshair stops at the edge, and stays in view when the hoop is zoomed
   expect tab.bounding_box("Crosshair").overlaps(tab.bounding_box(css(".stage")))
   use_keys(tab, "space enter")
   expect nodes_of(tab, 0) == "0,0 700,0"
-}
-
-test "how much of a jump shows can be read without hovering" {
-  tab = open_with(patched_jump())
-  tab.press_in("Right", "space")
-  expect tab.is_visible("Jump to it: all 20.0 mm hidden.")
-  tab.press_in("Patch", "space")
-  expect not tab.has_text(css(".inspector"), "Jump to it")
 }
 
 test "the whole hoop stays where it is, before the crosshair is followed and after" {

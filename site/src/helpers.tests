@@ -85,6 +85,11 @@ pub fn machine_file(tab: BrowserTab) -> List<u8> {
 pub fn csv_rows(tab: BrowserTab) -> List<Text> { csv_file(tab).lines()[1..].map(row => Text(row)) }
 
 // The design that the browser is keeping.
-pub fn kept_design(tab: BrowserTab) -> Design {
+pub fn stored_design(tab: BrowserTab) -> Design {
   design_in(tab.stored(:local, "design") else panic("no design is kept"))
+}
+
+// The marks on the timeline: all of them, the hidden jumps, the trims and the travels.
+pub fn pins(tab: BrowserTab) -> List<Int> {
+  [".pin", ".pin.hidden-jump", ".pin.trim", ".pin.travel"].map(it => tab.count(css(it)))
 }

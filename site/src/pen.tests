@@ -1,12 +1,12 @@
 import test_tabs { BrowserTab, css }
-import ./helpers { click_at, drag_through, kept_design, open_with, order, position, surface }
+import ./helpers { click_at, drag_through, stored_design, open_with, order, position, surface }
 import ./rules/design { Design }
 import ./rules/fixtures { stitches_of }
 
 with test_tabs
 
 fn last_drawing(tab: BrowserTab) -> Drawing {
-  kept_design(tab).clips.last()?.shape.drawing else panic("something was drawn")
+  stored_design(tab).clips.last()?.shape.drawing else panic("something was drawn")
 }
 
 fn has_nodes_near(drawing: Drawing, places: [(Int, Int)]) -> Bool {

@@ -1,5 +1,5 @@
 import test_tabs { BrowserTab, css, open_tab, wait }
-import ./helpers { hue_at, open_with, position }
+import ./helpers { hue_at, open_with, pins, position }
 import ./rules/fixtures { patched_jump, three_lines }
 
 with test_tabs
@@ -75,4 +75,23 @@ test "the cloth has the jump's thread until the patch is sewn over it" {
   tab.click("Show jumps")
   tab.type("Playhead", "10")
   expect hue_at(tab, -200, 0) == "yellow" and hue_at(tab, 0, 0) == "bare"
+}
+
+test "a travel is sewn under the playhead, which can't split it or stick at it" {
+  tab = open_with(patched_jump())
+  tab.click("Travel between clips")
+  tab.click("Travel to Right: 6 stitches, out of sight")
+  expect position(tab).starts_with("Stitch 11 ") and position(tab).ends_with(", Travel to Right")
+  expect hue_at(tab, -80, 0) == "yellow" and hue_at(tab, 50, 0) == "bare"
+  expect tab.is_disabled("Split")
+  tab.click("Forward a clip")
+  expect tab.value("Playhead") == "26" and position(tab).ends_with(", Right")
+  expect hue_at(tab, 50, 0) == "yellow"
+  tab.click("Back a clip")
+  expect tab.value("Playhead") == "16" and tab.is_disabled("Split")
+  tab.click("Back a clip")
+  expect tab.value("Playhead") == "0"
+  tab.type("Playhead", "19")
+  tab.click("Split")
+  expect tab.texts(css(".clip-row small"))[..3] == ["10", "3", "7"] and pins(tab) == [1, 0, 0, 1]
 }
