@@ -5,7 +5,8 @@ import uploads
 import widgets/menus { Menu, MenuItem }
 import widgets/toasts
 import ./controls { IconButton }
-import ./exports { Exports, download }
+import ./download { download }
+import ./exports { Exports }
 import ./keys { KeysButton }
 import ./pen
 import ./playback

@@ -5,7 +5,7 @@ import extra/data_table
 import widgets/dialog { Dialog }
 import ./cloth { Cloth }
 import ./controls { Spool }
-import ./exports { download }
+import ./download { download }
 import ./rules/overlap { bounds_of }
 import ./rules/sheet { blocks_of, sheet_csv }
 import ./rules/stitch { in_mm }

@@ -27,6 +27,3 @@ pub view ThreadRack(thread: Thread, on.pick: Thread) {
     }
   </div>
 }
-
-// Writes a length in tenths of a millimeter, such as "12.5 mm".
-pub fn length_text(tenths: F64) -> Text { "{(tenths / 10.0).to_fixed(1)} mm" }

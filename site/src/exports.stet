@@ -2,6 +2,7 @@
 import icons { Icon }
 import widgets/menus { Menu, MenuItem }
 import ./color_sheet { ColorSheet }
+import ./download { download }
 import ./rules/dst { dst_file }
 import ./rules/program { coordinates_csv }
 import ./studio
@@ -24,9 +25,4 @@ pub view Exports() {
       "Machine file (DST)"
     </MenuItem>
   </Menu>
-}
-
-// Downloads a file that's named for the design.
-pub fn download(ending: Str, content_type: Str, bytes: [u8]) {
-  Files.download(Files.from_bytes("{studio.design.shown_title()}{ending}", content_type, bytes))
 }

@@ -5,9 +5,9 @@ import ./crosshair { Crosshair }
 import ./marks
 import ./playback
 import ./rules/vector { Vector }
-import ./selection
 import ./studio
 import ./surface { Surface }
+import ./words { edge_warning, names_of }
 
 pub view Hoop() {
   var zoom = Zoom.new()
@@ -41,12 +41,7 @@ pub view EdgeWarning() {
 
   if not @clips.is_empty() {
     <p class="alert warning note edge-warning" role="alert">
-      {edge_warning(selection.names_of(@clips), @clips.size)}
+      {edge_warning(names_of(@clips), @clips.size)}
     </p>
   }
-}
-
-pub fn edge_warning(names: Str, count: Int) -> Text {
-  (passes, is_verb) = if count == 1 { ("passes", "is") } else { ("pass", "are") }
-  "{names} {passes} the hoop's edge, and {is_verb} flattened there."
 }

@@ -7,6 +7,7 @@ import ./rules/drawing { Drawing, Style }
 import ./selection
 import ./slider { Slider }
 import ./studio
+import ./words { names_of }
 
 pub view Inspector(clip: Clip) {
   <div class="stack inspector">
@@ -39,7 +40,7 @@ pub view Inspector(clip: Clip) {
       on.pick={selection.change((design, at) => design.set_thread(at, value))}
     />
     <StyleFields drawing={clip.shape.drawing}/>
-    <p class="note">"It overlaps {selection.names_of(selection.overlapping)}."</p>
+    <p class="note">"It overlaps {names_of(selection.overlapping)}."</p>
     if studio.design.position_of(clip.id) is some(at)
         and studio.sewing.slots[at].join is some(join) {
       <p class="note">"{describe(join, "it")}."</p>

@@ -1,7 +1,7 @@
 // The words for how the needle gets from one clip to the next.
-import ./controls { length_text }
 import ./rules/jump { Jump }
 import ./rules/sewing { Join }
+import ./words { length_text }
 
 // Such as "Jump to Stem: all 2.0 mm hidden".
 pub fn describe(join: Join, clip_name: Str) -> Text {

@@ -1,6 +1,5 @@
 // The tool in hand, and the shape that's being drawn with it.
 import widgets/toasts
-import ./hoop { edge_warning }
 import ./playback
 import ./rules/drawing { Drawing, Node, Style, oval }
 import ./rules/stitch { Point }
@@ -8,6 +7,7 @@ import ./rules/thread { Thread }
 import ./rules/vector { Vector }
 import ./selection
 import ./studio
+import ./words { edge_warning }
 
 pub table Tool | label: Str {
   select       | "Select"

@@ -1,10 +1,10 @@
 // What the order costs a customer, and the offer of a better one.
 import icons { Icon }
-import ./controls { length_text }
 import ./hoop { EdgeWarning }
 import ./rules/clip { thread_changes }
 import ./rules/sewing { Sewing }
 import ./studio
+import ./words { length_text }
 
 pub view ProposalCard() {
   live changes = thread_changes(studio.design.clips)

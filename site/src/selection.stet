@@ -7,6 +7,7 @@ import ./rules/design { Design }
 import ./rules/drawing { Drawing }
 import ./rules/vector { Vector }
 import ./studio
+import ./words { names_of }
 
 var chosen_id: Int? = none
 
@@ -94,13 +95,4 @@ pub fn move(id: Int, to: Int) {
   if crossed.is_empty() { return }
   side = if to > from { "over" } else { "under" }
   toasts.show("{name} is now sewn {side} {names_of(crossed)}.", kind: :warning)
-}
-
-pub fn names_of(clips: [Clip]) -> Text {
-  match clips {
-    [] => "nothing"
-    [only] => only.name
-    [first, second] => "{first.name} and {second.name}"
-    [first, second, ..] => "{first.name}, {second.name} and {clips.size - 2} more"
-  }
 }
