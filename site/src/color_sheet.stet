@@ -1,5 +1,4 @@
 // The sheet that goes to a customer with the design, to print or to download.
-import fields
 import icons { Icon }
 import extra/data_table
 import widgets/dialog { Dialog }
@@ -7,53 +6,32 @@ import ./cloth { Cloth }
 import ./controls { Spool }
 import ./download { download }
 import ./rules/overlap { bounds_of }
-import ./rules/sheet { blocks_of, sheet_csv }
+import ./rules/sheet { Column, blocks_of, sheet_columns, sheet_csv }
 import ./rules/stitch { in_mm }
-import ./rules/thread { Thread }
 import ./studio
 
-data Row {
-  number: Int,
-  thread: Thread,
-  parts: Text,
-  stitches: Text,
-  meters: Text,
-  jumps: Int,
-  trims: Int,
-}
-
-pub Row is fields.Fields
-
 // The rows are steps to follow, so they can't be sorted.
-const columns = [
-  data_table.column("number", "Step", sortable: false),
-  data_table.column("thread", "Thread", sortable: false),
-  data_table.column("parts", "Sews", sortable: false, cell_class: "parts"),
-  data_table.column("stitches", "Stitches", sortable: false, numeric: true),
-  data_table.column("meters", "Meters sewn", sortable: false, numeric: true),
-  data_table.column("jumps", "Jumps to snip", sortable: false, numeric: true),
-]
-
-const trims_column = data_table.column("trims", "Trims", sortable: false, numeric: true)
+fn table_column(column: Column) -> data_table.Column {
+  data_table.column(
+    column.name,
+    column.heading,
+    sortable: false,
+    numeric: column.is_number,
+    cell_class: if column is :parts { "parts" } else { none },
+    has_data: false,
+  )
+}
 
 pub view ColorSheet(on.close) {
   live blocks = blocks_of(studio.sewing)
-  live rows = @blocks.map(it => Row {
-    number: it.number,
-    thread: it.thread,
-    parts: it.parts,
-    stitches: it.stitches.with_commas(),
-    meters: it.meters(),
-    jumps: it.loose_jumps,
-    trims: it.trims,
-  })
-
   live counts_trims = studio.design.trim_over is not none
-  live shown_columns = columns.list() + if @counts_trims { [trims_column] } else { [] }
+
+  // A spool beside each thread's name shows its color.
+  live columns = sheet_columns(@counts_trims).filter(it => it is not :color).map(table_column)
 
   // One page holds every row, so that they're all printed.
-  live table = data_table.table(@rows, row => "{row.number}", @shown_columns, data_table.Query {
-    page_size: max(@rows.size, 1),
+  live table = data_table.table(@blocks, block => "{block.number}", @columns, data_table.Query {
+    page_size: max(@blocks.size, 1),
   })
 
   <Dialog class="color-sheet" aria-label="Color sheet" on.close={on.close()}>
@@ -76,11 +54,11 @@ pub view ColorSheet(on.close) {
       <Facts changes={max(@blocks.size - 1, 0)}/>
     </div>
     <data_table.Table table={@table} label="Threads in order">
-      view cell(row, field) {
-        if field == "thread" {
-          <span class="thread"><Spool thread={row.thread}/>{row.thread.label}</span>
-        } else {
-          "{@table.cell_text(row, field)}"
+      view cell(block, field) {
+        match Column.from_name(field) else panic("the table has only the sheet's columns") {
+          :thread => <span class="thread"><Spool thread={block.thread}/>{block.thread.label}</span>
+          :stitches => "{block.stitches.with_commas()}"
+          column => "{block.cell(column)}"
         }
       }
     </data_table.Table>

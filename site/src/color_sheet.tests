@@ -1,6 +1,7 @@
 import test_tabs { css }
 import ./helpers { open_with }
 import ./rules/fixtures { dashes, design_of, straight, three_lines }
+import ./rules/thread { Thread }
 
 with test_tabs
 
@@ -13,6 +14,8 @@ test "the sheet has a row for each thread that goes on, and the design's figures
   ]))
   tab.click("Color sheet")
   expect tab.texts(css(".facts dd")) == ["120.0 × 40.0 mm", "112", "2", "2", "up to 4.0 mm"]
+  expect tab.texts(css("dialog th")).join(" | ")
+    == "Step | Thread | Sews | Stitches | Meters sewn | Jumps to snip"
   expect tab.texts(css("dialog td")).chunks(6).map(row => row.join(" | ")) == [
     "1 | Gold | Line ×2 | 83 | 0.18 | 1",
     "2 | Navy | Line 3 | 19 | 0.04 | 0",
@@ -29,6 +32,9 @@ test "the sheet is downloaded in the order that's shown" {
   tab.click("Download CSV")
   file = tab.downloads()[0]
   expect file.name == "Lines colors.csv"
+  expect file.text()
+    .lines()[0]
+    .ends_with("Step,Thread,Color,Sews,Stitches,Meters sewn,Jumps to snip")
   expect file.text().lines()[1..] == [
     `"1","Gold","#f2b824","Top, Bottom","7","0.01","1"`,
     `"2","Navy","#263a70","Middle","3","0.01","0"`,

@@ -1,5 +1,6 @@
 // The color sheet, which tells a customer which thread to put on at each stop.
 import csv
+import fields
 import ./design { unnumbered }
 import ./sewing { Sewing, Slot }
 import ./thread { Thread }
@@ -15,6 +16,9 @@ pub data Block {
   loose_jumps: Int,
   trims: Int,
 }
+
+// So the page can show blocks as a table's rows.
+pub Block is fields.Fields
 
 pub fn blocks_of(sewing: Sewing) -> List<Block> {
   var blocks = List<Block>()
@@ -44,30 +48,39 @@ fn parts_of(slots: [Slot]) -> Text {
   groups.map((name, all) => if all is [only] { only } else { "{name} ×{all.size}" }).join(", ")
 }
 
-pub fn Block.meters(self) -> Text { (@length / 10_000.0).to_fixed(2) }
+// The sheet's columns, both on the page and in its file.
+pub table Column | heading: Str    | is_number: Bool {
+  step           | "Step"          | true
+  thread         | "Thread"        | false
+  color          | "Color"         | false
+  parts          | "Sews"          | false
+  stitches       | "Stitches"      | true
+  meters         | "Meters sewn"   | true
+  loose_jumps    | "Jumps to snip" | true
+  trims          | "Trims"         | true
+}
 
-const headings: List<Text> = [
-  "Step", "Thread", "Color", "Sews", "Stitches", "Meters sewn", "Jumps to snip", "Trims",
-]
+pub fn sheet_columns(counts_trims: Bool) -> List<Column> {
+  Column.all.filter(column => counts_trims or column is not :trims)
+}
+
+pub fn Block.cell(self, column: Column) -> Text {
+  match column {
+    :step => "{@number}"
+    :thread => @thread.label
+    :color => @thread.color
+    :parts => @parts
+    :stitches => "{@stitches}"
+    :meters => (@length / 10_000.0).to_fixed(2)
+    :loose_jumps => "{@loose_jumps}"
+    :trims => "{@trims}"
+  }
+}
 
 pub fn sheet_csv(blocks: [Block], counts_trims: Bool) -> Text {
   var out = csv.Writer.for_people(',')
-  columns = if counts_trims { headings.size } else { headings.size - 1 }
-  out.write_row(headings[..columns])
-  for block in blocks {
-    thread = block.thread
-    cells: List<Text> = [
-      "{block.number}",
-      thread.label,
-      thread.color,
-      block.parts,
-      "{block.stitches}",
-      block.meters(),
-      "{block.loose_jumps}",
-      "{block.trims}",
-    ]
-    out.write_row(cells[..columns])
-  }
-
+  columns = sheet_columns(counts_trims)
+  out.write_row(columns.map(column => column.heading))
+  for block in blocks { out.write_row(columns.map(column => block.cell(column))) }
   out.take_text()
 }
