@@ -49,7 +49,7 @@ pub view ClipList() {
       id={row => row.id}
       name={row => row.name}
       label="Sewing order"
-      on.move={selection.move(value.id, value.to.index)}
+      on.move={selection.reorder(value.id, value.to.index)}
     >
       view row(row) { <ClipRow row={row}/> }
     </Sortable>

@@ -26,7 +26,7 @@ fn Grip.is_current(self) -> Bool {
 
 fn Grip.dragged(self) -> Drawing {
   offset = (@to else @from) - @from
-  if @node is some(at) { @drawing.with_node_moved(at, offset) } else { @drawing.moved(offset) }
+  if @node is some(at) { @drawing.with_node_dragged(at, offset) } else { @drawing.dragged(offset) }
 }
 
 // Selects what's under the pointer, and returns whether it took hold of it. A shape that wasn't

@@ -86,11 +86,11 @@ pub fn split() {
 }
 
 // The designer may change what lies on top, but she's told when she has.
-pub fn move(id: Int, to: Int) {
+pub fn reorder(id: Int, to: Int) {
   from = studio.design.position_of(id) else return
   name = studio.design.clips[from].name
-  crossed = studio.design.crossed_by_move(from, to)
-  studio.change(design => design.move(from, to))
+  crossed = studio.design.crossed_by_reorder(from, to)
+  studio.change(design => design.reorder(from, to))
   select(id)
   if crossed.is_empty() { return }
   side = if to > from { "over" } else { "under" }

@@ -95,7 +95,7 @@ view Lanes() {
 
   fn put_down() {
     Held { id, at } = @held.take() else return
-    selection.move(id, studio.sewing.passed_by(id, at).size)
+    selection.reorder(id, studio.sewing.passed_by(id, at).size)
   }
 
   <div id="lanes" class="lanes" on.touchmove={if @drag.is_lifted { event.prevent_default() }}>

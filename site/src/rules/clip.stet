@@ -274,10 +274,10 @@ pub fn cuts_in(shape: Shape, clips: [Clip]) -> List<Int> {
 }
 
 // The same piece of a shape that has been stitched afresh. `cuts` are all those in its old shape,
-// and `moved` is where they fall in the new one.
-pub fn Clip.recut(self, cuts: [Int], moved: [Int], shape: Frozen<Shape>) -> Clip {
+// and `refitted` is where they fall in the new one.
+pub fn Clip.recut(self, cuts: [Int], refitted: [Int], shape: Frozen<Shape>) -> Clip {
   proved require are_cuts(cuts, @shape.stitches.size) and cuts.has(@start) and cuts.has(@end)
-  proved require are_cuts(moved, shape.stitches.size) and moved.size == cuts.size
+  proved require are_cuts(refitted, shape.stitches.size) and refitted.size == cuts.size
   claim identical(result, Clip {
     ..self,
     shape,
@@ -288,11 +288,12 @@ pub fn Clip.recut(self, cuts: [Int], moved: [Int], shape: Frozen<Shape>) -> Clip
 
   claim result.skip_under() == @skip_under()
   claim every i, cut in cuts {
-    (cut == @start) == (moved[i] == result.start) and (cut == @end) == (moved[i] == result.end)
+    (cut == @start) == (refitted[i] == result.start)
+      and (cut == @end) == (refitted[i] == result.end)
   }
 
   (some(first), some(last)) = (cuts.find(@start), cuts.find(@end)) else panic("its ends are cuts")
-  @with_stretch(shape, moved[first], moved[last])
+  @with_stretch(shape, refitted[first], refitted[last])
 }
 
 // How often the machine stops for another thread. Threading it at the start doesn't count.

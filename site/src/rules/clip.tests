@@ -1,4 +1,4 @@
-import ./cuts { moved_cuts }
+import ./cuts { refitted_cuts }
 import ./fixtures { along_x, line, point, shape_of }
 import ./stitch { Across }
 
@@ -18,18 +18,19 @@ test "the halves of a shape that's stitched afresh still meet at the cut" {
   (head, tail) = stroke(60).split(2)
   finer = Frozen.of(shape_of(along_x([0, 60]), max_length: 12))
   cuts = cuts_in(head.shape, [tail, head])
-  moved = moved_cuts(cuts, head.shape.stitches, finer.stitches)
-  expect head.recut(cuts, moved, finer).size() == 4 and tail.recut(cuts, moved, finer).size() == 2
-  expect tail.recut(cuts, moved, finer).first_point() == point(40, 0)
+  refitted = refitted_cuts(cuts, head.shape.stitches, finer.stitches)
+  expect head.recut(cuts, refitted, finer).size() == 4
+    and tail.recut(cuts, refitted, finer).size() == 2
+  expect tail.recut(cuts, refitted, finer).first_point() == point(40, 0)
 }
 
 test "a short clip isn't lost when its shape has fewer stitches" {
   (head, tail) = stroke(200).split(1)
   shorter = Frozen.of(shape_of(along_x([0, 40])))
   cuts = cuts_in(head.shape, [head, tail])
-  moved = moved_cuts(cuts, head.shape.stitches, shorter.stitches)
-  expect head.recut(cuts, moved, shorter).stitches() == [line(0, 0, 20, 0)]
-  expect tail.recut(cuts, moved, shorter).stitches() == [line(20, 0, 40, 0)]
+  refitted = refitted_cuts(cuts, head.shape.stitches, shorter.stitches)
+  expect head.recut(cuts, refitted, shorter).stitches() == [line(0, 0, 20, 0)]
+  expect tail.recut(cuts, refitted, shorter).stitches() == [line(20, 0, 40, 0)]
 }
 
 test "going back to a thread is a change too" {

@@ -17,19 +17,21 @@ pub proof fn each_piece_has_a_stitch(cuts: [Int], size: Int, at: Int) {
 
 // Where the cuts fall once their shape has the stitches `now`. Each stays at the same share of the
 // way along its thread, unless it has to make room so that every piece has a stitch.
-pub fn moved_cuts(cuts: [Int], was: [Stitch], now: [Stitch]) -> List<Int> {
+pub fn refitted_cuts(cuts: [Int], was: [Stitch], now: [Stitch]) -> List<Int> {
   proved require 2 <= cuts.size <= now.size + 1
   claim result.size == cuts.size and are_cuts(result, now.size)
 
   (before, after) = (shares_along(was), shares_along(now))
   pieces = cuts.size - 1
-  var moved: List<Int> = [0]
+  var refitted: List<Int> = [0]
   for i in 1..pieces {
-    moved.push(nearest(after, before[cuts[i]]).clamp(moved[i - 1] + 1, now.size - (pieces - i)))
+    refitted.push(
+      nearest(after, before[cuts[i]]).clamp(refitted[i - 1] + 1, now.size - (pieces - i))
+    )
   }
 
-  moved.push(now.size)
-  moved
+  refitted.push(now.size)
+  refitted
 }
 
 // How far along the thread each needle point is, from 0 to 1. Counting stitches wouldn't do, since

@@ -1,12 +1,12 @@
 import ./fixtures { line }
 
 // The cuts in a thread of even stitches, once it has `size` of them.
-fn moved_evenly(cuts: [Int], size: Int) -> List<Int> {
+fn refitted_evenly(cuts: [Int], size: Int) -> List<Int> {
   stitch = line(0, 0, 8, 0)
-  moved_cuts(cuts, List.filled(cuts[cuts.size - 1], stitch), List.filled(size, stitch))
+  refitted_cuts(cuts, List.filled(cuts[cuts.size - 1], stitch), List.filled(size, stitch))
 }
 
-test moved_evenly {
+test refitted_evenly {
   [0, 2, 3], 6            => [0, 4, 6]
   [0, 25, 50, 100], 10    => [0, 3, 5, 10]
   [0, 1, 2, 100], 10      => [0, 1, 2, 10]

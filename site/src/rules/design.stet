@@ -1,6 +1,6 @@
 // A design is its clips, in the order that they're sewn. Every edit goes through a method here.
 import ./clip { Clip, cuts_in }
-import ./cuts { are_cuts, moved_cuts }
+import ./cuts { are_cuts, refitted_cuts }
 import ./drawing { Drawing }
 import ./footprint { Footprint, footprint_of }
 import ./jump { TrimLength }
@@ -254,7 +254,7 @@ pub fn Design.set_keeps_direction(edit self, at: Int, keeps_direction: Bool) {
 }
 
 // The clip ends up at position `to`, and the others stay in their order.
-pub fn Design.move(edit self, from: Int, to: Int) {
+pub fn Design.reorder(edit self, from: Int, to: Int) {
   require 0 <= from < @clips.size and 0 <= to < @clips.size
   claim is_permutation(@clips, old @clips) and identical(@clips[to], (old @clips)[from])
   claim identical(@clips.without(to), (old @clips).without(from)) and @has_settings_of(old self)
@@ -263,8 +263,8 @@ pub fn Design.move(edit self, from: Int, to: Int) {
   @clips.insert(to, clip)
 }
 
-// The clips that a moved clip would pass, and that it overlaps.
-pub fn Design.crossed_by_move(self, from: Int, to: Int) -> List<Clip> {
+// The clips that a clip would pass on its way to another place in the order, and that it overlaps.
+pub fn Design.crossed_by_reorder(self, from: Int, to: Int) -> List<Clip> {
   require 0 <= from < @clips.size and 0 <= to < @clips.size
   claim every clip: Clip {
     result.has(clip) == any at in 0..@clips.size {
@@ -370,13 +370,13 @@ pub fn Design.drag(edit self, at: Int, offset: Vector) -> Bool {
   claim are_recut(@clips, old @clips) and @has_settings_of(old self)
   claim every i, clip in old @clips {
     if result and clip.shape.id == (old @clips)[at].shape.id {
-      @clips[i].shape.drawing == clip.shape.drawing.moved(offset)
+      @clips[i].shape.drawing == clip.shape.drawing.dragged(offset)
     } else {
       identical(@clips[i], clip)
     }
   }
 
-  @replace_shape(at, @clips[at].shape.moved(offset))
+  @replace_shape(at, @clips[at].shape.dragged(offset))
 }
 
 // `next` is none if there's nothing to sew.
@@ -401,8 +401,8 @@ fn Design.replace_shape(edit self, at: Int, next: Shape?) -> Bool {
   cuts = cuts_in(@clips[at].shape, @clips)
   shape = Frozen.of(next else return false)
   if shape.stitches.size < cuts.size - 1 { return false }
-  moved = moved_cuts(cuts, @clips[at].shape.stitches, shape.stitches)
-  @clips = @clips.map(it => if it.shape.id == id { it.recut(cuts, moved, shape) } else { it })
+  refitted = refitted_cuts(cuts, @clips[at].shape.stitches, shape.stitches)
+  @clips = @clips.map(it => if it.shape.id == id { it.recut(cuts, refitted, shape) } else { it })
   prove every i, clip in old @clips {
     if sew_all_of(old @clips, clip.shape) { sew_all_of(@clips, @clips[i].shape) }
   } by {
@@ -426,12 +426,12 @@ pub fn Design.set_max_length(edit self, max_length: MaxLength) {
   changes = shapes.map(was => {
     cuts = cuts_in(was, @clips)
     now = Frozen.of(was.restitched(max_length, least: cuts.size - 1))
-    (cuts, moved_cuts(cuts, was.stitches, now.stitches), now)
+    (cuts, refitted_cuts(cuts, was.stitches, now.stitches), now)
   })
 
   clips = List.filled_by(@clips.size, at => {
-    (cuts, moved, shape) = changes[places[at]]
-    @clips[at].recut(cuts, moved, shape)
+    (cuts, refitted, shape) = changes[places[at]]
+    @clips[at].recut(cuts, refitted, shape)
   })
 
   prove every i, a in @clips {

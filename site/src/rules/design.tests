@@ -17,7 +17,7 @@ test "each clip has its own id and name, however it came about" {
 test "redrawing a shape moves both of its halves, wherever they're sewn" {
   var design = two_lines()
   design.split(0, 1)
-  design.move(1, 2)
+  design.reorder(1, 2)
   expect design.redraw(0, straight((0, 10), (80, 10)))
   expect design.clips.map(clip => clip.first_point()) == [point(0, 10), point(0, 50), point(20, 10)]
 }

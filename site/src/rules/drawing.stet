@@ -15,7 +15,7 @@ const oval_handle_share = 0.1875
 // The line turns sharply at a corner, and curves smoothly through any other node.
 pub data Node { at: Point, is_corner: Bool = false }
 
-fn Node.moved(self, offset: Vector) -> Node {
+fn Node.dragged(self, offset: Vector) -> Node {
   Node { ..self, at: (Vector.of(@at) + offset).point() }
 }
 
@@ -42,13 +42,13 @@ pub data Drawing {
 pub fn Drawing.is_loop(self) -> Bool { (@is_closed or @style is :fill(_)) and @nodes.size > 2 }
 
 // Moves it as far as it can go with all its nodes in the hoop.
-pub fn Drawing.moved(self, offset: Vector) -> Drawing {
+pub fn Drawing.dragged(self, offset: Vector) -> Drawing {
   var step = offset.rounded()
   for node in @nodes {
     step = (Vector.of(node.at) + step).in_hoop() - Vector.of(node.at)
   }
 
-  nodes = @nodes.map(node => node.moved(step))
+  nodes = @nodes.map(node => node.dragged(step))
   origin = if @drawn_at is none { @nodes.first()?.at } else { @drawn_at }
   Drawing { ..self, nodes, drawn_at: if origin == nodes.first()?.at { none } else { origin } }
 }
@@ -59,9 +59,9 @@ pub fn Drawing.shift(self) -> Shift {
   Shift { x: first.at.x - origin.x, y: first.at.y - origin.y }
 }
 
-pub fn Drawing.with_node_moved(self, at: Int, offset: Vector) -> Drawing {
+pub fn Drawing.with_node_dragged(self, at: Int, offset: Vector) -> Drawing {
   var nodes = @nodes
-  nodes[at] = @nodes[at].moved(offset)
+  nodes[at] = @nodes[at].dragged(offset)
   if nodes == @nodes { self } else { Drawing { ..self, nodes, drawn_at: none } }
 }
 

@@ -52,7 +52,7 @@ pub type Edit =
   | chop(Pick, count: Pick)
   | reverse(Pick)
   | keep_direction(Pick, Bool)
-  | move(Pick, Pick)
+  | reorder(Pick, Pick)
   | recolor(Pick, Spool)
   | rename(Pick, Text)
   | retitle(Text)
@@ -114,7 +114,7 @@ fn apply(edit design: Design, change: Edit) {
     }
     :reverse(pick) => design.reverse(pick % count)
     :keep_direction(pick, keeps) => design.set_keeps_direction(pick % count, keeps)
-    :move(from, to) => design.move(from % count, to % count)
+    :reorder(from, to) => design.reorder(from % count, to % count)
     :recolor(pick, spool) => design.set_thread(pick % count, threads[spool])
     :rename(pick, name) => design.rename(pick % count, name)
     :redraw(pick, sketch) => _ = design.redraw(pick % count, sketch.drawing())
@@ -193,15 +193,15 @@ fn points_in_shape(clip: Clip) -> List<(Int, Int)> {
 fn expect_drag_keeps_the_picture(before: Design, pick: Pick, right: Pull, down: Pull) {
   at = pick % before.clips.size
   was = before.clips[at].shape
-  moved = was.drawing.moved(Vector { x: F64(right), y: F64(down) })
-  step = Vector.of(moved.nodes[0].at) - Vector.of(was.drawing.nodes[0].at)
+  dragged = was.drawing.dragged(Vector { x: F64(right), y: F64(down) })
+  step = Vector.of(dragged.nodes[0].at) - Vector.of(was.drawing.nodes[0].at)
   is_out =
     was.stitches.any(it => [it.from, it.to].any(end => (Vector.of(end) + step).is_past_edge()))
   if was.is_flattened or is_out { return }
 
   var design = copy before
   apply(edit design, :drag(pick, right, down))
-  expect design.clips[at].shape.drawing == moved
+  expect design.clips[at].shape.drawing == dragged
   for opened in [design, read_back(design)] {
     expect opened.clips.map(it => (it.thread, points_in_shape(it)))
       == before.clips.map(it => (it.thread, points_in_shape(it)))

@@ -12,7 +12,7 @@ test "a design that's been cut up and shuffled is sewn the same when it's read b
   var design = samples.meadow()
   design.split(4, 30)
   design.reverse(5)
-  design.move(5, 0)
+  design.reorder(5, 0)
   design.set_thread(0, :navy)
   design.set_max_length(25)
   back = read_back(design)

@@ -63,12 +63,14 @@ pub fn Shape.restitched(self, max_length: MaxLength, least: Int = 1) -> Shape {
 }
 
 // Needle points that it has kept go with it, unless the hoop's edge flattens it.
-pub fn Shape.moved(self, offset: Vector) -> Shape? {
+pub fn Shape.dragged(self, offset: Vector) -> Shape? {
   claim if result is some(shape) {
-    shape.id == @id and shape.drawing == @drawing.moved(offset) and shape.max_length == @max_length
+    shape.id == @id
+      and shape.drawing == @drawing.dragged(offset)
+      and shape.max_length == @max_length
   }
 
-  drawing = @drawing.moved(offset)
+  drawing = @drawing.dragged(offset)
   step = Vector.of_shift(drawing.shift()) - Vector.of_shift(@drawing.shift())
   spots = (@kept_points else []).map(at => Vector.of(at) + step)
   if spots.is_empty() or @is_flattened or spots.any(at => at.is_past_edge()) {
@@ -119,7 +121,7 @@ fn points_for(drawing: Drawing, max_length: MaxLength) -> List<Point> {
 // route is worked out where it was drawn, and then moved by whole tenths.
 fn needle_route(drawing: Drawing, max_length: MaxLength) -> List<Vector> {
   shift = Vector.of_shift(drawing.shift())
-  route_in_place(drawing.moved(shift * -1.0), max_length).map(at => at.rounded() + shift)
+  route_in_place(drawing.dragged(shift * -1.0), max_length).map(at => at.rounded() + shift)
 }
 
 fn route_in_place(drawing: Drawing, max_length: MaxLength) -> List<Vector> {

@@ -26,7 +26,7 @@ test "a travel goes straight under a later fill, but not over an earlier one" {
   var design = patched_jump()
   [way] = checked_travels(design) else panic("there's one travel")
   expect way.size == 6 and way.all(stitch => stitch.to.y == 0)
-  design.move(2, 0)
+  design.reorder(2, 0)
   expect checked_travels(design).is_empty()
 }
 
@@ -60,7 +60,7 @@ test "a travel crosses its own fill, unless another thread has been sewn over th
     (:gold, straight((150, -50), (180, -80))),
   ])
   expect checked_travels(design).is_empty()
-  design.move(1, 3)
+  design.reorder(1, 3)
   expect checked_travels(design).size == 2
 }
 
