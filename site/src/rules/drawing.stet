@@ -1,5 +1,6 @@
 // What the designer draws: a line through some nodes, and the style to sew it in.
-import ./stitch { Point, Shift }
+import ./shift { Shift }
+import ./stitch { Point }
 import ./vector { Vector }
 
 // Curves are traced as straight pieces of about this length.
@@ -34,7 +35,7 @@ pub data Drawing {
   style: Style,
   // The Oval tool drew it. Ovals in older files are curved like any other line.
   is_oval: Bool = false,
-  // Where its first node was when it was last shaped, if it has been moved since.
+  // Where its first node was before the whole of it was dragged. shift.stet says why that's kept.
   drawn_at: Point? = none,
 }
 
@@ -53,11 +54,13 @@ pub fn Drawing.dragged(self, offset: Vector) -> Drawing {
   Drawing { ..self, nodes, drawn_at: if origin == nodes.first()?.at { none } else { origin } }
 }
 
-// How far it has been moved since it was last shaped.
+// How far it has been dragged since it was drawn, or since one of its nodes was dragged.
 pub fn Drawing.shift(self) -> Shift {
   (some(origin), some(first)) = (@drawn_at, @nodes.first()) else return Shift {}
   Shift { x: first.at.x - origin.x, y: first.at.y - origin.y }
 }
+
+pub fn Drawing.as_drawn(self) -> Drawing { @dragged(@shift().vector() * -1.0) }
 
 pub fn Drawing.with_node_dragged(self, at: Int, offset: Vector) -> Drawing {
   var nodes = @nodes

@@ -1,5 +1,5 @@
 import ./fixtures { line, point }
-import ./stitch { sew_through }
+import ./halving { sew_through }
 
 test touch {
   line(0, 0, 40, 40), line(0, 40, 40, 0)  => true

@@ -1,7 +1,8 @@
 // Looks for a way between two needle points that stays out of sight. Nothing here is proved, and
 // travel.stet checks whatever it finds.
+import ./halving { sew_through }
 import ./sight { Layers }
-import ./stitch { MaxLength, Point, Stitch, half_height, half_width, rounding_room, sew_through }
+import ./stitch { MaxLength, Point, Stitch, half_height, half_width, rounding_room }
 import ./vector { Vector, spaced_evenly }
 
 // A way that bends is found on a grid. The first crosses a fill quickly, and the second is fine

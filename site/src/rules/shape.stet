@@ -1,9 +1,10 @@
 // A drawing, together with the stitches that sew it.
 import ./drawing { Drawing, SatinWidth }
 import ./fill { fill_route }
+import ./halving { sew_through }
 import ./overlap { bounds_of }
 import ./skip { SkipLength, Skipper }
-import ./stitch { MaxLength, Point, Stitch, is_one_thread, rounding_room, sew_through }
+import ./stitch { MaxLength, Point, Stitch, is_one_thread, rounding_room }
 import ./vector { Vector, spaced_evenly }
 
 // A longer running stitch would make curves look angular.
@@ -71,7 +72,7 @@ pub fn Shape.dragged(self, offset: Vector) -> Shape? {
   }
 
   drawing = @drawing.dragged(offset)
-  step = Vector.of_shift(drawing.shift()) - Vector.of_shift(@drawing.shift())
+  step = drawing.shift().vector() - @drawing.shift().vector()
   spots = (@kept_points else []).map(at => Vector.of(at) + step)
   if spots.is_empty() or @is_flattened or spots.any(at => at.is_past_edge()) {
     return Shape.of(@id, drawing, @max_length)
@@ -110,28 +111,23 @@ pub fn stitches_for(
   max_length: MaxLength,
   kept_points: List<Point>?,
 ) -> List<Stitch> {
-  sew_through(kept_points else points_for(drawing, max_length), max_length, drawing.shift())
+  points = kept_points else needle_route(drawing, max_length).map(at => at.point())
+  sew_through(points, max_length, drawing.shift())
 }
 
-fn points_for(drawing: Drawing, max_length: MaxLength) -> List<Point> {
-  needle_route(drawing, max_length).map(at => at.point())
-}
-
-// Rounding, a fill's stagger and the order of its arms all depend on where a drawing lies. So its
-// route is worked out where it was drawn, and then moved by whole tenths.
+// Where the needle would go if the hoop had no edge. It's laid out where the shape was drawn, for
+// the reason that shift.stet gives.
 fn needle_route(drawing: Drawing, max_length: MaxLength) -> List<Vector> {
-  shift = Vector.of_shift(drawing.shift())
-  route_in_place(drawing.dragged(shift * -1.0), max_length).map(at => at.rounded() + shift)
-}
-
-fn route_in_place(drawing: Drawing, max_length: MaxLength) -> List<Vector> {
+  (drawn, shift) = (drawing.as_drawn(), drawing.shift())
   step = F64(max_length) - rounding_room
-  match drawing.style {
+  route: List<Vector> = match drawn.style {
     :running =>
-      drawing.stretches().flat_map(stretch => spaced_evenly(stretch, min(step, running_step)))
-    :satin(width) => satin_route(drawing, width)
-    :fill(angle) => if drawing.is_loop() { fill_route(drawing.line(), angle, step) } else { [] }
+      drawn.stretches().flat_map(stretch => spaced_evenly(stretch, min(step, running_step)))
+    :satin(width) => satin_route(drawn, width)
+    :fill(angle) => if drawn.is_loop() { fill_route(drawn.line(), angle, step) } else { [] }
   }
+
+  route.map(at => shift.carry(at))
 }
 
 // Zigzags across the line. Its direction is taken over a distance, so that it fans round corners.

@@ -75,7 +75,8 @@ fn outer_gaps(radius: Down, width: SatinWidth, is_clockwise: Bool) -> List<F64> 
   top = if is_clockwise { -radius } else { radius }
   nodes =
     [point(-radius, 0), point(0, top), point(radius, 0), point(0, -top)].map(at => Node { at })
-  outer = points_for(Drawing { nodes, is_closed: true, style: :satin(width) }, 40)
+  outer = needle_route(Drawing { nodes, is_closed: true, style: :satin(width) }, 40)
+    .map(at => at.point())
     .filter(at => Vector.of(at).length() > F64(max(radius, width / 2)))
   List
     .filled_by(outer.size, i => Stitch { from: outer[i], to: outer[(i + 1) % outer.size] })

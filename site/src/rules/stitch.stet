@@ -16,10 +16,6 @@ pub const rounding_room = 1.5
 // A place in the hoop, measured from its center.
 pub data Point { x: Across, y: Down }
 
-// How far something in the hoop has been moved.
-pub data Shift { x: Int = 0, y: Int = 0 }
-  where x.abs() <= 2 * half_width and y.abs() <= 2 * half_height
-
 // The thread that lies on the fabric between two needle points.
 pub data Stitch { from: Point, to: Point }
 
@@ -55,50 +51,6 @@ pub spec fn is_one_thread(stitches: [Stitch]) -> Bool {
   (every stitch in stitches { stitch.from != stitch.to })
     and every i in 1..stitches.size { stitches[i - 1].to == stitches[i].from }
 }
-
-// Sews from each point to the next, adding needle points wherever a stitch would be too long. If
-// the points have been moved by `shift`, those that are added move just as far.
-pub fn sew_through(
-  points: [Point],
-  max_length: MaxLength,
-  shift: Shift = Shift {},
-) -> List<Stitch> {
-  claim every stitch in result { stitch.fits(max_length) }
-  claim is_one_thread(result)
-  claim result.size >= range_list(1, points.size).count(i => points[i - 1] != points[i])
-
-  var stitches = List<Stitch>()
-  for i in 1..points.size {
-    invariant is_one_thread(stitches)
-      and if stitches.last() is some(last) { last.to == points[i - 1] }
-
-    if points[i - 1] == points[i] { continue }
-    stitches.append(shortened(Stitch { from: points[i - 1], to: points[i] }, max_length, shift))
-  }
-
-  stitches
-}
-
-// Halves a stitch until its pieces fit. They join up, and reach from its start to its end.
-pub fn shortened(stitch: Stitch, max_length: MaxLength, shift: Shift = Shift {}) -> List<Stitch> {
-  claim every piece in result { piece.fits(max_length) }
-  claim result.size > 0
-    and result[0].from == stitch.from
-    and result[result.size - 1].to == stitch.to
-  claim every i in 1..result.size { result[i - 1].to == result[i].from }
-  claim if stitch.from != stitch.to {
-    every piece in result { piece.from != piece.to }
-  }
-
-  if stitch.fits(max_length) { return [stitch] }
-  Stitch { from, to } = stitch
-  middle = Point { x: halfway(from.x, to.x, shift.x), y: halfway(from.y, to.y, shift.y) }
-  shortened(Stitch { from, to: middle }, max_length, shift)
-    + shortened(Stitch { from: middle, to }, max_length, shift)
-}
-
-// A half is rounded toward `origin`.
-fn halfway(a: Int, b: Int, origin: Int) -> Int { origin + (a + b - 2 * origin) / 2 }
 
 // Writes tenths of a millimeter as millimeters, such as "-0.5".
 pub fn in_mm(tenths: Int) -> Text {

@@ -1,12 +1,10 @@
 // Curves and rows are worked out in floats, and rounded to needle points at the end.
-import ./stitch { Point, Shift, half_height, half_width }
+import ./stitch { Point, half_height, half_width }
 
 pub data Vector { x: F64, y: F64 }
 pub Vector is vector
 
 pub fn Vector.of(point: Point) -> Vector { Vector { x: F64(point.x), y: F64(point.y) } }
-
-pub fn Vector.of_shift(shift: Shift) -> Vector { Vector { x: F64(shift.x), y: F64(shift.y) } }
 
 pub fn Vector.rounded(self) -> Vector { Vector { x: @x.round(), y: @y.round() } }
 
