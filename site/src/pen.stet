@@ -167,7 +167,7 @@ fn drawing_of(through: [Node], is_closed: Bool) -> Drawing {
     nodes: through.list(),
     is_closed: is_closed or style is :fill(_),
     style,
-    is_oval: @tool is :oval,
+    curves_as_ellipse: @tool is :oval,
   }
 }
 

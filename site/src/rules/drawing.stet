@@ -1,4 +1,5 @@
 // What the designer draws: a line through some nodes, and the style to sew it in.
+import json { Json }
 import ./shift { Shift }
 import ./stitch { Point }
 import ./vector { Vector }
@@ -33,11 +34,14 @@ pub data Drawing {
   nodes: List<Node>,
   is_closed: Bool,
   style: Style,
-  // The Oval tool drew it. Ovals in older files are curved like any other line.
-  is_oval: Bool = false,
+  // The Oval tool sets this. The meadow's ovals, and those in older files, curve like any other line.
+  curves_as_ellipse: Bool = false,
   // Where its first node was before the whole of it was dragged. shift.stet says why that's kept.
   drawn_at: Point? = none,
 }
+
+// Saved files have the field's first name.
+pub Drawing is Json { curves_as_ellipse as "is_oval" }
 
 // A fill always has an edge all the way round.
 pub fn Drawing.is_loop(self) -> Bool { (@is_closed or @style is :fill(_)) and @nodes.size > 2 }
@@ -119,7 +123,7 @@ fn Drawing.handle(self, at: Int, chord: F64) -> Vector? {
   here = Vector.of(@nodes[at].at)
   before = Vector.of(@nodes[(at + count - 1) % count].at)
   after = Vector.of(@nodes[(at + 1) % count].at)
-  if @is_oval { return (after - before) * oval_handle_share }
+  if @curves_as_ellipse { return (after - before) * oval_handle_share }
   ((here - before).unit() + (after - here).unit()).unit() * (chord * handle_share)
 }
 

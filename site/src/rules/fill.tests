@@ -14,9 +14,10 @@ test "a blade isn't knotted at any row angle, and is sewn to its tip" {
 }
 
 test "a fill with no width isn't knotted" {
-  (angle, is_oval) = (each(0..180), each(false, true))
+  (angle, curves_as_ellipse) = (each(0..180), each(false, true))
   for nodes in [along_x([0, 200, 400]).nodes, oval(Vector { x: 0.0, y: 0.0 }, 200.0, 0.0)] {
-    stitches = stitches_of(Drawing { nodes, is_closed: true, style: :fill(angle), is_oval })
+    stitches =
+      stitches_of(Drawing { nodes, is_closed: true, style: :fill(angle), curves_as_ellipse })
     expect most_in_one_hole(stitches) <= 3 and thread_in(stitches) <= 1000.0
     if 2 <= angle <= 178 { expect not stitches.is_empty() }
   }

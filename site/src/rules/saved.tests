@@ -21,6 +21,19 @@ test "a design that's been cut up and shuffled is sewn the same when it's read b
   expect back.clips[0].shape.id == back.clips[5].shape.id
 }
 
+// Files that people already have were written with these names, in this order.
+test "a file has the text that it always had" {
+  var design =
+    design_of([(:gold, Drawing { ..straight((0, 0), (80, 0)), curves_as_ellipse: true })])
+  _ = design.drag(0, Vector { x: 10.0, y: 20.0 })
+  expect saved_text(design)
+    == `{"title":"","max_length":40,"has_travels":false,"drawings":[{"nodes":[`
+      + `{"at":{"x":10,"y":20},"is_corner":true},{"at":{"x":90,"y":20},"is_corner":true}],`
+      + `"is_closed":false,"style":"running","is_oval":true,"drawn_at":{"x":0,"y":0}}],`
+      + `"kept_points":[null],"clips":[{"name":"Line","thread":"gold","shape":0,"start":0,"end":4,`
+      + `"count":4,"is_reversed":false,"keeps_direction":false}]}`
+}
+
 test "a damaged file is refused" {
   text = saved_text(design_of([(:gold, straight((0, 0), (80, 0)))]))
   expect read_saved(text) is not none

@@ -11,7 +11,7 @@ import ./vector { Vector, spaced_evenly }
 const running_step = 22.0
 
 // A satin line advances this far with each crossing, so each side has a thread every 0.4 mm.
-const satin_step = 2.0
+const satin_step = 2
 
 pub type Shape {
   pub readonly id: Int,
@@ -133,12 +133,16 @@ fn needle_route(drawing: Drawing, max_length: MaxLength) -> List<Vector> {
 // Zigzags across the line. Its direction is taken over a distance, so that it fans round corners.
 // If it ends where it began, that distance reaches round from each end to the other.
 fn satin_route(drawing: Drawing, width: SatinWidth) -> List<Vector> {
-  middle = spaced_evenly(drawing.line(), satin_step)
+  middle = spaced_evenly(drawing.line(), F64(satin_step))
   last = middle.size - 1
   is_ring = drawing.is_loop() and not drawing.nodes[0].is_corner
 
-  // The usual distance would go right round a tight ring.
-  reach = if is_ring and last <= 2 * (width / 4) { max(last / 4, 1) } else { width / 4 }
+  // This many steps each way is half the satin's width, so the fan at a corner is as long as the
+  // satin is wide.
+  usual_reach = width / 2 / satin_step
+
+  // That would go right round a tight ring, which takes a quarter of the way round instead.
+  reach = if is_ring and last <= 2 * usual_reach { max(last / 4, 1) } else { usual_reach }
   List.filled_by(middle.size, i => {
     heading = if drawing.is_loop() and last > 2 * reach {
       middle[(i + reach) % last] - middle[(i - reach).floor_mod(last)]

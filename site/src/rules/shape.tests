@@ -118,7 +118,7 @@ fn oval_in(corner: Vector, opposite: Vector, style: Style) -> Drawing {
     nodes: oval(corner + radius, radius.x.abs(), radius.y.abs()),
     is_closed: true,
     style,
-    is_oval: true,
+    curves_as_ellipse: true,
   }
 }
 
