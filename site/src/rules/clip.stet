@@ -1,6 +1,6 @@
 // A clip is a stretch of one shape's stitches, sewn in one thread. Like a clip of film, it only
 // refers to its source, so a shape can be stitched afresh without losing its cuts.
-import ./cuts { are_cuts, each_piece_has_a_stitch }
+import ./cuts { are_cuts, cuts_at }
 import ./shape { Shape }
 import ./sight { Strand }
 import ./skip { SkipLength, a_part_keeps_its_points, squared_gap }
@@ -249,28 +249,20 @@ pub fn cuts_in(shape: Shape, clips: [Clip]) -> List<Int> {
 
   claim every cut in result { is_cut_by(clips, shape, cut) }
 
-  var cuts: List<Int> = [0, shape.stitches.size]
+  var ends = List<Int>()
   for at, clip in clips {
-    invariant every cut in cuts {
-      0 <= cut <= shape.stitches.size and is_cut_by(clips, shape, cut)
+    invariant every end in ends {
+      0 <= end <= shape.stitches.size and is_cut_by(clips, shape, end)
     }
 
     invariant every done in clips[..at] {
-      if done.shape.id == shape.id { cuts.has(done.start) and cuts.has(done.end) }
+      if done.shape.id == shape.id { ends.has(done.start) and ends.has(done.end) }
     }
 
-    if clip.shape.id == shape.id { cuts.extend([clip.start, clip.end]) }
+    if clip.shape.id == shape.id { ends.extend([clip.start, clip.end]) }
   }
 
-  cuts.sort()
-  cuts.dedup()
-  prove cuts.has(0) and cuts.has(shape.stitches.size)
-  prove every cut in cuts {
-    0 <= cut <= shape.stitches.size and is_cut_by(clips, shape, cut)
-  }
-
-  proof each_piece_has_a_stitch(cuts, shape.stitches.size, cuts.size - 1)
-  cuts
+  cuts_at(ends, shape.stitches.size)
 }
 
 // The same piece of a shape that has been stitched afresh. `cuts` are all those in its old shape,

@@ -8,30 +8,55 @@ pub spec fn are_cuts(cuts: [Int], size: Int) -> Bool {
   }
 }
 
-pub proof fn each_piece_has_a_stitch(cuts: [Int], size: Int, at: Int) {
+proof fn each_piece_has_a_stitch(cuts: [Int], size: Int, at: Int) {
   require are_cuts(cuts, size) and 0 <= at < cuts.size
   claim cuts[at] >= at
 
   if at > 0 { each_piece_has_a_stitch(cuts, size, at - 1) }
 }
 
+// The cuts that these starts and ends of clips make in a shape of this size.
+pub fn cuts_at(take ends: List<Int>, size: Int) -> List<Int> {
+  proved require size > 0 and every end in ends { 0 <= end <= size }
+  claim are_cuts(result, size) and result.size - 1 <= size
+  claim every cut: Int {
+    result.has(cut) == (cut == 0 or cut == size or (old ends).has(cut))
+  }
+
+  var cuts = ends
+  cuts.extend([0, size])
+  cuts.sort()
+  cuts.dedup()
+  prove cuts.has(0) and cuts.has(size)
+  prove every cut in cuts { 0 <= cut <= size }
+  proof each_piece_has_a_stitch(cuts, size, cuts.size - 1)
+  cuts
+}
+
+// Each cut is where it's wanted in a shape of this size, unless it has to make room so that every
+// piece has a stitch.
+pub fn with_room(wanted: [Int], size: Int) -> List<Int> {
+  proved require 2 <= wanted.size <= size + 1
+  claim result.size == wanted.size and are_cuts(result, size)
+
+  pieces = wanted.size - 1
+  var cuts: List<Int> = [0]
+  for i in 1..pieces {
+    cuts.push(wanted[i].clamp(cuts[i - 1] + 1, size - (pieces - i)))
+  }
+
+  cuts.push(size)
+  cuts
+}
+
 // Where the cuts fall once their shape has the stitches `now`. Each stays at the same share of the
-// way along its thread, unless it has to make room so that every piece has a stitch.
+// way along its thread, as nearly as there's room for.
 pub fn refitted_cuts(cuts: [Int], was: [Stitch], now: [Stitch]) -> List<Int> {
   proved require 2 <= cuts.size <= now.size + 1
   claim result.size == cuts.size and are_cuts(result, now.size)
 
   (before, after) = (shares_along(was), shares_along(now))
-  pieces = cuts.size - 1
-  var refitted: List<Int> = [0]
-  for i in 1..pieces {
-    refitted.push(
-      nearest(after, before[cuts[i]]).clamp(refitted[i - 1] + 1, now.size - (pieces - i))
-    )
-  }
-
-  refitted.push(now.size)
-  refitted
+  with_room(cuts.map(cut => nearest(after, before[cut])), now.size)
 }
 
 // How far along the thread each needle point is, from 0 to 1. Counting stitches wouldn't do, since

@@ -1,5 +1,6 @@
 // A design as it's kept in the browser or in a file. Stitches aren't saved, but worked out again,
-// so not even a damaged file can bring in one that's too long.
+// so not even a damaged file can bring in one that's too long. What older files need is in
+// saved_repairs.stet.
 import json { Json }
 import ./clip { Clip, same_stretch_sews_the_same }
 import ./design { Design, are_distinct }
@@ -11,6 +12,7 @@ import ./stitch { MaxLength, Point }
 import ./thread { Thread }
 
 part proofs/saved
+part saved_repairs
 
 // It has stitches `start` to `end` of the `count` that the drawing at position `shape` had.
 pub data SavedClip {
@@ -141,7 +143,7 @@ pub fn Saved.design(self) -> Design? {
       every k, shape in shapes { @has_shape(k, shape) and shape.id == k + 1 }
     }
 
-    shapes.push(Frozen.of(try @shape(at)))
+    shapes.push(Frozen.of(try @repaired_shape(at, @shape(at))))
   }
 
   for at, saved in @clips {
@@ -156,7 +158,7 @@ pub fn Saved.design(self) -> Design? {
     }
 
     shape = try shapes.get(saved.shape)
-    (start, end) = @rescaled(saved, shape.stitches.size)
+    (start, end) = @repaired_stretch(saved, shape.stitches.size)
     clips.push(Clip {
       id: at + 1,
       name: saved.name,
@@ -169,89 +171,17 @@ pub fn Saved.design(self) -> Design? {
     })
   }
 
-  var design = try Design.of(@title, @max_length, without_repeats(clips))
+  var design = try Design.of(@title, @max_length, repaired_clips(clips))
   design.has_travels = @has_travels
   design.trim_over = @trim_over
   design.set_skip_under(@skip_under)
   design
 }
 
-// In an older file, clips whose cuts were close together may share stitches. Those go to the clip
-// that's first along the shape, and a clip that's left with none is dropped.
-fn without_repeats(clips: [Clip]) -> List<Clip> {
-  claim if are_distinct(clips) { identical(result, clips.list()) }
-
-  var kept = List<Clip>()
-  for at, clip in clips {
-    var start = clip.start
-    for other_at, other in clips {
-      invariant if are_distinct(clips) { start == clip.start }
-
-      is_before = (other.start, other.end, other_at) < (clip.start, clip.end, at)
-      if other.shape.id == clip.shape.id and is_before { start = max(start, other.end) }
-    }
-
-    if start < clip.end { kept.push(Clip { ..clip, start }) }
-  }
-
-  kept
-}
-
+// It's none if the drawing has nothing to sew.
 fn Saved.shape(self, at: Int) -> Shape? {
   kept_points = if at < @kept_points.size { @kept_points[at] } else { none }
-  if Shape.of(at + 1, @drawings[at], @max_length, kept_points) is some(shape) {
-    return @with_room_for_clips(shape, at)
-  }
-
-  // An older file has no needle points for a speck that only shows at a shorter maximum.
-  Shape.of(at + 1, @drawings[at], 10)?.restitched(@max_length)
-}
-
-// A fill that was knotted in an older file may now have fewer stitches than it has pieces.
-fn Saved.with_room_for_clips(self, take shape: Shape, at: Int) -> Shape {
-  clip = @clips.first_where(it => it.shape == at) else return shape
-  if clip.count == shape.stitches.size or shape.drawing.style is not :fill(_) { return shape }
-  shape.subdivided(least: @cuts_with(clip).size - 1)
-}
-
-// All the cuts in a clip's shape, in order, with the shape's own two ends.
-fn Saved.cuts_with(self, clip: SavedClip) -> List<Int> {
-  var cuts: List<Int> = [0, clip.count]
-  for other in @clips {
-    if other.shape == clip.shape and other.count == clip.count {
-      cuts.extend([other.start, other.end])
-    }
-  }
-
-  cuts.sort()
-  cuts.dedup()
-  cuts
-}
-
-// A clip's start and end in a shape of this size. Another version may stitch a drawing differently,
-// and then close cuts make room for each other if they can, so that no clip is lost.
-fn Saved.rescaled(self, clip: SavedClip, size: Int) -> (Int, Int) {
-  claim if size == clip.count { result.0 == clip.start and result.1 == clip.end }
-
-  if size == clip.count { return (clip.start, clip.end) }
-  cuts = @cuts_with(clip)
-  var moved = cuts.map(cut => same_share(cut, clip.count, size))
-  pieces = cuts.size - 1
-  if pieces <= size {
-    for i in 1..pieces {
-      moved[i] = moved[i].clamp(moved[i - 1] + 1, size - (pieces - i))
-    }
-  }
-
-  start = min(moved[cuts.partition_point(cut => cut < clip.start)], size - 1)
-  (start, max(moved[cuts.partition_point(cut => cut < clip.end)], start + 1))
-}
-
-// Where stitch `at` out of `before` falls, when there are `after` of them.
-fn same_share(at: Int, before: Int, after: Int) -> Int {
-  require 0 <= at <= before and before > 0 and after > 0
-
-  (at * after + before / 2) / before
+  Shape.of(at + 1, @drawings[at], @max_length, kept_points)
 }
 
 // It's none unless the text is a design that can be sewn.

@@ -81,25 +81,8 @@ pub fn Shape.dragged(self, offset: Vector) -> Shape? {
   Shape.of(@id, drawing, @max_length, spots.map(at => at.point()))
 }
 
-fn Shape.needle_points(self) -> List<Point> {
+pub fn Shape.needle_points(self) -> List<Point> {
   [@stitches[0].from] + @stitches.map(stitch => stitch.to)
-}
-
-// Halves its stitches in turn until it has `least`. One that's too short for that is sewn back and
-// forth.
-pub fn Shape.subdivided(self, least: Int) -> Shape {
-  if @stitches.size >= least { return self }
-  var points = @needle_points(), at = 1
-  while points.size <= least {
-    if at == points.size { at = 1 }
-    (from, to) = (points[at - 1], points[at])
-    middle = Vector.of(from).toward(Vector.of(to), 0.5).point()
-    added: List<Point> = if middle == from or middle == to { [to, from] } else { [middle] }
-    points = points[..at] + added + points[at..]
-    at += added.size + 1
-  }
-
-  Shape.of(@id, @drawing, @max_length, points) else panic("a shape has a stitch")
 }
 
 pub fn Shape.skipper(self, under: SkipLength) -> Skipper {

@@ -26,7 +26,7 @@ spec fn Saved.describes(self, design: Design) -> Bool {
     }
 }
 
-// Nothing in it has to be rescaled, trimmed or refused.
+// Nothing in it has to be repaired or refused.
 spec fn Saved.is_exact(self) -> Bool {
   @kept_points.size == @drawings.size
     and (every at, drawing in @drawings {
