@@ -34,7 +34,8 @@ pub data Drawing {
   nodes: List<Node>,
   is_closed: Bool,
   style: Style,
-  // The Oval tool sets this. The meadow's ovals, and those in older files, curve like any other line.
+  // The Oval tool sets this. The meadow's ovals, and those in older files, curve like any other
+  // line.
   curves_as_ellipse: Bool = false,
   // Where its first node was before the whole of it was dragged. shift.stet says why that's kept.
   drawn_at: Point? = none,

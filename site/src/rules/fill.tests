@@ -2,6 +2,7 @@ import crc
 import ./drawing { Drawing, oval }
 import ./fixtures { along_x, letter_i, most_in_one_hole, stitches_of, thread_in, through }
 import ./stitch { Across, Down, MaxLength }
+import ./vector { path_length }
 
 test "a blade isn't knotted at any row angle, and is sewn to its tip" {
   angle = each(0..180)
@@ -45,7 +46,7 @@ fn expect_no_knot(drawing: Drawing, max_length: MaxLength, in_one_hole: Int) {
 
   :fill(angle) = drawing.style else panic("it's a fill")
   holes = Set.of(stitches.flat_map(stitch => [stitch.from, stitch.to]))
-  for span in rows_in(edge.map(at => at.turned(-F64(angle)))).flatten() {
+  for span in Layout(edge.map(at => at.turned(-F64(angle)))).rows.flatten() {
     ends = [span.left, span.right].map(end => end.at.turned(F64(angle)).point())
     expect ends.all(end => holes.has(end)) or (stitches.is_empty() and ends[0] == ends[1])
   }

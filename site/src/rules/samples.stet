@@ -124,7 +124,8 @@ fn petal(base: Vector, heading: Int, length: Int, width: Int) -> Drawing {
   Drawing { nodes, is_closed: true, style: :fill(rows(heading)) }
 }
 
-// It doesn't curve as an ellipse, as a new oval does, since that would change the meadow's stitches.
+// It doesn't curve as an ellipse, as a new oval does, since that would change the meadow's
+// stitches.
 fn disc(center: Vector, radius_x: Int, radius_y: Int) -> Drawing {
   Drawing { nodes: oval(center, F64(radius_x), F64(radius_y)), is_closed: true, style: :fill(45) }
 }
