@@ -2,13 +2,12 @@
 // each run of one thread.
 import ./clip { Clip, thread_changes }
 import ./design { Design }
-import ./polish { Run, least_gain }
-import ./prices { Pricer, price_of }
-import ./regroup { Proposal, is_allowed, jobs_for, keeps_layers }
-import ./search { Job }
+import ./proposal { Job, Proposal, is_allowed, jobs_for, keeps_layers }
+import ./proposal_tour { with_short_jumps }
 import ./sewing { Sewing }
+import ./shorten_prices { Pricer, price_of }
+import ./shorten_search { Run, least_gain }
 import ./stitch { Point }
-import ./tour { with_short_jumps }
 
 // The position that a clip has now, and whether it's to be sewn the other way.
 data Pick { at: Int, is_turned: Bool }

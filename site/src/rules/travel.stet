@@ -1,7 +1,7 @@
 // A travel is running stitches that take the place of a jump, by a way that's out of sight.
-import ./route { Crossing, bent_way, straight_way }
 import ./sight { Layers, Strand, is_never_in_sight }
 import ./stitch { MaxLength, Stitch, is_one_thread }
+import ./travel_search { Crossing, bent_way, straight_way }
 
 // The searches for a design's travels share their effort, since they run after every edit. Each may
 // use a quarter of what's left, or an equal part of the reserve if that's more.

@@ -49,8 +49,9 @@ pub fn Pricer.new(design: Design) -> Pricer {
   }
 }
 
-// The prices for a run whose first clip is at `first`, with its ends numbered as in polish.stet.
-// Clips that are next to each other, now or in the order `other`, are always looked at closely.
+// The prices for a run whose first clip is at `first`, with its ends numbered as in
+// shorten_search.stet. Clips that are next to each other, now or in the order `other`, are always
+// looked at closely.
 pub fn Pricer.prices(self, first: Int, slots: [Slot], other: [Int]) -> List<List<F64>> {
   ends = slots.flat_map(slot => [slot.clip.first_point(), slot.clip.last_point()])
   var prices = ends.map(from => ends.map(to => plain_price(Stitch { from, to })))

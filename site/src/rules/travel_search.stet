@@ -1,5 +1,5 @@
-// Looks for a way between two needle points that stays out of sight. Nothing here is proved, and
-// travel.stet checks whatever it finds.
+// Looks for a travel, which is a way between two needle points that stays out of sight. Nothing
+// here is proved, and travel.stet checks whatever it finds.
 import ./halving { sew_through }
 import ./sight { Layers }
 import ./stitch { MaxLength, Point, Stitch, half_height, half_width, rounding_room }

@@ -1,5 +1,6 @@
-// Gathering a thread's clips makes new jumps between them. This orders them to keep those short.
-import ./search { Job }
+// Orders each thread's clips, nearest first, to keep the jumps between them short. Regroup ends
+// with this, since gathering clips makes new jumps, and Shorten jumps tries it as a fresh start.
+import ./proposal { Job }
 import ./stitch { Stitch }
 
 // Only this many clips are tried as a thread's first, so that a large design stays quick.

@@ -1,17 +1,14 @@
-// Looks for an order with few thread changes. Nothing here is proved, and regroup.stet checks
-// whatever it finds.
+// Regroup's search for an order with few thread changes. Nothing here is proved, and regroup.stet
+// checks whatever it finds.
 //
 // Once a thread is on the machine, it never hurts to sew every clip that's ready for it. So the
 // only choice is which thread goes on next, and this tries the choices a thread at a time.
-import ./stitch { Point }
+import ./proposal { Job }
 import ./thread { Thread }
 
 // Only so many plans are carried on from each round, so a tangled design may miss its best order.
 // A large design gets fewer, since the search runs after every edit.
 fn plans_kept(clips: Int) -> Int { (4000 / clips).clamp(8, 64) }
-
-// A clip's thread and ends, and the positions of the earlier clips that have to be sewn before it.
-pub data Job { thread: Thread, first: Point, last: Point, beneath: List<Int> }
 
 data Plan { order: List<Int>, is_sewn: List<Bool> }
 
