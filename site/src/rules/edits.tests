@@ -15,7 +15,7 @@ import ./stitch { Across, Down, MaxLength, Point, Stitch }
 import ./thread { Thread }
 import ./vector { Vector }
 
-pub type Pick = Int where 0 <= it < 50
+pub type Choice = Int where 0 <= it < 50
 pub type Peg = Int where -3 <= it <= 3
 pub type Pull = Int where -400 <= it <= 400
 pub type Spool = Int where 0 <= it <= 2
@@ -47,17 +47,17 @@ fn Sketch.drawing(self) -> Drawing {
 
 pub type Edit =
   | add(Spool, Sketch)
-  | remove(Pick)
-  | split(Pick, Pick)
-  | chop(Pick, count: Pick)
-  | reverse(Pick)
-  | keep_direction(Pick, Bool)
-  | reorder(Pick, Pick)
-  | recolor(Pick, Spool)
-  | rename(Pick, Text)
+  | remove(Choice)
+  | split(Choice, Choice)
+  | chop(Choice, count: Choice)
+  | reverse(Choice)
+  | keep_direction(Choice, Bool)
+  | reorder(Choice, Choice)
+  | recolor(Choice, Spool)
+  | rename(Choice, Text)
   | retitle(Text)
-  | redraw(Pick, Sketch)
-  | drag(Pick, right: Pull, down: Pull)
+  | redraw(Choice, Sketch)
+  | drag(Choice, right: Pull, down: Pull)
   | set_max_length(MaxLength)
   | set_travels(Bool)
   | set_trim(TrimLength?)
@@ -104,22 +104,22 @@ fn apply(edit design: Design, change: Edit) {
     :shorten => if shorten(design) is some(proposal) { design = proposal.design }
     :save_and_open => design = read_back(design)
     _ if count == 0 => {}
-    :remove(pick) => design.remove(pick % count)
-    :split(pick, at) => if at + 1 < design.clips[pick % count].size() {
-      design.split(pick % count, at + 1)
+    :remove(choice) => design.remove(choice % count)
+    :split(choice, at) => if at + 1 < design.clips[choice % count].size() {
+      design.split(choice % count, at + 1)
     }
-    :chop(pick, cuts) => for at in pick % count..pick % count + cuts % 6 {
+    :chop(choice, cuts) => for at in choice % count..choice % count + cuts % 6 {
       if design.clips[at].size() == 1 { break }
       design.split(at, 1)
     }
-    :reverse(pick) => design.reverse(pick % count)
-    :keep_direction(pick, keeps) => design.set_keeps_direction(pick % count, keeps)
+    :reverse(choice) => design.reverse(choice % count)
+    :keep_direction(choice, keeps) => design.set_keeps_direction(choice % count, keeps)
     :reorder(from, to) => design.reorder(from % count, to % count)
-    :recolor(pick, spool) => design.set_thread(pick % count, threads[spool])
-    :rename(pick, name) => design.rename(pick % count, name)
-    :redraw(pick, sketch) => _ = design.redraw(pick % count, sketch.drawing())
-    :drag(pick, right, down) =>
-      _ = design.drag(pick % count, Vector { x: F64(right), y: F64(down) })
+    :recolor(choice, spool) => design.set_thread(choice % count, threads[spool])
+    :rename(choice, name) => design.rename(choice % count, name)
+    :redraw(choice, sketch) => _ = design.redraw(choice % count, sketch.drawing())
+    :drag(choice, right, down) =>
+      _ = design.drag(choice % count, Vector { x: F64(right), y: F64(down) })
   }
 }
 
@@ -190,8 +190,8 @@ fn points_in_shape(clip: Clip) -> List<(Int, Int)> {
   points.map(at => (at.x - first.x, at.y - first.y))
 }
 
-fn expect_drag_keeps_the_picture(before: Design, pick: Pick, right: Pull, down: Pull) {
-  at = pick % before.clips.size
+fn expect_drag_keeps_the_picture(before: Design, choice: Choice, right: Pull, down: Pull) {
+  at = choice % before.clips.size
   was = before.clips[at].shape
   dragged = was.drawing.dragged(Vector { x: F64(right), y: F64(down) })
   step = Vector.of(dragged.nodes[0].at) - Vector.of(was.drawing.nodes[0].at)
@@ -200,7 +200,7 @@ fn expect_drag_keeps_the_picture(before: Design, pick: Pick, right: Pull, down: 
   if was.is_flattened or is_out { return }
 
   var design = copy before
-  apply(edit design, :drag(pick, right, down))
+  apply(edit design, :drag(choice, right, down))
   expect design.clips[at].shape.drawing == dragged
   for opened in [design, read_back(design)] {
     expect opened.clips.map(it => (it.thread, points_in_shape(it)))
@@ -210,18 +210,18 @@ fn expect_drag_keeps_the_picture(before: Design, pick: Pick, right: Pull, down: 
 
 test "a drag moves every needle point of a shape alike, each in its own thread" (
   changes: List<Edit>,
-  pick: Pick,
+  choice: Choice,
   right: Pull,
   down: Pull,
 ) {
   design = design_after(changes)
-  if not design.clips.is_empty() { expect_drag_keeps_the_picture(design, pick, right, down) }
+  if not design.clips.is_empty() { expect_drag_keeps_the_picture(design, choice, right, down) }
 }
 
 test "a drag keeps the picture of any large shape that has a stretch in another thread" (
   drawing: Drawing,
   max_length: MaxLength,
-  percent: Pick,
+  percent: Choice,
   right: Pull,
   down: Pull,
 ) {
@@ -235,9 +235,9 @@ test "a drag keeps the picture of any large shape that has a stretch in another 
 
 test "a drag keeps the picture of a shape whose needle points are from an earlier maximum" {
   var design = design_after([:chop(2, 5), :set_max_length(120)])
-  pick = each(2, 8)
-  expect design.clips[pick].shape.kept_points is not none
-  expect_drag_keeps_the_picture(design, pick, -35, 101)
+  choice = each(2, 8)
+  expect design.clips[choice].shape.kept_points is not none
+  expect_drag_keeps_the_picture(design, choice, -35, 101)
 }
 
 // All but the ids, which aren't saved.
@@ -266,7 +266,7 @@ fn share_before(clip: Clip) -> F64 {
 
 test "a lone cut goes to the needle point that's nearest its place along the thread" (
   sketch: Sketch,
-  percent: Pick,
+  percent: Choice,
   max_lengths: (MaxLength, MaxLength),
   redrawn: Sketch?,
 ) {

@@ -5,12 +5,10 @@ import ./design { Design }
 import ./proposal { Job, Proposal, is_allowed, jobs_for, keeps_layers }
 import ./proposal_tour { with_short_jumps }
 import ./sewing { Sewing }
+import ./shorten_picks { Pick, as_they_are }
 import ./shorten_prices { Pricer, price_of }
 import ./shorten_search { Run, least_gain }
 import ./stitch { Point }
-
-// The position that a clip has now, and whether it's to be sewn the other way.
-data Pick { at: Int, is_turned: Bool }
 
 // It has the same clips, once each, and each place in the order has the thread that it had. A clip
 // may be reversed, which keeps its needle points, unless it keeps its direction.
@@ -98,7 +96,7 @@ fn runs_of(design: Design) -> List<(Int, Int)> {
 fn best_picks(design: Design, sewing: Sewing, jobs: [Job]) -> List<Pick> {
   proved require jobs.size == design.clips.size
 
-  var best = List.filled_by(design.clips.size, at => Pick { at, is_turned: false })
+  var best = as_they_are(design.clips.size)
   var prices = sewing.slots.map(price_of)
   for plan in plans_for(design, sewing, jobs) {
     if plan == best { continue }
@@ -119,24 +117,25 @@ fn plans_for(design: Design, sewing: Sewing, jobs: [Job]) -> [List<Pick>; 2] {
   fresh = with_short_jumps(List.filled_by(jobs.size, at => at), jobs)
   var turned = List<Pick>(), reordered = List<Pick>()
   for (first, end) in runs_of(design) {
-    other = fresh[first..end].map(at => at - first)
+    other = fresh[first..end].map(at => Pick { at: at - first })
     run = Run {
       prices: pricer.prices(first, sewing.slots[first..end], other),
       overlaps: overlaps_among(jobs, first, end),
       keeps_direction: design.clips[first..end].map(clip => clip.keeps_direction),
     }
 
-    present = List.filled_by(end - first, clip => 2 * clip)
-    (kept, afresh) = (run.polished(present), run.polished(other.map(clip => 2 * clip)))
-    turned.append(picks_for(run.turned(present), first))
-    reordered.append(picks_for(run.cheaper(kept, afresh), first))
+    present = as_they_are(end - first)
+    (kept, afresh) = (run.polished(present), run.polished(other))
+    turned.append(placed_from(first, run.turned(present)))
+    reordered.append(placed_from(first, run.cheaper(kept, afresh)))
   }
 
   [turned, reordered]
 }
 
-fn picks_for(tour: [Int], first: Int) -> List<Pick> {
-  tour.map(end => Pick { at: first + end / 2, is_turned: end % 2 == 1 })
+// A run's tour, with its positions counted from the design's first clip.
+fn placed_from(first: Int, tour: [Pick]) -> List<Pick> {
+  tour.map(pick => Pick { ..pick, at: first + pick.at })
 }
 
 fn overlaps_among(jobs: [Job], first: Int, end: Int) -> List<List<Bool>> {

@@ -1,10 +1,11 @@
-// What it would cost a customer to go from each end of a run's clips to each other. These are
-// estimates to search by, and shorten.stet goes by the sewing itself.
+// What it would cost a customer to go from each clip of a run to each other. These are estimates
+// for Shorten jumps to search by, and shorten.stet goes by the sewing itself.
 import ./design { Design }
 import ./jump { is_trimmed, would_be_hidden }
 import ./sewing { Slot }
+import ./shorten_picks { Pick, Prices, both_ways }
 import ./sight { Layers }
-import ./stitch { Stitch }
+import ./stitch { Point, Stitch }
 import ./travel { travel_for }
 
 // A jump to snip, or a trim, outweighs any length of jumps.
@@ -49,46 +50,58 @@ pub fn Pricer.new(design: Design) -> Pricer {
   }
 }
 
-// The prices for a run whose first clip is at `first`, with its ends numbered as in
-// shorten_search.stet. Clips that are next to each other, now or in the order `other`, are always
-// looked at closely.
-pub fn Pricer.prices(self, first: Int, slots: [Slot], other: [Int]) -> List<List<F64>> {
-  ends = slots.flat_map(slot => [slot.clip.first_point(), slot.clip.last_point()])
-  var prices = ends.map(from => ends.map(to => plain_price(Stitch { from, to })))
+// The prices for a run whose first clip is at `first`. Clips that are next to each other, now or in
+// the order `other`, are always looked at closely.
+pub fn Pricer.prices(self, first: Int, slots: [Slot], other: [Pick]) -> Prices {
+  ends = slots.map(slot => Ends { first: slot.clip.first_point(), last: slot.clip.last_point() })
+  var prices = Prices(slots.size, (before, after) => plain_price(jump_between(before, after, ends)))
   var pairs = Set<(Int, Int)>()
   for a in 0..slots.size {
-    gaps = List.filled_by(slots.size, b => min(gap(prices[2 * a], b), gap(prices[2 * a + 1], b)))
+    gaps = List.filled_by(slots.size, b => prices.least_between(a, b))
     nearest =
       List.filled_by(slots.size, b => b).sorted_by(b => gaps[b]).first_items(@neighbors + 1).list()
-    for b in nearest { pairs.add((min(a, b), max(a, b))) }
+    for b in nearest { pairs.add(pair_of(a, b)) }
     if a > 0 {
-      pairs.add((a - 1, a))
-      pairs.add((min(other[a - 1], other[a]), max(other[a - 1], other[a])))
+      pairs.add(pair_of(a - 1, a))
+      pairs.add(pair_of(other[a - 1].at, other[a].at))
     }
   }
 
   for (a, b) in pairs {
-    for (from, to) in [
-      (2 * a, 2 * b),
-      (2 * a, 2 * b + 1),
-      (2 * a + 1, 2 * b),
-      (2 * a + 1, 2 * b + 1),
-    ] {
-      line = Stitch { from: ends[from], to: ends[to] }
-      if a == b or line.from == line.to { continue }
-      (prices[from][to], prices[to][from]) = if @can_travel(line, first + a) {
-        (0.0, 0.0)
-      } else {
-        (@jump_price(line, first + a), @jump_price(line.flipped(), first + b))
+    for before in both_ways(a) {
+      for after in both_ways(b) {
+        line = jump_between(before, after, ends)
+        if a == b or line.from == line.to { continue }
+        (onward, back) = if @can_travel(line, first + a) {
+          (0.0, 0.0)
+        } else {
+          (@jump_price(line, first + a), @jump_price(line.flipped(), first + b))
+        }
+
+        prices.set(before, after, onward)
+        prices.set(after.turned(), before.turned(), back)
       }
     }
   }
 
-  for at in 1..slots.size { prices[2 * at - 1][2 * at] = price_of(slots[at]) }
+  for at in 1..slots.size {
+    prices.set(Pick { at: at - 1 }, Pick { at }, price_of(slots[at]))
+  }
+
   prices
 }
 
-fn gap(prices: [F64], clip: Int) -> F64 { min(prices[2 * clip], prices[2 * clip + 1]) }
+fn pair_of(a: Int, b: Int) -> (Int, Int) { (min(a, b), max(a, b)) }
+
+// Where a clip starts and stops, as it's sewn now.
+data Ends { first: Point, last: Point }
+
+fn jump_between(before: Pick, after: Pick, ends: [Ends]) -> Stitch {
+  Stitch {
+    from: if before.is_turned { ends[before.at].first } else { ends[before.at].last },
+    to: if after.is_turned { ends[after.at].last } else { ends[after.at].first },
+  }
+}
 
 fn plain_price(line: Stitch) -> F64 {
   if line.from == line.to { 0.0 } else { chore + line.length() }
