@@ -81,7 +81,7 @@ view ClipRow(row: Row) {
     if row.is_reversed {
       <span data-tip="Reversed"><Icon name={icons.arrow_left_right}/></span>
     }
-    if studio.sewing.slots.get(row.position)?.join is some(:jump(jump)) and not jump.is_hidden() {
+    if studio.sewing.slots.get(row.position)?.loose_jump() is some(jump) {
       <span class="loose" data-tip="Loose jump: {verdict(jump)}">
         <Icon name={icons.scissors}/>
       </span>

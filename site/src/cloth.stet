@@ -61,7 +61,7 @@ fn paint(pen: CanvasRenderingContext2D, sewing: Sewing, from: Int, to: Int, show
       paint_line(pen, Vector.of(jump.line.from), Vector.of(jump.line.to), color, 1.8)
     }
 
-    for at in max(from, slot.start - slot.travel().size)..min(to, slot.end) {
+    for at in max(from, slot.travel_start())..min(to, slot.end) {
       paint_stitch(pen, sewing.stitches[at], color)
     }
   }

@@ -149,7 +149,7 @@ pub view PinKey() {
 
 view JoinPin(slot: Slot, join: Join) {
   live label = describe(join, slot.clip.name)
-  live start = slot.start - slot.travel().size
+  live start = slot.travel_start()
 
   <button
     class="plain pin"

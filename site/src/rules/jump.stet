@@ -38,11 +38,9 @@ pub fn Jump.new(
   var covered_after: List<Int?> = List.filled(middles.size, none)
   for at in after..stitches.size {
     if not touch(line, stitches[at]) or is_travel[at] { continue }
-    (from, to) = (Vector.of(stitches[at].from), Vector.of(stitches[at].to))
+    segment = Segment.of(stitches[at])
     for i, middle in middles {
-      if covered_after[i] is none and middle.distance_to_line(from, to) <= cover_reach {
-        covered_after[i] = at + 1
-      }
+      if covered_after[i] is none and segment.covers(middle) { covered_after[i] = at + 1 }
     }
   }
 
@@ -53,7 +51,8 @@ pub fn Jump.new(
 // are many to ask about.
 pub fn would_be_hidden(line: Stitch, layers: Layers, next: Int) -> Bool {
   middles_of(line).all(middle => {
-    layers.near(middle.point()).any(at => at >= next and covers(layers.strands[at].stitch, middle))
+    layers.near(middle.point())
+      .any(at => at >= next and Segment.of(layers.strands[at].stitch).covers(middle))
   })
 }
 
@@ -62,9 +61,14 @@ fn middles_of(line: Stitch) -> List<Vector> {
   List.filled_by(count, i => along(line, (F64(i) + 0.5) / F64(count)))
 }
 
-fn covers(stitch: Stitch, spot: Vector) -> Bool {
-  spot.distance_to_line(Vector.of(stitch.from), Vector.of(stitch.to)) <= cover_reach
+// A stitch in floats, so that it's converted just once for all the pieces of a jump.
+data Segment { from: Vector, to: Vector }
+
+fn Segment.of(stitch: Stitch) -> Segment {
+  Segment { from: Vector.of(stitch.from), to: Vector.of(stitch.to) }
 }
+
+fn Segment.covers(self, spot: Vector) -> Bool { spot.distance_to_line(@from, @to) <= cover_reach }
 
 fn along(line: Stitch, share: F64) -> Vector {
   Vector.of(line.from).toward(Vector.of(line.to), share)

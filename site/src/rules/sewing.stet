@@ -19,6 +19,9 @@ pub fn Slot.travel(self) -> List<Stitch> {
   if @join is some(:travel(way)) { way } else { [] }
 }
 
+// Where its travel starts on the timeline, or where the clip does if it has none.
+pub fn Slot.travel_start(self) -> Int { @start - @travel().size }
+
 // Its travel, and then its clip's stitches.
 pub fn Slot.stitches(self) -> List<Stitch> { @travel() + @clip.stitches() }
 
@@ -167,7 +170,12 @@ pub fn Sewing.jumps(self) -> List<Jump> {
   @slots.filter_map(slot => if slot.join is some(:jump(jump)) { jump } else { none })
 }
 
-pub fn Slot.is_loose(self) -> Bool { @join is some(:jump(jump)) and not jump.is_hidden() }
+// The jump that leads to it, if that's left to be snipped.
+pub fn Slot.loose_jump(self) -> read Jump? {
+  if @join is some(:jump(jump)) and not jump.is_hidden() { jump } else { none }
+}
+
+pub fn Slot.is_loose(self) -> Bool { @loose_jump() is not none }
 pub fn Slot.is_trimmed(self) -> Bool { @join is some(:trim(_)) }
 
 // The length of its jump or its trim.

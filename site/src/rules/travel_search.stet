@@ -2,7 +2,7 @@
 // here is proved, and travel.stet checks whatever it finds.
 import ./halving { sew_through }
 import ./sight { Layers }
-import ./stitch { MaxLength, Point, Stitch, half_height, half_width, rounding_room }
+import ./stitch { MaxLength, Point, Stitch, half_height, half_width, rounding_room, shortcut }
 import ./vector { Vector, spaced_evenly }
 
 // A way that bends is found on a grid. The first crosses a fill quickly, and the second is fine
@@ -117,23 +117,16 @@ fn pulled(path: [Point], layers: Layers, crossing: Crossing) -> List<Stitch>? {
   hops = sew_through(path, crossing.max_length)
   var stitches = List<Stitch>(), first = 0
   while first < hops.size {
-    var last = first
-    while last + 1 < hops.size and joined(hops, first, last + 1).fits(crossing.max_length) {
-      last += 1
+    var end = first + 1
+    while end < hops.size and shortcut(hops, first, end + 1).fits(crossing.max_length) { end += 1 }
+    while not layers.hide(shortcut(hops, first, end), crossing.next) {
+      end -= 1
+      if end == first { return none }
     }
 
-    while not layers.hide(joined(hops, first, last), crossing.next) {
-      if last == first { return none }
-      last -= 1
-    }
-
-    stitches.push(joined(hops, first, last))
-    first = last + 1
+    stitches.push(shortcut(hops, first, end))
+    first = end
   }
 
   stitches
-}
-
-fn joined(hops: [Stitch], first: Int, last: Int) -> Stitch {
-  Stitch { from: hops[first].from, to: hops[last].to }
 }
