@@ -129,12 +129,9 @@ test "a file opens however its clips overlap, and sews each of their stitches on
 // This square had 776 stitches before its first corner was rounded.
 test "a closed satin in an older file keeps all of its clips, however close their cuts" {
   square = through([(-100, -100), (100, -100), (100, 100), (-100, 100)], :satin(40))
-  var saved = Saved.of(design_of([(:gold, Drawing { ..square, is_closed: true })]))
-  whole = saved.clips.remove(0)
   cuts: List<u32> = [0] + List.filled_by(120, i => u32(i + 1)) + [776]
-  saved.clips =
-    List.filled_by(121, i => SavedClip { ..whole, start: cuts[i], end: cuts[i + 1], count: 776 })
-  design = saved.design() else panic("it's read")
+  pieces = List.filled_by(121, i => (cuts[i], cuts[i + 1]))
+  design = older_file(Drawing { ..square, is_closed: true }, pieces, count: 776)
   expect design.clips.size == 121 and design.stitches() == design.clips[0].shape.stitches
   expect design.stitches().size == 768
 }
@@ -153,16 +150,8 @@ test "a fill with no width in an older file keeps all of its clips, however many
     (oval(Vector { x: 0.0, y: 0.0 }, 200.0, 0.0), 1171),
   )
   pieces = each(1, 2, 150, Int(count))
-  var saved = Saved.of(design_of([(:gold, Drawing { nodes, is_closed: true, style: :fill(45) })]))
-  whole = saved.clips.remove(0)
-  saved.clips = List.filled_by(pieces, i => SavedClip {
-    ..whole,
-    start: u32(i * count / pieces),
-    end: u32((i + 1) * count / pieces),
-    count,
-  })
-
-  design = saved.design() else panic("it's read")
+  stretches = List.filled_by(pieces, i => (u32(i * count / pieces), u32((i + 1) * count / pieces)))
+  design = older_file(Drawing { nodes, is_closed: true, style: :fill(45) }, stretches, count)
   expect design.clips.size == pieces and design.stitches() == design.clips[0].shape.stitches
   expect design.stitches().all(stitch => stitch.to.y == 0)
   if pieces <= 150 { expect most_in_one_hole(design.stitches()) <= 3 }
@@ -183,7 +172,7 @@ test "a forked fill that was saved before a drag or after one is sewn as it was 
     SavedClip { ..whole, end: cut, count },
     SavedClip { ..whole, thread: :gold, start: cut, end: count, count },
   ]
-  design = saved.design() else panic("it's read")
+  design = design_in(json.encode(saved))
   expect crc.crc32(0, coordinates_csv(design).bytes) == checksum
 }
 
