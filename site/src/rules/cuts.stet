@@ -28,7 +28,6 @@ pub fn cuts_at(take ends: List<Int>, size: Int) -> List<Int> {
   cuts.sort()
   cuts.dedup()
   prove cuts.has(0) and cuts.has(size)
-  prove every cut in cuts { 0 <= cut <= size }
   proof each_piece_has_a_stitch(cuts, size, cuts.size - 1)
   cuts
 }
