@@ -1,6 +1,6 @@
 // Between two clips of one thread, the needle jumps and leaves a loose thread behind. It has to be
 // snipped by hand, unless later stitches cover it.
-import ./overlap { touch }
+import ./overlap { box_of, touch }
 import ./sight { Layers }
 import ./stitch { Stitch }
 import ./vector { Vector }
@@ -34,9 +34,12 @@ pub fn Jump.new(
   stitches: [Stitch],
   is_travel: [Bool],
 ) -> Jump {
-  middles = middles_of(line)
+  (middles, box) = (middles_of(line), box_of(line))
   var covered_after: List<Int?> = List.filled(middles.size, none)
   for at in after..stitches.size {
+    // Most stitches are far away, and the jump's box rules those out more quickly than `touch`
+    // does.
+    if not box.is_near(box_of(stitches[at])) { continue }
     if not touch(line, stitches[at]) or is_travel[at] { continue }
     segment = Segment.of(stitches[at])
     for i, middle in middles {
